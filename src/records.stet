@@ -1,0 +1,44 @@
+// What the teacher's computer remembers about each laptop, in laptops/NAME.json. None of it is kept
+// on the laptop, where a student could change it to send files to someone else's folder.
+import io
+import json { Json }
+import ./names { Name }
+
+const folder = "laptops"
+
+pub type Stage =
+  | idle       // Nobody has been given the laptop since it was last cleared.
+  | in_use     // It may hold work that isn't stored yet.
+  | collected  // Its work is stored, but may not have been erased.
+
+// `student` is whoever was last given the laptop.
+pub data Record { stage: Stage = :idle, student: Name? = none }
+
+pub Record is Json { is_saved = true }
+
+pub data Damaged { path: Text, why: Text }
+
+pub Damaged is Shown {
+  fn text(self) -> Text { "{@path} is damaged: {@why}" }
+}
+
+fn path_of(laptop: Str) -> Text { "{folder}/{laptop}.json" }
+
+// Returns the student whose work may be on the laptop and nowhere else.
+pub fn Record.uncollected(self) -> Name? {
+  if @stage is :in_use { @student } else { none }
+}
+
+pub fn is_enrolled(classroom: io.Folder, laptop: Str) -> Bool { classroom.exists(path_of(laptop)) }
+
+pub fn load(classroom: io.Folder, laptop: Str) -> Record {
+  path = path_of(laptop)
+  json.decode_saved<Record>(classroom.read(path)) catch json.Error(e) {
+    fail Damaged { path: classroom.name_of(path), why: "{e}" }
+  }
+}
+
+pub fn save(classroom: io.Folder, laptop: Str, record: Record) {
+  classroom.make_folders(folder)
+  classroom.save(path_of(laptop), json.encode(record))
+}
