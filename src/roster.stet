@@ -1,0 +1,52 @@
+// The next class: a CSV file with the columns `student` and `courses`.
+import csv
+import unicode
+import ./names { Name }
+
+pub data Student { name: Name, courses: List<Name> }
+
+pub data Invalid { why: Text }
+
+pub Invalid is Shown {
+  fn text(self) -> Text { "the roster can't be used: {@why}" }
+}
+
+// Returns the students in the roster's order. A student's courses have semicolons between them.
+pub fn parse(text: Str) -> List<Student> {
+  read_rows(text) catch csv.ParseError(e) { fail Invalid { why: "{e}" } }
+}
+
+fn read_rows(text: Str) -> List<Student> {
+  var rows = csv.named_reader(text, ',')
+  rows.rename_columns(column => column.trim().lower_ascii())
+  student_column = column_of(rows, "student")
+  courses_column = column_of(rows, "courses")
+
+  var students = List<Student>(), seen = Set<Text>()
+  while rows.next() {
+    // Spreadsheets write an empty row as a line of commas.
+    if rows.row.all(cell => cell.is_blank()) { continue }
+
+    name = name_in(rows.row[student_column], rows.line)
+    if not seen.add(unicode.name_key(name)) {
+      fail Invalid { why: "line {rows.line}: {name} is listed twice" }
+    }
+
+    var courses = List<Name>()
+    for course in rows.row[courses_column].split(';') {
+      if not course.is_blank() { _ = courses.push_unique(name_in(course, rows.line)) }
+    }
+
+    students.push(Student { name, courses })
+  }
+
+  students
+}
+
+fn column_of(rows: csv.Reader, title: Str) -> Size {
+  rows.names.find(title) else fail Invalid { why: "it has no column called {title}" }
+}
+
+fn name_in(cell: Str, line: Int) -> Name {
+  Name.of(unicode.trim(cell)) else fail Invalid { why: "line {line}: '{cell}' isn't a usable name" }
+}
