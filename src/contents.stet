@@ -1,0 +1,64 @@
+// Compares, copies and hashes files a piece at a time, since a lesson may be a long video.
+import codec
+import io
+import sha256
+
+const piece_size = 1 << 18
+
+// The SHA-256 of a file, in hex. Digests only tell which side changed a file. Whether a file may be
+// erased is always decided by `is_same`.
+pub type Digest = Text
+
+// Returns whether the file at `path` in `folder` has an exact copy at `other_path` in `other`.
+pub fn is_same(folder: io.Folder, path: Str, other: io.Folder, other_path: Str) -> Bool {
+  claim never uses files except [files.read]
+  claim every ours: List<u8>, theirs: List<u8> {
+    if succeeds
+        and io.holds(folder.name_of(path), ours)
+        and io.holds(other.name_of(other_path), theirs) {
+      if result { ours == theirs }
+    }
+  }
+
+  if other.stat(other_path)?.kind != :file { return false }
+  file = folder.open(path)
+  other_file = other.open(other_path)
+  size = file.size()
+  if other_file.size() != size { return false }
+
+  var at = 0
+  while at < size {
+    invariant 0 <= at <= size
+    invariant every ours: List<u8>, theirs: List<u8> {
+      if io.holds(file.name, ours) and io.holds(other_file.name, theirs) {
+        ours.size == size and theirs.size == size and ours[..at] == theirs[..at]
+      }
+    }
+
+    count = min(piece_size, size - at)
+    if read_piece(file, at, count) != read_piece(other_file, at, count) { return false }
+    at += count
+  }
+
+  true
+}
+
+pub fn digest(folder: io.Folder, path: Str) -> Digest {
+  var hash = sha256.Sha256.new()
+  folder.open(path).read_with(piece => hash.add(piece))
+  codec.hex(hash.digest())
+}
+
+// Copies a file to a name that's free. The bytes are durable when this returns, but the new name
+// isn't. A failure may leave part of the file behind.
+pub fn copy_new(from: io.Folder, path: Str, to: io.Folder, new_path: Str) {
+  source = from.open(path)
+  target = to.create_new(new_path, none)
+  source.read_with(piece => target.add(piece))
+  target.sync()
+  target.close()
+}
+
+fn read_piece(file: io.File, at: Int, count: Int) -> List<u8> {
+  file.read_exact(at, count) else fail file.error(:changed)
+}

@@ -1,0 +1,31 @@
+import system { FakeDisk }
+
+with Fs, Disk, FileInfo, FileControl = FakeDisk.new()
+
+test "one different byte anywhere makes two files differ" {
+  original = List.filled(2 * piece_size + 1, u8(7))
+  var changed = copy original
+  changed[each(0, piece_size - 1, piece_size, 2 * piece_size)] = 8
+  Fs.files["a"] = original
+  Fs.files["b"] = changed
+  here = io.Folder.open_to_read(".")
+  expect not is_same(here, "a", here, "b")
+  expect digest(here, "a") != digest(here, "b")
+}
+
+test "a prefix, a folder or nothing at all isn't a copy" {
+  Fs.write_file("a", "essay")
+  Fs.write_file("short", "ess")
+  Fs.write_file("long", "essays")
+  Fs.write_file("folder/a", "essay")
+  here = io.Folder.open_to_read(".")
+  expect not is_same(here, "a", here, each("short", "long", "folder", "missing", "short/a"))
+}
+
+test "a copy matches its original, and replaces nothing" {
+  Fs.files["a"] = List.filled_by(each(0, 1, piece_size + 1), i => u8.wrap(i))
+  here = io.Folder.open_to_edit(".")
+  copy_new(here, "a", here, "b")
+  expect Fs.files["b"] == Fs.files["a"] and is_same(here, "a", here, "b")
+  expect copy_new(here, "a", here, "b") fails io.Error { reason: :exists, .. }
+}
