@@ -1,8 +1,18 @@
 // The layout of a laptop's disk, which is mounted at DOCK/NAME.
 import io
+import ./names { Name }
 
 // An empty folder that tells one of the cart's laptops from a memory stick, or from a mount point
 // with nothing mounted on it.
 pub const tag = ".cart"
 
 pub fn add_tag(laptop: io.Folder) { laptop.make_folders(tag) }
+
+pub data Laptop { name: Name, disk: io.Folder }
+
+// Fails with `missing` unless one of the cart's laptops is mounted under that name.
+pub fn open(dock: io.Folder, name: Name) -> Laptop {
+  disk = dock.subfolder(name)
+  if disk.stat(tag)?.kind != :folder { fail disk.error(tag, :missing) }
+  Laptop { name, disk }
+}

@@ -13,6 +13,43 @@ fn is_name(text: Str) -> Bool {
     and text.char_list().all(letter => not letter.is_unsafe_to_print())
 }
 
+// The longest name that common file systems allow, in bytes.
+const max_file_name = 255
+
+// Returns the `number`th name to try for a file: essay.txt, essay (2).txt, essay (3).txt and so on.
+pub fn numbered(name: Str, number: Int) -> Text {
+  if number == 1 { return name }
+
+  (stem, ending) = match name.cut_last('.') {
+    (before, some(extension)) if not before.is_empty() and extension.size < max_file_name / 2 =>
+      (before, " ({number}).{extension}")
+    else => (name, " ({number})")
+  }
+
+  "{stem.first_bytes(max_file_name - ending.size)}{ending}"
+}
+
+// Returns the folders that a path is inside, outermost first: a and a/b for a/b/c.
+pub fn folders_above(path: Str) -> List<Text> {
+  var folders = List<Text>()
+  for at, byte in path.bytes {
+    if byte == '/' { folders.push(path[..at]) }
+  }
+
+  folders
+}
+
+expect folders_above("a/b/c") == ["a", "a/b"]
+expect folders_above("a").is_empty()
+
+test "a numbered name keeps its extension, and still fits on the disk" {
+  expect numbered("essay.txt", 1) == "essay.txt"
+  expect numbered("essay.v1.txt", 2) == "essay.v1 (2).txt"
+  expect numbered(".notes", 3) == ".notes (3)"
+  expect numbered("{"é".repeat(125)}.txt", 10) == "{"é".repeat(123)} (10).txt"
+  expect numbered("a.{"x".repeat(253)}", 2).size == 255
+}
+
 test "a name can't leave its folder or hide itself" {
   expect Name.of(each("L01", "José O'Neil, Jr.", "A-1234 Lee")) is not none
   expect Name.of(each("", "..", ".ann", "a/b", "a\\b", " ann", "ann\n", "a\u{1b}b", "a:b")) is none

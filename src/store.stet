@@ -1,0 +1,98 @@
+// Puts copies of a laptop's files in the classroom folder. Nothing here overwrites a stored file: a
+// copy whose name is taken gets a number, and an older version is moved out of the way.
+import io
+import ./contents
+import ./laptop { Laptop }
+import ./names
+
+// A copy is written and checked here first, so that a bad one never appears among a student's
+// files.
+const drafts = "incoming"
+
+// Versions that a newer one has replaced, under the paths that they had.
+const earlier = "earlier"
+
+// A file didn't match its copy, because it changed or because the laptop misread it.
+pub data Mismatch { path: Text }
+
+pub Mismatch is Shown {
+  fn text(self) -> Text { "{@path} doesn't match its copy" }
+}
+
+pub fn earlier_path(path: Str) -> Text { "{earlier}/{path}" }
+
+// Stores the laptop's file at `wanted`, or beside it if that's taken, and returns where it is. If
+// it's already in one of those places, nothing is added, so an interrupted run can be repeated.
+pub fn keep(classroom: io.Folder, laptop: Laptop, path: Str, wanted: Str) -> Text {
+  loop {
+    place = find_place(classroom, wanted, at => contents.is_same(laptop.disk, path, classroom, at))
+    if classroom.exists(place) { return place }
+
+    // Another laptop may store a file there first, and then we look again.
+    draft = write_draft(classroom, laptop, path)
+    move(classroom, draft, place) catch io.Error { reason: :exists, .. } { continue }
+    return place
+  }
+}
+
+// Stores the laptop's file at `home`, and moves the version that was there to earlier/.
+pub fn supersede(classroom: io.Folder, laptop: Laptop, path: Str, home: Str) {
+  draft = write_draft(classroom, laptop, path)
+  move(classroom, home, find_place(classroom, earlier_path(home), _ => false))
+  move(classroom, draft, home)
+}
+
+// Makes these files and their names survive a power cut, even those that an earlier run stored just
+// before it was killed.
+pub fn make_durable(classroom: io.Folder, paths: [Text]) {
+  var all = Set.of(paths)
+  for path in paths { all.extend(names.folders_above(path)) }
+  classroom.sync_all(all.keys())
+  classroom.sync()
+}
+
+// Returns the first numbered version of `wanted` that's free, or that `is_copy` accepts. A folder
+// on the way gets a number too, if a file has its name.
+fn find_place(classroom: io.Folder, wanted: Str, is_copy: fn(Str) -> Bool fails io.Error) -> Text {
+  parts = wanted.split('/').list()
+  var place = ""
+  for index, part in parts {
+    is_last = index == parts.size - 1
+    var number = 1
+    loop {
+      candidate = "{place}{names.numbered(part, number)}"
+      stat = classroom.stat(candidate) else break
+      if if is_last { is_copy(candidate) } else { stat.kind is :folder } { break }
+      number += 1
+    }
+
+    place.add(names.numbered(part, number))
+    if not is_last { place.add("/") }
+  }
+
+  place
+}
+
+fn write_draft(classroom: io.Folder, laptop: Laptop, path: Str) -> Text {
+  draft = "{drafts}/{laptop.name}"
+  make_folder_for(classroom, draft)
+  discard_draft(classroom, laptop.name)
+  contents.copy_new(laptop.disk, path, classroom, draft)
+  if not contents.is_same(laptop.disk, path, classroom, draft) { fail Mismatch { path } }
+  draft
+}
+
+// A draft that's left over was never counted as stored, so its original hasn't been erased.
+fn discard_draft(classroom: io.Folder, laptop_name: Str) {
+  classroom.remove("{drafts}/{laptop_name}", durable: false)
+}
+
+fn move(classroom: io.Folder, from: Str, to: Str) {
+  make_folder_for(classroom, to)
+  classroom.rename_new(from, to)
+}
+
+fn make_folder_for(classroom: io.Folder, path: Str) {
+  (folder, _) = path.cut_last('/')
+  if not classroom.exists(folder) { classroom.make_folders(folder) }
+}
