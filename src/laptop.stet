@@ -6,6 +6,12 @@ import ./names { Name }
 // with nothing mounted on it.
 pub const tag = ".cart"
 
+// The student's own folder.
+pub const work = "work"
+
+// A lesson has the same path here as in the classroom: lessons/COURSE/FILE.
+pub const lessons = "lessons"
+
 pub fn add_tag(laptop: io.Folder) { laptop.make_folders(tag) }
 
 pub data Laptop { name: Name, disk: io.Folder }
@@ -16,3 +22,6 @@ pub fn open(dock: io.Folder, name: Name) -> Laptop {
   if disk.stat(tag)?.kind != :folder { fail disk.error(tag, :missing) }
   Laptop { name, disk }
 }
+
+// Returns everything on the disk, sorted by path. Links are listed, and not followed.
+pub fn Laptop.entries(self) -> List<io.Entry> { @disk.walk(enter: _ => true) }

@@ -2,6 +2,7 @@
 // on the laptop, where a student could change it to send files to someone else's folder.
 import io
 import json { Json }
+import ./contents { Digest }
 import ./names { Name }
 
 const folder = "laptops"
@@ -11,8 +12,14 @@ pub type Stage =
   | in_use     // It may hold work that isn't stored yet.
   | collected  // Its work is stored, but may not have been erased.
 
-// `student` is whoever was last given the laptop.
-pub data Record { stage: Stage = :idle, student: Name? = none }
+// Where in the classroom a file was copied from, and what it held then.
+pub data Origin { source: Text, digest: Digest }
+
+pub data Record {
+  stage: Stage = :idle,
+  student: Name? = none,              // whoever was last given the laptop
+  loaded: Map<Text, Origin> = Map(),  // what was last put on it, by its path there
+}
 
 pub Record is Json { is_saved = true }
 
@@ -23,6 +30,11 @@ pub Damaged is Shown {
 }
 
 fn path_of(laptop: Str) -> Text { "{folder}/{laptop}.json" }
+
+// Returns the student that the files on the laptop belong to.
+pub fn Record.owner(self) -> Name? {
+  if @stage is :idle { none } else { @student }
+}
 
 // Returns the student whose work may be on the laptop and nowhere else.
 pub fn Record.uncollected(self) -> Name? {

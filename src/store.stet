@@ -19,6 +19,14 @@ pub Mismatch is Shown {
   fn text(self) -> Text { "{@path} doesn't match its copy" }
 }
 
+pub fn student_folder(student: Str) -> Text { "students/{student}" }
+
+// For a student's files that were outside their work folder. These are never loaded again.
+pub fn personal_folder(student: Str) -> Text { "personal/{student}" }
+
+// For files on a laptop that nobody had been given.
+pub fn unclaimed_folder(laptop_name: Str) -> Text { "unclaimed/{laptop_name}" }
+
 pub fn earlier_path(path: Str) -> Text { "{earlier}/{path}" }
 
 // Stores the laptop's file at `wanted`, or beside it if that's taken, and returns where it is. If

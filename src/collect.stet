@@ -1,0 +1,110 @@
+// Stores a copy of every file on a laptop. This changes nothing on the laptop.
+import io
+import ./contents { Digest }
+import ./laptop { Laptop }
+import ./names { Name }
+import ./records { Record }
+import ./store
+
+// Something that the teacher should look at.
+pub type Notice =
+  | diverged(first: Text, second: Text)
+  | personal_files(student: Name)
+  | unclaimed_files(laptop: Name)
+
+pub data Collection {
+  copies: Map<Text, Text> = Map(),  // for each of the laptop's files, where its copy is
+  lessons: List<Text> = [],         // intact lessons, which can stay on it and aren't in `copies`
+  notices: List<Notice> = [],
+}
+
+type Verdict = add | supersede | keep_both
+
+// Decides what to do with an assignment that was written or changed on a laptop, from the version
+// that the laptop was given and the one that's stored now.
+fn verdict(given: Digest?, stored: Digest?) -> Verdict {
+  // A stored version only gives way to one that was made from it.
+  claim (result is :supersede) == (stored is not none and stored == given)
+  claim (result is :keep_both) == (stored is not none and stored != given)
+
+  if stored is none { :add } else if stored == given { :supersede } else { :keep_both }
+}
+
+// When this returns, every copy is durable. If a file can't be stored, it goes on to rescue the
+// others, and then fails.
+pub fn collect(classroom: io.Folder, source: Laptop, record: Record) -> Collection {
+  var collection = Collection {}, first_problem: Problem? = none
+  for entry in source.entries() {
+    if entry.stat.kind is not :file { continue }
+    collection.add(classroom, source, record, entry.name) catch e {
+      if first_problem is none { first_problem = Problem { path: entry.name, why: "{e}" } }
+    }
+  }
+
+  store.make_durable(classroom, collection.copies.values())
+  if first_problem is some(problem) { fail problem }
+  collection
+}
+
+pub data Problem { path: Text, why: Text }
+
+pub Problem is Shown {
+  fn text(self) -> Text { "couldn't store {@path}: {@why}" }
+}
+
+fn Collection.add(edit self, classroom: io.Folder, source: Laptop, record: Record, path: Str) {
+  if path.starts_with("{laptop.lessons}/")
+      and contents.is_same(source.disk, path, classroom, path) {
+    @lessons.push(path)
+  } else {
+    stored_at = @store_file(classroom, source, record, path)
+    @copies[path] = stored_at
+  }
+}
+
+// Returns where the file's copy is.
+fn Collection.store_file(
+  edit self,
+  classroom: io.Folder,
+  source: Laptop,
+  record: Record,
+  path: Str,
+) -> Text {
+  origin = record.loaded.get(path)
+  if origin is some(loaded) {
+    if contents.is_same(source.disk, path, classroom, loaded.source) { return loaded.source }
+
+    // Nobody changed it on the laptop, but the stored one has since been changed or withdrawn.
+    if contents.digest(source.disk, path) == loaded.digest {
+      return store.keep(classroom, source, path, store.earlier_path(loaded.source))
+    }
+  }
+
+  student = record.owner() else {
+    _ = @notices.push_unique(:unclaimed_files(source.name))
+    return store.keep(classroom, source, path, "{store.unclaimed_folder(source.name)}/{path}")
+  }
+
+  assignment = path.strip_prefix("{laptop.work}/") else {
+    _ = @notices.push_unique(:personal_files(student))
+    return store.keep(classroom, source, path, "{store.personal_folder(student)}/{path}")
+  }
+
+  home = origin?.source else "{store.student_folder(student)}/{assignment}"
+  match verdict(origin?.digest, stored_digest(classroom, home)) {
+    :add => store.keep(classroom, source, path, home)
+    :supersede => {
+      store.supersede(classroom, source, path, home)
+      home
+    }
+    :keep_both => {
+      place = store.keep(classroom, source, path, home)
+      if place != home { @notices.push(:diverged(home, place)) }
+      place
+    }
+  }
+}
+
+fn stored_digest(classroom: io.Folder, path: Str) -> Digest? {
+  if classroom.stat(path)?.kind == :file { contents.digest(classroom, path) } else { none }
+}

@@ -1,0 +1,92 @@
+import codec
+import sha256
+import system { FakeDisk }
+
+with Fs, Disk, FileInfo, FileControl = FakeDisk.new()
+
+fn origin(source: Str, text: Str) -> records.Origin {
+  records.Origin { source, digest: codec.hex(sha256.sha256(text)) }
+}
+
+// Ann was given her essay and a lesson.
+fn anns_record() -> Record {
+  loaded = Map<Text, records.Origin>.of_pairs([
+    ("work/essay", origin("students/ann/essay", "draft")),
+    ("lessons/math/1", origin("lessons/math/1", "sums")),
+  ])
+  Record { stage: :in_use, student: "ann", loaded }
+}
+
+fn collect_l1(record: Record) -> Collection {
+  source = Laptop { name: "L1", disk: io.Folder.open_or_create("L1") }
+  collect(io.Folder.open_or_create("room"), source, record)
+}
+
+// Returns a line for each file in the classroom.
+fn room() -> List<Text> {
+  folder = io.Folder.open_to_read("room")
+  files = folder.walk(enter: _ => true).filter(entry => entry.stat.kind is :file)
+  files.map(entry => "{entry.name}: {folder.read_text(entry.name)}")
+}
+
+test "work that was changed on the laptop becomes the stored version" {
+  Fs.write_file("room/students/ann/essay", "draft")
+  Fs.write_file("L1/work/essay", "final")
+  Fs.write_file("L1/work/new/poem", "roses")
+  for _ in 0..2 {
+    expect collect_l1(anns_record()).notices.is_empty()
+    expect room() == [
+      "earlier/students/ann/essay: draft",
+      "students/ann/essay: final",
+      "students/ann/new/poem: roses",
+    ]
+  }
+}
+
+test "versions that have diverged are both kept" {
+  Fs.write_file("room/students/ann/essay", "marked")
+  Fs.write_file("L1/work/essay", "final")
+  record = each(anns_record(), Record { stage: :in_use, student: "ann" })
+  for _ in 0..2 {
+    expect collect_l1(record).notices == [:diverged("students/ann/essay", "students/ann/essay (2)")]
+    expect room() == ["students/ann/essay: marked", "students/ann/essay (2): final"]
+  }
+}
+
+test "a file that the student didn't touch doesn't undo the teacher's change" {
+  Fs.write_file("room/students/ann/essay", "marked")
+  Fs.write_file("L1/work/essay", "draft")
+  Fs.write_file("L1/lessons/math/1", "sums")  // The teacher has withdrawn this.
+  collection = collect_l1(anns_record())
+  expect collection.notices.is_empty() and collection.lessons.is_empty()
+  expect room() == [
+    "earlier/lessons/math/1: sums",
+    "earlier/students/ann/essay: draft",
+    "students/ann/essay: marked",
+  ]
+}
+
+test "an edited lesson and a stray file are personal, and an intact lesson isn't copied" {
+  Fs.write_file("room/lessons/math/1", "sums")
+  Fs.write_file("room/lessons/math/2", "more")
+  Fs.write_file("L1/lessons/math/1", "psst")
+  Fs.write_file("L1/lessons/math/2", "more")
+  Fs.write_file("L1/.letter", "dear")
+  collection = collect_l1(anns_record())
+  expect collection.lessons == ["lessons/math/2"] and collection.notices == [:personal_files("ann")]
+  expect room()[2..] == ["personal/ann/.letter: dear", "personal/ann/lessons/math/1: psst"]
+}
+
+test "files on a laptop that nobody was given don't go to its last student" {
+  Fs.write_file("L1/work/essay", "whose?")
+  expect collect_l1(Record { ..anns_record(), stage: :idle }).notices == [:unclaimed_files("L1")]
+  expect room() == ["unclaimed/L1/work/essay: whose?"]
+}
+
+test "a file that can't be stored doesn't stop the others from being rescued" {
+  Fs.write_file("L1/work/a", "far too long")
+  Fs.write_file("L1/work/b", "b")
+  Fs.free_bytes = 4
+  expect collect_l1(anns_record()) fails Problem { path: "work/a", .. }
+  expect room() == ["students/ann/b: b"]
+}
