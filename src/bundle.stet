@@ -1,0 +1,88 @@
+// Works out which of the classroom's files a student's laptop should hold.
+import cores
+import io
+import ./contents { Digest }
+import ./laptop
+import ./names { Name }
+import ./records { Origin }
+import ./roster { Student }
+import ./store
+
+// A file in a course's or a student's folder. `name` is its path below that folder.
+data Listed { name: Text, size: Int, digest: Digest }
+
+// A file to put at `path` on a laptop.
+pub data Item { path: Text, size: Int, origin: Origin }
+
+// The approved lessons of the courses that the class takes.
+pub type Library { courses: Map<Name, List<Listed>> }
+
+pub type Bundle { pub readonly student: Student, pub readonly items: List<Item> }
+  claim every item in @items { may_have(@student, item.origin.source) }
+
+// A student may have the files in their own folder, and the lessons of their own courses.
+pub spec fn may_have(student: Student, source: Str) -> Bool {
+  source.starts_with("students/{student.name}/")
+    or any course in student.courses { source.starts_with("lessons/{course}/") }
+}
+
+pub fn Library.read(classroom: io.Folder, students: [Student]) -> Library {
+  var courses = Map<Name, List<Listed>>()
+  for student in students {
+    for course in student.courses {
+      if not courses.has(course) {
+        courses[course] = list_files(classroom, "{laptop.lessons}/{course}")
+      }
+    }
+  }
+
+  Library { courses }
+}
+
+pub fn Library.lessons_for(self, student: Student) -> List<Item> {
+  claim every item in result { may_have(student, item.origin.source) }
+
+  var items = List<Item>()
+  for course in student.courses {
+    files = @courses.get(course) else panic("the library was read for this student's class")
+    for file in files {
+      path = "{laptop.lessons}/{course}/{file.name}"
+      items.push(file.item(path, path))
+    }
+  }
+
+  items
+}
+
+// Call this after the student's work has been collected. A new student has no folder yet.
+pub fn Bundle.read(classroom: io.Folder, library: Library, student: Student) -> Bundle {
+  claim if succeeds { result.student == student }
+
+  var items = library.lessons_for(student)
+  folder = store.student_folder(student.name)
+  if classroom.exists(folder) {
+    for file in list_files(classroom, folder) {
+      items.push(file.item("{laptop.work}/{file.name}", "{folder}/{file.name}"))
+    }
+  }
+
+  Bundle { student, items }
+}
+
+pub fn Bundle.origins(self) -> Map<Text, Origin> {
+  Map.of(@items, item => (item.path, item.origin))
+}
+
+fn Listed.item(self, path: Str, source: Str) -> Item {
+  Item { path, size: @size, origin: Origin { source, digest: @digest } }
+}
+
+// Fails at a link, which could lead to another student's files.
+fn list_files(classroom: io.Folder, folder: Str) -> List<Listed> {
+  files = classroom.walk(folder, enter: _ => true).filter(entry => entry.stat.kind is not :folder)
+  cores.map(files, file => Listed {
+    name: file.name,
+    size: file.stat.size,
+    digest: contents.digest(classroom, "{folder}/{file.name}"),
+  })
+}
