@@ -22,6 +22,14 @@ pub fn erase_file(disk: io.Folder, path: Str, classroom: io.Folder, stored_at: S
   disk.remove(path, durable: false)
 }
 
+pub fn erase_ready_marks(disk: io.Folder) {
+  for entry in disk.list() {
+    if laptop.is_ready_mark(entry) { erase_blank(disk, entry.name) }
+  }
+
+  disk.sync()
+}
+
 // Removes the empty folders, and whatever else has no contents to store, such as a link. Then it
 // makes all removals durable, so that nothing can come back under the next student's name.
 pub fn tidy(disk: io.Folder) {

@@ -12,6 +12,18 @@ pub const work = "work"
 // A lesson has the same path here as in the classroom: lessons/COURSE/FILE.
 pub const lessons = "lessons"
 
+const ready_prefix = "READY for "
+
+// An empty file, so that it has nothing in it to collect or to check.
+pub fn ready_mark(student: Name) -> Text { "{ready_prefix}{student}.txt" }
+
+pub fn is_ready_mark(entry: io.Entry) -> Bool {
+  entry.name.starts_with(ready_prefix)
+    and not entry.name.has('/')
+    and entry.stat.kind is :file
+    and entry.stat.size == 0
+}
+
 pub fn add_tag(laptop: io.Folder) { laptop.make_folders(tag) }
 
 pub data Laptop { name: Name, disk: io.Folder }

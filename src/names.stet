@@ -3,18 +3,21 @@
 // Each of these names becomes part of a file's name, on a laptop whose disk may be FAT.
 pub type Name = Text where is_name(it), "isn't a usable name"
 
+// The longest name that common file systems allow, in bytes.
+const max_file_name = 255
+
+// This leaves room for the words around a name in a laptop's ready mark.
+const max_name = 240
+
 const forbidden = ascii_set("/\\:*?\"<>|")
 
 fn is_name(text: Str) -> Bool {
-  not text.is_empty()
+  1 <= text.size <= max_name
     and text == text.trim()
     and not text.starts_with(".")
     and text.find_in(forbidden) is none
     and text.char_list().all(letter => not letter.is_unsafe_to_print())
 }
-
-// The longest name that common file systems allow, in bytes.
-const max_file_name = 255
 
 // Returns the `number`th name to try for a file: essay.txt, essay (2).txt, essay (3).txt and so on.
 pub fn numbered(name: Str, number: Int) -> Text {

@@ -17,7 +17,7 @@ pub data Origin { source: Text, digest: Digest }
 
 pub data Record {
   stage: Stage = :idle,
-  student: Name? = none,              // whoever was last given the laptop
+  student: Name? = none,              // whoever it was last loaded for
   loaded: Map<Text, Origin> = Map(),  // what was last put on it, by its path there
 }
 

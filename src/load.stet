@@ -1,0 +1,83 @@
+// Puts a student's files on a cleared laptop, and marks it ready once it has passed an inspection.
+import io
+import ./bundle { Bundle }
+import ./contents
+import ./erase
+import ./laptop { Laptop }
+import ./names
+import ./records { Record }
+import ./store
+
+// The inspection found the laptop to be other than it should be.
+pub type Finding = unexpected(Text) | absent(Text)
+
+pub Finding is Shown {
+  fn text(self) -> Text {
+    match self {
+      :unexpected(path) => "{path} shouldn't be on it"
+      :absent(path) => "{path} isn't on it"
+    }
+  }
+}
+
+// `held` is the lessons that are on the laptop already. Returns how many bytes it copied.
+pub fn load(classroom: io.Folder, target: Laptop, files: Bundle, held: Set<Text>) -> Int {
+  loaded = files.origins()
+  for lesson in held {
+    if not loaded.has(lesson) { erase.erase_file(target.disk, lesson, classroom, lesson) }
+  }
+
+  erase.tidy(target.disk)
+
+  // The laptop stays idle until it has passed, so that a torn copy isn't taken for new work.
+  records.save(classroom, target.name, Record { stage: :idle, student: files.student.name, loaded })
+  for folder in folders_of(files) { target.disk.make_folders(folder, durable: false) }
+
+  var copied = 0
+  for item in files.items {
+    if held.has(item.path) { continue }
+    contents.copy_new(classroom, item.origin.source, target.disk, item.path)
+    copied += item.size
+  }
+
+  target.disk.sync_tree()
+  copied
+}
+
+// Gives the laptop to the bundle's student, if it holds exactly that bundle.
+pub fn hand_over(classroom: io.Folder, target: Laptop, files: Bundle) {
+  inspect(classroom, target.disk, files)
+  record = Record { stage: :in_use, student: files.student.name, loaded: files.origins() }
+  records.save(classroom, target.name, record)
+  mark_ready(target.disk, files.student.name)
+}
+
+fn mark_ready(disk: io.Folder, student: names.Name) {
+  disk.create_new(laptop.ready_mark(student), none).close()
+  disk.sync()
+}
+
+// This trusts nothing that came before it, and reads every file back.
+fn inspect(classroom: io.Folder, disk: io.Folder, files: Bundle) {
+  entries = disk.walk(enter: _ => true)
+  folders = folders_of(files)
+  origins = files.origins()
+  for entry in entries {
+    if entry.stat.kind is :folder and folders.has(entry.name) { continue }
+    origin = origins.get(entry.name) else fail Finding.unexpected(entry.name)
+    if not contents.is_same(disk, entry.name, classroom, origin.source) {
+      fail store.Mismatch { path: entry.name }
+    }
+  }
+
+  found = Set.of(entries.map(entry => entry.name))
+  for item in files.items {
+    if not found.has(item.path) { fail Finding.absent(item.path) }
+  }
+}
+
+fn folders_of(files: Bundle) -> Set<Text> {
+  var folders = Set<Text>.of([laptop.tag, laptop.work])
+  for item in files.items { folders.extend(names.folders_above(item.path)) }
+  folders
+}
