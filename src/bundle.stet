@@ -39,14 +39,25 @@ pub fn Library.read(classroom: io.Folder, students: [Student]) -> Library {
   Library { courses }
 }
 
-pub fn Library.lessons_for(self, student: Student) -> List<Item> {
+// Returns, for each course, how many of its bytes a laptop with these lessons lacks.
+pub fn Library.missing_bytes(self, held: Set<Text>) -> Map<Name, Int> {
+  var missing = Map<Name, Int>()
+  for course, files in @courses {
+    missing[course] =
+      files.sum(file => if held.has(lesson_path(course, file)) { 0 } else { file.size })
+  }
+
+  missing
+}
+
+fn Library.lessons_for(self, student: Student) -> List<Item> {
   claim every item in result { may_have(student, item.origin.source) }
 
   var items = List<Item>()
   for course in student.courses {
     files = @courses.get(course) else panic("the library was read for this student's class")
     for file in files {
-      path = "{laptop.lessons}/{course}/{file.name}"
+      path = lesson_path(course, file)
       items.push(file.item(path, path))
     }
   }
@@ -72,6 +83,8 @@ pub fn Bundle.read(classroom: io.Folder, library: Library, student: Student) -> 
 pub fn Bundle.origins(self) -> Map<Text, Origin> {
   Map.of(@items, item => (item.path, item.origin))
 }
+
+fn lesson_path(course: Name, file: Listed) -> Text { "{laptop.lessons}/{course}/{file.name}" }
 
 fn Listed.item(self, path: Str, source: Str) -> Item {
   Item { path, size: @size, origin: Origin { source, digest: @digest } }

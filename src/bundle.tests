@@ -44,3 +44,10 @@ test "a link to someone else's work isn't followed" {
   file_details.make_symlink("../anna/poem", "students/ann/poem")
   expect bundle_for(Student { name: "ann", courses: [] }) fails io.Error { reason: :link, .. }
 }
+
+test "counts what a laptop lacks of each course" {
+  students = [Student { name: "ann", courses: ["math", "art"] }]
+  library = Library.read(io.Folder.open_to_read("."), students)
+  missing = library.missing_bytes(Set<Text>.of(["lessons/math/week 1/sums"]))
+  expect missing.get("math") == 0 and missing.get("art") == "lessons/art/color".size
+}
