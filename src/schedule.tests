@@ -1,0 +1,84 @@
+const start = MonotonicTime.distant_past()
+
+fn student(name: Name) -> Student { Student { name, courses: ["math"] } }
+
+fn docked(name: Name, user: Name? = none) -> Slot {
+  Slot.new(name, Record { stage: :in_use, student: user }, true)
+}
+
+fn lacking(bytes: Int) -> Outcome {
+  :cleared(Stock { missing: Map<Name, Int>.of_pairs([("math", bytes)]) })
+}
+
+// Takes the next turn, and describes it.
+fn Schedule.turn(edit self, after: Duration = 0s) -> Text {
+  match @next(start + after) {
+    :work(Job { laptop, task: :clear, .. }) => "clear {laptop}"
+    :work(Job { laptop, task: :load(student, _), .. }) => "load {laptop} for {student.name}"
+    :wait(time) => if time == forever { "wait" } else { "wait {time}" }
+    :finished => "finished"
+  }
+}
+
+test "the matching waits until it knows what's on every laptop" {
+  var schedule = Schedule.new([student("ann")], [docked("L1"), docked("L2")], 0)
+  expect schedule.turn() == "clear L1"
+  expect schedule.turn() == "clear L2"
+  schedule.finish(0, lacking(9), start)
+  expect schedule.turn() == "wait"
+  schedule.finish(1, lacking(1), start)
+  expect schedule.turn() == "load L2 for ann"
+  schedule.finish(1, :loaded(1), start)
+  expect schedule.turn() == "finished"
+}
+
+test "a failed load is retried from the clearing, and then the student gets a spare" {
+  var schedule = Schedule.new([student("ann")], [docked("L1"), docked("L2")], 1)
+  for at in 0..2 {
+    _ = schedule.turn()
+    schedule.finish(Size(at), lacking(at), start)
+  }
+
+  expect schedule.turn() == "load L1 for ann"
+  schedule.finish(0, :failed("loose cable"), start)
+  expect schedule.turn() == "wait 1s"
+  expect schedule.turn(1s) == "clear L1"
+  schedule.finish(0, lacking(0), start + 1s)
+  expect schedule.turn(1s) == "load L1 for ann"
+  schedule.finish(0, :failed("loose cable"), start + 1s)
+  expect schedule.turn(1s) == "load L2 for ann"
+}
+
+test "a failing laptop holds up only the student whose work is on it" {
+  slots: List<Slot> = [docked("L1", "ann"), docked("L2"), docked("L3")]
+  var schedule = Schedule.new([student("ann"), student("bob")], slots, 1)
+  for at, outcome in [Outcome.failed("loose cable"), lacking(0), lacking(1)] {
+    _ = schedule.turn()
+    schedule.finish(at, outcome, start)
+  }
+
+  expect schedule.turn() == "load L2 for bob"
+  expect schedule.turn() == "wait 1s"
+  expect schedule.turn(1s) == "clear L1"
+  schedule.finish(0, :failed("loose cable"), start + 1s)
+  expect schedule.turn(1s) == "load L3 for ann"
+  expect schedule.slots[0].uncollected == "ann"
+}
+
+test "one student's two laptops aren't collected at the same time" {
+  var schedule = Schedule.new([], [docked("L1", "ann"), docked("L2", "ann")], 0)
+  expect schedule.turn() == "clear L1"
+  expect schedule.turn() == "wait"
+  schedule.finish(0, lacking(0), start)
+  expect schedule.turn() == "clear L2"
+}
+
+test "the roster's order decides who gets the last laptop, unless a folder can't be read" {
+  var schedule = Schedule.new([student("bob"), student("ann")], [docked("L1", "ann")], 0)
+  _ = schedule.turn()
+  schedule.finish(0, lacking(0), start)
+  expect schedule.turn() == "load L1 for bob"
+  schedule.finish(0, :unreadable_folder("denied"), start)
+  expect schedule.turn() == "load L1 for ann"
+  expect schedule.slots[0].failures == 0
+}
