@@ -1,0 +1,73 @@
+// The list that the teacher takes to class.
+import unicode
+import ./collect { Notice }
+import ./names { Name }
+import ./schedule { Schedule, Slot }
+import ./store
+
+pub fn text(outcome: Schedule) -> Text {
+  students = outcome.students.sorted_by(student => unicode.name_key(student.name))
+  ready = outcome.slots.filter(slot => slot.phase is :ready)
+  copied = ready.sum(slot => slot.copied)
+  summary = "{ready.size} of {students.size.with_noun("student", "students")} ready"
+
+  [
+    "{summary}, with {copied.with_commas()} bytes copied to their laptops\n",
+    section("Hand out", students.map(student => student_row(outcome, student.name))),
+    section("Work still uncollected", outcome.slots.filter_map(uncollected_row)),
+    section("Do not hand out", outcome.slots.filter_map(unready_row)),
+    section("To look at", outcome.notices.map(notice_row).sorted()),
+  ].join("")
+}
+
+// Whether everyone has a laptop, all work is in, and no laptop was left half done.
+pub fn is_all_well(outcome: Schedule) -> Bool {
+  outcome.students.all(student => laptop_of(outcome, student.name) is not none)
+    and outcome.slots.all(slot => slot.uncollected is none and slot.phase is :ready | :free | :away)
+}
+
+// Students choose the file names in some cells, and the table makes those safe to print.
+fn section(title: Str, rows: [List<Text>]) -> Text {
+  lines = if rows.is_empty() { "(none)\n" } else { unicode.format_table(rows, []) }
+  "\n{title}\n{lines.lines().map(line => "  {line}\n").join("")}"
+}
+
+fn laptop_of(outcome: Schedule, student: Name) -> Name? {
+  outcome.slots.first_where(slot => slot.phase is :ready and slot.student?.name == student)?.name
+}
+
+fn student_row(outcome: Schedule, student: Name) -> List<Text> {
+  laptop = laptop_of(outcome, student) else {
+    why = outcome.unreadable.get(student) else return [student, "-", "no laptop is ready"]
+    return [student, "-", "their folder can't be read: {why}"]
+  }
+
+  holders = outcome.slots.filter(slot => slot.uncollected == student).map(slot => Text(slot.name))
+  if holders.is_empty() { return [student, laptop] }
+  [student, laptop, "without the work that's still on {holders.join(", ")}"]
+}
+
+fn uncollected_row(slot: Slot) -> List<Text>? { [try slot.uncollected, "on {slot.name}"] }
+
+fn unready_row(slot: Slot) -> List<Text>? {
+  why: Text = match slot.phase {
+    :ready => return none
+    :away => "not in the dock"
+    :free => "spare, and cleared"
+    :to_clear | :clearing | :to_load | :loading => "stopped before it was done"
+    :given_up => {
+      problem = slot.last_problem else panic("a laptop is only given up on after a failure")
+      "failed {slot.failures.with_noun("time", "times")}: {problem}"
+    }
+  }
+
+  [slot.name, why]
+}
+
+fn notice_row(notice: Notice) -> List<Text> {
+  match notice {
+    :diverged(first, second) => ["two versions:", "{first} and {second}"]
+    :personal_files(student) => ["personal files:", store.personal_folder(student)]
+    :unclaimed_files(laptop) => ["owner unknown:", store.unclaimed_folder(laptop)]
+  }
+}
