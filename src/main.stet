@@ -2,13 +2,20 @@
 import cli
 import io
 import system
+import ./bundle
+import ./handout
 import ./laptop
 import ./names { Name }
 import ./records { Record }
+import ./roster
+import ./turnaround
+
+const handout_file = "handout.txt"
 
 // Turns a cart of offline laptops around between classes.
 type Command =
-  | enroll(laptops: Laptops, Enroll)  // add docked laptops to the cart
+  | enroll(laptops: Laptops, Enroll)    // add docked laptops to the cart
+  | prepare(roster: cli.File, Prepare)  // collect the work, and load the laptops for a class
 
 type Laptops = List<Name> where it.size > 0
 
@@ -18,19 +25,30 @@ data Enroll {
   student: Name?,       // whose work is on the laptop now
 }
 
+type Connections = Int where it >= 1
+
+data Prepare {
+  classroom: cli.File,           // the folder with the lessons and the students' work
+  dock: cli.File,                // the folder where the laptops are mounted
+  connections: Connections = 4,  // how many laptops to work on at once
+  retries: Size = 2,             // how many more tries a laptop gets after it fails
+}
+
 Command is cli.Cli
+Prepare is cli.Cli { classroom as "--classroom DIR", dock as "--dock DIR" }
 
 Enroll is cli.Cli {
   classroom as "--classroom DIR", dock as "--dock DIR", student as "--student NAME"
 }
 
-type Refusal = nested_folders | already_running
+type Refusal = nested_folders | already_running | no_laptops
 
 Refusal is Shown {
   fn text(self) -> Text {
     match self {
       :nested_folders => "the classroom and the dock can't be inside one another"
       :already_running => "another run is using this classroom"
+      :no_laptops => "no laptop is enrolled in this classroom"
     }
   }
 }
@@ -66,12 +84,48 @@ fn enroll(classroom: io.Folder, dock: io.Folder, laptops: [Name], student: Name?
   0
 }
 
+fn prepare(classroom: io.Folder, dock: io.Folder, roster_file: Path, options: Prepare) -> u8 {
+  students = roster.parse(io.read_text(roster_file))
+  laptops = records.load_all(classroom)
+  if laptops.is_empty() { fail Refusal.no_laptops }
+  library = bundle.Library.read(classroom, students)
+
+  // If this run is killed, the last class's list mustn't pass for this one's.
+  classroom.save(handout_file, "The laptops are being prepared, or the run was cut short.\n")
+  limits = turnaround.Limits { connections: options.connections, retries: options.retries }
+  outcome = turnaround.run(classroom, dock, library, students, laptops, limits)
+
+  if not publish(classroom, handout.text(outcome)) { return 3 }
+  if handout.is_all_well(outcome) { 0 } else { 1 }
+}
+
+// Saves the handout and prints it, each even if the other fails. Returns whether both worked.
+fn publish(classroom: io.Folder, text: Str) -> Bool {
+  var is_published = true
+  classroom.save(handout_file, text) catch e {
+    Log.line("cart: the handout wasn't saved: {e}")
+    is_published = false
+  }
+
+  io.write_stdout(text) catch e {
+    Log.line("cart: the handout wasn't printed: {e}")
+    is_published = false
+  }
+
+  is_published
+}
+
 fn run(command: Command) -> u8 {
   match command {
     :enroll(laptops, options) => with_folders(
       options.classroom.path(),
       options.dock.path(),
       (classroom, dock) => enroll(classroom, dock, laptops, options.student),
+    )
+    :prepare(roster_file, options) => with_folders(
+      options.classroom.path(),
+      options.dock.path(),
+      (classroom, dock) => prepare(classroom, dock, roster_file.path(), options),
     )
   }
 }

@@ -1,11 +1,46 @@
 // These tests run the real main on a simulated machine.
-import server/scenarios { CommandResult, read_file, run_command }
+import server/scenarios { CommandResult, main_host, read_file, run_command, write_file }
 
 const folders = "--classroom room --dock dock"
 
+// Three blank laptops are docked, and none is enrolled.
 fn with_machine(scene: fn()) {
-  files: [(Str, [u8])] = [("room/lessons/math/1.txt", "sums"), ("dock/L1/old.txt", "left behind")]
-  scenarios.run(main, autostart: false, files: files, scene)
+  files: [(Str, [u8])] = [
+    ("room/lessons/math/1", "sums"),
+    ("room/lessons/art/1", "color wheel"),
+    ("am.csv", "student,courses\nann,math\nbob,art\n"),
+    ("pm.csv", "student,courses\ncy,art\ndee,math\n"),
+  ]
+  scenarios.run(main, autostart: false, files: files, () => {
+    main_host().edit_disk(disk => {
+      for name in ["dock", "dock/L1", "dock/L2", "dock/L3"] { disk.folders[name] = true }
+    })
+
+    scene()
+  })
+}
+
+// The morning class has just ended. Ann has written an essay on L1, and Bob a poem on L2.
+fn after_class(scene: fn()) {
+  with_machine(() => {
+    write_file("dock/L1/lessons/math/1", "sums")
+    expect run_command("enroll L1 L2 {folders}").exit_code == 0
+    expect run_prepare("am.csv").stdout.contains("  ann  L1\n  bob  L2\n")
+    write_file("dock/L1/work/essay", "by ann")
+    write_file("dock/L2/work/poem", "by bob")
+    scene()
+  })
+}
+
+fn run_prepare(arguments: Str) -> CommandResult { run_command("prepare {arguments} {folders}") }
+
+// Returns a line for each file below the folder.
+fn files_in(folder: Str) -> List<Text> {
+  main_host().edit_disk(disk => {
+    disk.files
+      .filter_map((path, bytes) => "{try path.strip_prefix("{folder}/")}: {bytes.utf8_lossy()}")
+      .sorted()
+  })
 }
 
 fn refusal(message: Str) -> CommandResult {
@@ -14,6 +49,7 @@ fn refusal(message: Str) -> CommandResult {
 
 test "enrolling a laptop twice doesn't forget whose work is on it" with scenarios {
   with_machine(() => {
+    write_file("dock/L1/old.txt", "left behind")
     expect run_command("enroll L1 --student ann {folders}").stdout == "L1 is enrolled\n"
     expect run_command("enroll L1 --student bob {folders}").stdout
       == "L1 was already enrolled, and its record is unchanged\n"
@@ -24,9 +60,9 @@ test "enrolling a laptop twice doesn't forget whose work is on it" with scenario
 
 test "only a docked laptop can be enrolled" with scenarios {
   with_machine(() => {
-    expect run_command("enroll L2 {folders}") == refusal(`"dock/L2": no such file or folder`)
+    expect run_command("enroll L4 {folders}") == refusal(`"dock/L4": no such file or folder`)
     expect run_command("enroll .. {folders}").exit_code == 2
-    expect read_file("room/laptops/L2.json") is none
+    expect read_file("room/laptops/L4.json") is none
   })
 }
 
@@ -34,5 +70,71 @@ test "the classroom can't be on a laptop" with scenarios {
   with_machine(() => {
     expect run_command("enroll L1 --classroom dock/L1 --dock dock")
       == refusal("the classroom and the dock can't be inside one another")
+  })
+}
+
+test "the next class gets the laptops that hold their courses" with scenarios {
+  after_class(() => {
+    write_file("room/students/cy/sketch", "by cy")
+    write_file("dock/L2/letter", "dear mom")
+    write_file("dock/L3/photo", "not one of the cart's")
+    ran = run_prepare("pm.csv")
+    expect ran.exit_code == 0 and read_file("room/handout.txt") == ran.stdout
+    expect ran.stdout == """
+      2 of 2 students ready, with 5 bytes copied to their laptops
+
+      Hand out
+        cy   L2
+        dee  L1
+
+      Work still uncollected
+        (none)
+
+      Do not hand out
+        (none)
+
+      To look at
+        personal files:  personal/bob
+
+      """
+    expect files_in("dock") == [
+      "L1/READY for dee.txt: ",
+      "L1/lessons/math/1: sums",
+      "L2/READY for cy.txt: ",
+      "L2/lessons/art/1: color wheel",
+      "L2/work/sketch: by cy",
+      "L3/photo: not one of the cart's",
+    ]
+    expect files_in("room/students")
+      == ["ann/essay: by ann", "bob/poem: by bob", "cy/sketch: by cy"]
+    expect files_in("room/personal") == ["bob/letter: dear mom"]
+  })
+}
+
+test "a student who stays on takes their latest work to another laptop" with scenarios {
+  after_class(() => {
+    write_file("swap.csv", "student,courses\nann,art\n")
+    expect run_prepare("swap.csv --connections {each(1, 2)}").exit_code == 0
+    expect files_in("dock/L2")
+      == ["READY for ann.txt: ", "lessons/art/1: color wheel", "work/essay: by ann"]
+    expect files_in("dock/L1") == ["lessons/math/1: sums"]
+  })
+}
+
+test "an empty cart is refused" with scenarios {
+  with_machine(
+    () => expect run_prepare("am.csv") == refusal("no laptop is enrolled in this classroom")
+  )
+}
+
+test "a mistake in the roster or a record stops the run before any laptop is touched"
+    with scenarios {
+  after_class(() => {
+    before = files_in("dock")
+    write_file("typo.csv", "student,courses\ncy,maths\n")
+    expect run_prepare("typo.csv") == refusal(`"room/lessons/maths": no such file or folder`)
+    write_file("room/laptops/L2.json", "\{")
+    expect run_prepare("pm.csv").stderr.contains("room/laptops/L2.json is damaged")
+    expect files_in("dock") == before
   })
 }

@@ -50,6 +50,15 @@ pub fn load(classroom: io.Folder, laptop: Str) -> Record {
   }
 }
 
+// Returns every enrolled laptop, sorted by name.
+pub fn load_all(classroom: io.Folder) -> List<(Name, Record)> {
+  if not classroom.exists(folder) { return [] }
+
+  // This skips the hidden files that an interrupted save leaves.
+  laptops = classroom.list_names(folder).filter_map(file => Name.of(try file.strip_suffix(".json")))
+  laptops.map(laptop => (laptop, load(classroom, laptop)))
+}
+
 pub fn save(classroom: io.Folder, laptop: Str, record: Record) {
   classroom.make_folders(folder)
   classroom.save(path_of(laptop), json.encode(record))

@@ -1,0 +1,122 @@
+// Carries out the schedule, with one task for each of the dock's connections.
+import cores
+import io
+import printf
+import tasks
+import ./bundle { Bundle, Library }
+import ./collect
+import ./erase
+import ./laptop
+import ./load
+import ./names { Name }
+import ./records { Record }
+import ./roster { Student }
+import ./schedule { Job, Outcome, Schedule, Slot, Stock }
+
+pub data Limits { connections: Int, retries: Size }
+
+data Site { classroom: read io.Folder, dock: read io.Folder, library: read Library }
+
+shared port Board = Schedule { next, note_collected, finish, snapshot }
+
+const changed = tasks.Notify.new()
+
+// Returns the schedule as it ended. A laptop's failures are in there, and don't fail this call.
+pub fn run(
+  classroom: io.Folder,
+  dock: io.Folder,
+  library: Library,
+  students: [Student],
+  laptops: [(Name, Record)],
+  limits: Limits,
+) -> Schedule {
+  site = Site { classroom, dock, library }
+  docked = tasks.map(laptops, ((name, _)) => is_docked(dock, name))
+  var slots = List<Slot>()
+  for at, (name, record) in laptops { slots.push(Slot.new(name, record, docked[at])) }
+
+  with Board = Schedule.new(copy students, slots, limits.retries) {
+    tasks.each_index(min(limits.connections, laptops.size), _ => serve_connection(site))
+    Board.snapshot()
+  }
+}
+
+// A laptop that gives errors counts as docked, so that it gets its retries and its error is shown.
+fn is_docked(dock: io.Folder, name: Name) -> Bool {
+  cores.without_blocking(() => dock.exists("{name}/{laptop.tag}")) catch _ { true }
+}
+
+fn serve_connection(site: Site) {
+  while not tasks.is_canceled() {
+    match Board.next(Clock.monotonic()) {
+      :finished => return
+      :wait(time) => _ = changed.wait(time)
+      :work(job) => {
+        Board.finish(job.at, attempt(site, job), Clock.monotonic())
+        changed.wake_all()
+      }
+    }
+  }
+}
+
+fn attempt(site: Site, job: Job) -> Outcome {
+  match job.task {
+    :clear => clear_laptop(site, job)
+    :load(student, held) => load_laptop(site, job.laptop, student, held)
+  } catch e {
+    why = "{e}"
+    io.print_error("{job.laptop}: {printf.replace_control_chars(why)}")
+    :failed(why)
+  }
+}
+
+fn clear_laptop(site: Site, job: Job) -> Outcome {
+  record = records.load(site.classroom, job.laptop)
+  collection = cores.without_blocking(() => {
+    source = laptop.open(site.dock, job.laptop)
+
+    // A disk that has turned read-only can still be collected. The erasing reports this failure.
+    erase.erase_ready_marks(source.disk) catch _ {}
+    collect.collect(site.classroom, source, record)
+  })
+
+  if record.stage is :in_use {
+    records.save(site.classroom, job.laptop, Record { ..record, stage: :collected })
+  }
+
+  Board.note_collected(job.at, collection.notices)
+
+  cores.without_blocking(() => {
+    source = laptop.open(site.dock, job.laptop)
+    erase.erase_ready_marks(source.disk)
+    for path, stored_at in collection.copies {
+      erase.erase_file(source.disk, path, site.classroom, stored_at)
+    }
+
+    erase.tidy(source.disk)
+  })
+
+  if record.stage is not :idle {
+    records.save(site.classroom, job.laptop, Record { ..record, stage: :idle })
+  }
+
+  io.print_error("{job.laptop}: collected and cleared")
+  lessons = Set.of(collection.lessons)
+  :cleared(Stock { missing: site.library.missing_bytes(lessons), lessons })
+}
+
+fn load_laptop(site: Site, name: Name, student: Student, held: Set<Text>) -> Outcome {
+  files = Bundle.read(site.classroom, site.library, student) catch e {
+    return :unreadable_folder("{e}")
+  }
+
+  copied = cores.without_blocking(() => {
+    target = laptop.open(site.dock, name)
+    bytes = load.load(site.classroom, target, files, held)
+    load.hand_over(site.classroom, target, files)
+    bytes
+  })
+
+  io.print_error("{name}: ready for {student.name}")
+  :loaded(copied)
+}
