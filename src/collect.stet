@@ -34,7 +34,7 @@ fn verdict(given: Digest?, stored: Digest?) -> Verdict {
 // others, and then fails.
 pub fn collect(classroom: io.Folder, source: Laptop, record: Record) -> Collection {
   var collection = Collection {}, first_problem: Problem? = none
-  for entry in source.entries() {
+  for entry in laptop.entries(source.disk) {
     if entry.stat.kind is not :file or laptop.is_ready_mark(entry) { continue }
     collection.add(classroom, source, record, entry.name) catch e {
       if first_problem is none { first_problem = Problem { path: entry.name, why: "{e}" } }

@@ -2,8 +2,12 @@
 import codec
 import io
 import sha256
+import ./watchdog { note_progress }
 
 const piece_size = 1 << 18
+
+// A long copy is synced as it goes. One sync at its end could take minutes, and look like a hang.
+const max_unsynced = 8 << 20
 
 // The SHA-256 of a file, in hex. Digests only tell which side changed a file. Whether a file may be
 // erased is always decided by `is_same`.
@@ -20,6 +24,7 @@ pub fn is_same(folder: io.Folder, path: Str, other: io.Folder, other_path: Str) 
     }
   }
 
+  note_progress()
   if other.stat(other_path)?.kind != :file { return false }
   file = folder.open(path)
   other_file = other.open(other_path)
@@ -38,6 +43,7 @@ pub fn is_same(folder: io.Folder, path: Str, other: io.Folder, other_path: Str) 
     count = min(piece_size, size - at)
     if read_piece(file, at, count) != read_piece(other_file, at, count) { return false }
     at += count
+    note_progress()
   }
 
   true
@@ -45,7 +51,11 @@ pub fn is_same(folder: io.Folder, path: Str, other: io.Folder, other_path: Str) 
 
 pub fn digest(folder: io.Folder, path: Str) -> Digest {
   var hash = sha256.Sha256.new()
-  folder.open(path).read_with(piece => hash.add(piece))
+  folder.open(path).read_with(piece => {
+    hash.add(piece)
+    note_progress()
+  })
+
   codec.hex(hash.digest())
 }
 
@@ -54,9 +64,21 @@ pub fn digest(folder: io.Folder, path: Str) -> Digest {
 pub fn copy_new(from: io.Folder, path: Str, to: io.Folder, new_path: Str) {
   source = from.open(path)
   target = to.create_new(new_path, none)
-  source.read_with(piece => target.add(piece))
+  var unsynced = 0
+  source.read_with(piece => {
+    target.add(piece)
+    unsynced += piece.size
+    if unsynced >= max_unsynced {
+      target.sync()
+      unsynced = 0
+    }
+
+    note_progress()
+  })
+
   target.sync()
   target.close()
+  note_progress()
 }
 
 fn read_piece(file: io.File, at: Int, count: Int) -> List<u8> {

@@ -3,6 +3,7 @@ import io
 import ./contents
 import ./laptop
 import ./store
+import ./watchdog
 
 // Erases the laptop's file at `path`, whose copy is at `stored_at` in the classroom. The two are
 // compared here, at the last moment, whatever was checked when the copy was made.
@@ -33,7 +34,8 @@ pub fn erase_ready_marks(disk: io.Folder) {
 // Removes the empty folders, and whatever else has no contents to store, such as a link. Then it
 // makes all removals durable, so that nothing can come back under the next student's name.
 pub fn tidy(disk: io.Folder) {
-  for entry in reverse disk.walk(enter: _ => true) {
+  for entry in reverse laptop.entries(disk) {
+    watchdog.note_progress()
     match entry.stat.kind {
       :file => {}
       :folder => if entry.name != laptop.tag {

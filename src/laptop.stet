@@ -1,6 +1,7 @@
 // The layout of a laptop's disk, which is mounted at DOCK/NAME.
 import io
 import ./names { Name }
+import ./watchdog
 
 // An empty folder that tells one of the cart's laptops from a memory stick, or from a mount point
 // with nothing mounted on it.
@@ -36,4 +37,9 @@ pub fn open(dock: io.Folder, name: Name) -> Laptop {
 }
 
 // Returns everything on the disk, sorted by path. Links are listed, and not followed.
-pub fn Laptop.entries(self) -> List<io.Entry> { @disk.walk(enter: _ => true) }
+pub fn entries(disk: io.Folder) -> List<io.Entry> {
+  disk.walk(enter: _ => {
+    watchdog.note_progress()
+    true
+  })
+}

@@ -7,6 +7,7 @@ import ./laptop { Laptop }
 import ./names
 import ./records { Record }
 import ./store
+import ./watchdog
 
 // The inspection found the laptop to be other than it should be.
 pub type Finding = unexpected(Text) | absent(Text)
@@ -31,7 +32,10 @@ pub fn load(classroom: io.Folder, target: Laptop, files: Bundle, held: Set<Text>
 
   // The laptop stays idle until it has passed, so that a torn copy isn't taken for new work.
   records.save(classroom, target.name, Record { stage: :idle, student: files.student.name, loaded })
-  for folder in folders_of(files) { target.disk.make_folders(folder, durable: false) }
+  for folder in folders_of(files) {
+    target.disk.make_folders(folder, durable: false)
+    watchdog.note_progress()
+  }
 
   var copied = 0
   for item in files.items {
@@ -59,7 +63,7 @@ fn mark_ready(disk: io.Folder, student: names.Name) {
 
 // This trusts nothing that came before it, and reads every file back.
 fn inspect(classroom: io.Folder, disk: io.Folder, files: Bundle) {
-  entries = disk.walk(enter: _ => true)
+  entries = laptop.entries(disk)
   folders = folders_of(files)
   origins = files.origins()
   for entry in entries {

@@ -26,12 +26,14 @@ data Enroll {
 }
 
 type Connections = Int where it >= 1
+type Patience = Duration where it > 0s, "has to be more than 0s"
 
 data Prepare {
   classroom: cli.File,           // the folder with the lessons and the students' work
   dock: cli.File,                // the folder where the laptops are mounted
   connections: Connections = 4,  // how many laptops to work on at once
   retries: Size = 2,             // how many more tries a laptop gets after it fails
+  patience: Patience = 20s,      // how long a laptop may go without answering
 }
 
 Command is cli.Cli
@@ -92,7 +94,12 @@ fn prepare(classroom: io.Folder, dock: io.Folder, roster_file: Path, options: Pr
 
   // If this run is killed, the last class's list mustn't pass for this one's.
   classroom.save(handout_file, "The laptops are being prepared, or the run was cut short.\n")
-  limits = turnaround.Limits { connections: options.connections, retries: options.retries }
+  limits = turnaround.Limits {
+    connections: options.connections,
+    retries: options.retries,
+    patience: options.patience,
+  }
+
   outcome = turnaround.run(classroom, dock, library, students, laptops, limits)
 
   if not publish(classroom, handout.text(outcome)) { return 3 }

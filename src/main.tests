@@ -1,5 +1,7 @@
 // These tests run the real main on a simulated machine.
-import server/scenarios { CommandResult, main_host, read_file, run_command, write_file }
+import server/scenarios {
+  CommandResult, main_host, read_file, run_command, set_disk_fault, start_command, wait, write_file,
+}
 
 const folders = "--classroom room --dock dock"
 
@@ -136,5 +138,50 @@ test "a mistake in the roster or a record stops the run before any laptop is tou
     write_file("room/laptops/L2.json", "\{")
     expect run_prepare("pm.csv").stderr.contains("room/laptops/L2.json is damaged")
     expect files_in("dock") == before
+  })
+}
+
+test "a hung laptop gets its retries, and doesn't hold up the others" with scenarios {
+  after_class(() => {
+    set_disk_fault(:stalled("dock/L1"))
+    process = start_command("prepare pm.csv --patience 10s --retries 2 {folders}")
+    wait(15s)
+    expect read_file("dock/L2/READY for cy.txt") is not none
+    expect process.wait_for_exit(25s) == 1
+
+    handout = read_file("room/handout.txt") else ""
+    expect handout.contains("uncollected\n  ann  on L1\n")
+    expect handout.contains("  L1  failed 3 times: it didn't answer for 10s\n")
+    expect read_file("dock/L1/work/essay") == "by ann"
+  })
+}
+
+test "a laptop that recovers is used" with scenarios {
+  after_class(() => {
+    set_disk_fault(:stalled("dock/L1"))
+    process = start_command("prepare pm.csv --patience 10s {folders}")
+    wait(15s)
+    set_disk_fault(:ok)
+    expect process.wait_for_exit(1m) == 0
+    expect read_file("room/students/ann/essay") == "by ann"
+    expect read_file("dock/L1/READY for dee.txt") is not none
+  })
+}
+
+test "as many laptops are worked on at once as there are connections, and no more" with scenarios {
+  (connections, rounds) = each((1, 3), (2, 2), (3, 1), (9, 1))
+  with_machine(() => {
+    expect run_command("enroll L1 L2 L3 {folders}").exit_code == 0
+
+    // Each laptop hangs as its file is stored, and so takes up its connection for just 30 s.
+    for name in ["L1", "L2", "L3"] { write_file("dock/{name}/file", name) }
+    write_file("room/incoming/L1", "")
+    set_disk_fault(:stalled("room/incoming"))
+    began = Clock.monotonic()
+    process = start_command(
+      "prepare am.csv --connections {connections} --patience 30s --retries 0 {folders}"
+    )
+    expect process.wait_for_exit(5m) == 1
+    expect (Clock.monotonic() - began).seconds() / 30 == rounds
   })
 }

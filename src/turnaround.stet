@@ -12,13 +12,20 @@ import ./names { Name }
 import ./records { Record }
 import ./roster { Student }
 import ./schedule { Job, Outcome, Schedule, Slot, Stock }
+import ./watchdog
 
-pub data Limits { connections: Int, retries: Size }
+pub data Limits { connections: Int, retries: Size, patience: Duration }
 
-data Site { classroom: read io.Folder, dock: read io.Folder, library: read Library }
+data Site {
+  classroom: read io.Folder,
+  dock: read io.Folder,
+  library: read Library,
+  patience: Duration,
+}
 
 shared port Board = Schedule { next, note_collected, finish, snapshot }
 
+const probe_time = 2s
 const changed = tasks.Notify.new()
 
 // Returns the schedule as it ended. A laptop's failures are in there, and don't fail this call.
@@ -30,20 +37,25 @@ pub fn run(
   laptops: [(Name, Record)],
   limits: Limits,
 ) -> Schedule {
-  site = Site { classroom, dock, library }
+  site = Site { classroom, dock, library, patience: limits.patience }
   docked = tasks.map(laptops, ((name, _)) => is_docked(dock, name))
   var slots = List<Slot>()
   for at, (name, record) in laptops { slots.push(Slot.new(name, record, docked[at])) }
 
   with Board = Schedule.new(copy students, slots, limits.retries) {
-    tasks.each_index(min(limits.connections, laptops.size), _ => serve_connection(site))
+    tasks.each_index(min(limits.connections, laptops.size), _ => {
+      with watchdog.Pulse = watchdog.Beats {} { serve_connection(site) }
+    })
+
     Board.snapshot()
   }
 }
 
-// A laptop that gives errors counts as docked, so that it gets its retries and its error is shown.
+// A laptop that hangs or gives errors counts as docked, so that it gets its retries.
 fn is_docked(dock: io.Folder, name: Name) -> Bool {
-  cores.without_blocking(() => dock.exists("{name}/{laptop.tag}")) catch _ { true }
+  tasks.limit_waits(probe_time, () => {
+    cores.without_blocking(() => dock.exists("{name}/{laptop.tag}")) catch _ { true }
+  })
 }
 
 fn serve_connection(site: Site) {
@@ -72,7 +84,7 @@ fn attempt(site: Site, job: Job) -> Outcome {
 
 fn clear_laptop(site: Site, job: Job) -> Outcome {
   record = records.load(site.classroom, job.laptop)
-  collection = cores.without_blocking(() => {
+  collection = watchdog.watch(site.patience, () => {
     source = laptop.open(site.dock, job.laptop)
 
     // A disk that has turned read-only can still be collected. The erasing reports this failure.
@@ -86,7 +98,7 @@ fn clear_laptop(site: Site, job: Job) -> Outcome {
 
   Board.note_collected(job.at, collection.notices)
 
-  cores.without_blocking(() => {
+  watchdog.watch(site.patience, () => {
     source = laptop.open(site.dock, job.laptop)
     erase.erase_ready_marks(source.disk)
     for path, stored_at in collection.copies {
@@ -110,7 +122,7 @@ fn load_laptop(site: Site, name: Name, student: Student, held: Set<Text>) -> Out
     return :unreadable_folder("{e}")
   }
 
-  copied = cores.without_blocking(() => {
+  copied = watchdog.watch(site.patience, () => {
     target = laptop.open(site.dock, name)
     bytes = load.load(site.classroom, target, files, held)
     load.hand_over(site.classroom, target, files)
