@@ -1,6 +1,7 @@
 // The command line. README.md describes the commands and their exit codes.
 import cli
 import io
+import sockets
 import system
 import ./bundle
 import ./handout
@@ -100,7 +101,10 @@ fn prepare(classroom: io.Folder, dock: io.Folder, roster_file: Path, options: Pr
     patience: options.patience,
   }
 
-  outcome = turnaround.run(classroom, dock, library, students, laptops, limits)
+  // The teacher still needs the list if the break ends first, so Ctrl-C only stops the work.
+  (outcome, _) = sockets.until_signal([:int, :term, :hup], 10s, () => {
+    turnaround.run(classroom, dock, library, students, laptops, limits)
+  })
 
   if not publish(classroom, handout.text(outcome)) { return 3 }
   if handout.is_all_well(outcome) { 0 } else { 1 }

@@ -185,3 +185,28 @@ test "as many laptops are worked on at once as there are connections, and no mor
     expect (Clock.monotonic() - began).seconds() / 30 == rounds
   })
 }
+
+test "Ctrl-C still gives the teacher a list" with scenarios {
+  after_class(() => {
+    set_disk_fault(:stalled("dock/L1"))
+    process = start_command("prepare pm.csv {folders}")
+    wait(30s)
+    process.signal(:int)
+    expect process.wait_for_exit(1s) == 1
+    expect process.stdout().contains("  cy   L2\n  dee  -   no laptop is ready\n")
+    expect process.stdout().contains("uncollected\n  ann  on L1\n")
+    expect process.stdout().contains("  L1  stopped before it was done\n")
+    expect process.stderr()
+      == "L2: collected and cleared\nL1: failed: it didn't answer for 20s\nL2: ready\n"
+  })
+}
+
+test "a second run is kept out while one is going" with scenarios {
+  after_class(() => {
+    set_disk_fault(:stalled("dock/L1"))
+    _ = start_command("prepare pm.csv {folders}")
+    wait(1s)
+    expect run_command("{each("prepare am.csv", "enroll L3")} {folders}")
+      == refusal("another run is using this classroom")
+  })
+}

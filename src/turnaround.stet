@@ -64,7 +64,12 @@ fn serve_connection(site: Site) {
       :finished => return
       :wait(time) => _ = changed.wait(time)
       :work(job) => {
-        Board.finish(job.at, attempt(site, job), Clock.monotonic())
+        outcome = attempt(site, job)
+
+        // Being stopped isn't the fault of the laptop, or of the student's folder.
+        if tasks.is_canceled() and outcome is :failed(_) | :unreadable_folder(_) { return }
+        announce(job, outcome)
+        Board.finish(job.at, outcome, Clock.monotonic())
         changed.wake_all()
       }
     }
@@ -76,10 +81,19 @@ fn attempt(site: Site, job: Job) -> Outcome {
     :clear => clear_laptop(site, job)
     :load(student, held) => load_laptop(site, job.laptop, student, held)
   } catch e {
-    why = "{e}"
-    io.print_error("{job.laptop}: {printf.replace_control_chars(why)}")
-    :failed(why)
+    :failed("{e}")
   }
+}
+
+fn announce(job: Job, outcome: Outcome) {
+  news: Text = match outcome {
+    :cleared(_) => "collected and cleared"
+    :loaded(_) => "ready"
+    :unreadable_folder(why) => "not loaded: {why}"
+    :failed(why) => "failed: {why}"
+  }
+
+  io.print_error("{job.laptop}: {printf.replace_control_chars(news)}")
 }
 
 fn clear_laptop(site: Site, job: Job) -> Outcome {
@@ -112,7 +126,6 @@ fn clear_laptop(site: Site, job: Job) -> Outcome {
     records.save(site.classroom, job.laptop, Record { ..record, stage: :idle })
   }
 
-  io.print_error("{job.laptop}: collected and cleared")
   lessons = Set.of(collection.lessons)
   :cleared(Stock { missing: site.library.missing_bytes(lessons), lessons })
 }
@@ -129,6 +142,5 @@ fn load_laptop(site: Site, name: Name, student: Student, held: Set<Text>) -> Out
     bytes
   })
 
-  io.print_error("{name}: ready for {student.name}")
   :loaded(copied)
 }
