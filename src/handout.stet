@@ -23,7 +23,9 @@ pub fn text(outcome: Schedule) -> Text {
 // Whether everyone has a laptop, all work is in, and no laptop was left half done.
 pub fn is_all_well(outcome: Schedule) -> Bool {
   outcome.students.all(student => laptop_of(outcome, student.name) is not none)
-    and outcome.slots.all(slot => slot.uncollected is none and slot.phase is :ready | :free | :away)
+    and outcome.slots.all(
+      slot => slot.uncollected is none and slot.phase is :ready | :free | :put_away | :away
+    )
 }
 
 // Students choose the file names in some cells, and the table makes those safe to print.
@@ -53,7 +55,7 @@ fn unready_row(slot: Slot) -> List<Text>? {
   why: Text = match slot.phase {
     :ready => return none
     :away => "not in the dock"
-    :free => "spare, and cleared"
+    :free | :put_away => "spare, and cleared"
     :to_clear | :clearing | :to_load | :loading => "stopped before it was done"
     :given_up => {
       problem = slot.last_problem else panic("a laptop is only given up on after a failure")

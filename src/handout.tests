@@ -27,8 +27,8 @@ fn outcome_of(students: [Name], take slots: List<Slot>, notices: [Notice]) -> Sc
 test "a bad day" {
   slots: List<Slot> = [
     used_by("cy", "L1", true),
-    used_by("dee", "L2", true),
-    used_by("Bob", "L3", false),
+    used_by("Bob", "L2", true),
+    used_by("dee", "L3", false),
   ]
   notices: List<Notice> = [:diverged("a\u{1b}[2J", "b\nann  L9"), :personal_files("cy")]
   outcome = outcome_of(["Bob", "ann"], slots, notices)
@@ -38,11 +38,11 @@ test "a bad day" {
 
     Hand out
       ann  -   no laptop is ready
-      Bob  L1  without the work that's still on L3
+      Bob  L1  without the work that's still on L2
 
     Work still uncollected
-      dee  on L2
-      Bob  on L3
+      Bob  on L2
+      dee  on L3
 
     Do not hand out
       L2  failed 1 time: the disk is full

@@ -35,6 +35,7 @@ data Prepare {
   connections: Connections = 4,  // how many laptops to work on at once
   retries: Size = 2,             // how many more tries a laptop gets after it fails
   patience: Patience = 20s,      // how long a laptop may go without answering
+  wait: Duration = 0s,           // how long to keep watching for laptops to be plugged in
 }
 
 Command is cli.Cli
@@ -99,6 +100,7 @@ fn prepare(classroom: io.Folder, dock: io.Folder, roster_file: Path, options: Pr
     connections: options.connections,
     retries: options.retries,
     patience: options.patience,
+    wait: options.wait,
   }
 
   // The teacher still needs the list if the break ends first, so Ctrl-C only stops the work.

@@ -210,3 +210,49 @@ test "a second run is kept out while one is going" with scenarios {
       == refusal("another run is using this classroom")
   })
 }
+
+fn move_folder(from: Path, to: Path) {
+  expect main_host()
+    .run_function(
+      () => {
+        io.rename(from, to)
+        true
+      } catch _ {
+        false
+      }
+    )
+}
+
+test "laptops can take turns in a dock with one connection" with scenarios {
+  after_class(() => {
+    move_folder("dock/L2", "L2")
+    process = start_command("prepare pm.csv --connections 1 --wait 10m {folders}")
+    wait(5s)
+
+    // Cy is first on the roster, but L2 is known to hold her course.
+    expect process.stderr() == "L1: collected and cleared\nL1: ready\n"
+    move_folder("dock/L1", "L1")
+    move_folder("L2", "dock/L2")
+    expect process.wait_for_exit(5s) == 0
+    expect process.stdout().starts_with("2 of 2 students ready, with 0 bytes copied")
+    expect process.stdout().contains("  cy   L2\n  dee  L1\n")
+  })
+}
+
+test "work on a laptop that never comes is listed, and is merged when it turns up" with scenarios {
+  after_class(() => {
+    // L1 leaves only an empty mount point.
+    move_folder("dock/L1", "L1")
+    main_host().edit_disk(disk => disk.folders["dock/L1"] = true)
+    write_file("ann.csv", "student,courses\nann,art\n")
+    ran = run_prepare("ann.csv --wait 5s")
+    expect ran.exit_code == 1 and ran.stderr.contains("L2: spare for now")
+    expect ran.stdout.contains("  ann  L2  without the work that's still on L1\n")
+    expect ran.stdout.contains("uncollected\n  ann  on L1\n")
+
+    write_file("dock/L2/work/essay", "started over")
+    move_folder("L1", "dock/L1")
+    expect run_prepare("pm.csv").stdout.contains("students/ann/essay and students/ann/essay (2)\n")
+    expect files_in("room/students/ann") == ["essay (2): started over", "essay: by ann"]
+  })
+}

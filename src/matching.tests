@@ -16,6 +16,14 @@ test "students keep their laptops only if that copies no more" {
   expect assign(students, [lacking(4, 5, "bob"), lacking(5, 5, "ann")]) == [0, 1]
 }
 
+test "a docked laptop is used first, by the student who loses least" {
+  scale = each(1, 1_000_000_000_000)
+  students = [taking("ann", ["math"]), taking("bob", ["art"])]
+  elsewhere = Candidate { ..lacking(0, 9 * scale), is_docked: false }
+  expect assign(students, [elsewhere, elsewhere, lacking(8 * scale, 9 * scale)])[1] == 2
+  expect assign(students[..1], [elsewhere, lacking(9 * scale, 0)]) == [1]
+}
+
 test "an empty class needs no laptops" { expect assign([], []).is_empty() }
 
 type Few<T> = List<T> where it.size <= 5

@@ -9,16 +9,17 @@ import ./roster { Student }
 // A laptop goes down this list. After any failure it goes back to `to_clear`, since we no longer
 // know what's on it.
 pub type Phase =
-  | away  // It isn't in the dock.
+  | away  // It hasn't been in the dock.
   | to_clear
   | clearing
-  | free  // It holds nothing but lessons, and has no student.
+  | free      // It holds nothing but lessons, and has no student.
+  | put_away  // It was unplugged while it was free.
   | to_load
   | loading
   | ready
   | given_up
 
-// What a cleared laptop still holds.
+// What a cleared laptop still holds. Until then, `missing` is a guess from what it was last given.
 pub data Stock { lessons: Set<Text> = Set(), missing: Map<Name, Int> = Map() }
 
 pub data Slot {
@@ -34,9 +35,15 @@ pub data Slot {
   copied: Int = 0,
 }
 
-pub fn Slot.new(name: Name, record: Record, is_docked: Bool) -> Slot {
+pub fn Slot.new(name: Name, record: Record, is_docked: Bool, take guess: Stock = Stock {}) -> Slot {
   phase: Phase = if is_docked { :to_clear } else { :away }
-  Slot { name, last_student: record.student, uncollected: record.uncollected(), phase }
+  Slot {
+    name,
+    last_student: record.student,
+    uncollected: record.uncollected(),
+    phase,
+    stock: guess,
+  }
 }
 
 pub data Job { at: Size, laptop: Name, task: Task }
@@ -53,6 +60,7 @@ pub type Schedule {
   pub readonly students: List<Student>,
   pub readonly slots: List<Slot>,
   pub readonly retries: Size,
+  is_open: Bool,  // whether more laptops may be plugged in
   pub readonly notices: List<Notice> = [],
   pub readonly unreadable: Map<Name, Text> = Map(),  // students whose folders can't be loaded
   setbacks: Map<Name, Int> = Map(),  // how many laptops were given up on while loading each student
@@ -62,8 +70,9 @@ pub fn Schedule.new(
   take students: List<Student>,
   take slots: List<Slot>,
   retries: Size,
+  is_open: Bool = false,
 ) -> Schedule {
-  Schedule { students, slots, retries }
+  Schedule { students, slots, retries, is_open }
 }
 
 // Gives a connection its next job. Clearing goes first, as the matching needs to know what's free.
@@ -73,8 +82,7 @@ pub fn Schedule.next(edit self, now: MonotonicTime) -> Turn {
     return :work(Job { at, laptop: @slots[at].name, task: :clear })
   }
 
-  // A laptop that has already failed once isn't waited for.
-  if not @slots.any(slot => slot.is_being_cleared() and slot.failures == 0) { @match_students() }
+  if @can_match() { @match_students() }
 
   if @slots.find_where(slot => slot.phase is :to_load) is some(at) {
     edit slot = @slots[at]
@@ -83,7 +91,8 @@ pub fn Schedule.next(edit self, now: MonotonicTime) -> Turn {
     return :work(Job { at, laptop: slot.name, task: :load(student, slot.stock.lessons) })
   }
 
-  if not @slots.any(slot => slot.is_being_cleared() or slot.phase is :loading) { return :finished }
+  is_busy = @slots.any(slot => slot.is_being_cleared() or slot.phase is :loading)
+  if not is_busy and not @needs_more_laptops() { return :finished }
 
   retry_times = @slots.filter(slot => slot.phase is :to_clear and slot.retry_at > now)
   :wait(retry_times.map(slot => slot.retry_at - now).min() else forever)
@@ -125,9 +134,51 @@ pub fn Schedule.finish(edit self, at: Size, take outcome: Outcome, now: Monotoni
   }
 }
 
+// Records whether a laptop is in the dock. One that comes back is cleared again, in case it was
+// used.
+pub fn Schedule.note_docked(edit self, at: Size, is_docked: Bool) {
+  edit slot = @slots[at]
+  if is_docked and slot.is_outside() { slot.phase = :to_clear }
+  if not is_docked and slot.phase is :free { slot.phase = :put_away }
+}
+
+// Stops waiting for laptops that aren't in the dock.
+pub fn Schedule.close(edit self) { @is_open = false }
+
+// Returns the laptops that may be plugged in or unplugged, since no connection has them.
+pub fn Schedule.idle_laptops(self) -> List<(Size, Name)> {
+  var idle = List<(Size, Name)>()
+  for at, slot in @slots {
+    if slot.is_outside() or slot.phase is :free { idle.push((at, slot.name)) }
+  }
+
+  idle
+}
+
+// Returns the docked laptops that nobody can be given for now.
+pub fn Schedule.spares(self) -> List<Name> {
+  if not @can_match() or not @waiting_students().is_empty() { return [] }
+  @slots.filter(slot => slot.phase is :free).map(slot => slot.name)
+}
+
 pub fn Schedule.snapshot(self) -> Schedule { self }
 
 fn Slot.is_being_cleared(self) -> Bool { @phase is :to_clear | :clearing }
+
+fn Slot.is_outside(self) -> Bool { @phase is :away | :put_away }
+
+fn Schedule.is_expected(self, slot: Slot) -> Bool { @is_open and slot.is_outside() }
+
+fn Schedule.needs_more_laptops(self) -> Bool {
+  is_anyone_left = @students.any(student => @needs_laptop(student.name))
+  @slots.any(slot => @is_expected(slot) and (is_anyone_left or slot.uncollected is not none))
+}
+
+// The matching waits to see each docked laptop, unless that one has already failed.
+fn Schedule.can_match(self) -> Bool {
+  @slots.any(slot => slot.phase is :free)
+    and not @slots.any(slot => slot.is_being_cleared() and slot.failures == 0)
+}
 
 // Two laptops of one student take turns, so that the second sees what the first has stored.
 fn Schedule.can_clear(self, slot: Slot, now: MonotonicTime) -> Bool {
@@ -138,23 +189,24 @@ fn Schedule.can_clear(self, slot: Slot, now: MonotonicTime) -> Bool {
   })
 }
 
+// Laptops that are still to come take part, so that a docked one isn't given to a student who has a
+// better one coming. But only the docked ones are handed out.
 fn Schedule.match_students(edit self) {
-  var free = List<Size>()
+  var usable = List<Size>()
   for at, slot in @slots {
-    if slot.phase is :free { free.push(at) }
+    if slot.phase is :free or @is_expected(slot) { usable.push(at) }
   }
 
   var students = @waiting_students()
-  students.truncate(free.size)
-  if students.is_empty() { return }
-
-  candidates = free.map(at => matching.Candidate {
+  students.truncate(usable.size)
+  candidates = usable.map(at => matching.Candidate {
     missing: @slots[at].stock.missing,
     last_student: @slots[at].last_student,
+    is_docked: @slots[at].phase is :free,
   })
 
   for index, choice in matching.assign(students, candidates) {
-    @seat(students[index], free[choice])
+    if candidates[choice].is_docked { @seat(students[index], usable[choice]) }
   }
 }
 
@@ -167,19 +219,24 @@ fn Schedule.seat(edit self, student: Student, at: Size) {
 
 // Returns the students who could be given a laptop now, with those who come first if there are too
 // few. A folder that no laptop can take goes last, so that it can't use up the others' laptops.
+// Before those go the students who still have a laptop that never came to the dock.
 fn Schedule.waiting_students(self) -> List<Student> {
   @students
-    .filter(student => {
-      not @has_laptop(student.name)
-        and not @unreadable.has(student.name)
-        and not @is_work_coming(student.name)
-    })
-    .sorted_by(student => @setbacks.get(student.name) else 0)
+    .filter(student => @needs_laptop(student.name) and not @is_work_coming(student.name))
+    .sorted_by(student => (@setbacks.get(student.name) else 0, @has_laptop_away(student.name)))
+}
+
+fn Schedule.needs_laptop(self, name: Name) -> Bool {
+  not @has_laptop(name) and not @unreadable.has(name)
+}
+
+fn Schedule.has_laptop_away(self, name: Name) -> Bool {
+  @slots.any(slot => slot.uncollected == name and slot.phase is :away)
 }
 
 fn Schedule.has_laptop(self, name: Name) -> Bool { @slots.any(slot => slot.student?.name == name) }
 
 // A student isn't given an old copy of their folder while newer work may yet be collected.
 fn Schedule.is_work_coming(self, name: Name) -> Bool {
-  @slots.any(slot => slot.uncollected == name and slot.is_being_cleared())
+  @slots.any(slot => slot.uncollected == name and (slot.is_being_cleared() or @is_expected(slot)))
 }

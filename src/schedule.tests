@@ -82,3 +82,50 @@ test "the roster's order decides who gets the last laptop, unless a folder can't
   expect schedule.turn() == "load L1 for ann"
   expect schedule.slots[0].failures == 0
 }
+
+fn outside(name: Name, user: Name? = none) -> Slot {
+  guess = Stock { missing: Map<Name, Int>.of_pairs([("math", 0)]) }
+  Slot.new(name, Record { stage: :in_use, student: user }, false, guess)
+}
+
+test "a student waits for their work while it may still be plugged in" {
+  var schedule =
+    Schedule.new([student("ann")], [docked("L1"), outside("L2", "ann")], 0, is_open: true)
+  _ = schedule.turn()
+  schedule.finish(0, lacking(0), start)
+  expect schedule.turn() == "wait"
+  expect schedule.spares() == ["L1"]
+  schedule.close()
+  expect schedule.turn() == "load L1 for ann"
+}
+
+test "a spare that comes back is cleared again" {
+  var schedule =
+    Schedule.new([student("ann")], [docked("L1"), outside("L2", "ann")], 0, is_open: true)
+  _ = schedule.turn()
+  schedule.finish(0, lacking(0), start)
+  schedule.note_docked(0, false)
+  schedule.note_docked(1, true)
+  expect schedule.turn() == "clear L2"
+  schedule.finish(1, :failed("dead"), start)
+  expect schedule.turn() == "wait"
+  schedule.note_docked(0, true)
+  expect schedule.turn() == "clear L1"
+}
+
+test "a laptop that's neither needed nor holding work isn't waited for" {
+  var schedule = Schedule.new([student("ann")], [docked("L1"), outside("L2")], 0, is_open: true)
+  _ = schedule.turn()
+  schedule.finish(0, lacking(9), start)
+  expect schedule.turn() == "load L1 for ann"
+  schedule.finish(0, :loaded(9), start)
+  expect schedule.turn() == "finished"
+}
+
+test "a student who never returned a laptop goes after one who has none" {
+  var schedule =
+    Schedule.new([student("ann"), student("bob")], [docked("L1"), outside("L2", "ann")], 0)
+  _ = schedule.turn()
+  schedule.finish(0, lacking(0), start)
+  expect schedule.turn() == "load L1 for bob"
+}

@@ -14,7 +14,7 @@ import ./roster { Student }
 import ./schedule { Job, Outcome, Schedule, Slot, Stock }
 import ./watchdog
 
-pub data Limits { connections: Int, retries: Size, patience: Duration }
+pub data Limits { connections: Int, retries: Size, patience: Duration, wait: Duration }
 
 data Site {
   classroom: read io.Folder,
@@ -23,9 +23,19 @@ data Site {
   patience: Duration,
 }
 
-shared port Board = Schedule { next, note_collected, finish, snapshot }
+shared port Board = Schedule {
+  next,
+  note_collected,
+  finish,
+  note_docked,
+  close,
+  idle_laptops,
+  spares,
+  snapshot,
+}
 
 const probe_time = 2s
+const probe_interval = 1s
 const changed = tasks.Notify.new()
 
 // Returns the schedule as it ended. A laptop's failures are in there, and don't fail this call.
@@ -40,15 +50,49 @@ pub fn run(
   site = Site { classroom, dock, library, patience: limits.patience }
   docked = tasks.map(laptops, ((name, _)) => is_docked(dock, name))
   var slots = List<Slot>()
-  for at, (name, record) in laptops { slots.push(Slot.new(name, record, docked[at])) }
+  for at, (name, record) in laptops {
+    guess = Stock { missing: library.missing_bytes(Set.of(record.loaded.keys())) }
+    slots.push(Slot.new(name, record, docked[at], guess))
+  }
 
-  with Board = Schedule.new(copy students, slots, limits.retries) {
-    tasks.each_index(min(limits.connections, laptops.size), _ => {
-      with watchdog.Pulse = watchdog.Beats {} { serve_connection(site) }
-    })
+  with Board = Schedule.new(copy students, slots, limits.retries, is_open: limits.wait > 0s) {
+    tasks.cancel_when(
+      () => tasks.each_index(min(limits.connections, laptops.size), _ => {
+        with watchdog.Pulse = watchdog.Beats {} { serve_connection(site) }
+      }),
+      () => {
+        watch_dock(dock, limits.wait)
+        _ = tasks.sleep(forever)  // The connections finish what they have.
+      },
+    )
 
     Board.snapshot()
   }
+}
+
+// Tells the schedule as the teacher swaps laptops, and tells the teacher which are only in the way.
+fn watch_dock(dock: io.Folder, time: Duration) {
+  began = Clock.monotonic()
+  var announced = List<Name>()
+  while Clock.monotonic() - began < time and tasks.sleep(probe_interval) is :woke {
+    idle = Board.idle_laptops()
+    docked = tasks.map(idle, ((_, name)) => is_docked(dock, name))
+    if tasks.is_canceled() { return }
+    for index, (at, _) in idle { Board.note_docked(at, docked[index]) }
+    changed.wake_all()
+
+    spares = Board.spares()
+    for name in spares {
+      if not announced.has(name) {
+        io.print_error("{name}: spare for now, and can be unplugged")
+      }
+    }
+
+    announced = spares
+  }
+
+  Board.close()
+  changed.wake_all()
 }
 
 // A laptop that hangs or gives errors counts as docked, so that it gets its retries.
