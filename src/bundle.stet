@@ -72,8 +72,10 @@ pub fn Bundle.read(classroom: io.Folder, library: Library, student: Student) -> 
   var items = library.lessons_for(student)
   folder = store.student_folder(student.name)
   if classroom.exists(folder) {
-    for file in list_files(classroom, folder) {
-      items.push(file.item("{laptop.work}/{file.name}", "{folder}/{file.name}"))
+    files = list_files(classroom, folder)
+    paths = names.distinct_in_any_case(files.map(file => file.name))
+    for at, file in files {
+      items.push(file.item("{laptop.work}/{paths[at]}", "{folder}/{file.name}"))
     }
   }
 

@@ -212,15 +212,7 @@ test "a second run is kept out while one is going" with scenarios {
 }
 
 fn move_folder(from: Path, to: Path) {
-  expect main_host()
-    .run_function(
-      () => {
-        io.rename(from, to)
-        true
-      } catch _ {
-        false
-      }
-    )
+  main_host().run_function(() => io.rename(from, to) catch e { panic("{e}") })
 }
 
 test "laptops can take turns in a dock with one connection" with scenarios {
@@ -254,5 +246,17 @@ test "work on a laptop that never comes is listed, and is merged when it turns u
     move_folder("L1", "dock/L1")
     expect run_prepare("pm.csv").stdout.contains("students/ann/essay and students/ann/essay (2)\n")
     expect files_in("room/students/ann") == ["essay (2): started over", "essay: by ann"]
+  })
+}
+
+test "stored names that differ only in case each get their own edits back" with scenarios {
+  after_class(() => {
+    write_file("room/students/ann/Essay", "the first draft")
+    expect run_prepare("am.csv").exit_code == 0
+    expect files_in("dock/L1/work") == ["Essay: the first draft", "essay (2): by ann"]
+
+    write_file("dock/L1/work/essay (2)", "revised")
+    expect run_prepare("pm.csv").exit_code == 0
+    expect files_in("room/students/ann") == ["Essay: the first draft", "essay: revised"]
   })
 }

@@ -1,4 +1,5 @@
 // The names of students, courses and laptops, and of the files that belong to them.
+import unicode
 
 // Each of these names becomes part of a file's name, on a laptop whose disk may be FAT.
 pub type Name = Text where is_name(it), "isn't a usable name"
@@ -40,6 +41,35 @@ pub fn folders_above(path: Str) -> List<Text> {
   }
 
   folders
+}
+
+// Returns a version of each path, such that no two are the same on a disk that ignores case. A
+// stored folder ends up with such a pair when a student renames essay to Essay.
+pub fn distinct_in_any_case(paths: [Text]) -> List<Text> {
+  var claimed_by = Map<Text, Text>(), versions = List<Text>()
+  for path in paths {
+    var original = "", version = ""
+    for part in path.split('/') {
+      original.add("/{part}")
+      var number = 1
+      loop {
+        key = unicode.name_key("{version}/{numbered(part, number)}")
+        if claimed_by.get_or_insert(key, original) == original { break }
+        number += 1
+      }
+
+      version.add("/{numbered(part, number)}")
+    }
+
+    versions.push(version.trim_prefix("/"))
+  }
+
+  versions
+}
+
+test "names that differ only in case are numbered, and the rest are left alone" {
+  expect distinct_in_any_case(["A/x", "A/y", "E.txt", "a/x", "a/y", "e (2).txt", "e.txt", "É", "é"])
+    == ["A/x", "A/y", "E.txt", "a (2)/x", "a (2)/y", "e (2).txt", "e (3).txt", "É", "é (2)"]
 }
 
 expect folders_above("a/b/c") == ["a", "a/b"]
