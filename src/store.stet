@@ -43,11 +43,19 @@ pub fn keep(classroom: io.Folder, laptop: Laptop, path: Str, wanted: Str) -> Tex
   }
 }
 
-// Stores the laptop's file at `home`, and moves the version that was there to earlier/.
+// Stores the laptop's file at `home`, and moves the version that was there to earlier/. The new one
+// goes to earlier/ first and the two trade places, so that `home` is never without a version.
 pub fn supersede(classroom: io.Folder, laptop: Laptop, path: Str, home: Str) {
-  draft = write_draft(classroom, laptop, path)
-  move(classroom, home, find_place(classroom, earlier_path(home), _ => false))
-  move(classroom, draft, home)
+  archived = keep(classroom, laptop, path, earlier_path(home))
+
+  // The old version has no other copy, so a power cut mustn't take away the folder that it moves
+  // to.
+  make_durable(classroom, [archived])
+  if not classroom.swap(archived, home) {
+    // This disk can't swap two files in one step.
+    move(classroom, home, find_place(classroom, earlier_path(home), _ => false))
+    move(classroom, archived, home)
+  }
 }
 
 // Makes these files and their names survive a power cut, even those that an earlier run stored just

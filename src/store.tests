@@ -43,6 +43,14 @@ test "every superseded version is kept" {
   expect stored("earlier/ann/essay.txt") == "one" and stored("earlier/ann/essay (2).txt") == "two"
 }
 
+test "a disk that can't swap files keeps both versions too" {
+  Fs.supports_swaps = false
+  Fs.write_file("room/ann/essay.txt", "one")
+  room = io.Folder.open_to_edit("room")
+  supersede(room, laptop_with("L1", "two"), "essay.txt", "ann/essay.txt")
+  expect stored("ann/essay.txt") == "two" and stored("earlier/ann/essay (2).txt") == "one"
+}
+
 test "a full disk leaves the stored version where it was" {
   Fs.write_file("room/ann/essay.txt", "one")
   room = io.Folder.open_to_edit("room")
