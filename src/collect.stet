@@ -33,11 +33,26 @@ fn verdict(given: Digest?, stored: Digest?) -> Verdict {
 // When this returns, every copy is durable. If a file can't be stored, it goes on to rescue the
 // others, and then fails.
 pub fn collect(classroom: io.Folder, source: Laptop, record: Record) -> Collection {
+  files = laptop.entries(source.disk)
+    .filter(entry => entry.stat.kind is :file and not laptop.is_ready_mark(entry))
+    .map(entry => entry.name)
+
+  // After a failed sync, a file can read back correctly and yet not be on the disk. So the last one
+  // that an unfinished load reached doesn't stay, however it looks.
+  present = Set.of(files)
+  suspect = record.copying.last_where(path => present.has(path))
+
   var collection = Collection {}, first_problem: Problem? = none
-  for entry in laptop.entries(source.disk) {
-    if entry.stat.kind is not :file or laptop.is_ready_mark(entry) { continue }
-    collection.add(classroom, source, record, entry.name) catch e {
-      if first_problem is none { first_problem = Problem { path: entry.name, why: "{e}" } }
+  for path in files {
+    {
+      if suspect != path and is_intact_lesson(classroom, source, path) {
+        collection.lessons.push(path)
+      } else {
+        stored_at = collection.store_file(classroom, source, record, path)
+        collection.copies[path] = stored_at
+      }
+    } catch e {
+      if first_problem is none { first_problem = Problem { path, why: "{e}" } }
     }
   }
 
@@ -52,14 +67,8 @@ pub Problem is Shown {
   fn text(self) -> Text { "couldn't store {@path}: {@why}" }
 }
 
-fn Collection.add(edit self, classroom: io.Folder, source: Laptop, record: Record, path: Str) {
-  if path.starts_with("{laptop.lessons}/")
-      and contents.is_same(source.disk, path, classroom, path) {
-    @lessons.push(path)
-  } else {
-    stored_at = @store_file(classroom, source, record, path)
-    @copies[path] = stored_at
-  }
+fn is_intact_lesson(classroom: io.Folder, source: Laptop, path: Str) -> Bool {
+  path.starts_with("{laptop.lessons}/") and contents.is_same(source.disk, path, classroom, path)
 }
 
 // Returns where the file's copy is.

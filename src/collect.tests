@@ -77,6 +77,18 @@ test "an edited lesson and a stray file are personal, and an intact lesson isn't
   expect room()[2..] == ["personal/ann/.letter: dear", "personal/ann/lessons/math/1: psst"]
 }
 
+test "the lesson that a failed load was last copying has to be copied again" {
+  for folder in ["room", "L1"] {
+    Fs.write_file("{folder}/lessons/math/0", "counting")
+    Fs.write_file("{folder}/lessons/math/1", "sums")
+  }
+
+  copying: List<Text> = ["lessons/math/0", "lessons/math/1", "work/essay"]
+  collection = collect_l1(Record { ..anns_record(), stage: :idle, copying })
+  expect collection.lessons == ["lessons/math/0"] and collection.notices.is_empty()
+  expect collection.copies.get("lessons/math/1") == "lessons/math/1"
+}
+
 test "files on a laptop that nobody was given don't go to its last student" {
   Fs.write_file("L1/work/essay", "whose?")
   expect collect_l1(Record { ..anns_record(), stage: :idle }).notices == [:unclaimed_files("L1")]

@@ -31,21 +31,26 @@ pub fn load(classroom: io.Folder, target: Laptop, files: Bundle, held: Set<Text>
   erase.tidy(target.disk)
 
   // The laptop stays idle until it has passed, so that a torn copy isn't taken for new work.
-  records.save(classroom, target.name, Record { stage: :idle, student: files.student.name, loaded })
+  missing = files.items.filter(item => not held.has(item.path))
+  record = Record {
+    stage: :idle,
+    student: files.student.name,
+    loaded,
+    copying: missing.map(item => item.path),
+  }
+
+  records.save(classroom, target.name, record)
   for folder in folders_of(files) {
     target.disk.make_folders(folder, durable: false)
     watchdog.note_progress()
   }
 
-  var copied = 0
-  for item in files.items {
-    if held.has(item.path) { continue }
+  for item in missing {
     contents.copy_new(classroom, item.origin.source, target.disk, item.path)
-    copied += item.size
   }
 
   target.disk.sync_tree()
-  copied
+  missing.sum(item => item.size)
 }
 
 // Gives the laptop to the bundle's student, if it holds exactly that bundle.

@@ -260,3 +260,67 @@ test "stored names that differ only in case each get their own edits back" with 
     expect files_in("room/students/ann") == ["Essay: the first draft", "essay: revised"]
   })
 }
+
+// Ann's essay has diverged, Bob has revised his poem and left a letter, and the next class needs
+// lessons moved. Only the laptops have the latest work.
+fn before_a_busy_break(scene: fn()) {
+  after_class(() => {
+    expect run_prepare("am.csv").exit_code == 0
+    write_file("dock/L1/work/essay", "ann's ending")
+    write_file("room/students/ann/essay", "ann's marks")
+    write_file("dock/L2/work/poem", "bob's new verse")
+    write_file("dock/L2/letter", "bob's letter")
+    write_file("room/students/cy/sketch", "cy's sketch")
+    write_file("next.csv", "student,courses\nbob,math\ncy,math\n")
+
+    // The power may fail, but not before the students' computers have saved all this.
+    main_host().run_function(() => io.sync_tree(".") catch e { panic("{e}") })
+    scene()
+  })
+}
+
+// This goes by what each file says, and not by the program's records.
+fn expect_no_harm() {
+  everything = files_in("room").filter(file => not file.starts_with("incoming/")) + files_in("dock")
+  for text in ["ann's ending", "ann's marks", "by bob", "bob's new verse", "bob's letter"] {
+    expect everything.any(file => file.ends_with(": {text}"))
+  }
+
+  // The morning's marks are for laptops that haven't been touched yet.
+  for files in [files_in("dock/L1"), files_in("dock/L2")] {
+    if files.has("READY for cy.txt: ") {
+      expect files == ["READY for cy.txt: ", "lessons/math/1: sums", "work/sketch: cy's sketch"]
+    } else if files.has("READY for ann.txt: ") {
+      expect files == ["READY for ann.txt: ", "lessons/math/1: sums", "work/essay: ann's ending"]
+    } else if files.has("READY for bob.txt: ") and not files.has("letter: bob's letter") {
+      // If his own laptop was given up on, Bob gets another with the poem that was stored.
+      is_stored = files_in("room/students").has("bob/poem: bob's new verse")
+      poem = if is_stored { "bob's new verse" } else { "by bob" }
+      expect files == ["READY for bob.txt: ", "lessons/math/1: sums", "work/poem: {poem}"]
+    }
+  }
+}
+
+test "whatever fails, no work is lost or misplaced, and another run finishes the job"
+    with scenarios {
+  set_time_limit(300s)
+  before_a_busy_break(() => {
+    ran = simulate(() => run_prepare("next.csv"))
+    expect_no_harm()
+    if ran.stdout.contains("To look at") {
+      stored = files_in("room/students")
+      expect stored.has("ann/essay (2): ann's ending") or ran.stdout.contains("  ann  on L1\n")
+      expect stored.has("bob/poem: bob's new verse") or ran.stdout.contains("  bob  on L2\n")
+    }
+
+    expect run_prepare("next.csv").exit_code == 0
+    expect_no_harm()
+    expect files_in("room/personal") == ["bob/letter: bob's letter"]
+    expect files_in("room/students") == [
+      "ann/essay (2): ann's ending",
+      "ann/essay: ann's marks",
+      "bob/poem: bob's new verse",
+      "cy/sketch: cy's sketch",
+    ]
+  })
+}

@@ -19,6 +19,7 @@ pub data Record {
   stage: Stage = :idle,
   student: Name? = none,              // whoever it was last loaded for
   loaded: Map<Text, Origin> = Map(),  // what was last put on it, by its path there
+  copying: List<Text> = [],           // what a load that didn't finish was copying, in order
 }
 
 pub Record is Json { is_saved = true }

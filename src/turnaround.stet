@@ -166,9 +166,7 @@ fn clear_laptop(site: Site, job: Job) -> Outcome {
     erase.tidy(source.disk)
   })
 
-  if record.stage is not :idle {
-    records.save(site.classroom, job.laptop, Record { ..record, stage: :idle })
-  }
+  records.save(site.classroom, job.laptop, Record { ..record, stage: :idle, copying: [] })
 
   lessons = Set.of(collection.lessons)
   :cleared(Stock { missing: site.library.missing_bytes(lessons), lessons })
