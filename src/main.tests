@@ -324,3 +324,102 @@ test "whatever fails, no work is lost or misplaced, and another run finishes the
     ]
   })
 }
+
+table Pupil | course: Str {
+  ann       | "math"
+  bob       | "art"
+  cy        | "math"
+}
+
+table Assignment | path: Str {
+  essay          | "essay"
+  shouted        | "ESSAY"
+  inside         | "essay/part"
+}
+
+type Machine = Int where 1 <= it <= 3
+
+type Step =
+  | write(Machine, Assignment)
+  | hide_in_lesson(Machine)
+  | mark(Pupil, Assignment)
+  | revise_lesson
+  | mislay_or_find(Machine)
+  | hold_class(Pupil, Pupil)
+
+type Term = List<Step> where it.size <= 12
+
+fn user_of(machine: Machine) -> Pupil? {
+  Pupil.all.first_where(
+    pupil => read_file("dock/L{machine}/READY for {pupil.name}.txt") is not none
+  )
+}
+
+// Writes a file unless a file or a folder is in the way, and returns whether it did.
+fn try_to_write(path: Str, text: Str) -> Bool {
+  if not files_in(path).is_empty() or read_file(path.cut_last('/').0) is not none { return false }
+  write_file(path, text)
+  true
+}
+
+// Every text is written once and signed, so it can be followed wherever it goes.
+test "over a term, nothing that was handed in is lost or reaches another student" (steps: Term)
+    with scenarios {
+  set_time_limit(300s)
+  with_machine(() => {
+    expect run_command("enroll L1 L2 L3 {folders}").exit_code == 0
+    expect run_prepare("am.csv").exit_code == 0
+
+    for number, step in steps + [Step.hold_class(:ann, :cy)] {
+      match step {
+        :write(machine, assignment) => if user_of(machine) is some(pupil) {
+          _ = try_to_write("dock/L{machine}/work/{assignment.path}", "{pupil.name} wrote {number}")
+        }
+        :hide_in_lesson(machine) => if user_of(machine) is some(pupil) {
+          write_file("dock/L{machine}/lessons/{pupil.course}/1", "{pupil.name} wrote {number}")
+        }
+        :mark(pupil, assignment) => _ = try_to_write(
+          "room/students/{pupil.name}/{assignment.path}",
+          "{pupil.name} was told {number}",
+        )
+        :revise_lesson => write_file("room/lessons/math/1", "sums {number}")
+        :mislay_or_find(machine) => if main_host().edit_disk(disk => disk.is_folder("L{machine}")) {
+          move_folder("L{machine}", "dock/L{machine}")
+        } else {
+          move_folder("dock/L{machine}", "L{machine}")
+        }
+        :hold_class(first, second) => expect_a_safe_turnaround(Set.of([first, second]).keys())
+      }
+    }
+  })
+}
+
+fn texts_in(folder: Str) -> List<Text> {
+  files_in(folder).map(file => Text(file.cut_text(": ").1 else panic("each line has a colon")))
+}
+
+fn expect_a_safe_turnaround(class: [Pupil]) {
+  rows = class.map(pupil => "{pupil.name},{pupil.course}\n")
+  write_file("next.csv", "student,courses\n{rows.join("")}")
+  before = (texts_in("dock") + texts_in("room/students")).filter(text => not text.is_empty())
+  ran = run_prepare("next.csv")
+  expect not ran.stderr.contains("failed")
+
+  kept = texts_in("room")
+  for text in before { expect kept.has(text) }
+
+  var ready = 0, docked = 0
+  for machine in 1..=3 {
+    if main_host().edit_disk(disk => disk.is_folder("dock/L{machine}")) { docked += 1 }
+    pupil = user_of(Machine(machine)) else continue
+    ready += 1
+    expect class.has(pupil)
+    expect texts_in("dock/L{machine}/work").sorted()
+      == texts_in("room/students/{pupil.name}").sorted()
+    expect texts_in("dock/L{machine}/work").all(text => text.starts_with(pupil.name))
+    expect files_in("dock/L{machine}/lessons")
+      == files_in("room/lessons").filter(file => file.starts_with(pupil.course))
+  }
+
+  expect ready == min(class.size, docked)
+}

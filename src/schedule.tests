@@ -129,3 +129,57 @@ test "a student who never returned a laptop goes after one who has none" {
   schedule.finish(0, lacking(0), start)
   expect schedule.turn() == "load L1 for bob"
 }
+
+type Position = Int where 0 <= it <= 3
+type Retries = Int where 0 <= it <= 2
+type Event = ask | succeed(Position) | fault(Position) | plug(Position, Bool) | close
+
+test "in any order of events, the limits hold and the run ends" (
+  events: List<Event>,
+  retries: Retries,
+) {
+  students: List<Student> = [student("ann"), student("bob"), student("cy")]
+  slots: List<Slot> = [
+    docked("L0", "ann"),
+    docked("L1", "dee"),
+    outside("L2", "ann"),
+    outside("L3"),
+  ]
+  var schedule = Schedule.new(students, slots, retries, is_open: true)
+  var running = Map<Int, Task>(), faults = [0; 4], now = start
+
+  // After the generated events, the teacher stops waiting and every job succeeds.
+  var all = events + [Event.close]
+  for _ in 0..12 {
+    all += [Event.ask, :succeed(0), :succeed(1), :succeed(2), :succeed(3)]
+  }
+
+  for event in all {
+    now += 1s
+    match event {
+      :ask => if schedule.next(now) is :work(job) {
+        expect not running.has(job.at) and faults[job.at] <= retries
+        running[job.at] = job.task
+      }
+      :succeed(at) => if running.swap_remove(at) is some(task) {
+        if task is :clear { schedule.note_collected(at, []) }
+        schedule.finish(at, if task is :clear { lacking(at) } else { :loaded(0) }, now)
+      }
+      :fault(at) => if running.swap_remove(at) is not none {
+        faults[at] += 1
+        schedule.finish(at, :failed("loose cable"), now)
+      }
+      :plug(at, is_docked) => schedule.note_docked(at, is_docked)
+      :close => schedule.close()
+    }
+
+    seated = schedule.slots.filter_map(slot => slot.student?.name)
+    expect Set.of(seated).size == seated.size
+  }
+
+  // Nobody goes without while a working laptop is in the dock.
+  expect schedule.next(now) is :finished
+  ready = schedule.slots.count(slot => slot.phase is :ready)
+  expect ready == 3 or not schedule.slots.any(slot => slot.phase is :free)
+  for at, slot in schedule.slots { expect (slot.phase is :given_up) == (faults[at] > retries) }
+}
