@@ -83,6 +83,8 @@ pub fn Bundle.read(classroom: io.Folder, library: Library, student: Student) -> 
 }
 
 pub fn Bundle.origins(self) -> Map<Text, Origin> {
+  claim every _, origin in result { may_have(@student, origin.source) }
+
   Map.of(@items, item => (item.path, item.origin))
 }
 

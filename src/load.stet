@@ -6,6 +6,7 @@ import ./erase
 import ./laptop { Laptop }
 import ./names
 import ./records { Record }
+import ./roster { Student }
 import ./store
 import ./watchdog
 
@@ -55,6 +56,13 @@ pub fn load(classroom: io.Folder, target: Laptop, files: Bundle, held: Set<Text>
 
 // Gives the laptop to the bundle's student, if it holds exactly that bundle.
 pub fn hand_over(classroom: io.Folder, target: Laptop, files: Bundle) {
+  claim never uses files except [inspect, records.save, mark_ready]
+  claim before mark_ready(marked, student) {
+    student == files.student.name and any inspect(sources, inspected, expected) returned _ {
+      inspected.name == marked.name and sources.name == classroom.name and expected == files
+    }
+  }
+
   inspect(classroom, target.disk, files)
   record = Record { stage: :in_use, student: files.student.name, loaded: files.origins() }
   records.save(classroom, target.name, record)
@@ -68,10 +76,25 @@ fn mark_ready(disk: io.Folder, student: names.Name) {
 
 // This trusts nothing that came before it, and reads every file back.
 fn inspect(classroom: io.Folder, disk: io.Folder, files: Bundle) {
+  claim never uses files except [files.read]
+
+  // Whatever it found, apart from folders, is an exact copy of a file that the student may have.
+  claim if succeeds {
+    any io.Folder.walk(walked, below, _, _) returned found {
+      walked.name == disk.name and below == "" and every entry in found {
+        entry.stat.kind is :folder or is_allowed_copy(classroom, disk, entry.name, files.student)
+      }
+    }
+  }
+
   entries = laptop.entries(disk)
   folders = folders_of(files)
   origins = files.origins()
-  for entry in entries {
+  for at, entry in entries {
+    invariant every seen in entries[..at] {
+      seen.stat.kind is :folder or is_allowed_copy(classroom, disk, seen.name, files.student)
+    }
+
     if entry.stat.kind is :folder and folders.has(entry.name) { continue }
     origin = origins.get(entry.name) else fail Finding.unexpected(entry.name)
     if not contents.is_same(disk, entry.name, classroom, origin.source) {
@@ -82,6 +105,20 @@ fn inspect(classroom: io.Folder, disk: io.Folder, files: Bundle) {
   found = Set.of(entries.map(entry => entry.name))
   for item in files.items {
     if not found.has(item.path) { fail Finding.absent(item.path) }
+  }
+}
+
+spec fn is_allowed_copy(
+  classroom: io.Folder,
+  disk: io.Folder,
+  path: Str,
+  student: Student,
+) -> Bool {
+  any contents.is_same(ours, our_path, theirs, source) returned true {
+    ours.name == disk.name
+      and our_path == path
+      and theirs.name == classroom.name
+      and bundle.may_have(student, source)
   }
 }
 

@@ -1,6 +1,5 @@
 import file_details
 import system { FakeDisk }
-import ./roster { Student }
 
 fn disk_with_a_class() -> FakeDisk {
   var disk = FakeDisk.new()

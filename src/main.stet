@@ -4,12 +4,42 @@ import io
 import sockets
 import system
 import ./bundle
+import ./erase
 import ./handout
 import ./laptop
+import ./load
 import ./names { Name }
 import ./records { Record }
 import ./roster
+import ./store
 import ./turnaround
+
+// Only these three functions remove a file, and each has claims about when it may.
+claim never uses io.Folder.remove except [erase.erase_file, erase.erase_blank, store.discard_draft]
+
+// Nothing overwrites a file, apart from the saves of the laptops' records and of the handout.
+claim never uses files except [
+  files.read,
+  io.Folder.open_to_edit,
+  io.Folder.lock,
+  io.Folder.sync,
+  io.Folder.sync_all,
+  io.Folder.sync_tree,
+  io.Folder.make_folders,
+  io.Folder.remove_folder_if_empty,
+  io.Folder.remove,
+  io.Folder.rename_new,
+  io.Folder.swap,
+  io.Folder.create_new,
+  io.File.add,
+  io.File.sync,
+  io.File.close,
+  records.save,
+  save_handout,
+]
+
+// A ready mark is only made after an inspection.
+claim never uses load.mark_ready except [load.hand_over]
 
 const handout_file = "handout.txt"
 
@@ -95,7 +125,7 @@ fn prepare(classroom: io.Folder, dock: io.Folder, roster_file: Path, options: Pr
   library = bundle.Library.read(classroom, students)
 
   // If this run is killed, the last class's list mustn't pass for this one's.
-  classroom.save(handout_file, "The laptops are being prepared, or the run was cut short.\n")
+  save_handout(classroom, "The laptops are being prepared, or the run was cut short.\n")
   limits = turnaround.Limits {
     connections: options.connections,
     retries: options.retries,
@@ -112,10 +142,12 @@ fn prepare(classroom: io.Folder, dock: io.Folder, roster_file: Path, options: Pr
   if handout.is_all_well(outcome) { 0 } else { 1 }
 }
 
+fn save_handout(classroom: io.Folder, text: Str) { classroom.save(handout_file, text) }
+
 // Saves the handout and prints it, each even if the other fails. Returns whether both worked.
 fn publish(classroom: io.Folder, text: Str) -> Bool {
   var is_published = true
-  classroom.save(handout_file, text) catch e {
+  save_handout(classroom, text) catch e {
     Log.line("cart: the handout wasn't saved: {e}")
     is_published = false
   }

@@ -65,6 +65,13 @@ pub type Schedule {
   pub readonly unreadable: Map<Name, Text> = Map(),  // students whose folders can't be loaded
   setbacks: Map<Name, Int> = Map(),  // how many laptops were given up on while loading each student
 }
+  // No student has two laptops.
+  claim every a in 0..@slots.size, b in 0..@slots.size {
+    a == b or @slots[a].student is none or @slots[a].student?.name != @slots[b].student?.name
+  }
+
+  // A laptop is given up on when it has used up its retries, and not before.
+  claim every slot in @slots { (slot.phase is :given_up) == (slot.failures > @retries) }
 
 pub fn Schedule.new(
   take students: List<Student>,
@@ -72,11 +79,17 @@ pub fn Schedule.new(
   retries: Size,
   is_open: Bool = false,
 ) -> Schedule {
+  require slots.all(
+    slot => slot.student is none and slot.failures == 0 and slot.phase is :away | :to_clear
+  )
+
   Schedule { students, slots, retries, is_open }
 }
 
 // Gives a connection its next job. Clearing goes first, as the matching needs to know what's free.
 pub fn Schedule.next(edit self, now: MonotonicTime) -> Turn {
+  claim if result is :work(job) { job.at < @slots.size and @slots[job.at].failures <= @retries }
+
   if @slots.find_where(slot => @can_clear(slot, now)) is some(at) {
     @slots[at].phase = :clearing
     return :work(Job { at, laptop: @slots[at].name, task: :clear })
@@ -105,6 +118,9 @@ pub fn Schedule.note_collected(edit self, at: Size, notices: [Notice]) {
 }
 
 pub fn Schedule.finish(edit self, at: Size, take outcome: Outcome, now: MonotonicTime) {
+  require at < @slots.size and @slots[at].phase is :clearing | :loading
+  claim if (old outcome) is :failed(_) { @slots[at].failures == old @slots[at].failures + 1 }
+
   edit slot = @slots[at]
   match take outcome {
     :cleared(stock) => {

@@ -100,6 +100,8 @@ fn write_draft(classroom: io.Folder, laptop: Laptop, path: Str) -> Text {
 
 // A draft that's left over was never counted as stored, so its original hasn't been erased.
 fn discard_draft(classroom: io.Folder, laptop_name: Str) {
+  claim before io.Folder.remove(_, path, _) { path.starts_with("incoming/") }
+
   classroom.remove("{drafts}/{laptop_name}", durable: false)
 }
 
