@@ -36,9 +36,15 @@ pub fn keep(classroom: io.Folder, laptop: Laptop, path: Str, wanted: Str) -> Tex
     place = find_place(classroom, wanted, at => contents.is_same(laptop.disk, path, classroom, at))
     if classroom.exists(place) { return place }
 
-    // Another laptop may store a file there first, and then we look again.
-    draft = write_draft(classroom, laptop, path)
-    move(classroom, draft, place) catch io.Error { reason: :exists, .. } { continue }
+    add(classroom, laptop, path, place) catch e {
+      // Part of one huge file mustn't leave the disk too full for everyone else's work.
+      discard_draft(classroom, laptop.name)
+
+      // Another laptop may have stored a file there first, and then we look again.
+      if e is io.Error { reason: :exists, .. } { continue }
+      fail e
+    }
+
     return place
   }
 }
@@ -89,13 +95,13 @@ fn find_place(classroom: io.Folder, wanted: Str, is_copy: fn(Str) -> Bool fails 
   place
 }
 
-fn write_draft(classroom: io.Folder, laptop: Laptop, path: Str) -> Text {
+fn add(classroom: io.Folder, laptop: Laptop, path: Str, place: Str) {
   draft = "{drafts}/{laptop.name}"
   make_folder_for(classroom, draft)
   discard_draft(classroom, laptop.name)
   contents.copy_new(laptop.disk, path, classroom, draft)
   if not contents.is_same(laptop.disk, path, classroom, draft) { fail Mismatch { path } }
-  draft
+  move(classroom, draft, place)
 }
 
 // A draft that's left over was never counted as stored, so its original hasn't been erased.

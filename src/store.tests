@@ -1,4 +1,5 @@
 import system { FakeDisk }
+import tasks
 
 with Fs, Disk, FileInfo, FileControl = FakeDisk.new()
 
@@ -20,6 +21,17 @@ test "each different version gets its own name, once" {
 
   expect room.list_names("ann").size == 2
   expect stored("ann/essay.txt") == "one" and stored("ann/essay (2).txt") == "two"
+}
+
+test "laptops that store the same name at the same time each get a true copy" {
+  room = io.Folder.open_or_create("room")
+  sources = [laptop_with("L1", "one"), laptop_with("L2", "two"), laptop_with("L3", "one")]
+  places = simulate(only: [], () => {
+    tasks.map(sources, source => keep(room, source, "essay.txt", "old/essay.txt"))
+  })
+
+  expect places.map(stored) == ["one", "two", "one"]
+  expect room.list_names("old").size == 2 and room.list_names("incoming").is_empty()
 }
 
 test "a file and a folder with the same name are both kept" {
@@ -51,11 +63,12 @@ test "a disk that can't swap files keeps both versions too" {
   expect stored("ann/essay.txt") == "two" and stored("earlier/ann/essay (2).txt") == "one"
 }
 
-test "a full disk leaves the stored version where it was" {
+test "a full disk leaves the stored version where it was, and no draft" {
   Fs.write_file("room/ann/essay.txt", "one")
   room = io.Folder.open_to_edit("room")
   source = laptop_with("L1", "a longer version")
   Fs.free_bytes = 4
   expect supersede(room, source, "essay.txt", "ann/essay.txt") fails io.Error { reason: :full, .. }
   expect room.list_names("ann") == ["essay.txt"] and stored("ann/essay.txt") == "one"
+  expect room.list_names("incoming").is_empty()
 }
