@@ -135,8 +135,11 @@ test "a mistake in the roster or a record stops the run before any laptop is tou
     before = files_in("dock")
     write_file("typo.csv", "student,courses\ncy,maths\n")
     expect run_prepare("typo.csv") == refusal(`"room/lessons/maths": no such file or folder`)
+    write_file("room/students/Cy/sketch", "by cy")
+    expect run_prepare("pm.csv")
+      == refusal("the roster can't be used: cy is spelled Cy in the students' folder")
     write_file("room/laptops/L2.json", "\{")
-    expect run_prepare("pm.csv").stderr.contains("room/laptops/L2.json is damaged")
+    expect run_prepare("am.csv").stderr.contains("room/laptops/L2.json is damaged")
     expect files_in("dock") == before
   })
 }

@@ -16,6 +16,18 @@ pub fn parse(text: Str) -> List<Student> {
   read_rows(text) catch csv.ParseError(e) { fail Invalid { why: "{e}" } }
 }
 
+// Fails at a name that's another spelling of a stored folder's, such as Ann for ann. That student
+// would otherwise be taken for a new one, and get none of their work.
+pub fn check_spelling(students: [Student], folders: [Text]) {
+  spellings = Map.of(folders, folder => (unicode.name_key(folder), folder))
+  for student in students {
+    if spellings.get(unicode.name_key(student.name)) is some(folder)
+        and not folders.has(student.name) {
+      fail Invalid { why: "{student.name} is spelled {folder} in the students' folder" }
+    }
+  }
+}
+
 fn read_rows(text: Str) -> List<Student> {
   var rows = csv.named_reader(text, ',')
   rows.rename_columns(column => column.trim().lower_ascii())

@@ -19,7 +19,13 @@ pub Mismatch is Shown {
   fn text(self) -> Text { "{@path} doesn't match its copy" }
 }
 
-pub fn student_folder(student: Str) -> Text { "students/{student}" }
+const students = "students"
+
+pub fn student_folder(student: Str) -> Text { "{students}/{student}" }
+
+pub fn known_students(classroom: io.Folder) -> List<Text> {
+  if classroom.exists(students) { classroom.list_names(students) } else { [] }
+}
 
 // For a student's files that were outside their work folder. These are never loaded again.
 pub fn personal_folder(student: Str) -> Text { "personal/{student}" }
