@@ -7,6 +7,10 @@
   so they're stored for the teacher like work, but never loaded onto a laptop again.
 - **Is a lesson approved for everyone, or for a course?** We take the stricter reading: a student may
   only have the lessons of the courses that the roster gives them.
+- **Should a student whose work is stuck on a missing or broken laptop get another?** We say yes, with
+  the folder as it was last stored. The handout says so, and the work is merged when it turns up.
+- **May anything ever be thrown away?** We say no, so earlier/, personal/ and unclaimed/ grow until the
+  teacher empties them.
 
 ## Rules that must always hold
 1. A student's work is erased only after a stored copy matches it byte for byte.
@@ -16,3 +20,32 @@
 5. An unreliable laptop gets a limited number of retries, and doesn't hold up the rest.
 6. No more laptops are worked on at once than the dock has connections.
 7. The handout names everyone whose work is still uncollected.
+
+## Other rules that a user would notice
+- Each run is a whole turnaround. Every docked laptop is collected and cleared, even one that's ready,
+  and only laptops that this run has inspected are listed as ready.
+- A laptop counts as holding uncollected work from when it's marked ready until it's next collected.
+- With too few laptops, the roster's order decides. Students who haven't returned a laptop go after
+  the rest, and those whose new laptop has just been given up on go last.
+- Copying is counted in bytes of lessons, since a student's own folder is always copied afresh. It's
+  rounded for large courses, by about 15 bytes for each gigabyte in a class of 30. On a tie, students
+  keep the laptops that they had.
+- The matching is the cheapest among the laptops that are cleared at that moment. It doesn't wait for
+  one that has failed, and with `--wait` it fills docked laptops before better ones that may yet come.
+- A laptop's retries cover the whole run, whether it failed while being collected or loaded. They come
+  after 1, 2, 4 and then every 8 seconds.
+- Deleting a file on a laptop doesn't delete the stored one, so it comes back. A file that the teacher
+  deletes stays deleted, unless the student has changed it meanwhile.
+- Links, pipes and empty folders on a laptop are removed without being stored.
+- A folder on a laptop that can't be read, even lost+found, keeps the laptop from being cleared.
+- Part of a file that a failed load left behind is stored in unclaimed/.
+- A laptop whose `.cart` folder is gone counts as not in the dock, until it's enrolled again. To retire
+  a laptop, delete its record from laptops/.
+- Files in a student's folder whose names differ only in case are numbered on the laptop. A name that
+  the laptop's disk can't hold fails the load.
+- A link or an unreadable file in a student's folder leaves that student without a laptop. In a course
+  that the class takes, it stops the run before it starts, as do a missing course and a damaged record.
+- The roster needs the columns `student` and `courses`, and others are ignored. It's refused if a name
+  differs only in case from another in it, or from a stored folder's.
+- A name has at most 240 bytes, doesn't start with a dot, and has none of `/ \ : * ? " < > |`.
+- Only one run can use a classroom at a time, and the classroom and the dock can't be inside one another.
