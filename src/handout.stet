@@ -6,8 +6,14 @@ import ./schedule { Schedule, Slot }
 import ./store
 
 pub fn text(outcome: Schedule) -> Text {
+  claim before section(title, rows) {
+    if title == "Hand out" {
+      every row in rows { is_safe_to_hand_out(outcome, row) }
+    }
+  }
+
   students = outcome.students.sorted_by(student => unicode.name_key(student.name))
-  ready = outcome.slots.filter(slot => slot.phase is :ready)
+  ready = outcome.slots.filter(slot => slot.phase is :ready(_))
   copied = ready.sum(slot => slot.copied)
   summary = "{ready.size} of {students.size.with_noun("student", "students")} ready"
 
@@ -20,11 +26,19 @@ pub fn text(outcome: Schedule) -> Text {
   ].join("")
 }
 
+// A row names a student, and then either no laptop or one that passed its inspection for them.
+spec fn is_safe_to_hand_out(outcome: Schedule, row: [Text]) -> Bool {
+  row.size >= 2
+    and (row[1] == "-" or any slot in outcome.slots {
+      slot.phase is :ready(pass) and pass.student.name == row[0] and pass.laptop == row[1]
+    })
+}
+
 // Whether everyone has a laptop, all work is in, and no laptop was left half done.
 pub fn is_all_well(outcome: Schedule) -> Bool {
   outcome.students.all(student => laptop_of(outcome, student.name) is not none)
     and outcome.slots.all(
-      slot => slot.uncollected is none and slot.phase is :ready | :free | :put_away | :away
+      slot => slot.uncollected is none and slot.phase is :ready(_) | :free | :put_away | :away
     )
 }
 
@@ -35,7 +49,7 @@ fn section(title: Str, rows: [List<Text>]) -> Text {
 }
 
 fn laptop_of(outcome: Schedule, student: Name) -> Name? {
-  outcome.slots.first_where(slot => slot.phase is :ready and slot.student?.name == student)?.name
+  outcome.slots.first_where(slot => slot.phase is :ready(_) and slot.student?.name == student)?.name
 }
 
 fn student_row(outcome: Schedule, student: Name) -> List<Text> {
@@ -53,7 +67,7 @@ fn uncollected_row(slot: Slot) -> List<Text>? { [try slot.uncollected, "on {slot
 
 fn unready_row(slot: Slot) -> List<Text>? {
   why: Text = match slot.phase {
-    :ready => return none
+    :ready(_) => return none
     :away => "not in the dock"
     :free | :put_away => "spare, and cleared"
     :to_clear | :clearing | :to_load | :loading => "stopped before it was done"

@@ -1,3 +1,4 @@
+import ./load
 import ./records { Record }
 import ./roster { Student }
 
@@ -13,11 +14,11 @@ fn outcome_of(students: [Name], take slots: List<Slot>, notices: [Notice]) -> Sc
   while outcome.next(now) is :work(job) {
     if job.laptop == "L2" {
       outcome.finish(job.at, :failed("the disk is full"), now)
-    } else if job.task is :clear {
+    } else if job.task is :load(student, _) {
+      outcome.finish(job.at, :loaded(load.pretend_pass(job.laptop, student), 1500), now)
+    } else {
       outcome.note_collected(job.at, notices)
       outcome.finish(job.at, :cleared(schedule.Stock {}), now)
-    } else {
-      outcome.finish(job.at, :loaded(1500), now)
     }
   }
 

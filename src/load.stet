@@ -4,7 +4,7 @@ import ./bundle { Bundle }
 import ./contents
 import ./erase
 import ./laptop { Laptop }
-import ./names
+import ./names { Name }
 import ./records { Record }
 import ./roster { Student }
 import ./store
@@ -21,6 +21,10 @@ pub Finding is Shown {
     }
   }
 }
+
+// Shows that a laptop passed its inspection for this student, and was marked ready. Other modules
+// can only get one from `hand_over`, and can't call a laptop ready without it.
+pub type Pass { pub readonly laptop: Name, pub readonly student: Student }
 
 // `held` is the lessons that are on the laptop already. Returns how many bytes it copied.
 pub fn load(classroom: io.Folder, target: Laptop, files: Bundle, held: Set<Text>) -> Int {
@@ -55,21 +59,28 @@ pub fn load(classroom: io.Folder, target: Laptop, files: Bundle, held: Set<Text>
 }
 
 // Gives the laptop to the bundle's student, if it holds exactly that bundle.
-pub fn hand_over(classroom: io.Folder, target: Laptop, files: Bundle) {
+pub fn hand_over(classroom: io.Folder, target: Laptop, files: Bundle) -> Pass {
   claim never uses files except [inspect, records.save, mark_ready]
   claim before mark_ready(marked, student) {
-    student == files.student.name and any inspect(sources, inspected, expected) returned _ {
-      inspected.name == marked.name and sources.name == classroom.name and expected == files
-    }
+    marked.name == target.disk.name
+      and student == files.student.name
+      and any inspect(sources, inspected, expected) returned _ {
+        inspected.name == marked.name and sources.name == classroom.name and expected == files
+      }
+  }
+
+  claim if succeeds {
+    mark_ready returned _ and result.laptop == target.name and result.student == files.student
   }
 
   inspect(classroom, target.disk, files)
   record = Record { stage: :in_use, student: files.student.name, loaded: files.origins() }
   records.save(classroom, target.name, record)
   mark_ready(target.disk, files.student.name)
+  Pass { laptop: target.name, student: files.student }
 }
 
-fn mark_ready(disk: io.Folder, student: names.Name) {
+fn mark_ready(disk: io.Folder, student: Name) {
   disk.create_new(laptop.ready_mark(student), none).close()
   disk.sync()
 }

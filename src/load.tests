@@ -19,6 +19,9 @@ fn disk_with_a_class() -> FakeDisk {
 
 with Fs, Disk, FileInfo, FileControl = disk_with_a_class()
 
+// For the tests of other modules, which have no laptop to inspect.
+pub fn pretend_pass(name: Name, student: Student) -> Pass { Pass { laptop: name, student } }
+
 // Loads L1 for Ann, lets `meddle` change it, and tries to mark it ready.
 fn prepare(meddle: fn(io.Folder) fails io.Error) -> Int {
   room = io.Folder.open_to_edit("room")
@@ -27,7 +30,8 @@ fn prepare(meddle: fn(io.Folder) fails io.Error) -> Int {
   files = Bundle.read(room, bundle.Library.read(room, [ann]), ann)
   copied = load(room, target, files, Set<Text>.of(["lessons/math/1", "lessons/art/1"]))
   meddle(target.disk)
-  hand_over(room, target, files)
+  pass = hand_over(room, target, files)
+  expect pass == Pass { laptop: "L1", student: ann }
   copied
 }
 

@@ -40,6 +40,7 @@ claim never uses files except [
 
 // A ready mark is only made after an inspection.
 claim never uses load.mark_ready except [load.hand_over]
+claim never uses laptop.ready_mark except [load.mark_ready]
 
 const handout_file = "handout.txt"
 

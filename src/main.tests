@@ -252,6 +252,41 @@ test "work on a laptop that never comes is listed, and is merged when it turns u
   })
 }
 
+// L1 is cleared and then waits, since Ann's work may still come on L3. Meanwhile it's tampered
+// with.
+test "a laptop that fails its inspection isn't handed out until it has passed" with scenarios {
+  planted = each("lessons/math/1", "lessons/math/answers", ".cart/note")
+  retries = each(0, 1)
+  with_machine(() => {
+    write_file("dock/L1/lessons/math/1", "sums")
+    write_file("ann.csv", "student,courses\nann,math\n")
+    expect run_command("enroll L1 {folders}").exit_code == 0
+    expect run_command("enroll L3 --student ann {folders}").exit_code == 0
+    move_folder("dock/L3", "L3")
+    process = start_command("prepare ann.csv --wait 10s --retries {retries} {folders}")
+    wait(5s)
+    write_file("dock/L1/{planted}", "psst")
+    expect process.wait_for_exit(1m) == 1
+
+    if retries == 0 {
+      why = if planted == "lessons/math/1" {
+        "doesn't match its copy"
+      } else {
+        "shouldn't be on it"
+      }
+
+      expect process.stdout().contains("Hand out\n  ann  -  no laptop is ready\n")
+      expect process.stdout().contains("Do not hand out\n  L1  failed 1 time: {planted} {why}\n")
+      expect not process.stderr().contains("L1: ready")
+      expect read_file("dock/L1/READY for ann.txt") is none
+    } else {
+      expect process.stdout().contains("Hand out\n  ann  L1  without the work")
+      expect files_in("dock/L1") == ["READY for ann.txt: ", "lessons/math/1: sums"]
+      expect files_in("room/unclaimed") == ["L1/{planted}: psst"]
+    }
+  })
+}
+
 test "stored names that differ only in case each get their own edits back" with scenarios {
   after_class(() => {
     write_file("room/students/ann/Essay", "the first draft")

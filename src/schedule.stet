@@ -1,6 +1,7 @@
 // Decides what each of the dock's connections does next. It touches no files and reads no clock.
 import backoff
 import ./collect { Notice }
+import ./load { Pass }
 import ./matching
 import ./names { Name }
 import ./records { Record }
@@ -16,7 +17,7 @@ pub type Phase =
   | put_away  // It was unplugged while it was free.
   | to_load
   | loading
-  | ready
+  | ready(Pass)
   | given_up
 
 // What a cleared laptop still holds. Until then, `missing` is a guess from what it was last given.
@@ -52,7 +53,7 @@ pub type Turn = work(Job) | wait(Duration) | finished
 
 pub type Outcome =
   | cleared(Stock)
-  | loaded(copied: Int)
+  | loaded(Pass, copied: Int)
   | unreadable_folder(Text)  // The student's folder in the classroom is at fault, not the laptop.
   | failed(Text)
 
@@ -73,6 +74,19 @@ pub type Schedule {
   // A laptop is given up on when it has used up its retries, and not before.
   claim every slot in @slots { (slot.phase is :given_up) == (slot.failures > @retries) }
 
+  // A ready laptop passed its own inspection, and for the student that it's meant for.
+  claim every slot in @slots {
+    if slot.phase is :ready(pass) { slot.is_covered_by(pass) }
+  }
+
+  // The laptops keep their places, and one that's ready stays so.
+  claim every method {
+    @slots.size == old @slots.size and every at, before in old @slots {
+      @slots[at].name == before.name
+        and (before.phase is not :ready(_) or @slots[at].phase == before.phase)
+    }
+  }
+
 pub fn Schedule.new(
   take students: List<Student>,
   take slots: List<Slot>,
@@ -89,6 +103,13 @@ pub fn Schedule.new(
 // Gives a connection its next job. Clearing goes first, as the matching needs to know what's free.
 pub fn Schedule.next(edit self, now: MonotonicTime) -> Turn {
   claim if result is :work(job) { job.at < @slots.size and @slots[job.at].failures <= @retries }
+
+  // A job is for the laptop in its slot, and never for one that's ready or has a job already.
+  claim if result is :work(job) {
+    job.at < old @slots.size
+      and job.laptop == old @slots[job.at].name
+      and old @slots[job.at].phase is :to_clear | :free | :to_load
+  }
 
   if @slots.find_where(slot => @can_clear(slot, now)) is some(at) {
     @slots[at].phase = :clearing
@@ -119,6 +140,7 @@ pub fn Schedule.note_collected(edit self, at: Size, notices: [Notice]) {
 
 pub fn Schedule.finish(edit self, at: Size, take outcome: Outcome, now: MonotonicTime) {
   require at < @slots.size and @slots[at].phase is :clearing | :loading
+  require if outcome is :loaded(pass, _) { @slots[at].is_covered_by(pass) }
   claim if (old outcome) is :failed(_) { @slots[at].failures == old @slots[at].failures + 1 }
 
   edit slot = @slots[at]
@@ -127,9 +149,9 @@ pub fn Schedule.finish(edit self, at: Size, take outcome: Outcome, now: Monotoni
       slot.stock = stock
       slot.phase = if slot.student is none { :free } else { :to_load }
     }
-    :loaded(copied) => {
+    :loaded(pass, copied) => {
       slot.copied = copied
-      slot.phase = :ready
+      slot.phase = :ready(pass)
     }
     :unreadable_folder(why) => {
       student = slot.student.take() else panic("a laptop is only loaded for a student")
@@ -179,6 +201,10 @@ pub fn Schedule.spares(self) -> List<Name> {
 
 pub fn Schedule.snapshot(self) -> Schedule { self }
 
+fn Slot.is_covered_by(self, pass: Pass) -> Bool {
+  pass.laptop == @name and @student == pass.student
+}
+
 fn Slot.is_being_cleared(self) -> Bool { @phase is :to_clear | :clearing }
 
 fn Slot.is_outside(self) -> Bool { @phase is :away | :put_away }
@@ -208,6 +234,9 @@ fn Schedule.can_clear(self, slot: Slot, now: MonotonicTime) -> Bool {
 // Laptops that are still to come take part, so that a docked one isn't given to a student who has a
 // better one coming. But only the docked ones are handed out.
 fn Schedule.match_students(edit self) {
+  claim @slots.size == old @slots.size
+    and every at, before in old @slots { before.phase is :free or @slots[at].phase == before.phase }
+
   var usable = List<Size>()
   for at, slot in @slots {
     if slot.phase is :free or @is_expected(slot) { usable.push(at) }

@@ -10,6 +10,10 @@ fn lacking(bytes: Int) -> Outcome {
   :cleared(Stock { missing: Map<Name, Int>.of_pairs([("math", bytes)]) })
 }
 
+fn loaded(laptop: Name, student: Student) -> Outcome {
+  :loaded(load.pretend_pass(laptop, student), 0)
+}
+
 // Takes the next turn, and describes it.
 fn Schedule.turn(edit self, after: Duration = 0s) -> Text {
   match @next(start + after) {
@@ -28,7 +32,7 @@ test "the matching waits until it knows what's on every laptop" {
   expect schedule.turn() == "wait"
   schedule.finish(1, lacking(1), start)
   expect schedule.turn() == "load L2 for ann"
-  schedule.finish(1, :loaded(1), start)
+  schedule.finish(1, loaded("L2", student("ann")), start)
   expect schedule.turn() == "finished"
 }
 
@@ -118,7 +122,7 @@ test "a laptop that's neither needed nor holding work isn't waited for" {
   _ = schedule.turn()
   schedule.finish(0, lacking(9), start)
   expect schedule.turn() == "load L1 for ann"
-  schedule.finish(0, :loaded(9), start)
+  schedule.finish(0, loaded("L1", student("ann")), start)
   expect schedule.turn() == "finished"
 }
 
@@ -162,8 +166,13 @@ test "in any order of events, the limits hold and the run ends" (
         running[job.at] = job.task
       }
       :succeed(at) => if running.swap_remove(at) is some(task) {
-        if task is :clear { schedule.note_collected(at, []) }
-        schedule.finish(at, if task is :clear { lacking(at) } else { :loaded(0) }, now)
+        match task {
+          :clear => {
+            schedule.note_collected(at, [])
+            schedule.finish(at, lacking(at), now)
+          }
+          :load(student, _) => schedule.finish(at, loaded(schedule.slots[at].name, student), now)
+        }
       }
       :fault(at) => if running.swap_remove(at) is not none {
         faults[at] += 1
@@ -179,7 +188,7 @@ test "in any order of events, the limits hold and the run ends" (
 
   // Nobody goes without while a working laptop is in the dock.
   expect schedule.next(now) is :finished
-  ready = schedule.slots.count(slot => slot.phase is :ready)
+  ready = schedule.slots.count(slot => slot.phase is :ready(_))
   expect ready == 3 or not schedule.slots.any(slot => slot.phase is :free)
   for at, slot in schedule.slots { expect (slot.phase is :given_up) == (faults[at] > retries) }
 }

@@ -132,7 +132,7 @@ fn attempt(site: Site, job: Job) -> Outcome {
 fn announce(job: Job, outcome: Outcome) {
   news: Text = match outcome {
     :cleared(_) => "collected and cleared"
-    :loaded(_) => "ready"
+    :loaded(_, _) => "ready"
     :unreadable_folder(why) => "not loaded: {why}"
     :failed(why) => "failed: {why}"
   }
@@ -173,16 +173,28 @@ fn clear_laptop(site: Site, job: Job) -> Outcome {
 }
 
 fn load_laptop(site: Site, name: Name, student: Student, held: Set<Text>) -> Outcome {
+  // Nothing is changed on the laptop once its inspection has begun.
+  claim never uses files except [files.read, load.load, load.hand_over]
+  claim before load.load(_, _, _, _) { load.hand_over never called }
+
+  // It's only reported as loaded if the disk that's docked under its name passed, for this student.
+  claim before load.hand_over(_, target, files) {
+    files.student == student and any io.Folder.subfolder(dock, docked_as) returned disk {
+      dock.name == site.dock.name and docked_as == name and disk.name == target.disk.name
+    }
+  }
+
+  claim if succeeds and result is :loaded(pass, _) {
+    pass.laptop == name and any load.hand_over(_, _, _) returned given { given == pass }
+  }
+
   files = Bundle.read(site.classroom, site.library, student) catch e {
     return :unreadable_folder("{e}")
   }
 
-  copied = watchdog.watch(site.patience, () => {
+  watchdog.watch(site.patience, () => {
     target = laptop.open(site.dock, name)
-    bytes = load.load(site.classroom, target, files, held)
-    load.hand_over(site.classroom, target, files)
-    bytes
+    copied = load.load(site.classroom, target, files, held)
+    Outcome.loaded(load.hand_over(site.classroom, target, files), copied)
   })
-
-  :loaded(copied)
 }
