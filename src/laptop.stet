@@ -37,9 +37,51 @@ pub fn open(dock: io.Folder, name: Name) -> Laptop {
 }
 
 // Returns everything on the disk, sorted by path. Links are listed, and not followed.
+// This doesn't use `walk`, since a claim can't say which folders that has entered.
 pub fn entries(disk: io.Folder) -> List<io.Entry> {
-  disk.walk(enter: _ => {
-    watchdog.note_progress()
-    true
+  claim never uses files except [io.Folder.list]
+  claim if succeeds { is_whole_disk(disk, result) }
+
+  var found = entries_in(disk, ""), at = 0
+  while at < found.size {
+    invariant 0 <= at <= found.size and is_listed(disk, "", found)
+    invariant every entry in found[..at] {
+      entry.stat.kind is not :folder or is_listed(disk, entry.name, found)
+    }
+
+    if found[at].stat.kind is :folder { found.append(entries_in(disk, found[at].name)) }
+    at += 1
+  }
+
+  found.sort_by(entry => entry.name[..])
+  found
+}
+
+// Whether `found` has what's at the top of the disk, and what's in each folder that it has.
+pub spec fn is_whole_disk(disk: io.Folder, found: [io.Entry]) -> Bool {
+  is_listed(disk, "", found) and every entry in found {
+    entry.stat.kind is not :folder or is_listed(disk, entry.name, found)
+  }
+}
+
+// Whether this folder was read, and all that the disk reported in it is in `found`.
+spec fn is_listed(disk: io.Folder, folder: Str, found: [io.Entry]) -> Bool {
+  any io.Folder.list(listed, path) returned children {
+    listed.name == disk.name and path == folder and every child in children {
+      any entry in found {
+        entry.stat == child.stat
+          and entry.name == if folder == "" { child.name } else { "{folder}/{child.name}" }
+      }
+    }
+  }
+}
+
+fn entries_in(disk: io.Folder, folder: Str) -> List<io.Entry> {
+  claim if succeeds { is_listed(disk, folder, result) }
+
+  watchdog.note_progress()
+  disk.list(folder).map(child => io.Entry {
+    name: if folder.is_empty() { child.name } else { "{folder}/{child.name}" },
+    stat: child.stat,
   })
 }

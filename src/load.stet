@@ -89,10 +89,11 @@ fn mark_ready(disk: io.Folder, student: Name) {
 fn inspect(classroom: io.Folder, disk: io.Folder, files: Bundle) {
   claim never uses files except [files.read]
 
-  // Whatever it found, apart from folders, is an exact copy of a file that the student may have.
+  // Whatever is on the disk, apart from folders, is an exact copy of a file that the student may
+  // have.
   claim if succeeds {
-    any io.Folder.walk(walked, below, _, _) returned found {
-      walked.name == disk.name and below == "" and every entry in found {
+    any laptop.entries(_) returned found {
+      laptop.is_whole_disk(disk, found) and every entry in found {
         entry.stat.kind is :folder or is_allowed_copy(classroom, disk, entry.name, files.student)
       }
     }
