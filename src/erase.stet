@@ -24,6 +24,11 @@ pub fn erase_file(disk: io.Folder, path: Str, classroom: io.Folder, stored_at: S
 }
 
 pub fn erase_ready_marks(disk: io.Folder) {
+  claim before erase_blank(_, _) { io.Folder.sync never called }
+  claim if succeeds {
+    any io.Folder.sync(synced, path) returned _ { synced.name == disk.name and path == "" }
+  }
+
   for entry in disk.list() {
     if laptop.is_ready_mark(entry) { erase_blank(disk, entry.name) }
   }
@@ -34,6 +39,10 @@ pub fn erase_ready_marks(disk: io.Folder) {
 // Removes the empty folders, and whatever else has no contents to store, such as a link. Then it
 // makes all removals durable, so that nothing can come back under the next student's name.
 pub fn tidy(disk: io.Folder) {
+  claim before erase_blank(_, _) { io.Folder.sync_tree never called }
+  claim before io.Folder.remove_folder_if_empty(_, _, _) { io.Folder.sync_tree never called }
+  claim if succeeds { laptop.is_synced(disk) }
+
   for entry in reverse laptop.entries(disk) {
     watchdog.note_progress()
     match entry.stat.kind {

@@ -35,3 +35,30 @@ test "a file with something in it isn't blank" {
   expect erase_blank(io.Folder.open_to_edit("L1"), "note") fails io.Error { reason: :changed, .. }
   expect Fs.files.has("L1/note")
 }
+
+fn names_on_l1() -> List<Text> { io.walk("L1", enter: _ => true).map(entry => entry.name) }
+
+test "what was erased doesn't come back after a power cut" {
+  for path in ["L1/work/essay", "L1/lessons/note", "L1/lessons/sums", "room/copy"] {
+    Fs.write_file(path, "final")
+  }
+
+  io.sync_tree(".")
+  disk = io.Folder.open_to_edit("L1")
+  for path in ["work/essay", "lessons/note"] {
+    erase_file(disk, path, io.Folder.open_to_read("room"), "copy")
+  }
+
+  tidy(disk)
+  Disk.restart(each(0..4))
+  expect names_on_l1() == ["lessons", "lessons/sums"]
+}
+
+test "nor does a ready mark, but one that has been written in is left for collecting" {
+  Fs.write_file("L1/READY for ann.txt", "")
+  Fs.write_file("L1/READY for bob.txt", "my notes")
+  io.sync_tree(".")
+  erase_ready_marks(io.Folder.open_to_edit("L1"))
+  Disk.restart(each(0..4))
+  expect names_on_l1() == ["READY for bob.txt"]
+}

@@ -36,6 +36,11 @@ pub fn open(dock: io.Folder, name: Name) -> Laptop {
   Laptop { name, disk }
 }
 
+// Whether everything on the disk has been made durable.
+pub spec fn is_synced(disk: io.Folder) -> Bool {
+  any io.Folder.sync_tree(synced, path) returned _ { synced.name == disk.name and path == "" }
+}
+
 // Returns everything on the disk, sorted by path. Links are listed, and not followed.
 // This doesn't use `walk`, since a claim can't say which folders that has entered.
 pub fn entries(disk: io.Folder) -> List<io.Entry> {

@@ -28,6 +28,13 @@ pub type Pass { pub readonly laptop: Name, pub readonly student: Student }
 
 // `held` is the lessons that are on the laptop already. Returns how many bytes it copied.
 pub fn load(classroom: io.Folder, target: Laptop, files: Bundle, held: Set<Text>) -> Int {
+  // What was erased and what was copied both stay so, whenever the power fails after this.
+  claim if succeeds {
+    laptop.is_synced(target.disk)
+      and (after erase.erase_file(_, _, _, _) returned _ { laptop.is_synced(target.disk) })
+      and (after contents.copy_new(_, _, _, _) returned _ { laptop.is_synced(target.disk) })
+  }
+
   loaded = files.origins()
   for lesson in held {
     if not loaded.has(lesson) { erase.erase_file(target.disk, lesson, classroom, lesson) }

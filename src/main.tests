@@ -317,6 +317,26 @@ fn before_a_busy_break(scene: fn()) {
   })
 }
 
+// A laptop that's pulled from the dock loses whatever wasn't synced, just as in a power cut.
+test "what the handout says is still so after a power cut, on a spare laptop too" with scenarios {
+  before_a_busy_break(() => {
+    write_file("cy.csv", "student,courses\ncy,math\n")
+    ran = run_prepare("cy.csv")
+    expect ran.stdout.contains("  cy  L1\n") and ran.stdout.contains("  L2  spare, and cleared\n")
+    room = files_in("room")
+
+    seed = each(0..3)
+    main_host().edit_disk(disk => disk.restart(seed))
+    expect files_in("room").filter(file => not file.starts_with("incoming/")) == room
+    expect files_in("dock") == [
+      "L1/READY for cy.txt: ",
+      "L1/lessons/math/1: sums",
+      "L1/work/sketch: cy's sketch",
+      "L2/lessons/art/1: color wheel",
+    ]
+  })
+}
+
 // This goes by what each file says, and not by the program's records.
 fn expect_no_harm() {
   everything = files_in("room").filter(file => not file.starts_with("incoming/")) + files_in("dock")

@@ -141,6 +141,16 @@ fn announce(job: Job, outcome: Outcome) {
 }
 
 fn clear_laptop(site: Site, job: Job) -> Outcome {
+  // The ready mark is gone for good before the first file is.
+  claim before erase.erase_file(disk, _, _, _) {
+    any erase.erase_ready_marks(unmarked) returned _ { unmarked.name == disk.name }
+  }
+
+  // The laptop stays its student's until their files can't come back.
+  claim before erase.erase_file(_, _, _, _) { erase.tidy never called }
+  claim before records.save(_, _, record) { record.stage is not :idle or is_tidied(site, job) }
+  claim if succeeds { is_tidied(site, job) }
+
   record = records.load(site.classroom, job.laptop)
   collection = watchdog.watch(site.patience, () => {
     source = laptop.open(site.dock, job.laptop)
@@ -172,6 +182,17 @@ fn clear_laptop(site: Site, job: Job) -> Outcome {
   :cleared(Stock { missing: site.library.missing_bytes(lessons), lessons })
 }
 
+// Whether this is the disk that was found in the dock under that name.
+spec fn is_disk_of(site: Site, name: Str, disk: io.Folder) -> Bool {
+  any io.Folder.subfolder(dock, docked_as) returned found {
+    dock.name == site.dock.name and docked_as == name and found.name == disk.name
+  }
+}
+
+spec fn is_tidied(site: Site, job: Job) -> Bool {
+  any erase.tidy(disk) returned _ { is_disk_of(site, job.laptop, disk) }
+}
+
 fn load_laptop(site: Site, name: Name, student: Student, held: Set<Text>) -> Outcome {
   // Nothing is changed on the laptop once its inspection has begun.
   claim never uses files except [files.read, load.load, load.hand_over]
@@ -179,9 +200,9 @@ fn load_laptop(site: Site, name: Name, student: Student, held: Set<Text>) -> Out
 
   // It's only reported as loaded if the disk that's docked under its name passed, for this student.
   claim before load.hand_over(_, target, files) {
-    files.student == student and any io.Folder.subfolder(dock, docked_as) returned disk {
-      dock.name == site.dock.name and docked_as == name and disk.name == target.disk.name
-    }
+    files.student == student
+      and is_disk_of(site, name, target.disk)
+      and any load.load(_, loaded, _, _) returned _ { loaded.disk.name == target.disk.name }
   }
 
   claim if succeeds and result is :loaded(pass, _) {
