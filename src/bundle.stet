@@ -19,6 +19,9 @@ pub type Library { courses: Map<Name, List<Listed>> }
 
 pub type Bundle { pub readonly student: Student, pub readonly items: List<Item> }
   claim every item in @items { may_have(@student, item.origin.source) }
+  claim every item in @items {
+    records.can_come_from(item.path, item.origin.source, @student.name)
+  }
 
 // A student may have the files in their own folder, and the lessons of their own courses.
 pub spec fn may_have(student: Student, source: Str) -> Bool {
@@ -52,12 +55,16 @@ pub fn Library.missing_bytes(self, held: Set<Text>) -> Map<Name, Int> {
 
 fn Library.lessons_for(self, student: Student) -> List<Item> {
   claim every item in result { may_have(student, item.origin.source) }
+  claim every item in result {
+    records.can_come_from(item.path, item.origin.source, student.name)
+  }
 
   var items = List<Item>()
   for course in student.courses {
     files = @courses.get(course) else panic("the library was read for this student's class")
     for file in files {
       path = lesson_path(course, file)
+      prove path.starts_with("lessons/") and not path.starts_with("work/")
       items.push(file.item(path, path))
     }
   }
@@ -84,6 +91,7 @@ pub fn Bundle.read(classroom: io.Folder, library: Library, student: Student) -> 
 
 pub fn Bundle.origins(self) -> Map<Text, Origin> {
   claim every _, origin in result { may_have(@student, origin.source) }
+  claim every path, origin in result { records.can_come_from(path, origin.source, @student.name) }
 
   Map.of(@items, item => (item.path, item.origin))
 }

@@ -144,6 +144,25 @@ test "a mistake in the roster or a record stops the run before any laptop is tou
   })
 }
 
+test "a record that would send a student's edits to another folder is damaged" with scenarios {
+  (from, to) = each(
+    (`"ann"`, `"bob"`),
+    ("students/ann/", "students/anna/"),
+    ("students/ann/", "lessons/math/"),
+    (`"source":"lessons/math/`, `"source":"students/bob/`),
+  )
+  after_class(() => {
+    expect run_prepare("am.csv").exit_code == 0
+    write_file("dock/L1/work/essay", "revised")
+    record = read_file("room/laptops/L1.json") else panic("L1 is enrolled")
+    write_file("room/laptops/L1.json", record.replace(from, to))
+    ran = run_prepare("pm.csv")
+    expect ran.exit_code == 2 and ran.stderr.contains("room/laptops/L1.json is damaged")
+    expect ran.stderr.contains(" can't be from ")
+    expect read_file("dock/L1/work/essay") == "revised"
+  })
+}
+
 test "a hung laptop gets its retries, and doesn't hold up the others" with scenarios {
   after_class(() => {
     set_disk_fault(:stalled("dock/L1"))

@@ -3,7 +3,9 @@
 import io
 import json { Json }
 import ./contents { Digest }
+import ./laptop { lessons, work }
 import ./names { Name }
+import ./store
 
 const folder = "laptops"
 
@@ -30,7 +32,25 @@ pub Damaged is Shown {
   fn text(self) -> Text { "{@path} is damaged: {@why}" }
 }
 
+// Changed work is stored back where it came from, so that has to be the student's own folder.
+pub spec fn can_come_from(path: Str, source: Str, student: Name?) -> Bool {
+  if path.starts_with("work/") {
+    student is some(name) and source.starts_with("students/{name}/")
+  } else {
+    source.starts_with("lessons/")
+  }
+}
+
+pub spec fn is_sound(record: Record) -> Bool {
+  every path, origin in record.loaded { can_come_from(path, origin.source, record.student) }
+}
+
 fn path_of(laptop: Str) -> Text { "{folder}/{laptop}.json" }
+
+// Returns the folder in the classroom that the file at this path on the laptop is loaded from.
+pub fn Record.source_folder(self, path: Str) -> Text? {
+  if path.starts_with("{work}/") { store.student_folder(try @student) } else { lessons }
+}
 
 // Returns the student that the files on the laptop belong to.
 pub fn Record.owner(self) -> Name? {
@@ -45,10 +65,24 @@ pub fn Record.uncollected(self) -> Name? {
 pub fn is_enrolled(classroom: io.Folder, laptop: Str) -> Bool { classroom.exists(path_of(laptop)) }
 
 pub fn load(classroom: io.Folder, laptop: Str) -> Record {
+  claim if succeeds { is_sound(result) }
+
   path = path_of(laptop)
-  json.decode_saved<Record>(classroom.read(path)) catch json.Error(e) {
+  record = json.decode_saved<Record>(classroom.read(path)) catch json.Error(e) {
     fail Damaged { path: classroom.name_of(path), why: "{e}" }
   }
+
+  for loaded_at, origin in record.loaded {
+    if not (record.source_folder(loaded_at) is some(from)
+        and origin.source.starts_with("{from}/")) {
+      fail Damaged {
+        path: classroom.name_of(path),
+        why: "{loaded_at} can't be from {origin.source}",
+      }
+    }
+  }
+
+  record
 }
 
 // Returns every enrolled laptop, sorted by name.
@@ -61,6 +95,8 @@ pub fn load_all(classroom: io.Folder) -> List<(Name, Record)> {
 }
 
 pub fn save(classroom: io.Folder, laptop: Str, record: Record) {
+  proved require is_sound(record)
+
   classroom.make_folders(folder)
   classroom.save(path_of(laptop), json.encode(record))
 }
