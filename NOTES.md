@@ -38,6 +38,8 @@
   deletes stays deleted, unless the student has changed it meanwhile.
 - Links, pipes and empty folders on a laptop are removed without being stored.
 - A folder on a laptop that can't be read, even lost+found, keeps the laptop from being cleared.
+- If `students/NAME` is a file or a link, that student's work stays on its laptop, uncollected.
+- A record is damaged if it says that a file in `work/` came from anywhere but its student's folder.
 - Part of a file that a failed load left behind is stored in unclaimed/.
 - A laptop whose `.cart` folder is gone counts as not in the dock, until it's enrolled again. To retire
   a laptop, delete its record from laptops/.

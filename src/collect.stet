@@ -4,7 +4,7 @@ import ./contents { Digest }
 import ./laptop { Laptop }
 import ./names { Name }
 import ./records { Record }
-import ./store
+import ./store { Place }
 
 // Something that the teacher should look at.
 pub type Notice =
@@ -33,6 +33,8 @@ fn verdict(given: Digest?, stored: Digest?) -> Verdict {
 // When this returns, every copy is durable. If a file can't be stored, it goes on to rescue the
 // others, and then fails.
 pub fn collect(classroom: io.Folder, source: Laptop, record: Record) -> Collection {
+  proved require records.is_sound(record)
+
   files = laptop.entries(source.disk)
     .filter(entry => entry.stat.kind is :file and not laptop.is_ready_mark(entry))
     .map(entry => entry.name)
@@ -79,39 +81,55 @@ fn Collection.store_file(
   record: Record,
   path: Str,
 ) -> Text {
+  proved require records.is_sound(record)
+
   origin = record.loaded.get(path)
   if origin is some(loaded) {
     if contents.is_same(source.disk, path, classroom, loaded.source) { return loaded.source }
 
     // Nobody changed it on the laptop, but the stored one has since been changed or withdrawn.
     if contents.digest(source.disk, path) == loaded.digest {
-      return store.keep(classroom, source, path, store.earlier_path(loaded.source))
+      return store.keep(classroom, source, path, source_of(record, path).in_earlier())
     }
   }
 
   student = record.owner() else {
     _ = @notices.push_unique(:unclaimed_files(source.name))
-    return store.keep(classroom, source, path, "{store.unclaimed_folder(source.name)}/{path}")
+    unclaimed = Place { folder: store.unclaimed_folder(source.name), name: path }
+    return store.keep(classroom, source, path, unclaimed)
   }
 
   assignment = path.strip_prefix("{laptop.work}/") else {
     _ = @notices.push_unique(:personal_files(student))
-    return store.keep(classroom, source, path, "{store.personal_folder(student)}/{path}")
+    personal = Place { folder: store.personal_folder(student), name: path }
+    return store.keep(classroom, source, path, personal)
   }
 
-  home = origin?.source else "{store.student_folder(student)}/{assignment}"
-  match verdict(origin?.digest, stored_digest(classroom, home)) {
+  home = if origin is none {
+    Place { folder: store.student_folder(student), name: assignment }
+  } else {
+    source_of(record, path)
+  }
+
+  match verdict(origin?.digest, stored_digest(classroom, home.path())) {
     :add => store.keep(classroom, source, path, home)
     :supersede => {
       store.supersede(classroom, source, path, home)
-      home
+      home.path()
     }
     :keep_both => {
       place = store.keep(classroom, source, path, home)
-      if place != home { @notices.push(:diverged(home, place)) }
+      if place != home.path() { @notices.push(:diverged(home.path(), place)) }
       place
     }
   }
+}
+
+// Returns where in the classroom the laptop's file at `path` was loaded from.
+fn source_of(record: Record, path: Str) -> Place {
+  folder = record.source_folder(path) else panic("a record with work in it has a student")
+  name = record.loaded[path].source.strip_prefix("{folder}/") else panic("the record is sound")
+  Place { folder, name }
 }
 
 fn stored_digest(classroom: io.Folder, path: Str) -> Digest? {

@@ -306,6 +306,18 @@ test "a laptop that fails its inspection isn't handed out until it has passed" w
   })
 }
 
+test "work isn't stored under another student when a file has its folder's name" with scenarios {
+  after_class(() => {
+    write_file("room/students/ann", "a stray file")
+    write_file("room/students/ann (2)/sums", "by the other ann")
+    write_file("other.csv", "student,courses\nann (2),art\n")
+    ran = run_prepare("other.csv")
+    expect files_in("dock/L2/work") == ["sums: by the other ann"]
+    expect ran.exit_code == 1 and ran.stdout.contains("uncollected\n  ann  on L1\n")
+    expect read_file("dock/L1/work/essay") == "by ann"
+  })
+}
+
 test "stored names that differ only in case each get their own edits back" with scenarios {
   after_class(() => {
     write_file("room/students/ann/Essay", "the first draft")

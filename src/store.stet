@@ -33,11 +33,19 @@ pub fn personal_folder(student: Str) -> Text { "personal/{student}" }
 // For files on a laptop that nobody had been given.
 pub fn unclaimed_folder(laptop_name: Str) -> Text { "unclaimed/{laptop_name}" }
 
-pub fn earlier_path(path: Str) -> Text { "{earlier}/{path}" }
+// Where a file should go. Any part of `name` may get a number, but `folder` never does: it says
+// whose the file is, and "ann (2)" may be another student.
+pub data Place { folder: Text, name: Text }
+
+pub fn Place.path(self) -> Text { "{@folder}/{@name}" }
+
+pub fn Place.in_earlier(self) -> Place { Place { folder: "{earlier}/{@folder}", name: @name } }
 
 // Stores the laptop's file at `wanted`, or beside it if that's taken, and returns where it is. If
 // it's already in one of those places, nothing is added, so an interrupted run can be repeated.
-pub fn keep(classroom: io.Folder, laptop: Laptop, path: Str, wanted: Str) -> Text {
+pub fn keep(classroom: io.Folder, laptop: Laptop, path: Str, wanted: Place) -> Text {
+  claim if succeeds { result.starts_with("{wanted.folder}/") }
+
   loop {
     place = find_place(classroom, wanted, at => contents.is_same(laptop.disk, path, classroom, at))
     if classroom.exists(place) { return place }
@@ -57,16 +65,16 @@ pub fn keep(classroom: io.Folder, laptop: Laptop, path: Str, wanted: Str) -> Tex
 
 // Stores the laptop's file at `home`, and moves the version that was there to earlier/. The new one
 // goes to earlier/ first and the two trade places, so that `home` is never without a version.
-pub fn supersede(classroom: io.Folder, laptop: Laptop, path: Str, home: Str) {
-  archived = keep(classroom, laptop, path, earlier_path(home))
+pub fn supersede(classroom: io.Folder, laptop: Laptop, path: Str, home: Place) {
+  archived = keep(classroom, laptop, path, home.in_earlier())
 
   // The old version has no other copy, so a power cut mustn't take away the folder that it moves
   // to.
   make_durable(classroom, [archived])
-  if not classroom.swap(archived, home) {
+  if not classroom.swap(archived, home.path()) {
     // This disk can't swap two files in one step.
-    move(classroom, home, find_place(classroom, earlier_path(home), _ => false))
-    move(classroom, archived, home)
+    move(classroom, home.path(), find_place(classroom, home.in_earlier(), _ => false))
+    move(classroom, archived, home.path())
   }
 }
 
@@ -81,9 +89,13 @@ pub fn make_durable(classroom: io.Folder, paths: [Text]) {
 
 // Returns the first numbered version of `wanted` that's free, or that `is_copy` accepts. A folder
 // on the way gets a number too, if a file has its name.
-fn find_place(classroom: io.Folder, wanted: Str, is_copy: fn(Str) -> Bool fails io.Error) -> Text {
-  parts = wanted.split('/').list()
-  var place = ""
+fn find_place(
+  classroom: io.Folder,
+  wanted: Place,
+  is_copy: fn(Str) -> Bool fails io.Error,
+) -> Text {
+  parts = wanted.name.split('/').list()
+  var place = "{wanted.folder}/"
   for index, part in parts {
     is_last = index == parts.size - 1
     var number = 1

@@ -1,3 +1,4 @@
+import file_details
 import system { FakeDisk }
 import tasks
 
@@ -8,6 +9,8 @@ fn laptop_with(name: names.Name, text: Str) -> Laptop {
   Laptop { name, disk: io.Folder.open_to_edit("dock/{name}") }
 }
 
+fn anns(name: Str) -> Place { Place { folder: "ann", name } }
+
 fn stored(path: Str) -> Text { io.Folder.open_to_read("room").read_text(path) }
 
 test "each different version gets its own name, once" {
@@ -15,8 +18,8 @@ test "each different version gets its own name, once" {
   first = laptop_with("L1", "one")
   second = laptop_with("L2", "two")
   for _ in 0..2 {
-    expect keep(room, first, "essay.txt", "ann/essay.txt") == "ann/essay.txt"
-    expect keep(room, second, "essay.txt", "ann/essay.txt") == "ann/essay (2).txt"
+    expect keep(room, first, "essay.txt", anns("essay.txt")) == "ann/essay.txt"
+    expect keep(room, second, "essay.txt", anns("essay.txt")) == "ann/essay (2).txt"
   }
 
   expect room.list_names("ann").size == 2
@@ -27,11 +30,11 @@ test "laptops that store the same name at the same time each get a true copy" {
   room = io.Folder.open_or_create("room")
   sources = [laptop_with("L1", "one"), laptop_with("L2", "two"), laptop_with("L3", "one")]
   places = simulate(only: [], () => {
-    tasks.map(sources, source => keep(room, source, "essay.txt", "old/essay.txt"))
+    tasks.map(sources, source => keep(room, source, "essay.txt", anns("essay.txt")))
   })
 
   expect places.map(stored) == ["one", "two", "one"]
-  expect room.list_names("old").size == 2 and room.list_names("incoming").is_empty()
+  expect room.list_names("ann").size == 2 and room.list_names("incoming").is_empty()
 }
 
 test "a file and a folder with the same name are both kept" {
@@ -39,16 +42,26 @@ test "a file and a folder with the same name are both kept" {
   Fs.write_file("room/ann/maths/1", "in a folder")
   room = io.Folder.open_to_edit("room")
   source = laptop_with("L1", "new")
-  expect keep(room, source, "essay.txt", "ann/notes/a") == "ann/notes (2)/a"
-  expect keep(room, source, "essay.txt", "ann/maths") == "ann/maths (2)"
+  expect keep(room, source, "essay.txt", anns("notes/a")) == "ann/notes (2)/a"
+  expect keep(room, source, "essay.txt", anns("maths")) == "ann/maths (2)"
   expect stored("ann/notes") == "a file" and stored("ann/maths/1") == "in a folder"
+}
+
+test "the owner's folder never gets a number, whatever is in its way" {
+  is_link = each(true, false)
+  room = io.Folder.open_or_create("room")
+  room.make_folders("elsewhere")
+  if is_link { file_details.make_symlink("elsewhere", "room/ann") } else { room.save("ann", "") }
+  source = laptop_with("L1", "new")
+  expect keep(room, source, "essay.txt", anns(each("a", "a/b"))) fails io.Error { .. }
+  expect room.walk(enter: _ => true).all(entry => entry.name == "ann" or entry.stat.kind is :folder)
 }
 
 test "every superseded version is kept" {
   Fs.write_file("room/ann/essay.txt", "one")
   room = io.Folder.open_to_edit("room")
   for text in ["two", "three"] {
-    supersede(room, laptop_with("L1", text), "essay.txt", "ann/essay.txt")
+    supersede(room, laptop_with("L1", text), "essay.txt", anns("essay.txt"))
   }
 
   expect stored("ann/essay.txt") == "three"
@@ -59,7 +72,7 @@ test "a disk that can't swap files keeps both versions too" {
   Fs.supports_swaps = false
   Fs.write_file("room/ann/essay.txt", "one")
   room = io.Folder.open_to_edit("room")
-  supersede(room, laptop_with("L1", "two"), "essay.txt", "ann/essay.txt")
+  supersede(room, laptop_with("L1", "two"), "essay.txt", anns("essay.txt"))
   expect stored("ann/essay.txt") == "two" and stored("earlier/ann/essay (2).txt") == "one"
 }
 
@@ -68,7 +81,11 @@ test "a full disk leaves the stored version where it was, and no draft" {
   room = io.Folder.open_to_edit("room")
   source = laptop_with("L1", "a longer version")
   Fs.free_bytes = 4
-  expect supersede(room, source, "essay.txt", "ann/essay.txt") fails io.Error { reason: :full, .. }
+  expect supersede(room, source, "essay.txt", anns("essay.txt")) fails io.Error {
+    reason: :full,
+    ..,
+  }
+
   expect room.list_names("ann") == ["essay.txt"] and stored("ann/essay.txt") == "one"
   expect room.list_names("incoming").is_empty()
 }
