@@ -49,6 +49,16 @@ pub fn is_same(folder: io.Folder, path: Str, other: io.Folder, other_path: Str) 
   true
 }
 
+// Whether `is_same` has passed for these two files.
+pub spec fn has_matched(folder: io.Folder, path: Str, other: io.Folder, other_path: Str) -> Bool {
+  any is_same(ours, our_path, theirs, their_path) returned true {
+    ours.name == folder.name
+      and our_path == path
+      and theirs.name == other.name
+      and their_path == other_path
+  }
+}
+
 pub fn digest(folder: io.Folder, path: Str) -> Digest {
   var hash = sha256.Sha256.new()
   folder.open(path).read_with(piece => {

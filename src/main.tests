@@ -2,6 +2,7 @@
 import server/scenarios {
   CommandResult, main_host, read_file, run_command, set_disk_fault, start_command, wait, write_file,
 }
+import sim
 
 const folders = "--classroom room --dock dock"
 
@@ -315,6 +316,27 @@ test "work isn't stored under another student when a file has its folder's name"
     expect files_in("dock/L2/work") == ["sums: by the other ann"]
     expect ran.exit_code == 1 and ran.stdout.contains("uncollected\n  ann  on L1\n")
     expect read_file("dock/L1/work/essay") == "by ann"
+  })
+}
+
+test "a file that's stored in the same place meanwhile isn't taken for the laptop's copy"
+    with scenarios {
+  last_operation = 150
+  operation = each(1..=last_operation)
+  after_class(() => {
+    (ran, was_free) = sim.pause_at_file_operation(
+      operation,
+      1s,
+      () => run_prepare("pm.csv --connections 1 --retries 0"),
+      _ => read_file("room/students/ann/essay") is none
+        and try_to_write("room/students/ann/essay", "marked"),
+    )
+
+    // By then her essay is stored, so no earlier moment has been left out.
+    if operation == last_operation { expect was_free == false }
+    expect ran.exit_code == 0
+    expect files_in("room/students/ann")
+      == if was_free == true { ["essay (2): by ann", "essay: marked"] } else { ["essay: by ann"] }
   })
 }
 

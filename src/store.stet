@@ -46,9 +46,20 @@ pub fn Place.in_earlier(self) -> Place { Place { folder: "{earlier}/{@folder}", 
 pub fn keep(classroom: io.Folder, laptop: Laptop, path: Str, wanted: Place) -> Text {
   claim if succeeds { result.starts_with("{wanted.folder}/") }
 
+  // What's there was compared with the laptop's file, either in place or just before it was moved.
+  claim if succeeds {
+    contents.has_matched(laptop.disk, path, classroom, result)
+      or any io.Folder.rename_new(room, draft, place, _, _) returned _ {
+        room.name == classroom.name
+          and place == result
+          and contents.has_matched(laptop.disk, path, classroom, draft)
+      }
+  }
+
   loop {
-    place = find_place(classroom, wanted, at => contents.is_same(laptop.disk, path, classroom, at))
-    if classroom.exists(place) { return place }
+    (place, is_stored) =
+      find_place(classroom, wanted, at => contents.is_same(laptop.disk, path, classroom, at))
+    if is_stored { return place }
 
     add(classroom, laptop, path, place) catch e {
       // Part of one huge file mustn't leave the disk too full for everyone else's work.
@@ -73,7 +84,8 @@ pub fn supersede(classroom: io.Folder, laptop: Laptop, path: Str, home: Place) {
   make_durable(classroom, [archived])
   if not classroom.swap(archived, home.path()) {
     // This disk can't swap two files in one step.
-    move(classroom, home.path(), find_place(classroom, home.in_earlier(), _ => false))
+    (free, _) = find_place(classroom, home.in_earlier(), _ => false)
+    move(classroom, home.path(), free)
     move(classroom, archived, home.path())
   }
 }
@@ -87,13 +99,13 @@ pub fn make_durable(classroom: io.Folder, paths: [Text]) {
   classroom.sync()
 }
 
-// Returns the first numbered version of `wanted` that's free, or that `is_copy` accepts. A folder
-// on the way gets a number too, if a file has its name.
+// Returns the first numbered version of `wanted` that's free, or that `is_copy` accepts, and
+// whether it's the latter. A folder on the way gets a number too, if a file has its name.
 fn find_place(
   classroom: io.Folder,
   wanted: Place,
   is_copy: fn(Str) -> Bool fails io.Error,
-) -> Text {
+) -> (Text, Bool) {
   parts = wanted.name.split('/').list()
   var place = "{wanted.folder}/"
   for index, part in parts {
@@ -102,7 +114,8 @@ fn find_place(
     loop {
       candidate = "{place}{names.numbered(part, number)}"
       stat = classroom.stat(candidate) else break
-      if if is_last { is_copy(candidate) } else { stat.kind is :folder } { break }
+      if is_last and is_copy(candidate) { return (candidate, true) }
+      if not is_last and stat.kind is :folder { break }
       number += 1
     }
 
@@ -110,7 +123,7 @@ fn find_place(
     if not is_last { place.add("/") }
   }
 
-  place
+  (place, false)
 }
 
 fn add(classroom: io.Folder, laptop: Laptop, path: Str, place: Str) {
