@@ -121,8 +121,9 @@ fn enroll(classroom: io.Folder, dock: io.Folder, laptops: [Name], student: Name?
 
 fn prepare(classroom: io.Folder, dock: io.Folder, roster_file: Path, options: Prepare) -> u8 {
   students = roster.parse(io.read_text(roster_file))
-  roster.check_spelling(students, store.known_students(classroom))
   laptops = records.load_all(classroom)
+  owners = laptops.filter_map(((_, record)) => Text(try record.owner()))
+  roster.check_spelling(students, store.known_students(classroom), owners)
   if laptops.is_empty() { fail Refusal.no_laptops }
   library = bundle.Library.read(classroom, students)
 

@@ -145,6 +145,18 @@ test "a mistake in the roster or a record stops the run before any laptop is tou
   })
 }
 
+// Ann's folder is only made during the run. On a disk that ignores case, it would be ANN's too.
+test "a name can't be another spelling of one whose first work is still on a laptop"
+    with scenarios {
+  after_class(() => {
+    main_host().edit_disk(disk => disk.ignores_case = true)
+    write_file("next.csv", "student,courses\nANN,art\n")
+    ran = run_prepare("next.csv")
+    expect files_in("dock/L2/work") == ["poem: by bob"]
+    expect ran == refusal("the roster can't be used: ANN is spelled ann in the laptops' records")
+  })
+}
+
 test "a record that would send a student's edits to another folder is damaged" with scenarios {
   (from, to) = each(
     (`"ann"`, `"bob"`),

@@ -17,15 +17,24 @@ pub fn parse(text: Str) -> List<Student> {
 }
 
 // Fails at a name that's another spelling of a stored folder's, such as Ann for ann. That student
-// would otherwise be taken for a new one, and get none of their work.
-pub fn check_spelling(students: [Student], folders: [Text]) {
-  spellings = Map.of(folders, folder => (unicode.name_key(folder), folder))
+// would otherwise be taken for a new one, or on a disk that ignores case, get the other's work.
+// `owners` are the students who have a laptop, whose folders this run may be the first to make.
+pub fn check_spelling(students: [Student], folders: [Text], owners: [Text]) {
   for student in students {
-    if spellings.get(unicode.name_key(student.name)) is some(folder)
-        and not folders.has(student.name) {
+    if folders.has(student.name) { continue }
+    if spelling_in(folders, student.name) is some(folder) {
       fail Invalid { why: "{student.name} is spelled {folder} in the students' folder" }
     }
+
+    if not owners.has(student.name) and spelling_in(owners, student.name) is some(owner) {
+      fail Invalid { why: "{student.name} is spelled {owner} in the laptops' records" }
+    }
   }
+}
+
+fn spelling_in(known: [Text], name: Str) -> Text? {
+  key = unicode.name_key(name)
+  known.first_where(other => unicode.name_key(other) == key)
 }
 
 fn read_rows(text: Str) -> List<Student> {

@@ -25,3 +25,11 @@ test "a damaged roster is read or refused" (position: u8, new_byte: u8?) {
   students = parse(input.utf8_lossy()) catch _ { return }
   expect students.size <= 3
 }
+
+test "a stored folder's spelling comes before a laptop's" {
+  students = [Student { name: "ann", courses: [] }]
+  expect check_spelling(students, ["ann"], ["ANN"]) succeeds
+  expect check_spelling(students, ["bob"], ["ANN", "ann"]) succeeds
+  expect check_spelling(students, ["ANN"], ["ann"]) fails Invalid { .. }
+  expect check_spelling(students, [], ["ANN"]) fails Invalid { .. }
+}
