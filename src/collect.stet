@@ -35,6 +35,20 @@ fn verdict(given: Digest?, stored: Digest?) -> Verdict {
 pub fn collect(classroom: io.Folder, source: Laptop, record: Record) -> Collection {
   proved require records.is_sound(record)
 
+  // Nothing is stored where another student's files are.
+  claim never uses files except [files.read, store.keep, store.supersede, store.make_durable]
+  claim before store.keep(room, from, _, wanted) {
+    room.name == classroom.name
+      and from.disk.name == source.disk.name
+      and may_store_in(record, source.name, wanted.folder)
+  }
+
+  claim before store.supersede(room, from, _, home) {
+    room.name == classroom.name
+      and from.disk.name == source.disk.name
+      and may_store_in(record, source.name, home.folder)
+  }
+
   files = laptop.entries(source.disk)
     .filter(entry => entry.stat.kind is :file and not laptop.is_ready_mark(entry))
     .map(entry => entry.name)
@@ -63,6 +77,18 @@ pub fn collect(classroom: io.Folder, source: Laptop, record: Record) -> Collecti
   collection
 }
 
+// The folders for the files on a laptop with this record. Even a laptop that nobody was given may
+// hold an old version of what was loaded onto it.
+pub spec fn may_store_in(record: Record, laptop_name: Str, folder: Str) -> Bool {
+  folder == "earlier/lessons"
+    or (record.student is some(student) and folder == "earlier/students/{student}")
+    or if record.stage is not :idle and record.student is some(owner) {
+      folder == "students/{owner}" or folder == "personal/{owner}"
+    } else {
+      folder == "unclaimed/{laptop_name}"
+    }
+}
+
 pub data Problem { path: Text, why: Text }
 
 pub Problem is Shown {
@@ -82,6 +108,24 @@ fn Collection.store_file(
   path: Str,
 ) -> Text {
   proved require records.is_sound(record)
+
+  // New or changed work goes to its student's own folder, from which it's loaded again.
+  claim if succeeds {
+    if record.stage is not :idle and record.student is some(owner) and path.starts_with("work/") {
+      store.is_in(result, "students/{owner}") or is_unchanged(source, record, path)
+    }
+  }
+
+  // A stored version only gives way to one that was made from it.
+  claim before store.supersede(_, _, replacement, home) {
+    replacement == path
+      and record.loaded.get(path) is some(given)
+      and given.source == home.path()
+      and last contents.digest(room, stored) returned digest
+      and room.name == classroom.name
+      and stored == given.source
+      and digest == given.digest
+  }
 
   origin = record.loaded.get(path)
   if origin is some(loaded) {
@@ -122,6 +166,12 @@ fn Collection.store_file(
       if place != home.path() { @notices.push(:diverged(home.path(), place)) }
       place
     }
+  }
+}
+
+spec fn is_unchanged(source: Laptop, record: Record, path: Str) -> Bool {
+  any contents.digest(disk, hashed) returned digest {
+    disk.name == source.disk.name and hashed == path and record.loaded.get(path)?.digest == digest
   }
 }
 

@@ -76,6 +76,15 @@ pub fn hand_over(classroom: io.Folder, target: Laptop, files: Bundle) -> Pass {
       }
   }
 
+  // By then it's on record whose laptop this is, so that their work will be stored under them.
+  claim before mark_ready(_, student) {
+    last records.save(room, name, record) returned _
+      and room.name == classroom.name
+      and name == target.name
+      and record.stage is :in_use
+      and record.student == student
+  }
+
   claim if succeeds {
     mark_ready returned _ and result.laptop == target.name and result.student == files.student
   }

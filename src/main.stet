@@ -4,6 +4,7 @@ import io
 import sockets
 import system
 import ./bundle
+import ./collect
 import ./erase
 import ./handout
 import ./laptop
@@ -37,6 +38,13 @@ claim never uses files except [
   records.save,
   save_handout,
 ]
+
+// Only these put a file in the classroom or move one there, and `collect` claims where they may.
+claim never uses io.Folder.rename_new except [store.keep, store.supersede]
+claim never uses io.Folder.swap except [store.supersede]
+claim never uses store.keep except [collect.collect]
+claim never uses store.supersede except [collect.Collection.store_file]
+claim never uses collect.collect except [turnaround.clear_laptop]
 
 // A ready mark is only made after an inspection.
 claim never uses load.mark_ready except [load.hand_over]

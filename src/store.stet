@@ -39,12 +39,31 @@ pub data Place { folder: Text, name: Text }
 
 pub fn Place.path(self) -> Text { "{@folder}/{@name}" }
 
+pub spec fn is_in(path: Str, folder: Str) -> Bool { path.starts_with("{folder}/") }
+
 pub fn Place.in_earlier(self) -> Place { Place { folder: "{earlier}/{@folder}", name: @name } }
 
 // Stores the laptop's file at `wanted`, or beside it if that's taken, and returns where it is. If
 // it's already in one of those places, nothing is added, so an interrupted run can be repeated.
 pub fn keep(classroom: io.Folder, laptop: Laptop, path: Str, wanted: Place) -> Text {
-  claim if succeeds { result.starts_with("{wanted.folder}/") }
+  claim never uses files except [
+    files.read,
+    io.Folder.make_folders,
+    io.Folder.rename_new,
+    contents.copy_new,
+    discard_draft,
+  ]
+
+  // It only adds a file to the folder that was asked for, by way of a draft.
+  claim before contents.copy_new(_, _, room, draft) {
+    room.name == classroom.name and is_in(draft, "incoming")
+  }
+
+  claim before io.Folder.rename_new(room, from, to, _, _) {
+    room.name == classroom.name and is_in(from, "incoming") and is_in(to, wanted.folder)
+  }
+
+  claim if succeeds { is_in(result, wanted.folder) }
 
   // What's there was compared with the laptop's file, either in place or just before it was moved.
   claim if succeeds {
@@ -77,6 +96,28 @@ pub fn keep(classroom: io.Folder, laptop: Laptop, path: Str, wanted: Place) -> T
 // Stores the laptop's file at `home`, and moves the version that was there to earlier/. The new one
 // goes to earlier/ first and the two trade places, so that `home` is never without a version.
 pub fn supersede(classroom: io.Folder, laptop: Laptop, path: Str, home: Place) {
+  claim never uses files except [
+    files.read,
+    keep,
+    make_durable,
+    io.Folder.make_folders,
+    io.Folder.swap,
+    io.Folder.rename_new,
+  ]
+
+  // The version that's replaced goes to earlier/, and no other stored file is moved.
+  claim before io.Folder.swap(_, new, replaced, _) {
+    replaced == home.path() and is_in(new, "earlier/{home.folder}")
+  }
+
+  claim before io.Folder.rename_new(_, from, to, _, _) {
+    if to == home.path() {
+      is_in(from, "earlier/{home.folder}") or is_in(from, "incoming")
+    } else {
+      is_in(to, "earlier/{home.folder}") and (from == home.path() or is_in(from, "incoming"))
+    }
+  }
+
   archived = keep(classroom, laptop, path, home.in_earlier())
 
   // The old version has no other copy, so a power cut mustn't take away the folder that it moves
@@ -150,4 +191,9 @@ fn move(classroom: io.Folder, from: Str, to: Str) {
 fn make_folder_for(classroom: io.Folder, path: Str) {
   (folder, _) = path.cut_last('/')
   if not classroom.exists(folder) { classroom.make_folders(folder) }
+}
+
+// No path is inside the folders of two students, even if one's name begins with the other's.
+pub proof fn folders_are_separate(path: Str, first: names.Name, second: names.Name) {
+  claim if is_in(path, "students/{first}") and is_in(path, "students/{second}") { first == second }
 }

@@ -141,6 +141,20 @@ fn announce(job: Job, outcome: Outcome) {
 }
 
 fn clear_laptop(site: Site, job: Job) -> Outcome {
+  // Whose files they are is decided by this laptop's own record, and its student doesn't change.
+  claim before collect.collect(classroom, source, record) {
+    classroom.name == site.classroom.name
+      and source.name == job.laptop
+      and is_disk_of(site, job.laptop, source.disk)
+      and any records.load(_, name) returned saved {
+        name == job.laptop and identical(saved, record)
+      }
+  }
+
+  claim before records.save(_, name, record) {
+    name == job.laptop and any records.load(_, _) returned saved { saved.student == record.student }
+  }
+
   // The ready mark is gone for good before the first file is.
   claim before erase.erase_file(disk, _, _, _) {
     any erase.erase_ready_marks(unmarked) returned _ { unmarked.name == disk.name }
