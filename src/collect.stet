@@ -49,6 +49,16 @@ pub fn collect(classroom: io.Folder, source: Laptop, record: Record) -> Collecti
       and may_store_in(record, source.name, home.folder)
   }
 
+  claim if succeeds {
+    last store.make_durable(room, synced) returned _
+      and room.name == classroom.name
+      and every _, place in result.copies { synced.has(place) }
+  }
+
+  claim if succeeds {
+    every _, place in result.copies { not store.is_in(place, "incoming") }
+  }
+
   files = laptop.entries(source.disk)
     .filter(entry => entry.stat.kind is :file and not laptop.is_ready_mark(entry))
     .map(entry => entry.name)
@@ -108,6 +118,8 @@ fn Collection.store_file(
   path: Str,
 ) -> Text {
   proved require records.is_sound(record)
+
+  claim if succeeds { not store.is_in(result, "incoming") }
 
   // New or changed work goes to its student's own folder, from which it's loaded again.
   claim if succeeds {

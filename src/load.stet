@@ -28,6 +28,8 @@ pub type Pass { pub readonly laptop: Name, pub readonly student: Student }
 
 // `held` is the lessons that are on the laptop already. Returns how many bytes it copied.
 pub fn load(classroom: io.Folder, target: Laptop, files: Bundle, held: Set<Text>) -> Int {
+  require held.all(path => path.starts_with("{laptop.lessons}/"))
+
   // What was erased and what was copied both stay so, whenever the power fails after this.
   claim if succeeds {
     laptop.is_synced(target.disk)

@@ -18,6 +18,19 @@ import ./turnaround
 // Only these three functions remove a file, and each has claims about when it may.
 claim never uses io.Folder.remove except [erase.erase_file, erase.erase_blank, store.discard_draft]
 
+// Files are erased only during a turnaround, which claims that their copies are in its classroom.
+// That's the folder that the teacher named, and it isn't on a laptop.
+claim never uses erase.erase_file except [turnaround.run]
+
+claim before turnaround.run(classroom, dock, _, _, _, _) {
+  any cli.read<Command>(_, _, _, _, _) returned :prepare(_, options) {
+    was_opened(classroom, options.classroom.path())
+      and was_opened(dock, options.dock.path())
+      and io.is_within(options.classroom.path(), options.dock.path()) returned false
+      and io.is_within(options.dock.path(), options.classroom.path()) returned false
+  }
+}
+
 // Nothing overwrites a file, apart from the saves of the laptops' records and of the handout.
 claim never uses files except [
   files.read,
@@ -82,6 +95,12 @@ Prepare is cli.Cli { classroom as "--classroom DIR", dock as "--dock DIR" }
 
 Enroll is cli.Cli {
   classroom as "--classroom DIR", dock as "--dock DIR", student as "--student NAME"
+}
+
+spec fn was_opened(folder: io.Folder, path: Path) -> Bool {
+  any io.Folder.open_to_edit(opened_at) returned opened {
+    opened_at == path and opened.name == folder.name
+  }
 }
 
 type Refusal = nested_folders | already_running | no_laptops

@@ -35,12 +35,20 @@ pub fn numbered(name: Str, number: Int) -> Text {
 
 // Returns the folders that a path is inside, outermost first: a and a/b for a/b/c.
 pub fn folders_above(path: Str) -> List<Text> {
+  claim has_folders_above(result, path)
+
   var folders = List<Text>()
   for at, byte in path.bytes {
     if byte == '/' { folders.push(path[..at]) }
   }
 
   folders
+}
+
+pub spec fn has_folders_above(folders: [Text], path: Str) -> Bool {
+  every at, byte in path.bytes {
+    byte != '/' or any folder in folders { folder.bytes == path.bytes[..at] }
+  }
 }
 
 // Returns a version of each path, such that no two are the same on a disk that ignores case. A

@@ -134,6 +134,17 @@ pub fn supersede(classroom: io.Folder, laptop: Laptop, path: Str, home: Place) {
 // Makes these files and their names survive a power cut, even those that an earlier run stored just
 // before it was killed.
 pub fn make_durable(classroom: io.Folder, paths: [Text]) {
+  claim if succeeds {
+    any io.Folder.sync_all(room, synced) returned _ {
+      room.name == classroom.name
+        and every path in paths { synced.has(path) and names.has_folders_above(synced, path) }
+    }
+  }
+
+  claim if succeeds {
+    any io.Folder.sync(room, path) returned _ { room.name == classroom.name and path == "" }
+  }
+
   var all = Set.of(paths)
   for path in paths { all.extend(names.folders_above(path)) }
   classroom.sync_all(all.keys())

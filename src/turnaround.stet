@@ -12,6 +12,7 @@ import ./names { Name }
 import ./records { Record }
 import ./roster { Student }
 import ./schedule { Job, Outcome, Schedule, Slot, Stock }
+import ./store
 import ./watchdog
 
 pub data Limits { connections: Int, retries: Size, patience: Duration, wait: Duration }
@@ -47,6 +48,20 @@ pub fn run(
   laptops: [(Name, Record)],
   limits: Limits,
 ) -> Schedule {
+  // The file that's erased is on a laptop in the dock, and its copy is in the classroom. A draft
+  // doesn't count as a copy, since the next one replaces it.
+  claim before erase.erase_file(disk, _, room, stored_at) {
+    room.name == classroom.name
+      and not store.is_in(stored_at, "incoming")
+      and any io.Folder.subfolder(parent, _) returned found {
+        parent.name == dock.name and found.name == disk.name
+      }
+  }
+
+  // Work is stored in that same classroom, and laptops are inspected against it.
+  claim before collect.collect(room, _, _) { room.name == classroom.name }
+  claim before load.hand_over(room, _, _) { room.name == classroom.name }
+
   site = Site { classroom, dock, library, patience: limits.patience }
   docked = tasks.map(laptops, ((name, _)) => is_docked(dock, name))
   var slots = List<Slot>()
@@ -153,6 +168,16 @@ fn clear_laptop(site: Site, job: Job) -> Outcome {
 
   claim before records.save(_, name, record) {
     name == job.laptop and any records.load(_, _) returned saved { saved.student == record.student }
+  }
+
+  // A file is erased against the copy that was just stored and synced for it.
+  claim before erase.erase_file(disk, path, classroom, stored_at) {
+    classroom.name == site.classroom.name
+      and not store.is_in(stored_at, "incoming")
+      and is_disk_of(site, job.laptop, disk)
+      and any collect.collect(_, _, _) returned collection {
+        collection.copies.get(path) == stored_at
+      }
   }
 
   // The ready mark is gone for good before the first file is.
