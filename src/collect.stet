@@ -59,6 +59,17 @@ pub fn collect(classroom: io.Folder, source: Laptop, record: Record) -> Collecti
     every _, place in result.copies { not store.is_in(place, "incoming") }
   }
 
+  // It only succeeds if every file with anything in it has a copy.
+  claim if succeeds {
+    any laptop.entries(_) returned found {
+      laptop.is_whole_disk(source.disk, found) and every entry in found {
+        entry.stat.kind is not :file
+          or entry.stat.size == 0
+          or is_stored(classroom, source.disk, entry.name)
+      }
+    }
+  }
+
   files = laptop.entries(source.disk)
     .filter(entry => entry.stat.kind is :file and not laptop.is_ready_mark(entry))
     .map(entry => entry.name)
@@ -69,7 +80,10 @@ pub fn collect(classroom: io.Folder, source: Laptop, record: Record) -> Collecti
   suspect = record.copying.last_where(path => present.has(path))
 
   var collection = Collection {}, first_problem: Problem? = none
-  for path in files {
+  for at, path in files {
+    invariant first_problem is not none
+      or every done in files[..at] { is_stored(classroom, source.disk, done) }
+
     {
       if suspect != path and is_intact_lesson(classroom, source, path) {
         collection.lessons.push(path)
@@ -85,6 +99,19 @@ pub fn collect(classroom: io.Folder, source: Laptop, record: Record) -> Collecti
   store.make_durable(classroom, collection.copies.values())
   if first_problem is some(problem) { fail problem }
   collection
+}
+
+// Whether the file has been copied to the classroom, or was found to be there already.
+spec fn is_stored(classroom: io.Folder, disk: io.Folder, path: Str) -> Bool {
+  (any store.keep(room, from, kept, _) returned _ {
+    room.name == classroom.name and from.disk.name == disk.name and kept == path
+  })
+    or any contents.is_same(ours, our_path, theirs, their_path) returned true {
+      ours.name == disk.name
+        and our_path == path
+        and theirs.name == classroom.name
+        and not store.is_in(their_path, "incoming")
+    }
 }
 
 // The folders for the files on a laptop with this record. Even a laptop that nobody was given may
@@ -119,7 +146,9 @@ fn Collection.store_file(
 ) -> Text {
   proved require records.is_sound(record)
 
-  claim if succeeds { not store.is_in(result, "incoming") }
+  claim if succeeds {
+    is_stored(classroom, source.disk, path) and not store.is_in(result, "incoming")
+  }
 
   // New or changed work goes to its student's own folder, from which it's loaded again.
   claim if succeeds {

@@ -12,6 +12,16 @@ pub fn text(outcome: Schedule) -> Text {
     }
   }
 
+  claim any section(title, rows) returned _ {
+    title == "Work still uncollected" and every slot in outcome.slots {
+      if slot.uncollected is some(student) {
+        any row in rows {
+          row.size == 2 and row[0] == student and row[1] == "on {slot.name}"
+        }
+      }
+    }
+  }
+
   students = outcome.students.sorted_by(student => unicode.name_key(student.name))
   ready = outcome.slots.filter(slot => slot.phase is :ready(_))
   copied = ready.sum(slot => slot.copied)
@@ -36,6 +46,18 @@ spec fn is_safe_to_hand_out(outcome: Schedule, row: [Text]) -> Bool {
 
 // Whether everyone has a laptop, all work is in, and no laptop was left half done.
 pub fn is_all_well(outcome: Schedule) -> Bool {
+  claim if result {
+    every slot in outcome.slots { slot.uncollected is none }
+  }
+
+  claim if result {
+    every student in outcome.students {
+      any slot in outcome.slots {
+        slot.phase is :ready(pass) and pass.student.name == student.name
+      }
+    }
+  }
+
   outcome.students.all(student => laptop_of(outcome, student.name) is not none)
     and outcome.slots.all(
       slot => slot.uncollected is none and slot.phase is :ready(_) | :free | :put_away | :away

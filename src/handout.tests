@@ -64,3 +64,39 @@ test "all is well only if nothing is left to do" {
   expect not is_all_well(outcome_of([], [used_by("cy", "L1", false)], []))
   expect not is_all_well(outcome_of([], [Slot.new("L2", Record {}, true)], []))
 }
+
+type Pupil = ann | bob | cy
+data Machine { stage: records.Stage, user: Pupil?, is_docked: Bool }
+type Cart = List<Machine> where it.size <= 5
+
+// Returns the words of each line under this heading.
+fn lines_under(title: Str, handout: Str) -> List<List<Text>> {
+  below = handout.cut_text("\n{title}\n").1 else panic("the handout has every heading")
+  lines = below.cut_text("\n\n").0.lines().filter(line => line != "  (none)")
+  lines.map(line => line.words().map(word => Text(word)))
+}
+
+test "the printed list has all uncollected work, and hands out no laptop that missed its turn" (
+  cart: Cart,
+) {
+  var slots = List<Slot>(), working = List<Text>(), uncollected = List<List<Text>>()
+  for at, machine in cart {
+    name: Name = "L{at + 1}"
+    student = machine.user.map(user => Name(user.name))
+    slots.push(Slot.new(name, Record { stage: machine.stage, student }, machine.is_docked))
+    if machine.is_docked and name != "L2" {
+      working.push(name)
+    } else if machine.stage is :in_use and student is some(owner) {
+      uncollected.push([owner, "on", name])
+    }
+  }
+
+  outcome = outcome_of(["ann", "bob"], slots, [])
+  handout = text(outcome)
+  expect lines_under("Work still uncollected", handout) == uncollected
+
+  given = lines_under("Hand out", handout).map(line => line[1]).filter(name => name != "-")
+  kept_back = lines_under("Do not hand out", handout).map(line => line[0])
+  expect given.size == min(2, working.size) and given.all(name => working.has(name))
+  expect (given + kept_back).sorted() == slots.map(slot => Text(slot.name))
+}

@@ -59,6 +59,9 @@ claim never uses store.keep except [collect.collect]
 claim never uses store.supersede except [collect.Collection.store_file]
 claim never uses collect.collect except [turnaround.clear_laptop]
 
+// A laptop's record only changes as it's enrolled, cleared or loaded.
+claim never uses records.save except [enroll, turnaround.clear_laptop, load.load, load.hand_over]
+
 // A ready mark is only made after an inspection.
 claim never uses load.mark_ready except [load.hand_over]
 claim never uses laptop.ready_mark except [load.mark_ready]

@@ -409,6 +409,13 @@ fn expect_no_harm() {
     expect everything.any(file => file.ends_with(": {text}"))
   }
 
+  // The saved handout may be the morning's, but only while that's still true.
+  for line in (read_file("room/handout.txt") else "").cut_text("Work still").0.lines() {
+    if line.words().list() is [student, laptop, ..] and laptop is "L1" | "L2" {
+      expect read_file("dock/{laptop}/READY for {student}.txt") is not none
+    }
+  }
+
   // The morning's marks are for laptops that haven't been touched yet.
   for files in [files_in("dock/L1"), files_in("dock/L2")] {
     if files.has("READY for cy.txt: ") {

@@ -87,6 +87,11 @@ pub type Schedule {
     }
   }
 
+  // Work stays uncollected until the schedule is told otherwise.
+  claim every method except [note_collected] {
+    @slots.map(slot => slot.uncollected) == (old @slots).map(slot => slot.uncollected)
+  }
+
 pub fn Schedule.new(
   take students: List<Student>,
   take slots: List<Slot>,
@@ -96,6 +101,7 @@ pub fn Schedule.new(
   require slots.all(
     slot => slot.student is none and slot.failures == 0 and slot.phase is :away | :to_clear
   )
+  claim identical(result.slots, old slots) and result.retries == retries
 
   Schedule { students, slots, retries, is_open }
 }
@@ -134,6 +140,10 @@ pub fn Schedule.next(edit self, now: MonotonicTime) -> Turn {
 
 // Records that all of a laptop's files are stored, which stays true even if erasing them fails.
 pub fn Schedule.note_collected(edit self, at: Size, notices: [Notice]) {
+  claim @slots.size == old @slots.size and every other, before in old @slots {
+    other == at or @slots[other].uncollected == before.uncollected
+  }
+
   @slots[at].uncollected = none
   for notice in notices { _ = @notices.push_unique(notice) }
 }

@@ -62,6 +62,15 @@ pub fn run(
   claim before collect.collect(room, _, _) { room.name == classroom.name }
   claim before load.hand_over(room, _, _) { room.name == classroom.name }
 
+  // Every laptop that was handed out starts as uncollected, and only clearing it changes that.
+  claim never uses Board.note_collected except [clear_laptop]
+  claim before Schedule.new(_, slots, _, _) {
+    slots.size == laptops.size and every at, (name, record) in laptops {
+      slots[at].name == name
+        and (record.stage is not :in_use or slots[at].uncollected == record.student)
+    }
+  }
+
   site = Site { classroom, dock, library, patience: limits.patience }
   docked = tasks.map(laptops, ((name, _)) => is_docked(dock, name))
   var slots = List<Slot>()
@@ -169,6 +178,10 @@ fn clear_laptop(site: Site, job: Job) -> Outcome {
   claim before records.save(_, name, record) {
     name == job.laptop and any records.load(_, _) returned saved { saved.student == record.student }
   }
+
+  // Its work only counts as collected, in this run or a later one, once all of it is stored.
+  claim before Board.note_collected(at, _) { at == job.at and collect.collect returned _ }
+  claim before records.save(_, _, _) { collect.collect returned _ }
 
   // A file is erased against the copy that was just stored and synced for it.
   claim before erase.erase_file(disk, path, classroom, stored_at) {
