@@ -31,6 +31,13 @@ claim before turnaround.run(classroom, dock, _, _, _, _) {
   }
 }
 
+// The limits are the ones that the teacher asked for.
+claim before turnaround.run(_, _, _, _, _, limits) {
+  any cli.read<Command>(_, _, _, _, _) returned :prepare(_, options) {
+    limits.connections == options.connections and limits.retries == options.retries
+  }
+}
+
 // Nothing overwrites a file, apart from the saves of the laptops' records and of the handout.
 claim never uses files except [
   files.read,
@@ -175,7 +182,12 @@ fn prepare(classroom: io.Folder, dock: io.Folder, roster_file: Path, options: Pr
   if handout.is_all_well(outcome) { 0 } else { 1 }
 }
 
-fn save_handout(classroom: io.Folder, text: Str) { classroom.save(handout_file, text) }
+fn save_handout(classroom: io.Folder, text: Str) {
+  claim never uses files except [io.Folder.save]
+  claim before io.Folder.save(_, path, _, _, _) { path == "handout.txt" }
+
+  classroom.save(handout_file, text)
+}
 
 // Saves the handout and prints it, each even if the other fails. Returns whether both worked.
 fn publish(classroom: io.Folder, text: Str) -> Bool {

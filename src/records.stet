@@ -96,6 +96,10 @@ pub fn load_all(classroom: io.Folder) -> List<(Name, Record)> {
 
 pub fn save(classroom: io.Folder, laptop: Str, record: Record) {
   proved require is_sound(record)
+  claim never uses files except [io.Folder.make_folders, io.Folder.save]
+  claim before io.Folder.save(_, path, _, _, durable) {
+    path == "laptops/{laptop}.json" and durable
+  }
 
   classroom.make_folders(folder)
   classroom.save(path_of(laptop), json.encode(record))

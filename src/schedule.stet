@@ -87,6 +87,13 @@ pub type Schedule {
     }
   }
 
+  // No failure is forgotten, and the limit doesn't move.
+  claim every method {
+    @retries == old @retries and every at, before in old @slots {
+      at < @slots.size and @slots[at].failures >= before.failures
+    }
+  }
+
   // Work stays uncollected until the schedule is told otherwise.
   claim every method except [note_collected] {
     @slots.map(slot => slot.uncollected) == (old @slots).map(slot => slot.uncollected)

@@ -71,6 +71,12 @@ pub fn run(
     }
   }
 
+  // Only the connections work on laptops, and there are no more of them than the dock has.
+  claim never uses files except [files.read, attempt]
+  claim never uses attempt except [serve_connection]
+  claim serve_connection.calls.size <= max(limits.connections, 0)
+  claim before Schedule.new(_, _, retries, _) { retries == limits.retries }
+
   site = Site { classroom, dock, library, patience: limits.patience }
   docked = tasks.map(laptops, ((name, _)) => is_docked(dock, name))
   var slots = List<Slot>()
@@ -127,6 +133,17 @@ fn is_docked(dock: io.Folder, name: Name) -> Bool {
 }
 
 fn serve_connection(site: Site) {
+  // A connection only does the jobs that it's given, and reports each before it asks for another.
+  claim before attempt(_, job) {
+    last Board.next returned :work(given) and identical(given, job)
+  }
+
+  claim before Board.finish(at, outcome, _) {
+    last attempt(_, job) returned ended and job.at == at and identical(ended, outcome)
+  }
+
+  claim before Board.next(_) { attempt.calls.size == Board.finish.calls.size }
+
   while not tasks.is_canceled() {
     match Board.next(Clock.monotonic()) {
       :finished => return
@@ -145,6 +162,11 @@ fn serve_connection(site: Site) {
 }
 
 fn attempt(site: Site, job: Job) -> Outcome {
+  // A job gets one try, and its failure is never hidden from the schedule, which limits the
+  // retries.
+  claim clear_laptop.calls.size + load_laptop.calls.size <= 1
+  claim result is :failed(_) or (clear_laptop never failed and load_laptop never failed)
+
   match job.task {
     :clear => clear_laptop(site, job)
     :load(student, held) => load_laptop(site, job.laptop, student, held)
