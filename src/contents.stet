@@ -72,6 +72,12 @@ pub fn digest(folder: io.Folder, path: Str) -> Digest {
 // Copies a file to a name that's free. The bytes are durable when this returns, but the new name
 // isn't. A failure may leave part of the file behind.
 pub fn copy_new(from: io.Folder, path: Str, to: io.Folder, new_path: Str) {
+  claim if succeeds {
+    io.File.sync returned _ and after io.File.add(written, _) returned _ {
+      any io.File.sync(synced) returned _ { synced.name == written.name }
+    }
+  }
+
   source = from.open(path)
   target = to.create_new(new_path, none)
   var unsynced = 0

@@ -1,4 +1,5 @@
 import system { FakeDisk }
+import ./watchdog
 
 with Fs, Disk, FileInfo, FileControl = FakeDisk.new()
 
@@ -28,4 +29,17 @@ test "a copy matches its original, and replaces nothing" {
   copy_new(here, "a", here, "b")
   expect Fs.files["b"] == Fs.files["a"] and is_same(here, "a", here, "b")
   expect copy_new(here, "a", here, "b") fails io.Error { reason: :exists, .. }
+}
+
+test "a long file shows progress at each piece, so that it isn't taken for a hang" {
+  Fs.files["a"] = List.filled(8 * piece_size, u8(7))
+  Fs.files["b"] = Fs.files["a"]
+  here = io.Folder.open_to_edit(".")
+  match each("compare", "hash", "copy") {
+    "compare" => _ = is_same(here, "a", here, "b")
+    "hash" => _ = digest(here, "a")
+    else => copy_new(here, "a", here, "c")
+  }
+
+  expect watchdog.Pulse.note.calls.size >= 8
 }

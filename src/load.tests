@@ -67,3 +67,10 @@ test "nor is one with a file that has the right name and size, and other content
 test "nor is one that has lost a file" {
   expect prepare(disk => disk.remove("work/essay")) fails Finding.absent("work/essay")
 }
+
+test "a load that fails leaves a record of what it was copying, and no owner" {
+  Fs.write_file("L1/work/essay", "in the way")
+  expect prepare(_ => {}) fails io.Error { reason: :exists, .. }
+  record = records.load(io.Folder.open_to_read("room"), "L1")
+  expect record.copying == ["lessons/math/2", "work/essay"] and record.owner() is none
+}

@@ -1,10 +1,12 @@
 // These tests run the real main on a simulated machine.
+import file_details
 import server/scenarios {
   CommandResult, main_host, read_file, run_command, set_disk_fault, start_command, wait, write_file,
 }
 import sim
 
 const folders = "--classroom room --dock dock"
+const read_only = 0x16d  // r-xr-xr-x
 
 // Three blank laptops are docked, and none is enrolled.
 fn with_machine(scene: fn()) {
@@ -71,7 +73,7 @@ test "only a docked laptop can be enrolled" with scenarios {
 
 test "the classroom can't be on a laptop" with scenarios {
   with_machine(() => {
-    expect run_command("enroll L1 --classroom dock/L1 --dock dock")
+    expect run_command("enroll L1 --classroom {each("dock/L1", "dock", ".")} --dock dock")
       == refusal("the classroom and the dock can't be inside one another")
   })
 }
@@ -188,6 +190,72 @@ test "a hung laptop gets its retries, and doesn't hold up the others" with scena
     expect handout.contains("uncollected\n  ann  on L1\n")
     expect handout.contains("  L1  failed 3 times: it didn't answer for 10s\n")
     expect read_file("dock/L1/work/essay") == "by ann"
+  })
+}
+
+test "a laptop that gives errors gets its retries, and isn't taken to be away" with scenarios {
+  after_class(() => {
+    main_host().edit_disk(disk => disk.denied = ["dock/L1/.cart"])
+    ran = run_prepare("pm.csv --retries 3")
+    expect ran.stdout.contains("uncollected\n  ann  on L1\n")
+    expect ran.stdout.contains("  L1  failed 4 times: ")
+  })
+}
+
+test "work on a laptop that can't be erased is still collected, and stays so" with scenarios {
+  after_class(() => {
+    main_host()
+      .run_function(() => file_details.chmod("dock/L1", read_only) catch e { panic("{e}") })
+    ran = run_prepare("pm.csv")
+    expect ran.exit_code == 1 and ran.stdout.contains("  L1  failed 3 times: ")
+    expect ran.stdout.contains("uncollected\n  (none)\n")
+    expect files_in("room/students/ann") == ["essay: by ann"]
+
+    // Its old mark can't be taken off, so it has to keep what that promises.
+    expect files_in("dock/L1")
+      == ["READY for ann.txt: ", "lessons/math/1: sums", "work/essay: by ann"]
+
+    main_host().edit_disk(disk => disk.denied = ["dock/L1/.cart"])
+    expect run_prepare("pm.csv").stdout.contains("uncollected\n  (none)\n")
+  })
+}
+
+test "what's written on a spare doesn't go to the student who had it last" with scenarios {
+  after_class(() => {
+    write_file("cy.csv", "student,courses\ncy,math\n")
+    expect run_prepare("cy.csv").stdout.contains("  L2  spare, and cleared\n")
+    write_file("dock/L2/work/poem", "by someone else")
+    expect run_prepare("am.csv").stdout.contains("owner unknown:  unclaimed/L2\n")
+    expect files_in("room/students/bob") == ["poem: by bob"]
+    expect files_in("room/unclaimed") == ["L2/work/poem: by someone else"]
+  })
+}
+
+test "a link in a student's folder costs them a laptop, and isn't the laptop's fault"
+    with scenarios {
+  after_class(() => {
+    write_file("room/students/cy/sketch", "by cy")
+    main_host().run_function(() => {
+      file_details.make_symlink("../bob/poem", "room/students/cy/poem") catch e { panic("{e}") }
+    })
+
+    ran = run_prepare("pm.csv")
+    expect ran.exit_code == 1 and ran.stdout.contains("  cy   -   their folder can't be read: ")
+    expect ran.stdout.contains("  dee  L1\n") and ran.stdout.contains("  L2  spare, and cleared\n")
+    expect files_in("dock/L2") == ["lessons/art/1: color wheel"]
+  })
+}
+
+test "a handout that can't be saved is still printed, and the old one is gone" with scenarios {
+  after_class(() => {
+    set_disk_fault(:stalled("dock/L1"))
+    process = start_command("prepare pm.csv --retries 0 {folders}")
+    wait(10s)
+    main_host().edit_disk(disk => disk.free_bytes = 0)
+    expect process.wait_for_exit(1m) == 3
+    expect process.stdout().contains("uncollected\n  ann  on L1\n")
+    expect read_file("room/handout.txt")
+      == "The laptops are being prepared, or the run was cut short.\n"
   })
 }
 

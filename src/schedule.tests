@@ -53,6 +53,35 @@ test "a failed load is retried from the clearing, and then the student gets a sp
   expect schedule.turn(1s) == "load L2 for ann"
 }
 
+test "retries come after 1, 2, 4 and then every 8 seconds" {
+  var schedule = Schedule.new([], [docked("L1")], 5), elapsed = 0s
+  for delay in [1s, 2s, 4s, 8s, 8s] {
+    expect schedule.turn(elapsed) == "clear L1"
+    schedule.finish(0, :failed("loose cable"), start + elapsed)
+    expect schedule.turn(elapsed) == "wait {delay}"
+    elapsed += delay
+  }
+}
+
+test "a student whose laptop was given up on doesn't take the last one from another" {
+  slots: List<Slot> = [docked("L1"), docked("L2"), docked("L3", "bob")]
+  var schedule = Schedule.new([student("ann"), student("bob")], slots, 1)
+  for at, outcome in [lacking(0), Outcome.failed("loose cable"), :failed("loose cable")] {
+    _ = schedule.turn()
+    schedule.finish(at, outcome, start)
+  }
+
+  expect schedule.turn() == "load L1 for ann"
+  schedule.finish(0, :failed("too big"), start)
+  expect schedule.turn(1s) == "clear L1"
+  schedule.finish(0, :failed("dead"), start + 1s)
+  expect schedule.turn(1s) == "clear L2"
+  expect schedule.turn(1s) == "clear L3"
+  schedule.finish(2, :failed("dead"), start + 1s)
+  schedule.finish(1, lacking(0), start + 1s)
+  expect schedule.turn(1s) == "load L2 for bob"
+}
+
 test "a failing laptop holds up only the student whose work is on it" {
   slots: List<Slot> = [docked("L1", "ann"), docked("L2"), docked("L3")]
   var schedule = Schedule.new([student("ann"), student("bob")], slots, 1)

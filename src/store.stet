@@ -118,6 +118,10 @@ pub fn supersede(classroom: io.Folder, laptop: Laptop, path: Str, home: Place) {
     }
   }
 
+  claim before io.Folder.swap(_, new, _, _) {
+    any make_durable(_, synced) returned _ { synced.has(new) }
+  }
+
   archived = keep(classroom, laptop, path, home.in_earlier())
 
   // The old version has no other copy, so a power cut mustn't take away the folder that it moves
