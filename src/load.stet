@@ -30,6 +30,13 @@ pub type Pass { pub readonly laptop: Name, pub readonly student: Student }
 pub fn load(classroom: io.Folder, target: Laptop, files: Bundle, held: Set<Text>) -> Int {
   require held.all(path => path.starts_with("{laptop.lessons}/"))
 
+  // It only writes to the laptop, and only what the student may have, even if it's cut short.
+  claim before contents.copy_new(from, source, to, _) {
+    to.name == target.disk.name
+      and from.name == classroom.name
+      and bundle.may_have(files.student, source)
+  }
+
   // What was erased and what was copied both stay so, whenever the power fails after this.
   claim if succeeds {
     laptop.is_synced(target.disk)

@@ -5,6 +5,7 @@ import sockets
 import system
 import ./bundle
 import ./collect
+import ./contents
 import ./erase
 import ./handout
 import ./laptop
@@ -62,6 +63,8 @@ claim never uses files except [
 // Only these put a file in the classroom or move one there, and `collect` claims where they may.
 claim never uses io.Folder.rename_new except [store.keep, store.supersede]
 claim never uses io.Folder.swap except [store.supersede]
+claim never uses io.Folder.create_new except [contents.copy_new, load.mark_ready]
+claim never uses contents.copy_new except [store.keep, load.load]
 claim never uses store.keep except [collect.collect]
 claim never uses store.supersede except [collect.Collection.store_file]
 claim never uses collect.collect except [turnaround.clear_laptop]

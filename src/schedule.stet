@@ -74,6 +74,11 @@ pub type Schedule {
   // A laptop is given up on when it has used up its retries, and not before.
   claim every slot in @slots { (slot.phase is :given_up) == (slot.failures > @retries) }
 
+  // A laptop is only for a student on the roster, with the courses that it gives them.
+  claim every slot in @slots {
+    if slot.student is some(student) { @students.has(student) }
+  }
+
   // A ready laptop passed its own inspection, and for the student that it's meant for.
   claim every slot in @slots {
     if slot.phase is :ready(pass) { slot.is_covered_by(pass) }
@@ -274,6 +279,7 @@ fn Schedule.match_students(edit self) {
 
 fn Schedule.seat(edit self, student: Student, at: Size) {
   require @slots[at].phase is :free and not @has_laptop(student.name)
+  proved require @students.has(student)
 
   @slots[at].student = student
   @slots[at].phase = :to_load
