@@ -49,8 +49,8 @@ pub fn entries(disk: io.Folder) -> List<io.Entry> {
 
   var found = entries_in(disk, ""), at = 0
   while at < found.size {
-    invariant 0 <= at <= found.size and is_listed(disk, "", found)
-    invariant every entry in found[..at] {
+    // The list is its own queue: the folders before `at` have been read.
+    invariant at <= found.size and every entry in found[..at] {
       entry.stat.kind is not :folder or is_listed(disk, entry.name, found)
     }
 

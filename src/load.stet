@@ -106,6 +106,11 @@ pub fn hand_over(classroom: io.Folder, target: Laptop, files: Bundle) -> Pass {
 }
 
 fn mark_ready(disk: io.Folder, student: Name) {
+  claim never uses files except [io.Folder.create_new, io.File.close, io.Folder.sync]
+  claim before io.Folder.create_new(marked, path, _, _, _) {
+    marked.name == disk.name and path == "READY for {student}.txt"
+  }
+
   disk.create_new(laptop.ready_mark(student), none).close()
   disk.sync()
 }

@@ -18,6 +18,7 @@ import ./turnaround
 
 // Only these three functions remove a file, and each has claims about when it may.
 claim never uses io.Folder.remove except [erase.erase_file, erase.erase_blank, store.discard_draft]
+claim never uses store.discard_draft except [store.keep]
 
 // Files are erased only during a turnaround, which claims that their copies are in its classroom.
 // That's the folder that the teacher named, and it isn't on a laptop.

@@ -66,6 +66,11 @@ pub fn is_enrolled(classroom: io.Folder, laptop: Str) -> Bool { classroom.exists
 
 pub fn load(classroom: io.Folder, laptop: Str) -> Record {
   claim if succeeds { is_sound(result) }
+  claim if succeeds {
+    any io.Folder.read(room, path, _) returned _ {
+      room.name == classroom.name and path == "laptops/{laptop}.json"
+    }
+  }
 
   path = path_of(laptop)
   record = json.decode_saved<Record>(classroom.read(path)) catch json.Error(e) {

@@ -54,6 +54,8 @@ pub fn keep(classroom: io.Folder, laptop: Laptop, path: Str, wanted: Place) -> T
     discard_draft,
   ]
 
+  claim before discard_draft(room, _) { room.name == classroom.name }
+
   // It only adds a file to the folder that was asked for, by way of a draft.
   claim before contents.copy_new(_, _, room, draft) {
     room.name == classroom.name and is_in(draft, "incoming")
@@ -193,7 +195,9 @@ fn add(classroom: io.Folder, laptop: Laptop, path: Str, place: Str) {
 
 // A draft that's left over was never counted as stored, so its original hasn't been erased.
 fn discard_draft(classroom: io.Folder, laptop_name: Str) {
-  claim before io.Folder.remove(_, path, _) { path.starts_with("incoming/") }
+  claim before io.Folder.remove(room, path, _) {
+    room.name == classroom.name and path.starts_with("incoming/")
+  }
 
   classroom.remove("{drafts}/{laptop_name}", durable: false)
 }
