@@ -20,6 +20,9 @@
 5. An unreliable laptop gets a limited number of retries, and doesn't hold up the rest.
 6. No more laptops are worked on at once than the dock has connections.
 7. The handout names everyone whose work is still uncollected.
+8. The handout gives out a laptop only if it passed its inspection for that student.
+9. A student's work is stored under that student and no other.
+10. What was erased from a cleared laptop doesn't come back after a power cut.
 
 ## Other rules that a user would notice
 - Each run is a whole turnaround. Every docked laptop is collected and cleared, even one that's ready,

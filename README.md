@@ -65,30 +65,49 @@ and an empty file `READY for NAME.txt`.
 
 ## What's proved, and what's tested
 
-The proofs are about what the program reads from the disks, and suppose that no other program
-changes a laptop while it's being worked on.
+The proofs are about what the program asks of the disks and what they answer. They suppose that no
+other program changes a file while it's being worked on, and that a disk keeps what it has synced.
+They tell folders apart by their paths, so they can't see one that's mounted in two places. Nearly
+all say what never happens, so that the job gets done at all is only tested.
 
 **Proved**
-- A file with anything in it is removed only right after it was compared with its copy, and that
-  comparison only passes if every byte is the same. The one exception is the program's own unfinished
-  copies, in `incoming/`. That the copy is in the classroom folder is only tested.
-- A laptop is marked ready only after a listing of its whole disk, in which every file was an exact
-  copy of one in that student's folder or in one of their courses.
-- No file is overwritten, apart from the laptops' records and the handout.
-- The rule for a changed assignment replaces the stored version only if that's the one that the laptop
-  was given, and otherwise keeps both. Finding those versions and acting on the rule are only tested.
-- Each failure that's reported to the schedule counts against its laptop, and the schedule gives no
-  more work to one that has used up its retries.
+- *Erasing.* A file with anything in it is removed only right after it was compared with its copy,
+  and that comparison only passes if every byte is the same. The file is on a laptop in `--dock`, the
+  copy is in `--classroom` and outside `incoming/`, and neither folder is inside the other. The one
+  exception is the program's own unfinished copies, in the classroom's `incoming/`.
+- *Syncing.* A collected file's copy is synced before the file is erased. The erasing is synced before
+  the laptop stops being its student's, and a load is synced before it's inspected.
+- *Whose work.* A laptop is recorded as a student's before it's marked ready for them. What's collected
+  from it never goes to a folder of any student but the one on its record. A new or changed file in
+  `work/` goes to their `students/NAME/`. That a record reads back as it was saved, that `enroll`
+  records the right student, and that names which differ only in case are refused, are only tested.
+- *Ready.* A laptop is marked ready only after a listing that entered every folder on its disk, in
+  which every file was an exact copy of one in that student's folder or in one of their courses.
+  Reading the roster is only tested, and so is that the laptop has all of its files and no stray
+  folders.
+- *Versions.* No file is overwritten, apart from the laptops' records and the handout. A stored version
+  gives way only if its digest is that of the one that the laptop was given, and then it moves to
+  `earlier/`. Otherwise the laptop's is stored as well. Working out a digest is only tested.
+- *The handout.* Each laptop under "Hand out" passed its inspection in this run, for the student
+  beside it. A laptop that was handed out stays under "Work still uncollected" until every file with
+  anything in it has a copy. These proofs stop at the rows of the two lists. Finding every laptop's
+  record, passing the run's outcome to the handout and printing it are only tested.
+- *Limits.* Each failed try counts against its laptop, unless the run is being stopped, and one that
+  has used up `--retries` gets no more. There are no more workers than `--connections`, and each does
+  one job at a time. A call that a hung laptop never answers is abandoned, and isn't counted.
 
 **Checked on every run**
 - No student is given a second laptop, and no laptop a second student.
+- An inspection is credited only to the laptop and the student that the schedule meant it for.
+- A laptop's record lists no file from another student's folder. That the program never saves such a
+  record is proved.
+- What's left on a cleared laptop for the next load to keep or erase is all below `lessons/`.
 
 **Only tested**
-- That work goes to the right student's folder, and that a ready laptop has all of its files and no
-  stray folders.
-- That copies are safely on the disk before their originals are erased, and that a second run finishes
-  the job. A simulation tries crashes, power cuts, and full or failing disks.
+- That those syncs are enough, and that a second run finishes the job. A simulation tries crashes,
+  power cuts, and full or failing disks. `stet test --thorough` tries about a third of its faults.
 - That the matching copies the least, by comparing it with every other matching of small classes.
-- The limit on connections, hung laptops, swapping laptops during a run, and the handout.
+- Hung, unreadable and read-only laptops, the delays between retries, swapping laptops during a run,
+  the rest of the handout, and the exit codes.
 
 The tests use folders and simulated disks. It hasn't been tried with a real dock.
