@@ -92,6 +92,16 @@ pub type Schedule {
     }
   }
 
+  // A load replaces the record of whose laptop it was, so the only way to one is through a
+  // clearing.
+  claim every method except [finish] {
+    every at, before in old @slots {
+      at < @slots.size
+        and (before.phase is :free | :to_load | :loading
+          or @slots[at].phase is not :free | :to_load | :loading)
+    }
+  }
+
   // No failure is forgotten, and the limit doesn't move.
   claim every method {
     @retries == old @retries and every at, before in old @slots {
@@ -121,6 +131,9 @@ pub fn Schedule.new(
 // Gives a connection its next job. Clearing goes first, as the matching needs to know what's free.
 pub fn Schedule.next(edit self, now: MonotonicTime) -> Turn {
   claim if result is :work(job) { job.at < @slots.size and @slots[job.at].failures <= @retries }
+  claim if result is :work(job) and job.task is :load(_, _) {
+    job.at < @slots.size and @slots[job.at].phase is :loading
+  }
 
   // A job is for the laptop in its slot, and never for one that's ready or has a job already.
   claim if result is :work(job) {
@@ -164,6 +177,10 @@ pub fn Schedule.finish(edit self, at: Size, take outcome: Outcome, now: Monotoni
   require at < @slots.size and @slots[at].phase is :clearing | :loading
   require if outcome is :loaded(pass, _) { @slots[at].is_covered_by(pass) }
   claim if (old outcome) is :failed(_) { @slots[at].failures == old @slots[at].failures + 1 }
+  claim if (old outcome) is :failed(_) { @slots[at].phase is :to_clear | :given_up }
+  claim every other, before in old @slots {
+    other == at or (other < @slots.size and @slots[other].phase == before.phase)
+  }
 
   edit slot = @slots[at]
   match take outcome {

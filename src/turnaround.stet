@@ -166,6 +166,7 @@ fn attempt(site: Site, job: Job) -> Outcome {
   // retries.
   claim clear_laptop.calls.size + load_laptop.calls.size <= 1
   claim result is :failed(_) or (clear_laptop never failed and load_laptop never failed)
+  claim if job.task is :clear { result is :failed(_) or clear_laptop returned _ }
   claim before load_laptop(_, name, student, _) {
     name == job.laptop and job.task is :load(meant, _) and meant == student
   }
