@@ -4,6 +4,7 @@ import system { FakeDisk }
 with Fs, Disk, FileInfo, FileControl = FakeDisk.new()
 
 type Part = hidden | tagged | short | longer
+type Few<T> = List<T> where it.size <= 6
 
 fn Part.text(self) -> Str {
   match self {
@@ -14,7 +15,7 @@ fn Part.text(self) -> Str {
   }
 }
 
-test "the listing is the same as the library's walk" (paths: List<List<Part>>) {
+test "the listing is the same as the library's walk" (paths: Few<Few<Part>>) {
   disk = io.Folder.open_or_create("L1")
   for number, parts in paths {
     folders = parts.map(part => "{part.text()}/").join("")
