@@ -399,6 +399,39 @@ test "work isn't stored under another student when a file has its folder's name"
   })
 }
 
+test "laptops that are mounted under each other's names are left as they are" with scenarios {
+  after_class(() => {
+    move_folder("dock/L1", "L1")
+    move_folder("dock/L2", "dock/L1")
+    move_folder("L1", "dock/L2")
+    before = files_in("dock")
+    ran = run_prepare("am.csv")
+    expect files_in("room/students").is_empty() and files_in("dock") == before
+    expect ran.exit_code == 1 and ran.stdout.contains("uncollected\n  ann  on L1\n  bob  on L2\n")
+    expect ran.stdout.contains("L1  failed 3 times: it has the mark READY for bob.txt, which its")
+  })
+}
+
+test "nobody's files are loaded onto another's laptop that takes a cleared one's place"
+    with scenarios {
+  after_class(() => {
+    write_file("room/students/ann/diary", "by ann")
+    write_file("ann.csv", "student,courses\nann,math\n")
+    expect run_command("enroll L3 --student ann {folders}").exit_code == 0
+    move_folder("dock/L3", "L3")
+    before = files_in("dock/L2")
+    move_folder("dock/L2", "L2")
+
+    // L1 is cleared and then waits, since more of Ann's work may come on L3.
+    process = start_command("prepare ann.csv --wait 10s {folders}")
+    wait(5500ms)
+    move_folder("dock/L1", "L1")
+    move_folder("L2", "dock/L1")
+    expect process.wait_for_exit(1m) == 1
+    expect files_in("dock/L1") == before
+  })
+}
+
 test "a file that's stored in the same place meanwhile isn't taken for the laptop's copy"
     with scenarios {
   last_operation = 150
