@@ -1,5 +1,6 @@
 // The layout of a laptop's disk, which is mounted at DOCK/NAME.
 import io
+import unicode
 import ./names { Name }
 import ./watchdog
 
@@ -23,6 +24,22 @@ pub fn is_ready_mark(entry: io.Entry) -> Bool {
     and not entry.name.has('/')
     and entry.stat.kind is :file
     and entry.stat.size == 0
+}
+
+fn is_mark_for(entry: io.Entry, student: Name?) -> Bool {
+  // Some disks respell an accented letter.
+  is_ready_mark(entry)
+    and student is some(name)
+    and unicode.name_key(entry.name) == unicode.name_key("{ready_prefix}{name}.txt")
+}
+
+// Whether the disk was looked at, and had either no ready mark or this student's.
+pub spec fn could_be_for(disk: io.Folder, student: Name?) -> Bool {
+  any io.Folder.list(listed, path) returned top {
+    listed.name == disk.name
+      and path == ""
+      and (not top.any(is_ready_mark) or top.any(entry => is_mark_for(entry, student)))
+  }
 }
 
 pub fn add_tag(laptop: io.Folder) { laptop.make_folders(tag) }

@@ -205,6 +205,16 @@ fn clear_laptop(site: Site, job: Job) -> Outcome {
     name == job.laptop and any records.load(_, _) returned saved { saved.student == record.student }
   }
 
+  // A disk that's marked for someone else isn't the one that the record is about, and is left
+  // alone.
+  claim before collect.collect(_, source, record) {
+    laptop.could_be_for(source.disk, record.student)
+  }
+
+  claim before erase.erase_ready_marks(disk) {
+    any records.load(_, _) returned saved { laptop.could_be_for(disk, saved.student) }
+  }
+
   // Its work only counts as collected, in this run or a later one, once all of it is stored.
   claim before Board.note_collected(at, _) { at == job.at and collect.collect returned _ }
   claim before records.save(_, _, _) { collect.collect returned _ }
@@ -275,6 +285,9 @@ fn load_laptop(site: Site, name: Name, student: Student, held: Set<Text>) -> Out
   // Nothing is changed on the laptop once its inspection has begun.
   claim never uses files except [files.read, load.load, load.hand_over]
   claim before load.load(_, _, _, _) { load.hand_over never called }
+
+  // Nothing is loaded onto a disk that's still marked for anyone.
+  claim before load.load(_, target, _, _) { laptop.could_be_for(target.disk, none) }
 
   // It's only reported as loaded if the disk that's docked under its name passed, for this student.
   claim before load.hand_over(_, target, files) {
