@@ -44,6 +44,8 @@
 - If `students/NAME` is a file or a link, that student's work stays on its laptop, uncollected.
 - A record is damaged if it says that a file in `work/` came from anywhere but its student's folder.
 - Part of a file that a failed load left behind is stored in unclaimed/.
+- A laptop that's marked ready, but not for the student on its record, fails and is left untouched.
+  Mount it under its own name. If the mark is what's wrong, delete that.
 - A laptop whose `.cart` folder is gone counts as not in the dock, until it's enrolled again. To retire
   a laptop, delete its record from laptops/.
 - Files in a student's folder whose names differ only in case are numbered on the laptop. A name that

@@ -46,10 +46,25 @@ pub fn add_tag(laptop: io.Folder) { laptop.make_folders(tag) }
 
 pub data Laptop { name: Name, disk: io.Folder }
 
-// Fails with `missing` unless one of the cart's laptops is mounted under that name.
-pub fn open(dock: io.Folder, name: Name) -> Laptop {
+pub data Stranger { mark: Text }
+
+pub Stranger is Shown {
+  fn text(self) -> Text { "it has the mark {@mark}, which its record doesn't explain" }
+}
+
+// Fails with `missing` unless one of the cart's laptops is mounted under that name. If it's marked
+// ready, that has to be for `student`. Otherwise it's mounted under another's name, or its record
+// is out of date. A student can forge a mark, so one never decides whose the files are.
+pub fn open(dock: io.Folder, name: Name, student: Name?) -> Laptop {
   disk = dock.subfolder(name)
   if disk.stat(tag)?.kind != :folder { fail disk.error(tag, :missing) }
+
+  top = disk.list()
+  if top.first_where(is_ready_mark) is some(mark)
+      and not top.any(entry => is_mark_for(entry, student)) {
+    fail Stranger { mark: mark.name }
+  }
+
   Laptop { name, disk }
 }
 

@@ -36,7 +36,20 @@ test "a folder that can't be read fails the listing" {
 test "an empty mount point isn't a laptop" {
   dock = io.Folder.open_or_create("dock")
   dock.make_folders("L1")
-  expect open(dock, "L1") fails io.Error { reason: :missing, .. }
+  expect open(dock, "L1", none) fails io.Error { reason: :missing, .. }
   add_tag(dock.subfolder("L1"))
-  expect open(dock, "L1") succeeds
+  expect open(dock, "L1", none) succeeds
+}
+
+test "a laptop opens only if it has no ready mark, or has its student's" {
+  dock = io.Folder.open_or_create("dock")
+  dock.make_folders("L1/{tag}")
+  dock.save("L1/READY for battle.txt", "a poem")
+  expect open(dock, "L1", each<Name?>("José", none)) succeeds
+
+  dock.save("L1/READY for bob.txt", "")
+  expect open(dock, "L1", each<Name?>("José", none)) fails Stranger { mark: "READY for bob.txt" }
+
+  dock.save("L1/READY for {each("José", "Jose\u{301}")}.txt", "")
+  expect open(dock, "L1", "José") succeeds
 }

@@ -241,7 +241,7 @@ fn clear_laptop(site: Site, job: Job) -> Outcome {
 
   record = records.load(site.classroom, job.laptop)
   collection = watchdog.watch(site.patience, () => {
-    source = laptop.open(site.dock, job.laptop)
+    source = laptop.open(site.dock, job.laptop, record.student)
 
     // A disk that has turned read-only can still be collected. The erasing reports this failure.
     erase.erase_ready_marks(source.disk) catch _ {}
@@ -255,7 +255,7 @@ fn clear_laptop(site: Site, job: Job) -> Outcome {
   Board.note_collected(job.at, collection.notices)
 
   watchdog.watch(site.patience, () => {
-    source = laptop.open(site.dock, job.laptop)
+    source = laptop.open(site.dock, job.laptop, record.student)
     erase.erase_ready_marks(source.disk)
     for path, stored_at in collection.copies {
       erase.erase_file(source.disk, path, site.classroom, stored_at)
@@ -305,7 +305,7 @@ fn load_laptop(site: Site, name: Name, student: Student, held: Set<Text>) -> Out
   }
 
   watchdog.watch(site.patience, () => {
-    target = laptop.open(site.dock, name)
+    target = laptop.open(site.dock, name, none)
     copied = load.load(site.classroom, target, files, held)
     Outcome.loaded(load.hand_over(site.classroom, target, files), copied)
   })
