@@ -71,6 +71,29 @@ test "only a docked laptop can be enrolled" with scenarios {
   })
 }
 
+test "an empty mount point can't be enrolled in place of a laptop that's away" with scenarios {
+  after_class(() => {
+    move_folder("dock/L1", "L1")
+    main_host().edit_disk(disk => disk.folders["dock/L1"] = true)
+    enrolled = run_command("enroll L1 {folders}")
+    expect run_prepare("pm.csv").stdout.contains("uncollected\n  ann  on L1\n")
+    expect enrolled == refusal(
+      "L1 is enrolled, but its folder in the dock is empty. Is it mounted? "
+        + "If it has been wiped, delete its record and enroll it again"
+    )
+  })
+}
+
+test "a laptop that has lost its tag can be enrolled again, and keeps its student" with scenarios {
+  after_class(() => {
+    move_folder("dock/L1/.cart", "tag")
+    expect run_prepare("pm.csv").stdout.contains("  L1  not in the dock\n")
+    expect run_command("enroll L1 {folders}").exit_code == 0
+    expect run_prepare("pm.csv").exit_code == 0
+    expect files_in("room/students/ann") == ["essay: by ann"]
+  })
+}
+
 test "the classroom can't be on a laptop" with scenarios {
   with_machine(() => {
     expect run_command("enroll L1 --classroom {each("dock/L1", "dock", ".")} --dock dock")
