@@ -598,7 +598,8 @@ type Step =
   | hide_in_lesson(Machine)
   | mark(Pupil, Assignment)
   | revise_lesson
-  | mislay_or_find(Machine)
+  | mislay_or_find(Machine, leaves_mount_point: Bool)
+  | enroll_again(Machine)
   | hold_class(Pupil, Pupil)
 
 type Term = List<Step> where it.size <= 12
@@ -608,6 +609,8 @@ fn user_of(machine: Machine) -> Pupil? {
     pupil => read_file("dock/L{machine}/READY for {pupil.name}.txt") is not none
   )
 }
+
+fn is_mislaid(machine: Int) -> Bool { main_host().edit_disk(disk => disk.is_folder("L{machine}")) }
 
 // Writes a file unless a file or a folder is in the way, and returns whether it did.
 fn try_to_write(path: Str, text: Str) -> Bool {
@@ -637,10 +640,17 @@ test "over a term, nothing that was handed in is lost or reaches another student
           "{pupil.name} was told {number}",
         )
         :revise_lesson => write_file("room/lessons/math/1", "sums {number}")
-        :mislay_or_find(machine) => if main_host().edit_disk(disk => disk.is_folder("L{machine}")) {
+        :mislay_or_find(machine, leaves_mount_point) => if is_mislaid(machine) {
           move_folder("L{machine}", "dock/L{machine}")
         } else {
           move_folder("dock/L{machine}", "L{machine}")
+          if leaves_mount_point {
+            main_host().edit_disk(disk => disk.folders["dock/L{machine}"] = true)
+          }
+        }
+        :enroll_again(machine) => {
+          ran = run_command("enroll L{machine} {folders}")
+          expect ran.exit_code == if is_mislaid(machine) { 2 } else { 0 }
         }
         :hold_class(first, second) => expect_a_safe_turnaround(Set.of([first, second]).keys())
       }
@@ -664,7 +674,16 @@ fn expect_a_safe_turnaround(class: [Pupil]) {
 
   var ready = 0, docked = 0
   for machine in 1..=3 {
-    if main_host().edit_disk(disk => disk.is_folder("dock/L{machine}")) { docked += 1 }
+    if not is_mislaid(machine) { docked += 1 }
+
+    // A laptop that's away with a student stays on the list.
+    for pupil in Pupil.all {
+      if read_file("L{machine}/READY for {pupil.name}.txt") is not none {
+        expect ran.stdout.lines()
+          .any(line => line.words().list() == [pupil.name, "on", "L{machine}"])
+      }
+    }
+
     pupil = user_of(Machine(machine)) else continue
     ready += 1
     expect class.has(pupil)
