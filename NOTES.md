@@ -46,8 +46,9 @@
 - Part of a file that a failed load left behind is stored in unclaimed/.
 - A laptop that's marked ready, but not for the student on its record, fails and is left untouched.
   Mount it under its own name. If the mark is what's wrong, delete that.
-- A laptop whose `.cart` folder is gone counts as not in the dock, until it's enrolled again. To retire
-  a laptop, delete its record from laptops/.
+- A laptop whose `.cart` folder is gone counts as not in the dock, until it's enrolled again. That's
+  refused if it has nothing at all on it, since it may be an empty mount point. To retire a laptop, or
+  to enroll a wiped one afresh, delete its record from laptops/.
 - Files in a student's folder whose names differ only in case are numbered on the laptop. A name that
   the laptop's disk can't hold fails the load.
 - A link or an unreadable file in a student's folder leaves that student without a laptop. In a course

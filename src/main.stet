@@ -117,7 +117,7 @@ spec fn was_opened(folder: io.Folder, path: Path) -> Bool {
   }
 }
 
-type Refusal = nested_folders | already_running | no_laptops
+type Refusal = nested_folders | already_running | no_laptops | not_mounted(Name)
 
 Refusal is Shown {
   fn text(self) -> Text {
@@ -125,6 +125,8 @@ Refusal is Shown {
       :nested_folders => "the classroom and the dock can't be inside one another"
       :already_running => "another run is using this classroom"
       :no_laptops => "no laptop is enrolled in this classroom"
+      :not_mounted(name) => "{name} is enrolled, but its folder in the dock is empty. "
+        + "Is it mounted? If it has been wiped, delete its record and enroll it again"
     }
   }
 }
@@ -147,8 +149,13 @@ fn with_folders<E>(
 
 fn enroll(classroom: io.Folder, dock: io.Folder, laptops: [Name], student: Name?) -> u8 {
   for name in laptops {
-    laptop.add_tag(dock.subfolder(name))
-    if records.is_enrolled(classroom, name) {
+    disk = dock.subfolder(name)
+    is_enrolled = records.is_enrolled(classroom, name)
+
+    // A tagged mount point would be collected in place of the laptop.
+    if is_enrolled and disk.list_names().is_empty() { fail Refusal.not_mounted(name) }
+    laptop.add_tag(disk)
+    if is_enrolled {
       Console.print("{name} was already enrolled, and its record is unchanged")
     } else {
       stage: records.Stage = if student is none { :idle } else { :in_use }
