@@ -182,6 +182,28 @@ test "a name can't be another spelling of one whose first work is still on a lap
   })
 }
 
+test "a laptop can't be enrolled for another spelling of a student" with scenarios {
+  after_class(() => {
+    write_file("room/students/cy/sketch", "by cy")
+    (name, why) = each(
+      ("Cy", "Cy is spelled cy in the students' folder"),
+      ("Ann", "Ann is spelled ann in the laptops' records"),
+    )
+    expect run_command("enroll L3 --student {name} {folders}") == refusal(why)
+    expect read_file("room/laptops/L3.json") is none
+  })
+}
+
+test "respelling a student's folder doesn't cut them off from the work on their laptop"
+    with scenarios {
+  after_class(() => {
+    write_file("room/students/Ann/notes", "by ann")
+    write_file("next.csv", "student,courses\nAnn,art\n")
+    expect run_prepare("next.csv")
+      == refusal("the roster can't be used: Ann is spelled ann in the laptops' records")
+  })
+}
+
 test "a record that would send a student's edits to another folder is damaged" with scenarios {
   (from, to) = each(
     (`"ann"`, `"bob"`),
