@@ -601,6 +601,46 @@ test "whatever fails, no work is lost or misplaced, and another run finishes the
   })
 }
 
+type Spelling = ann | aNN
+type Mention = enroll(Spelling) | on_roster(Spelling) | off_roster | respell_folder(Spelling)
+type Mentions = List<Mention> where it.size <= 6
+
+test "however a student's name is typed, their laptop gets all of their work" (mentions: Mentions)
+    with scenarios {
+  with_machine(() => {
+    expect run_command("enroll L1 {folders}").exit_code == 0
+    var written = List<Text>()
+    for number, mention in mentions {
+      match mention {
+        :enroll(spelling) => {
+          write_file("dock/M{number}/work/{number}", "page {number}")
+          ran = run_command("enroll M{number} --student {spelling.name} {folders}")
+          if ran.exit_code == 0 { written.push("page {number}") }
+        }
+        :on_roster(spelling) => {
+          write_file("next.csv", "student,courses\n{spelling.name},\n")
+          ran = run_prepare("next.csv")
+          if ran.stderr.contains(" is spelled ") { continue }
+          row = ran.stdout.lines().first_where(line => line.starts_with("  {spelling.name}  "))
+          given = row?.words().last() else panic("the student has a laptop")
+          expect texts_in("dock/{given}/work").sorted() == written
+          write_file("dock/{given}/work/{number}", "page {number}")
+          written.push("page {number}")
+        }
+        :off_roster => {
+          write_file("next.csv", "student,courses\n")
+          expect run_prepare("next.csv").exit_code == 0
+        }
+        :respell_folder(spelling) => for other in Spelling.all {
+          if other != spelling and not files_in("room/students/{other.name}").is_empty() {
+            move_folder("room/students/{other.name}", "room/students/{spelling.name}")
+          }
+        }
+      }
+    }
+  })
+}
+
 table Pupil | course: Str {
   ann       | "math"
   bob       | "art"
