@@ -55,6 +55,6 @@
   that the class takes, it stops the run before it starts, as do a missing course and a damaged record.
 - The roster needs the columns `student` and `courses`, and others are ignored. It's refused if a name
   differs only in case from another in it, from a stored folder's, or from that of a student who has
-  a laptop.
+  a laptop. So is such a name after `enroll --student`. If the student has two folders, merge them.
 - A name has at most 240 bytes, doesn't start with a dot, and has none of `/ \ : * ? " < > |`.
 - Only one run can use a classroom at a time, and the classroom and the dock can't be inside one another.

@@ -117,7 +117,7 @@ spec fn was_opened(folder: io.Folder, path: Path) -> Bool {
   }
 }
 
-type Refusal = nested_folders | already_running | no_laptops | not_mounted(Name)
+type Refusal = nested_folders | already_running | no_laptops | not_mounted(Name) | misspelled(Text)
 
 Refusal is Shown {
   fn text(self) -> Text {
@@ -127,6 +127,7 @@ Refusal is Shown {
       :no_laptops => "no laptop is enrolled in this classroom"
       :not_mounted(name) => "{name} is enrolled, but its folder in the dock is empty. "
         + "Is it mounted? If it has been wiped, delete its record and enroll it again"
+      :misspelled(why) => why
     }
   }
 }
@@ -148,6 +149,12 @@ fn with_folders<E>(
 }
 
 fn enroll(classroom: io.Folder, dock: io.Folder, laptops: [Name], student: Name?) -> u8 {
+  if student is some(name) {
+    owners = owners_of(records.load_all(classroom))
+    why = roster.misspelling(name, store.known_students(classroom), owners)
+    if why is some(text) { fail Refusal.misspelled(text) }
+  }
+
   for name in laptops {
     disk = dock.subfolder(name)
     is_enrolled = records.is_enrolled(classroom, name)
@@ -170,8 +177,7 @@ fn enroll(classroom: io.Folder, dock: io.Folder, laptops: [Name], student: Name?
 fn prepare(classroom: io.Folder, dock: io.Folder, roster_file: Path, options: Prepare) -> u8 {
   students = roster.parse(io.read_text(roster_file))
   laptops = records.load_all(classroom)
-  owners = laptops.filter_map(((_, record)) => Text(try record.owner()))
-  roster.check_spelling(students, store.known_students(classroom), owners)
+  roster.check_spelling(students, store.known_students(classroom), owners_of(laptops))
   if laptops.is_empty() { fail Refusal.no_laptops }
   library = bundle.Library.read(classroom, students)
 
@@ -191,6 +197,10 @@ fn prepare(classroom: io.Folder, dock: io.Folder, roster_file: Path, options: Pr
 
   if not publish(classroom, handout.text(outcome)) { return 3 }
   if handout.is_all_well(outcome) { 0 } else { 1 }
+}
+
+fn owners_of(laptops: [(Name, Record)]) -> List<Text> {
+  laptops.filter_map(((_, record)) => Text(try record.owner()))
 }
 
 fn save_handout(classroom: io.Folder, text: Str) {

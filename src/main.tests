@@ -631,9 +631,11 @@ test "however a student's name is typed, their laptop gets all of their work" (m
           write_file("next.csv", "student,courses\n")
           expect run_prepare("next.csv").exit_code == 0
         }
-        :respell_folder(spelling) => for other in Spelling.all {
-          if other != spelling and not files_in("room/students/{other.name}").is_empty() {
-            move_folder("room/students/{other.name}", "room/students/{spelling.name}")
+        :respell_folder(spelling) => {
+          stored =
+            Spelling.all.filter(other => not files_in("room/students/{other.name}").is_empty())
+          if stored is [only] and only != spelling {
+            move_folder("room/students/{only.name}", "room/students/{spelling.name}")
           }
         }
       }

@@ -16,25 +16,30 @@ pub fn parse(text: Str) -> List<Student> {
   read_rows(text) catch csv.ParseError(e) { fail Invalid { why: "{e}" } }
 }
 
-// Fails at a name that's another spelling of a stored folder's, such as Ann for ann. That student
-// would otherwise be taken for a new one, or on a disk that ignores case, get the other's work.
-// `owners` are the students who have a laptop, whose folders this run may be the first to make.
 pub fn check_spelling(students: [Student], folders: [Text], owners: [Text]) {
   for student in students {
-    if folders.has(student.name) { continue }
-    if spelling_in(folders, student.name) is some(folder) {
-      fail Invalid { why: "{student.name} is spelled {folder} in the students' folder" }
-    }
-
-    if not owners.has(student.name) and spelling_in(owners, student.name) is some(owner) {
-      fail Invalid { why: "{student.name} is spelled {owner} in the laptops' records" }
-    }
+    if misspelling(student.name, folders, owners) is some(why) { fail Invalid { why } }
   }
 }
 
-fn spelling_in(known: [Text], name: Str) -> Text? {
+// Says if a name is another spelling of a stored folder's, such as Ann for ann. That student would
+// otherwise be taken for a new one, or on a disk that ignores case, get the other's work.
+// `owners` are the students who have a laptop, whose folders the next run may be the first to make.
+pub fn misspelling(name: Name, folders: [Text], owners: [Text]) -> Text? {
+  if other_spelling(folders, name) is some(folder) {
+    return "{name} is spelled {folder} in the students' folder"
+  }
+
+  if other_spelling(owners, name) is some(owner) {
+    return "{name} is spelled {owner} in the laptops' records"
+  }
+
+  none
+}
+
+fn other_spelling(known: [Text], name: Str) -> Text? {
   key = unicode.name_key(name)
-  known.first_where(other => unicode.name_key(other) == key)
+  known.first_where(other => other != name and unicode.name_key(other) == key)
 }
 
 fn read_rows(text: Str) -> List<Student> {

@@ -26,10 +26,12 @@ test "a damaged roster is read or refused" (position: u8, new_byte: u8?) {
   expect students.size <= 3
 }
 
-test "a stored folder's spelling comes before a laptop's" {
+test "no folder and no laptop's record may have another spelling of a name" {
   students = [Student { name: "ann", courses: [] }]
-  expect check_spelling(students, ["ann"], ["ANN"]) succeeds
-  expect check_spelling(students, ["bob"], ["ANN", "ann"]) succeeds
+  expect check_spelling(students, ["ann", "Bob"], ["ann", "bob"]) succeeds
+  expect check_spelling(students, ["ann"], ["ANN"]) fails Invalid { .. }
+  expect check_spelling(students, ["ANN", "ann"], []) fails Invalid { .. }
+  expect check_spelling(students, ["bob"], ["ANN", "ann"]) fails Invalid { .. }
   expect check_spelling(students, ["ANN"], ["ann"]) fails Invalid { .. }
   expect check_spelling(students, [], ["ANN"]) fails Invalid { .. }
 }
