@@ -498,6 +498,36 @@ test "a file that's stored in the same place meanwhile isn't taken for the lapto
   })
 }
 
+test "work that's saved just after the laptop was listed is still its student's" with scenarios {
+  after_class(() => {
+    write_file("none.csv", "student,courses\n")
+    write_file("room/incoming/L1", "")
+    set_disk_fault(:stalled("room/incoming"))
+    process = start_command("prepare none.csv {folders}")
+    wait(5s)
+    write_file("dock/L1/work/late", "ann's last word")
+    set_disk_fault(:ok)
+    expect process.wait_for_exit(1m) == 0
+    expect files_in("room/students/ann") == ["essay: by ann", "late: ann's last word"]
+    expect files_in("dock/L1") == ["lessons/math/1: sums"]
+  })
+}
+
+test "a collected laptop is listed again if it turns out to hold work that can't be stored"
+    with scenarios {
+  after_class(() => {
+    main_host()
+      .run_function(() => file_details.chmod("dock/L1", read_only) catch e { panic("{e}") })
+    expect run_prepare("pm.csv").stdout.contains("uncollected\n  (none)\n")
+
+    write_file("dock/L1/work/novel", "and then ".repeat(1000))
+    main_host().edit_disk(disk => disk.max_file_size = 4000)
+    expect run_prepare("pm.csv").stdout.contains("uncollected\n  ann  on L1\n")
+    move_folder("dock/L1", "L1")
+    expect run_prepare("pm.csv").stdout.contains("uncollected\n  ann  on L1\n")
+  })
+}
+
 test "stored names that differ only in case each get their own edits back" with scenarios {
   after_class(() => {
     write_file("room/students/ann/Essay", "the first draft")
