@@ -513,6 +513,31 @@ test "work that's saved just after the laptop was listed is still its student's"
   })
 }
 
+test "whatever changes before the erasing ends, work with no copy is on the handout"
+    with scenarios {
+  set_time_limit(300s)
+  last_operation = 150
+  operation = each(1..=last_operation)
+  path = each("dock/L1/work/essay", "dock/L1/work/late", "room/students/ann/essay")
+  after_class(() => {
+    write_file("none.csv", "student,courses\n")
+    (ran, was_in_time) = sim.pause_at_file_operation(
+      operation,
+      1s,
+      () => run_prepare("none.csv --connections 1 --retries 0"),
+      _ => read_file("dock/L1/work/essay") is not none and try_to_write(path, "changed"),
+    )
+
+    if operation == last_operation { expect was_in_time == false }
+    is_left = not files_in("dock/L1/work").is_empty()
+    expect ran.stdout.contains("uncollected\n  ann  on L1\n") == is_left
+    expect (ran.exit_code == 0) == not is_left
+
+    expect run_prepare("none.csv").exit_code == 0
+    expect files_in("room/unclaimed").is_empty()
+  })
+}
+
 test "a collected laptop is listed again if it turns out to hold work that can't be stored"
     with scenarios {
   after_class(() => {
