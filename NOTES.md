@@ -28,6 +28,7 @@
 - Each run is a whole turnaround. Every docked laptop is collected and cleared, even one that's ready,
   and only laptops that this run has inspected are listed as ready.
 - A laptop counts as holding uncollected work from when it's marked ready until it's next collected.
+  If it isn't cleared then, it counts again as soon as one of its files can't be matched with a copy.
 - With too few laptops, the roster's order decides. Students who haven't returned a laptop go after
   the rest, and those whose new laptop has just been given up on go last.
 - Copying is counted in bytes of lessons, since a student's own folder is always copied afresh. It's

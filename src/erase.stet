@@ -38,15 +38,17 @@ pub fn erase_ready_marks(disk: io.Folder) {
 
 // Removes the empty folders, and whatever else has no contents to store, such as a link. Then it
 // makes all removals durable, so that nothing can come back under the next student's name.
-pub fn tidy(disk: io.Folder) {
+// Returns the files that are left.
+pub fn tidy(disk: io.Folder) -> List<Text> {
   claim before erase_blank(_, _) { io.Folder.sync_tree never called }
   claim before io.Folder.remove_folder_if_empty(_, _, _) { io.Folder.sync_tree never called }
   claim if succeeds { laptop.is_synced(disk) }
 
+  var files = List<Text>()
   for entry in reverse laptop.entries(disk) {
     watchdog.note_progress()
     match entry.stat.kind {
-      :file => {}
+      :file => files.push(entry.name)
       :folder => if entry.name != laptop.tag {
         _ = disk.remove_folder_if_empty(entry.name, durable: false)
       }
@@ -55,6 +57,7 @@ pub fn tidy(disk: io.Folder) {
   }
 
   disk.sync_tree()
+  files
 }
 
 // Removes what's at `path`, as long as it has no contents to lose.

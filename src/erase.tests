@@ -25,7 +25,7 @@ test "tidying removes links and empty folders, and leaves files and what links l
   disk.make_folders(".cart/hidden")
   file_details.make_symlink("../room/answers", "L1/answers")
 
-  tidy(disk)
+  expect tidy(disk) == ["work/essay"]
   expect disk.walk(enter: _ => true).map(entry => entry.name) == [".cart", "work", "work/essay"]
   expect io.read_text("room/answers/key") == "42"
 }
@@ -49,7 +49,7 @@ test "what was erased doesn't come back after a power cut" {
     erase_file(disk, path, io.Folder.open_to_read("room"), "copy")
   }
 
-  tidy(disk)
+  expect tidy(disk) == ["lessons/sums"]
   Disk.restart(each(0..4))
   expect names_on_l1() == ["lessons", "lessons/sums"]
 }

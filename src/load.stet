@@ -49,7 +49,7 @@ pub fn load(classroom: io.Folder, target: Laptop, files: Bundle, held: Set<Text>
     if not loaded.has(lesson) { erase.erase_file(target.disk, lesson, classroom, lesson) }
   }
 
-  erase.tidy(target.disk)
+  _ = erase.tidy(target.disk)
 
   // The laptop stays idle until it has passed, so that a torn copy isn't taken for new work.
   missing = files.items.filter(item => not held.has(item.path))

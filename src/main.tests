@@ -548,7 +548,7 @@ test "a collected laptop is listed again if it turns out to hold work that can't
     write_file("dock/L1/work/novel", "and then ".repeat(1000))
     main_host().edit_disk(disk => disk.max_file_size = 4000)
     expect run_prepare("pm.csv").stdout.contains("uncollected\n  ann  on L1\n")
-    move_folder("dock/L1", "L1")
+    main_host().edit_disk(disk => disk.denied = ["dock/L1/.cart"])
     expect run_prepare("pm.csv").stdout.contains("uncollected\n  ann  on L1\n")
   })
 }

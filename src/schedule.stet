@@ -110,7 +110,7 @@ pub type Schedule {
   }
 
   // Work stays uncollected until the schedule is told otherwise.
-  claim every method except [note_collected] {
+  claim every method except [note_collected, note_uncollected] {
     @slots.map(slot => slot.uncollected) == (old @slots).map(slot => slot.uncollected)
   }
 
@@ -171,6 +171,15 @@ pub fn Schedule.note_collected(edit self, at: Size, notices: [Notice]) {
 
   @slots[at].uncollected = none
   for notice in notices { _ = @notices.push_unique(notice) }
+}
+
+// Records that a laptop has turned out to hold more of this student's work.
+pub fn Schedule.note_uncollected(edit self, at: Size, student: Name) {
+  claim @slots.size == old @slots.size and every other, before in old @slots {
+    @slots[other].uncollected == if other == at { student } else { before.uncollected }
+  }
+
+  @slots[at].uncollected = student
 }
 
 pub fn Schedule.finish(edit self, at: Size, take outcome: Outcome, now: MonotonicTime) {

@@ -27,6 +27,7 @@ data Site {
 shared port Board = Schedule {
   next,
   note_collected,
+  note_uncollected,
   finish,
   note_docked,
   close,
@@ -217,7 +218,7 @@ fn clear_laptop(site: Site, job: Job) -> Outcome {
 
   // Its work only counts as collected, in this run or a later one, once all of it is stored.
   claim before Board.note_collected(at, _) { at == job.at and collect.collect returned _ }
-  claim before records.save(_, _, _) { collect.collect returned _ }
+  claim before records.save(_, _, record) { record.stage is :in_use or collect.collect returned _ }
 
   // A file is erased against the copy that was just stored and synced for it.
   claim before erase.erase_file(disk, path, classroom, stored_at) {
@@ -246,7 +247,10 @@ fn clear_laptop(site: Site, job: Job) -> Outcome {
     // A disk that has turned read-only can still be collected. The erasing reports this failure.
     erase.erase_ready_marks(source.disk) catch _ {}
     collect.collect(site.classroom, source, record)
-  })
+  }) catch collect.Problem(problem) {
+    if record.stage is :collected { list_as_uncollected(site, job, record) }
+    fail problem
+  }
 
   if record.stage is :in_use {
     records.save(site.classroom, job.laptop, Record { ..record, stage: :collected })
@@ -254,6 +258,7 @@ fn clear_laptop(site: Site, job: Job) -> Outcome {
 
   Board.note_collected(job.at, collection.notices)
 
+  lessons = Set.of(collection.lessons)
   watchdog.watch(site.patience, () => {
     source = laptop.open(site.dock, job.laptop, record.student)
     erase.erase_ready_marks(source.disk)
@@ -261,13 +266,31 @@ fn clear_laptop(site: Site, job: Job) -> Outcome {
       erase.erase_file(source.disk, path, site.classroom, stored_at)
     }
 
-    erase.tidy(source.disk)
-  })
+    for path in erase.tidy(source.disk) {
+      if not lessons.has(path) { fail Leftover { path } }
+    }
+  }) catch e {
+    if e is store.Mismatch(_) | Leftover(_) { list_as_uncollected(site, job, record) }
+    fail e
+  }
 
   records.save(site.classroom, job.laptop, Record { ..record, stage: :idle, copying: [] })
-
-  lessons = Set.of(collection.lessons)
   :cleared(Stock { missing: site.library.missing_bytes(lessons), lessons })
+}
+
+data Leftover { path: Text }
+
+Leftover is Shown {
+  fn text(self) -> Text { "{@path} appeared after it was collected" }
+}
+
+// For a laptop that counted as collected, and has a file that can't be matched with a copy.
+fn list_as_uncollected(site: Site, job: Job, record: Record) {
+  proved require records.is_sound(record)
+
+  student = record.owner() else return
+  Board.note_uncollected(job.at, student)
+  records.save(site.classroom, job.laptop, Record { ..record, stage: :in_use })
 }
 
 // Whether this is the disk that was found in the dock under that name.
