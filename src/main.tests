@@ -265,6 +265,20 @@ test "work on a laptop that can't be erased is still collected, and stays so" wi
   })
 }
 
+test "a folder that can't be read doesn't keep the rest of the work from its student"
+    with scenarios {
+  after_class(() => {
+    write_file("dock/L1/lost+found/1", "who knows")
+    main_host()
+      .run_function(() => file_details.chmod("dock/L1/lost+found", 0) catch e { panic("{e}") })
+    write_file("ann.csv", "student,courses\nann,art\n")
+    ran = run_prepare("ann.csv")
+    expect files_in("dock/L2/work") == ["essay: by ann"]
+    expect ran.exit_code == 1 and ran.stdout.contains("uncollected\n  ann  on L1\n")
+    expect read_file("dock/L1/work/essay") == "by ann"
+  })
+}
+
 test "what's written on a spare doesn't go to the student who had it last" with scenarios {
   after_class(() => {
     write_file("cy.csv", "student,courses\ncy,math\n")
