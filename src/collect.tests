@@ -1,4 +1,5 @@
 import codec
+import file_details
 import sha256
 import system { FakeDisk }
 
@@ -101,4 +102,17 @@ test "a file that can't be stored doesn't stop the others from being rescued" {
   Fs.free_bytes = 4
   expect collect_l1(anns_record()) fails Problem { path: "work/a", .. }
   expect room() == ["students/ann/b: b"]
+}
+
+test "whichever files and folders can't be read, all the others are rescued" {
+  files = ["a/1", "a/b/2", "a/c/3", "d/4", "e"]
+  for file in files { Fs.write_file("L1/work/{file}", file) }
+
+  all = ["a", "a/1", "a/b", "a/b/2", "a/c", "a/c/3", "d", "d/4", "e"]
+  locked = [all[each(0..all.size)], all[each(0..all.size)]].sorted()
+  for path in reverse locked { file_details.chmod(system.any_path("L1/work/{path}"), 0) }
+
+  expect collect_l1(anns_record()) fails Problem { .. }
+  readable = files.filter(file => not locked.any(path => "{file}/".starts_with("{path}/")))
+  expect room() == readable.map(file => "students/ann/{file}: {file}")
 }
