@@ -41,7 +41,8 @@
 - Deleting a file on a laptop doesn't delete the stored one, so it comes back. A file that the teacher
   deletes stays deleted, unless the student has changed it meanwhile.
 - Links, pipes and empty folders on a laptop are removed without being stored.
-- A folder on a laptop that can't be read, even lost+found, keeps the laptop from being cleared.
+- A folder on a laptop that can't be read, even lost+found, keeps the laptop from being cleared, and
+  its student listed as uncollected. The rest of their work is stored all the same.
 - If `students/NAME` is a file or a link, that student's work stays on its laptop, uncollected.
 - A record is damaged if it says that a file in `work/` came from anywhere but its student's folder.
 - Part of a file that a failed load left behind is stored in unclaimed/.

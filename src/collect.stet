@@ -30,8 +30,8 @@ fn verdict(given: Digest?, stored: Digest?) -> Verdict {
   if stored is none { :add } else if stored == given { :supersede } else { :keep_both }
 }
 
-// When this returns, every copy is durable. If a file can't be stored, it goes on to rescue the
-// others, and then fails.
+// When this returns, every copy is durable. If a folder can't be read or a file can't be stored, it
+// goes on to rescue the others, and then fails.
 pub fn collect(classroom: io.Folder, source: Laptop, record: Record) -> Collection {
   proved require records.is_sound(record)
 
@@ -70,7 +70,13 @@ pub fn collect(classroom: io.Folder, source: Laptop, record: Record) -> Collecti
     }
   }
 
-  files = laptop.entries(source.disk)
+  var unlisted: Problem? = none
+  entries = laptop.entries(source.disk) catch e {
+    unlisted = Problem { path: "everything", why: "{e}" }
+    laptop.readable_entries(source.disk)
+  }
+
+  files = entries
     .filter(entry => entry.stat.kind is :file and not laptop.is_ready_mark(entry))
     .map(entry => entry.name)
 
@@ -97,7 +103,7 @@ pub fn collect(classroom: io.Folder, source: Laptop, record: Record) -> Collecti
   }
 
   store.make_durable(classroom, collection.copies.values())
-  if first_problem is some(problem) { fail problem }
+  if (first_problem else unlisted) is some(problem) { fail problem }
   collection
 }
 

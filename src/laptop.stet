@@ -94,6 +94,17 @@ pub fn entries(disk: io.Folder) -> List<io.Entry> {
   found
 }
 
+// Like `entries`, but leaves out what's in the folders that can't be read.
+pub fn readable_entries(disk: io.Folder) -> List<io.Entry> {
+  disk.walk(
+    enter: _ => {
+      watchdog.note_progress()
+      true
+    },
+    on_failure: (_, _) => {},
+  )
+}
+
 // Whether `found` has what's at the top of the disk, and what's in each folder that it has.
 pub spec fn is_whole_disk(disk: io.Folder, found: [io.Entry]) -> Bool {
   is_listed(disk, "", found) and every entry in found {
