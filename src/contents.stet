@@ -9,6 +9,10 @@ const piece_size = 1 << 18
 // A long copy is synced as it goes. One sync at its end could take minutes, and look like a hang.
 const max_unsynced = 8 << 20
 
+// How many files are synced between two signs of progress. With more than 32, the library syncs them
+// in one call on disks that allow it.
+const batch_size = 40
+
 // The SHA-256 of a file, in hex. Digests only tell which side changed a file. Whether a file may be
 // erased is always decided by `is_same`.
 pub type Digest = Text
@@ -99,4 +103,23 @@ pub fn copy_new(from: io.Folder, path: Str, to: io.Folder, new_path: Str) {
 
 fn read_piece(file: io.File, at: Int, count: Int) -> List<u8> {
   file.read_exact(at, count) else fail file.error(:changed)
+}
+
+pub fn sync_in_batches(folder: io.Folder, paths: [Text]) {
+  claim before io.Folder.sync_all(_, batch) { batch.size <= batch_size }
+  claim if succeeds { every path in paths { is_synced(folder, path) } }
+
+  var at = 0
+  while at < paths.size {
+    invariant 0 <= at <= paths.size and every path in paths[..at] { is_synced(folder, path) }
+
+    end = min(at + batch_size, paths.size)
+    folder.sync_all(paths[at..end])
+    note_progress()
+    at = end
+  }
+}
+
+pub spec fn is_synced(folder: io.Folder, path: Text) -> Bool {
+  any io.Folder.sync_all(synced, batch) returned _ { synced.name == folder.name and batch.has(path) }
 }

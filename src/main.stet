@@ -70,6 +70,11 @@ claim never uses store.keep except [collect.collect]
 claim never uses store.supersede except [collect.Collection.store_file]
 claim never uses collect.collect except [turnaround.clear_laptop]
 
+// One of these calls can make any number of syncs, which would look like a hung laptop. The
+// functions that are excepted give them a little at a time.
+claim never uses io.Folder.sync_tree
+claim never uses io.Folder.sync_all except [contents.sync_in_batches]
+
 // A laptop's record only changes as it's enrolled, cleared or loaded.
 claim never uses records.save except [enroll, turnaround.clear_laptop, load.load, load.hand_over]
 
