@@ -1,4 +1,4 @@
-// Compares, copies and hashes files a piece at a time, since a lesson may be a long video.
+// Does the long jobs on files a piece at a time, so that none of them looks like a hung laptop.
 import codec
 import io
 import sha256
@@ -9,8 +9,8 @@ const piece_size = 1 << 18
 // A long copy is synced as it goes. One sync at its end could take minutes, and look like a hang.
 const max_unsynced = 8 << 20
 
-// How many files are synced between two signs of progress. With more than 32, the library syncs them
-// in one call on disks that allow it.
+// How many files are synced between two signs of progress. With more than 32, the library syncs
+// them in one call on disks that allow it.
 const batch_size = 40
 
 // The SHA-256 of a file, in hex. Digests only tell which side changed a file. Whether a file may be
@@ -105,9 +105,28 @@ fn read_piece(file: io.File, at: Int, count: Int) -> List<u8> {
   file.read_exact(at, count) else fail file.error(:changed)
 }
 
+// Makes a folder and those above it. A student can nest thousands, and the library's call for all
+// of them would take minutes, so this goes down one at a time.
+pub fn make_folders(top: io.Folder, path: Str, durable: Bool) {
+  note_progress()
+  if top.exists(path) { return }
+
+  parts = path.split('/').list()
+  var parent = open_or_make(top, parts[0], durable)
+  for name in parts[1..] { parent = open_or_make(parent, name, durable) }
+}
+
+fn open_or_make(parent: io.Folder, name: Str, durable: Bool) -> io.Folder {
+  note_progress()
+  if not parent.exists(name) { parent.make_folders(name, durable: durable) }
+  parent.subfolder(name)
+}
+
 pub fn sync_in_batches(folder: io.Folder, paths: [Text]) {
   claim before io.Folder.sync_all(_, batch) { batch.size <= batch_size }
-  claim if succeeds { every path in paths { is_synced(folder, path) } }
+  claim if succeeds {
+    every path in paths { is_synced(folder, path) }
+  }
 
   var at = 0
   while at < paths.size {
@@ -121,5 +140,7 @@ pub fn sync_in_batches(folder: io.Folder, paths: [Text]) {
 }
 
 pub spec fn is_synced(folder: io.Folder, path: Text) -> Bool {
-  any io.Folder.sync_all(synced, batch) returned _ { synced.name == folder.name and batch.has(path) }
+  any io.Folder.sync_all(synced, batch) returned _ {
+    synced.name == folder.name and batch.has(path)
+  }
 }

@@ -40,8 +40,8 @@ pub fn erase_ready_marks(disk: io.Folder) {
 // makes all removals durable, so that nothing can come back under the next student's name.
 // Returns the files that are left.
 pub fn tidy(disk: io.Folder) -> List<Text> {
-  claim before erase_blank(_, _) { io.Folder.sync_tree never called }
-  claim before io.Folder.remove_folder_if_empty(_, _, _) { io.Folder.sync_tree never called }
+  claim before erase_blank(_, _) { laptop.sync never called }
+  claim before io.Folder.remove_folder_if_empty(_, _, _) { laptop.sync never called }
   claim if succeeds { laptop.is_synced(disk) }
 
   var files = List<Text>()
@@ -56,7 +56,7 @@ pub fn tidy(disk: io.Folder) -> List<Text> {
     }
   }
 
-  disk.sync_tree()
+  laptop.sync(disk)
   files
 }
 

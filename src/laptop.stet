@@ -1,6 +1,7 @@
 // The layout of a laptop's disk, which is mounted at DOCK/NAME.
 import io
 import unicode
+import ./contents
 import ./names { Name }
 import ./watchdog
 
@@ -68,9 +69,27 @@ pub fn open(dock: io.Folder, name: Name, student: Name?) -> Laptop {
   Laptop { name, disk }
 }
 
-// Whether everything on the disk has been made durable.
+// Makes everything on the disk durable.
+pub fn sync(disk: io.Folder) {
+  claim if succeeds {
+    any entries(_) returned found {
+      is_whole_disk(disk, found) and every entry in found {
+        entry.stat.kind is not :file | :folder or contents.is_synced(disk, entry.name)
+      }
+    }
+  }
+
+  claim if succeeds {
+    any io.Folder.sync(synced, path) returned _ { synced.name == disk.name and path == "" }
+  }
+
+  paths = entries(disk).filter(entry => entry.stat.kind is :file | :folder).map(entry => entry.name)
+  contents.sync_in_batches(disk, paths)
+  disk.sync()
+}
+
 pub spec fn is_synced(disk: io.Folder) -> Bool {
-  any io.Folder.sync_tree(synced, path) returned _ { synced.name == disk.name and path == "" }
+  any sync(synced) returned _ { synced.name == disk.name }
 }
 
 // Returns everything on the disk, sorted by path. Links are listed, and not followed.

@@ -8,7 +8,6 @@ import ./names { Name }
 import ./records { Record }
 import ./roster { Student }
 import ./store
-import ./watchdog
 
 // The inspection found the laptop to be other than it should be.
 pub type Finding = unexpected(Text) | absent(Text)
@@ -61,16 +60,17 @@ pub fn load(classroom: io.Folder, target: Laptop, files: Bundle, held: Set<Text>
   }
 
   records.save(classroom, target.name, record)
-  for folder in folders_of(files) {
-    target.disk.make_folders(folder, durable: false)
-    watchdog.note_progress()
+
+  // The deepest come first, and make the others on their way.
+  for folder in reverse folders_of(files).keys() {
+    contents.make_folders(target.disk, folder, durable: false)
   }
 
   for item in missing {
     contents.copy_new(classroom, item.origin.source, target.disk, item.path)
   }
 
-  target.disk.sync_tree()
+  laptop.sync(target.disk)
   missing.sum(item => item.size)
 }
 

@@ -47,7 +47,6 @@ claim never uses files except [
   io.Folder.lock,
   io.Folder.sync,
   io.Folder.sync_all,
-  io.Folder.sync_tree,
   io.Folder.make_folders,
   io.Folder.remove_folder_if_empty,
   io.Folder.remove,
@@ -70,10 +69,10 @@ claim never uses store.keep except [collect.collect]
 claim never uses store.supersede except [collect.Collection.store_file]
 claim never uses collect.collect except [turnaround.clear_laptop]
 
-// One of these calls can make any number of syncs, which would look like a hung laptop. The
-// functions that are excepted give them a little at a time.
+// One of these calls can make any number of syncs, which would look like a hung laptop.
 claim never uses io.Folder.sync_tree
 claim never uses io.Folder.sync_all except [contents.sync_in_batches]
+claim never uses io.Folder.make_folders except [contents.make_folders, records.save, laptop.add_tag]
 
 // A laptop's record only changes as it's enrolled, cleared or loaded.
 claim never uses records.save except [enroll, turnaround.clear_laptop, load.load, load.hand_over]

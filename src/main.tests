@@ -530,7 +530,7 @@ test "work that's saved just after the laptop was listed is still its student's"
 test "whatever changes before the erasing ends, work with no copy is on the handout"
     with scenarios {
   set_time_limit(300s)
-  last_operation = 150
+  last_operation = 180
   operation = each(1..=last_operation)
   path = each("dock/L1/work/essay", "dock/L1/work/late", "room/students/ann/essay")
   after_class(() => {

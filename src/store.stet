@@ -141,7 +141,7 @@ pub fn supersede(classroom: io.Folder, laptop: Laptop, path: Str, home: Place) {
 // before it was killed.
 pub fn make_durable(classroom: io.Folder, paths: [Text]) {
   claim if succeeds {
-    any io.Folder.sync_all(room, synced) returned _ {
+    any contents.sync_in_batches(room, synced) returned _ {
       room.name == classroom.name
         and every path in paths { synced.has(path) and names.has_folders_above(synced, path) }
     }
@@ -153,7 +153,7 @@ pub fn make_durable(classroom: io.Folder, paths: [Text]) {
 
   var all = Set.of(paths)
   for path in paths { all.extend(names.folders_above(path)) }
-  classroom.sync_all(all.keys())
+  contents.sync_in_batches(classroom, all.keys())
   classroom.sync()
 }
 
@@ -209,7 +209,7 @@ fn move(classroom: io.Folder, from: Str, to: Str) {
 
 fn make_folder_for(classroom: io.Folder, path: Str) {
   (folder, _) = path.cut_last('/')
-  if not classroom.exists(folder) { classroom.make_folders(folder) }
+  contents.make_folders(classroom, folder, durable: true)
 }
 
 // No path is inside the folders of two students, even if one's name begins with the other's.
