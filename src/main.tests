@@ -393,6 +393,26 @@ test "laptops can take turns in a dock with one connection" with scenarios {
   })
 }
 
+test "a folder that's too big for any laptop doesn't use up those that are still to come"
+    with scenarios {
+  after_class(() => {
+    expect run_command("enroll L3 {folders}").exit_code == 0
+    write_file("room/students/cy/film", "a long film ".repeat(1000))
+    main_host().edit_disk(disk => disk.max_file_size = 4000)
+    write_file("next.csv", "student,courses\ncy,math\nann,art\nbob,art\n")
+    move_folder("dock/L1", "L1")
+    move_folder("dock/L2", "L2")
+    process = start_command("prepare next.csv --retries 0 --wait 10m {folders}")
+    for name in ["L1", "L2"] {
+      wait(10s)
+      move_folder("./{name}", "dock/{name}")
+    }
+
+    expect process.wait_for_exit(1m) == 1
+    expect process.stdout().contains("Hand out\n  ann  L1\n  bob  L2\n  cy   -")
+  })
+}
+
 test "work on a laptop that never comes is listed, and is merged when it turns up" with scenarios {
   after_class(() => {
     // L1 leaves only an empty mount point.

@@ -82,6 +82,24 @@ test "a student whose laptop was given up on doesn't take the last one from anot
   expect schedule.turn(1s) == "load L2 for bob"
 }
 
+test "nor from one who is waiting for their work" {
+  slots: List<Slot> = [docked("L1"), docked("L2"), docked("L3", "bob")]
+  var schedule = Schedule.new([student("ann"), student("bob")], slots, 1)
+  for at, outcome in [lacking(0), lacking(1), Outcome.failed("loose cable")] {
+    _ = schedule.turn()
+    schedule.finish(at, outcome, start)
+  }
+
+  expect schedule.turn() == "load L1 for ann"
+  schedule.finish(0, :failed("too big"), start)
+  expect schedule.turn(1s) == "clear L1"
+  schedule.finish(0, :failed("dead"), start + 1s)
+  expect schedule.turn(1s) == "clear L3"
+  expect schedule.turn(1s) == "wait"
+  schedule.finish(2, :failed("dead"), start + 1s)
+  expect schedule.turn(1s) == "load L2 for bob"
+}
+
 test "a failing laptop holds up only the student whose work is on it" {
   slots: List<Slot> = [docked("L1", "ann"), docked("L2"), docked("L3")]
   var schedule = Schedule.new([student("ann"), student("bob")], slots, 1)
