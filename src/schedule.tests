@@ -239,3 +239,43 @@ test "in any order of events, the limits hold and the run ends" (
   expect ready == 3 or not schedule.slots.any(slot => slot.phase is :free)
   for at, slot in schedule.slots { expect (slot.phase is :given_up) == (faults[at] > retries) }
 }
+
+type Pupil = ann | bob | cy
+data Machine { user: Pupil?, is_docked: Bool, lacks: u8 }
+type Cart = List<Machine> where 1 <= it.size <= 5
+
+test "a folder that no laptop can take costs the others one laptop at most" (
+  cart: Cart,
+  unlucky: Pupil,
+) {
+  var slots = List<Slot>()
+  for at, machine in cart {
+    user = machine.user.map(pupil => Name(pupil.name))
+    slots.push(if machine.is_docked { docked("L{at}", user) } else { outside("L{at}", user) })
+  }
+
+  // With no lessons to copy, that student is the cheapest match for any laptop.
+  students = Pupil.all.map(pupil => {
+    if pupil == unlucky { Student { name: pupil.name, courses: [] } } else { student(pupil.name) }
+  })
+
+  var schedule = Schedule.new(students, slots, 0, is_open: true)
+  for arrival in 0..cart.size {
+    schedule.note_docked(arrival, true)
+    while schedule.next(start) is :work(job) {
+      outcome: Outcome = match job.task {
+        :clear => {
+          schedule.note_collected(job.at, [])
+          lacking(cart[job.at].lacks)
+        }
+        :load(meant, _) if meant.name == unlucky.name => :failed("too big")
+        :load(meant, _) => loaded(job.laptop, meant)
+      }
+
+      schedule.finish(job.at, outcome, start)
+    }
+  }
+
+  expect schedule.next(start) is :finished
+  expect schedule.slots.count(slot => slot.phase is :ready(_)) >= min(2, cart.size - 1)
+}
