@@ -259,6 +259,8 @@ fn Slot.is_outside(self) -> Bool { @phase is :away | :put_away }
 
 fn Schedule.is_expected(self, slot: Slot) -> Bool { @is_open and slot.is_outside() }
 
+fn Schedule.is_usable(self, slot: Slot) -> Bool { slot.phase is :free or @is_expected(slot) }
+
 fn Schedule.needs_more_laptops(self) -> Bool {
   is_anyone_left = @students.any(student => @needs_laptop(student.name))
   @slots.any(slot => @is_expected(slot) and (is_anyone_left or slot.uncollected is not none))
@@ -287,7 +289,7 @@ fn Schedule.match_students(edit self) {
 
   var usable = List<Size>()
   for at, slot in @slots {
-    if slot.phase is :free or @is_expected(slot) { usable.push(at) }
+    if @is_usable(slot) { usable.push(at) }
   }
 
   var students = @waiting_students()
@@ -312,12 +314,24 @@ fn Schedule.seat(edit self, student: Student, at: Size) {
 }
 
 // Returns the students who could be given a laptop now, with those who come first if there are too
-// few. A folder that no laptop can take goes last, so that it can't use up the others' laptops.
-// Before those go the students who still have a laptop that never came to the dock.
+// few. A folder that no laptop can take goes last, and only gets one that's left over once everyone
+// ahead has been counted, even those whose work is still coming. Before those go the students who
+// still have a laptop that never came to the dock.
 fn Schedule.waiting_students(self) -> List<Student> {
-  @students
-    .filter(student => @needs_laptop(student.name) and not @is_work_coming(student.name))
+  claim every student in result { @students.has(student) }
+
+  queue = @students
+    .filter(student => @needs_laptop(student.name))
     .sorted_by(student => (@setbacks.get(student.name) else 0, @has_laptop_away(student.name)))
+
+  usable = @slots.count(slot => @is_usable(slot))
+  var waiting = List<Student>()
+  for place, student in queue {
+    has_turn = place < usable or not @setbacks.has(student.name)
+    if has_turn and not @is_work_coming(student.name) { waiting.push(student) }
+  }
+
+  waiting
 }
 
 fn Schedule.needs_laptop(self, name: Name) -> Bool {
