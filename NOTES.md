@@ -3,6 +3,17 @@
 ## Open questions about the spec
 - **How does a laptop reach the teacher's computer?** The spec doesn't say. We take it that a docked
   laptop is mounted as a folder named after it, and that this folder is all that a student can write to.
+  A ready mark gives away a laptop under the wrong name. Nothing gives away one with no mark, one
+  that's mounted under two names, or an empty mount point that's enrolled as a new laptop. That would
+  take an identity for each disk, such as a serial number from the dock.
+- **Can two students have the same name?** We take a name to be one student in every class, so two
+  John Smiths would share a folder. The roster has to tell them apart, as by a number.
+- **Should a second run keep the laptops that the first made ready?** We say no. So after Ctrl-C with
+  a small dock, they have to be docked again, or their students are given others.
+- **Is anything but a file's name and bytes work?** We say no, so links, empty folders, dates and the
+  permission to run a file are lost. A programming class may need them.
+- **Is there a limit on what a student may leave?** We set none, so a huge file or thousands of nested
+  folders can take up a connection for the whole break.
 - **Are "personal files" thrown away?** We can't tell them from work that was saved in the wrong place,
   so they're stored for the teacher like work, but never loaded onto a laptop again.
 - **Is a lesson approved for everyone, or for a course?** We take the stricter reading: a student may
@@ -39,6 +50,10 @@
   one that has failed, and with `--wait` it fills docked laptops before better ones that may yet come.
 - A laptop's retries cover the whole run, whether it failed while being collected or loaded. They come
   after 1, 2, 4 and then every 8 seconds.
+- `--patience` is the time for one step: a piece of a file, listing one folder, or syncing 40 files.
+- With `--wait`, nothing announces that a failed laptop has had its last try, or that a spare which
+  was unplugged is needed after all.
+- "To look at" has only what this run found, so a crash can leave two versions stored and unreported.
 - Deleting a file on a laptop doesn't delete the stored one, so it comes back. A file that the teacher
   deletes stays deleted, unless the student has changed it meanwhile.
 - Links, pipes and empty folders on a laptop are removed without being stored.

@@ -67,8 +67,9 @@ and an empty file `READY for NAME.txt`.
 
 The proofs are about what the program asks of the disks and what they answer. They suppose that no
 other program changes a file while it's being worked on, and that a disk keeps what it has synced.
-They tell folders apart by their paths, so they can't see one that's mounted in two places. Nearly
-all say what never happens, so that the job gets done at all is only tested.
+They tell folders apart by their paths, so they can't see one that's mounted in two places. They
+know a laptop only by its name in the dock and its ready mark. Nearly all say what never happens, so
+that the job gets done at all is only tested.
 
 **Proved**
 - *Erasing.* A file with anything in it is removed only right after it was compared with its copy,
@@ -80,7 +81,10 @@ all say what never happens, so that the job gets done at all is only tested.
 - *Whose work.* A laptop is recorded as a student's before it's marked ready for them. What's collected
   from it never goes to a folder of any student but the one on its record. A new or changed file in
   `work/` goes to their `students/NAME/`. That a record reads back as it was saved, that `enroll`
-  records the right student, and that names which differ only in case are refused, are only tested.
+  records the right student and not an empty mount point in place of an enrolled laptop, and that
+  names which differ only in case are refused, are only tested.
+- *The wrong laptop.* A disk with ready marks is collected only if one is for the student on its
+  record, and none is loaded while it has a mark. Recognizing a mark is only tested.
 - *Ready.* A laptop is marked ready only after a listing that entered every folder on its disk, in
   which every file was an exact copy of one in that student's folder or in one of their courses.
   Reading the roster is only tested, and so is that the laptop has all of its files and no stray
@@ -91,7 +95,8 @@ all say what never happens, so that the job gets done at all is only tested.
 - *The handout.* Each laptop under "Hand out" passed its inspection in this run, for the student
   beside it. A laptop that was handed out stays under "Work still uncollected" until every file with
   anything in it has a copy. These proofs stop at the rows of the two lists. Finding every laptop's
-  record, passing the run's outcome to the handout and printing it are only tested.
+  record, noticing a file that appears or changes after it was collected, passing the run's outcome
+  to the handout and printing it are only tested.
 - *Limits.* Each failed try counts against its laptop, unless the run is being stopped, and one that
   has used up `--retries` gets no more. There are no more workers than `--connections`, and each does
   one job at a time. A call that a hung laptop never answers is abandoned, and isn't counted.
@@ -107,7 +112,7 @@ all say what never happens, so that the job gets done at all is only tested.
 - That those syncs are enough, and that a second run finishes the job. A simulation tries crashes,
   power cuts, and full or failing disks. `stet test --thorough` tries about a third of its faults.
 - That the matching copies the least, by comparing it with every other matching of small classes.
-- Hung, unreadable and read-only laptops, the delays between retries, swapping laptops during a run,
-  the rest of the handout, and the exit codes.
+- Hung, slow, unreadable and read-only laptops, a folder that's too big for any laptop, the delays
+  between retries, swapping laptops during a run, the rest of the handout, and the exit codes.
 
 The tests use folders and simulated disks. It hasn't been tried with a real dock.
