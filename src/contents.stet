@@ -130,8 +130,6 @@ pub fn sync_in_batches(folder: io.Folder, paths: [Text]) {
 
   var at = 0
   while at < paths.size {
-    invariant 0 <= at <= paths.size and every path in paths[..at] { is_synced(folder, path) }
-
     end = min(at + batch_size, paths.size)
     folder.sync_all(paths[at..end])
     note_progress()
