@@ -1,27 +1,10 @@
 # Notes
 
 ## Open questions about the spec
-- **How does a laptop reach the teacher's computer?** The spec doesn't say. We take it that a docked
-  laptop is mounted as a folder named after it, and that this folder is all that a student can write to.
-  A ready mark gives away a laptop under the wrong name. Nothing gives away one with no mark, one
-  that's mounted under two names, or an empty mount point that's enrolled as a new laptop. That would
-  take an identity for each disk, such as a serial number from the dock.
-- **Can two students have the same name?** We take a name to be one student in every class, so two
-  John Smiths would share a folder. The roster has to tell them apart, as by a number.
-- **Should a second run keep the laptops that the first made ready?** We say no. So after Ctrl-C with
-  a small dock, they have to be docked again, or their students are given others.
-- **Is anything but a file's name and bytes work?** We say no, so links, empty folders, dates and the
-  permission to run a file are lost. A programming class may need them.
-- **Is there a limit on what a student may leave?** We set none, so a huge file or thousands of nested
-  folders can take up a connection for the whole break.
-- **Are "personal files" thrown away?** We can't tell them from work that was saved in the wrong place,
-  so they're stored for the teacher like work, but never loaded onto a laptop again.
-- **Is a lesson approved for everyone, or for a course?** We take the stricter reading: a student may
-  only have the lessons of the courses that the roster gives them.
-- **Should a student whose work is stuck on a missing or broken laptop get another?** We say yes, with
-  the folder as it was last stored. The handout says so, and the work is merged when it turns up.
-- **May anything ever be thrown away?** We say no, so earlier/, personal/ and unclaimed/ grow until the
-  teacher empties them.
+- **Is a laptop still "given up on" once a later run has cleared it?** We say no, so if it's then out
+  of the dock, it's listed as `not in the dock` like any other spare.
+- **Does an earlier run's "failed" row count against the exit code?** We say yes, since the handout
+  is the whole turnaround's. So `resume` exits with 1 until that laptop works or its record is deleted.
 
 ## Rules that must always hold
 1. A student's work is erased only after a stored copy matches it byte for byte.
@@ -30,16 +13,43 @@
 4. No student is given two laptops, and no laptop is given to two students.
 5. An unreliable laptop gets a limited number of retries, and doesn't hold up the rest.
 6. No more laptops are worked on at once than the dock has connections.
-7. The handout names everyone whose work is still uncollected.
+7. The handout names everyone whose work is still uncollected. A kept laptop is trusted to hold none.
 8. The handout gives out a laptop only if it passed its inspection for that student.
 9. A student's work is stored under that student and no other.
 10. What was erased from a cleared laptop doesn't come back after a power cut.
+11. `resume` hands out a laptop only if it passed an inspection for that student in this turnaround,
+    and everything that it was given is still theirs or approved for them.
+12. However a turnaround is split or interrupted, its handout gives no student two laptops, and no
+    work is lost.
 
 ## Other rules that a user would notice
-- Each run is a whole turnaround. Every docked laptop is collected and cleared, even one that's ready,
-  and only laptops that this run has inspected are listed as ready.
-- A laptop counts as holding uncollected work from when it's marked ready until it's next collected.
-  If it isn't cleared then, it counts again as soon as one of its files can't be matched with a copy.
+- A docked laptop is mounted as a folder named after it, which is all that a student can write to.
+- A name is one student in every class, so the roster has to tell two John Smiths apart, as by a number.
+- Only a file's name and bytes are work. Dates and the permission to run a file are lost.
+- There's no limit on what a student may leave, even if it takes up a connection for the whole break.
+- Personal files are stored for the teacher like work, but never loaded onto a laptop again.
+- A student may only have the lessons of the courses that the roster gives them.
+- A student whose work is stuck on a missing or broken laptop gets another, with the folder as it was
+  last stored. The handout says so, and the work is merged when it turns up.
+- Nothing is thrown away, so earlier/, personal/ and unclaimed/ grow until the teacher empties them.
+- A `prepare` that starts its work begins a new turnaround, and one that's refused doesn't. It collects
+  and clears every docked laptop, even one that's ready, and lists as ready only those it has inspected.
+- `resume` keeps a laptop that was reported ready in this turnaround, if its student is on the roster
+  and it was given exactly the files and bytes that they'd be given now. It asks that as it starts,
+  after any of the student's work is collected, and again before it prints the handout.
+- Being out of date isn't final: undo the change, and the laptop is kept again. But until it's loaded
+  afresh, it's never kept once it has failed, been found changed or begun to be cleared, its student
+  has been given another, or it has been enrolled with a new record.
+- A lesson that changes during a `resume` puts that course's laptops out of date until the next one.
+- Each time that a kept laptop comes to the dock, it's inspected again, ready mark and folders included.
+  A difference costs no retry, but an error or a hang does. Either way it's then like any other laptop.
+- A docked laptop that Ctrl-C keeps from being inspected isn't handed out, but the next `resume` may
+  keep it.
+- A laptop that was given up on keeps its "failed" row while it's out of the dock, and isn't waited
+  for. In a later run it gets fresh retries.
+- A laptop counts as holding uncollected work from when it's marked ready until it's next collected,
+  except while it's under "Hand out". If it isn't cleared then, it counts again as soon as one of its
+  files can't be matched with a copy.
 - With too few laptops, the roster's order decides. Students who haven't returned a laptop go after
   the rest, and those whose new laptop has just been given up on only get one that nobody else needs.
   Apart from that, no laptop is held back for a student whose old one is still being retried.
@@ -53,7 +63,10 @@
 - `--patience` is the time for one step: a piece of a file, listing one folder, or syncing 40 files.
 - With `--wait`, nothing announces that a failed laptop has had its last try, or that a spare which
   was unplugged is needed after all.
-- "To look at" has only what this run found, so a crash can leave two versions stored and unreported.
+- "To look at" has what all of the turnaround's runs found. A crash may lose that run's notices and
+  failures, and so leave two versions stored and unreported, but no laptop that it reported ready.
+- If the record of the turnaround is damaged, `resume` is refused, and `prepare` replaces it. If it
+  can't be saved, a laptop isn't reported ready, and one that was ready isn't cleared.
 - Deleting a file on a laptop doesn't delete the stored one, so it comes back. A file that the teacher
   deletes stays deleted, unless the student has changed it meanwhile.
 - Links, pipes and empty folders on a laptop are removed without being stored.
