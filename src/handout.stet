@@ -94,8 +94,8 @@ fn unready_row(slot: Slot) -> List<Text>? {
     :free | :put_away => "spare, and cleared"
     :to_clear | :clearing | :to_load | :loading => "stopped before it was done"
     :given_up => {
-      problem = slot.last_problem else panic("a laptop is only given up on after a failure")
-      "failed {slot.failures.with_noun("time", "times")}: {problem}"
+      failure = slot.given_up_for else panic("a laptop is only given up on after a failure")
+      "failed {failure.tries.with_noun("time", "times")}: {failure.problem}"
     }
   }
 

@@ -1,6 +1,7 @@
 // The command line. README.md describes the commands and their exit codes.
 import cli
 import io
+import semaphore { Semaphore }
 import sockets
 import system
 import ./bundle
@@ -8,11 +9,13 @@ import ./collect
 import ./contents
 import ./erase
 import ./handout
+import ./journal { Journal }
 import ./laptop
 import ./load
 import ./names { Name }
 import ./records { Record }
 import ./roster
+import ./schedule { Schedule }
 import ./store
 import ./turnaround
 
@@ -40,7 +43,7 @@ claim before turnaround.run(_, _, _, _, _, limits) {
   }
 }
 
-// Nothing overwrites a file, apart from the saves of the laptops' records and of the handout.
+// Nothing overwrites a file, apart from the saves of the program's records and of the handout.
 claim never uses files except [
   files.read,
   io.Folder.open_to_edit,
@@ -57,6 +60,7 @@ claim never uses files except [
   io.File.sync,
   io.File.close,
   records.save,
+  journal.save,
   save_handout,
 ]
 
@@ -184,9 +188,6 @@ fn prepare(classroom: io.Folder, dock: io.Folder, roster_file: Path, options: Pr
   roster.check_spelling(students, store.known_students(classroom), owners_of(laptops))
   if laptops.is_empty() { fail Refusal.no_laptops }
   library = bundle.Library.read(classroom, students)
-
-  // If this run is killed, the last class's list mustn't pass for this one's.
-  save_handout(classroom, "The laptops are being prepared, or the run was cut short.\n")
   limits = turnaround.Limits {
     connections: options.connections,
     retries: options.retries,
@@ -194,17 +195,37 @@ fn prepare(classroom: io.Folder, dock: io.Folder, roster_file: Path, options: Pr
     wait: options.wait,
   }
 
-  // The teacher still needs the list if the break ends first, so Ctrl-C only stops the work.
-  (outcome, _) = sockets.until_signal([:int, :term, :hup], 10s, () => {
-    turnaround.run(classroom, dock, library, students, laptops, limits)
-  })
+  with journal.Current = Journal.new(), journal.Saving = Semaphore.new(1) {
+    // The last turnaround ends here, before anything else is changed.
+    journal.save(classroom)
 
-  if not publish(classroom, handout.text(outcome)) { return 3 }
-  if handout.is_all_well(outcome) { 0 } else { 1 }
+    // If this run is killed, the last class's list mustn't pass for this one's.
+    save_handout(classroom, "The laptops are being prepared, or the run was cut short.\n")
+
+    // The teacher still needs the list if the break ends first, so Ctrl-C only stops the work.
+    (outcome, _) = sockets.until_signal([:int, :term, :hup], 10s, () => {
+      turnaround.run(classroom, dock, library, students, laptops, limits)
+    })
+
+    is_recorded = record_findings(classroom, outcome)
+    if not publish(classroom, handout.text(outcome)) or not is_recorded { return 3 }
+    if handout.is_all_well(outcome) { 0 } else { 1 }
+  }
 }
 
 fn owners_of(laptops: [(Name, Record)]) -> List<Text> {
   laptops.filter_map(((_, record)) => Text(try record.owner()))
+}
+
+// Returns whether the journal was saved.
+fn record_findings(classroom: io.Folder, outcome: Schedule) -> Bool {
+  journal.Current.note_findings(outcome.given_up(), outcome.notices)
+  journal.save(classroom) catch e {
+    Log.line("cart: the turnaround wasn't saved, so run prepare next: {e}")
+    return false
+  }
+
+  true
 }
 
 fn save_handout(classroom: io.Folder, text: Str) {

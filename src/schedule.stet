@@ -1,6 +1,7 @@
 // Decides what each of the dock's connections does next. It touches no files and reads no clock.
 import backoff
 import ./collect { Notice }
+import ./journal { Failure }
 import ./load { Pass }
 import ./matching
 import ./names { Name }
@@ -31,7 +32,7 @@ pub data Slot {
   student: Student? = none,  // who it's for
   stock: Stock = Stock {},
   failures: Int = 0,
-  last_problem: Text? = none,
+  given_up_for: Failure? = none,
   retry_at: MonotonicTime = MonotonicTime.distant_past(),
   copied: Int = 0,
 }
@@ -208,12 +209,12 @@ pub fn Schedule.finish(edit self, at: Size, take outcome: Outcome, now: Monotoni
     }
     :failed(why) => {
       slot.failures += 1
-      slot.last_problem = why
       if slot.failures <= @retries {
         slot.phase = :to_clear
         slot.retry_at = now + backoff.delay_after(slot.failures, 1s, 8s)
       } else {
         slot.phase = :given_up
+        slot.given_up_for = Failure { tries: slot.failures, problem: why }
         if slot.student.take() is some(student) { @setbacks.increment(student.name) }
       }
     }
@@ -245,6 +246,10 @@ pub fn Schedule.idle_laptops(self) -> List<(Size, Name)> {
 pub fn Schedule.spares(self) -> List<Name> {
   if not @can_match() or not @waiting_students().is_empty() { return [] }
   @slots.filter(slot => slot.phase is :free).map(slot => slot.name)
+}
+
+pub fn Schedule.given_up(self) -> Map<Name, Failure> {
+  Map.of_pairs(@slots.filter_map(slot => (slot.name, try slot.given_up_for)))
 }
 
 pub fn Schedule.snapshot(self) -> Schedule { self }

@@ -6,6 +6,7 @@ import tasks
 import ./bundle { Bundle, Library }
 import ./collect
 import ./erase
+import ./journal
 import ./laptop
 import ./load
 import ./names { Name }
@@ -176,6 +177,11 @@ fn attempt(site: Site, job: Job) -> Outcome {
     :clear => clear_laptop(site, job)
     :load(student, held) => load_laptop(site, job.laptop, student, held)
   } catch e {
+    // If this can't be saved now, it's tried again before the next clearing and as the run ends.
+    if not tasks.is_canceled() {
+      journal.record_withdrawal(site.classroom, job.laptop) catch _ {}
+    }
+
     :failed("{e}")
   }
 }
@@ -240,6 +246,7 @@ fn clear_laptop(site: Site, job: Job) -> Outcome {
   claim before records.save(_, _, record) { record.stage is not :idle or is_tidied(site, job) }
   claim if succeeds { is_tidied(site, job) }
 
+  journal.record_withdrawal(site.classroom, job.laptop)
   record = records.load(site.classroom, job.laptop)
   collection = watchdog.watch(site.patience, () => {
     source = laptop.open(site.dock, job.laptop, record.student)
@@ -306,7 +313,7 @@ spec fn is_tidied(site: Site, job: Job) -> Bool {
 
 fn load_laptop(site: Site, name: Name, student: Student, held: Set<Text>) -> Outcome {
   // Nothing is changed on the laptop once its inspection has begun.
-  claim never uses files except [files.read, load.load, load.hand_over]
+  claim never uses files except [files.read, load.load, load.hand_over, journal.save]
   claim before load.load(_, _, _, _) { load.hand_over never called }
 
   // Nothing is loaded onto a disk that's still marked for anyone.
@@ -327,9 +334,12 @@ fn load_laptop(site: Site, name: Name, student: Student, held: Set<Text>) -> Out
     return :unreadable_folder("{e}")
   }
 
-  watchdog.watch(site.patience, () => {
+  (pass, copied) = watchdog.watch(site.patience, () => {
     target = laptop.open(site.dock, name, none)
-    copied = load.load(site.classroom, target, files, held)
-    Outcome.loaded(load.hand_over(site.classroom, target, files), copied)
+    bytes = load.load(site.classroom, target, files, held)
+    (load.hand_over(site.classroom, target, files), bytes)
   })
+
+  journal.record_ready(site.classroom, pass, copied)
+  :loaded(pass, copied)
 }

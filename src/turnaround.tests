@@ -1,7 +1,9 @@
+import semaphore { Semaphore }
 import system { FakeDisk }
 import unix { FileControl }
 
 with Fs, Disk, FileInfo, FileControl = FakeDisk.new()
+with journal.Current = journal.Journal.new(), journal.Saving = Semaphore.new(1)
 
 // Returns the most syncs that were made with no sign of progress between them.
 fn longest_silence() -> Int {

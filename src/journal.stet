@@ -1,0 +1,85 @@
+// What the runs of the latest turnaround have done so far, in turnaround.json.
+import io
+import json { Json }
+import semaphore { Semaphore }
+import ./collect { Notice }
+import ./load { Pass }
+import ./names { Name }
+import ./records
+
+const file = "turnaround.json"
+
+// A laptop that passed its inspection, and how many bytes its load copied.
+pub data Delivery { laptop: Name, copied: Int }
+
+// Why a laptop was given up on.
+pub data Failure { tries: Int, problem: Text }
+
+pub type Journal {
+  // The one laptop that each student may keep, if it's still up to date.
+  pub readonly deliveries: Map<Name, Delivery> = Map(),
+  pub readonly were_ready: List<Name> = [],  // even if they can no longer be kept
+  pub readonly given_up: Map<Name, Failure> = Map(),
+  pub readonly notices: List<Notice> = [],
+}
+
+pub Journal is Json { is_saved = true }
+
+pub fn Journal.new() -> Journal { Journal {} }
+
+// The connections share one journal, and take turns to save it, so that an older state can't
+// replace a newer one.
+pub shared port Current = Journal { note_ready, withdraw, note_findings, snapshot }
+pub shared port Saving = Semaphore
+
+// This takes the place of any other laptop that the student was given.
+pub fn Journal.note_ready(edit self, pass: Pass, copied: Int) {
+  @deliveries[pass.student.name] = Delivery { laptop: pass.laptop, copied }
+  _ = @were_ready.push_unique(pass.laptop)
+  _ = @given_up.swap_remove(pass.laptop)
+}
+
+// Keeps a laptop from being kept until it's loaded afresh. Returns whether it has ever been ready.
+pub fn Journal.withdraw(edit self, laptop: Name) -> Bool {
+  @deliveries.retain((_, delivery) => delivery.laptop != laptop)
+  @were_ready.has(laptop)
+}
+
+pub fn Journal.note_findings(
+  edit self,
+  take given_up: Map<Name, Failure>,
+  take notices: List<Notice>,
+) {
+  @given_up = given_up
+  @notices = notices
+}
+
+pub fn Journal.snapshot(self) -> Journal { self }
+
+// Returns none if no turnaround is on record.
+pub fn read(classroom: io.Folder) -> Journal? {
+  saved = classroom.read(file) catch io.Error { reason: :missing, .. } { return none }
+  json.decode_saved<Journal>(saved) catch json.Error(e) {
+    fail records.Damaged { path: classroom.name_of(file), why: "{e}" }
+  }
+}
+
+// Saves the current journal, even after Ctrl-C.
+pub fn save(classroom: io.Folder) {
+  claim never uses files except [io.Folder.save]
+  claim before io.Folder.save(_, path, _, _, durable) { path == "turnaround.json" and durable }
+
+  as_cleanup(() => semaphore.with_permit(Saving, () => {
+    classroom.save(file, json.encode(Current.snapshot()))
+  }))
+}
+
+pub fn record_ready(classroom: io.Folder, pass: Pass, copied: Int) {
+  Current.note_ready(pass, copied)
+  save(classroom)
+}
+
+// This saves even if the laptop was withdrawn already, since that may not have reached the disk.
+pub fn record_withdrawal(classroom: io.Folder, laptop: Name) {
+  if Current.withdraw(laptop) { save(classroom) }
+}
