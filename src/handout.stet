@@ -59,9 +59,11 @@ pub fn is_all_well(outcome: Schedule) -> Bool {
   }
 
   outcome.students.all(student => laptop_of(outcome, student.name) is not none)
-    and outcome.slots.all(
-      slot => slot.uncollected is none and slot.phase is :ready(_) | :free | :put_away | :away
-    )
+    and outcome.slots.all(slot => {
+      slot.uncollected is none
+        and slot.given_up_for is none
+        and slot.phase is :ready(_) | :free | :put_away | :away
+    })
 }
 
 // Students choose the file names in some cells, and the table makes those safe to print.
@@ -90,10 +92,10 @@ fn uncollected_row(slot: Slot) -> List<Text>? { [try slot.uncollected, "on {slot
 fn unready_row(slot: Slot) -> List<Text>? {
   why: Text = match slot.phase {
     :ready(_) => return none
-    :away => "not in the dock"
+    :away if slot.given_up_for is none => "not in the dock"
     :free | :put_away => "spare, and cleared"
     :to_clear | :clearing | :to_load | :loading => "stopped before it was done"
-    :given_up => {
+    :away | :given_up => {
       failure = slot.given_up_for else panic("a laptop is only given up on after a failure")
       "failed {failure.tries.with_noun("time", "times")}: {failure.problem}"
     }

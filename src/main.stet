@@ -27,8 +27,8 @@ claim never uses store.discard_draft except [store.keep]
 // That's the folder that the teacher named, and it isn't on a laptop.
 claim never uses erase.erase_file except [turnaround.run]
 
-claim before turnaround.run(classroom, dock, _, _, _, _) {
-  any cli.read<Command>(_, _, _, _, _) returned :prepare(_, options) {
+claim before turnaround.run(classroom, dock, _, _, _, _, _) {
+  any cli.read<Command>(_, _, _, _, _) returned :prepare(_, options) | :resume(_, options) {
     was_opened(classroom, options.classroom.path())
       and was_opened(dock, options.dock.path())
       and io.is_within(options.classroom.path(), options.dock.path()) returned false
@@ -37,8 +37,8 @@ claim before turnaround.run(classroom, dock, _, _, _, _) {
 }
 
 // The limits are the ones that the teacher asked for.
-claim before turnaround.run(_, _, _, _, _, limits) {
-  any cli.read<Command>(_, _, _, _, _) returned :prepare(_, options) {
+claim before turnaround.run(_, _, _, _, _, limits, _) {
+  any cli.read<Command>(_, _, _, _, _) returned :prepare(_, options) | :resume(_, options) {
     limits.connections == options.connections and limits.retries == options.retries
   }
 }
@@ -91,6 +91,7 @@ const handout_file = "handout.txt"
 type Command =
   | enroll(laptops: Laptops, Enroll)    // add docked laptops to the cart
   | prepare(roster: cli.File, Prepare)  // collect the work, and load the laptops for a class
+  | resume(roster: cli.File, Prepare)   // carry on from the last prepare, keeping ready laptops
 
 type Laptops = List<Name> where it.size > 0
 
@@ -125,7 +126,13 @@ spec fn was_opened(folder: io.Folder, path: Path) -> Bool {
   }
 }
 
-type Refusal = nested_folders | already_running | no_laptops | not_mounted(Name) | misspelled(Text)
+type Refusal =
+  | nested_folders
+  | already_running
+  | no_laptops
+  | no_turnaround
+  | not_mounted(Name)
+  | misspelled(Text)
 
 Refusal is Shown {
   fn text(self) -> Text {
@@ -133,6 +140,7 @@ Refusal is Shown {
       :nested_folders => "the classroom and the dock can't be inside one another"
       :already_running => "another run is using this classroom"
       :no_laptops => "no laptop is enrolled in this classroom"
+      :no_turnaround => "there is no turnaround to resume, so run prepare"
       :not_mounted(name) => "{name} is enrolled, but its folder in the dock is empty. "
         + "Is it mounted? If it has been wiped, delete its record and enroll it again"
       :misspelled(why) => why
@@ -182,7 +190,19 @@ fn enroll(classroom: io.Folder, dock: io.Folder, laptops: [Name], student: Name?
   0
 }
 
-fn prepare(classroom: io.Folder, dock: io.Folder, roster_file: Path, options: Prepare) -> u8 {
+fn resume(classroom: io.Folder, dock: io.Folder, roster_file: Path, options: Prepare) -> u8 {
+  earlier = journal.read(classroom) else fail Refusal.no_turnaround
+  prepare(classroom, dock, roster_file, options, earlier)
+}
+
+// Carries on the `earlier` turnaround, or begins a new one if that's none.
+fn prepare(
+  classroom: io.Folder,
+  dock: io.Folder,
+  roster_file: Path,
+  options: Prepare,
+  earlier: Journal?,
+) -> u8 {
   students = roster.parse(io.read_text(roster_file))
   laptops = records.load_all(classroom)
   roster.check_spelling(students, store.known_students(classroom), owners_of(laptops))
@@ -195,16 +215,17 @@ fn prepare(classroom: io.Folder, dock: io.Folder, roster_file: Path, options: Pr
     wait: options.wait,
   }
 
-  with journal.Current = Journal.new(), journal.Saving = Semaphore.new(1) {
+  so_far = earlier else Journal.new()
+  with journal.Current = copy so_far, journal.Saving = Semaphore.new(1) {
     // The last turnaround ends here, before anything else is changed.
-    journal.save(classroom)
+    if earlier is none { journal.save(classroom) }
 
     // If this run is killed, the last class's list mustn't pass for this one's.
     save_handout(classroom, "The laptops are being prepared, or the run was cut short.\n")
 
     // The teacher still needs the list if the break ends first, so Ctrl-C only stops the work.
     (outcome, _) = sockets.until_signal([:int, :term, :hup], 10s, () => {
-      turnaround.run(classroom, dock, library, students, laptops, limits)
+      turnaround.run(classroom, dock, library, students, laptops, limits, earlier)
     })
 
     is_recorded = record_findings(classroom, outcome)
@@ -261,7 +282,12 @@ fn run(command: Command) -> u8 {
     :prepare(roster_file, options) => with_folders(
       options.classroom.path(),
       options.dock.path(),
-      (classroom, dock) => prepare(classroom, dock, roster_file.path(), options),
+      (classroom, dock) => prepare(classroom, dock, roster_file.path(), options, none),
+    )
+    :resume(roster_file, options) => with_folders(
+      options.classroom.path(),
+      options.dock.path(),
+      (classroom, dock) => resume(classroom, dock, roster_file.path(), options),
     )
   }
 }

@@ -1,7 +1,8 @@
 // These tests run the real main on a simulated machine.
 import file_details
 import server/scenarios {
-  CommandResult, main_host, read_file, run_command, set_disk_fault, start_command, wait, write_file,
+  CommandResult, main_host, read_file, remove_file, run_command, set_disk_fault, start_command,
+  wait, write_file,
 }
 import sim
 
@@ -368,7 +369,7 @@ test "a second run is kept out while one is going" with scenarios {
     set_disk_fault(:stalled("dock/L1"))
     _ = start_command("prepare pm.csv {folders}")
     wait(1s)
-    expect run_command("{each("prepare am.csv", "enroll L3")} {folders}")
+    expect run_command("{each("prepare am.csv", "resume am.csv", "enroll L3")} {folders}")
       == refusal("another run is using this classroom")
   })
 }
@@ -848,4 +849,86 @@ fn expect_a_safe_turnaround(class: [Pupil]) {
   }
 
   expect ready == min(class.size, docked)
+}
+
+fn run_resume(arguments: Str) -> CommandResult { run_command("resume {arguments} {folders}") }
+
+fn unplug(laptop: Str) { move_folder("dock/{laptop}", "./{laptop}") }
+
+fn plug_in(laptop: Str) { move_folder("./{laptop}", "dock/{laptop}") }
+
+test "with no turnaround on record, resume changes nothing" with scenarios {
+  after_class(() => {
+    remove_file("room/turnaround.json")  // This leaves the classroom as an older version did.
+    before = files_in("room") + files_in("dock")
+    expect run_prepare("missing.csv").exit_code == 2
+    expect run_resume("pm.csv") == refusal("there is no turnaround to resume, so run prepare")
+    expect files_in("room") + files_in("dock") == before
+  })
+}
+
+test "a damaged journal can't be resumed, and prepare replaces it" with scenarios {
+  after_class(() => {
+    write_file("room/turnaround.json", "\{")
+    ran = run_resume("pm.csv")
+    expect ran.exit_code == 2 and ran.stderr.contains("room/turnaround.json is damaged")
+    expect run_prepare("pm.csv").exit_code == 0 and run_resume("pm.csv").exit_code == 0
+  })
+}
+
+test "the handout has each of the turnaround's notices once, until the next prepare"
+    with scenarios {
+  after_class(() => {
+    write_file("dock/L2/letter", "dear mom")
+    expect run_prepare("am.csv").exit_code == 0
+    write_file("dock/L1/letter", "dear dad")
+    write_file("dock/L2/letter", "dear sis")
+    for _ in 0..2 {
+      expect run_resume("pm.csv").stdout
+        .ends_with("at\n  personal files:  personal/ann\n  personal files:  personal/bob\n")
+    }
+
+    expect run_prepare("pm.csv").stdout.ends_with("To look at\n  (none)\n")
+  })
+}
+
+// L1 was given up on, with Ann's essay still on it, and has been unplugged. Ann has L2.
+fn after_a_failure(scene: fn()) {
+  after_class(() => {
+    write_file("ann.csv", "student,courses\nann,math\n")
+    set_disk_fault(:stalled("dock/L1"))
+    process = start_command("prepare ann.csv --retries 1 --patience 1s {folders}")
+    expect process.wait_for_exit(1m) == 1
+    set_disk_fault(:ok)
+    unplug("L1")
+    scene()
+  })
+}
+
+test "a laptop that was given up on keeps its row, and isn't waited for" with scenarios {
+  after_a_failure(() => {
+    for _ in 0..2 {
+      process = start_command("resume ann.csv --wait 10m {folders}")
+      expect process.wait_for_exit(5s) == 1
+      expect process.stdout().contains("uncollected\n  ann  on L1\n")
+      expect process.stdout().contains("  L1  failed 2 times: it didn't answer for 1s\n")
+    }
+
+    expect run_prepare("ann.csv").stdout.contains("  L1  not in the dock\n")
+  })
+}
+
+test "it gets fresh retries in a later run, and loses its row once it works" with scenarios {
+  after_a_failure(() => {
+    plug_in("L1")
+    main_host().edit_disk(disk => disk.denied = ["dock/L1/.cart"])
+    expect run_resume("ann.csv").stdout.contains("  L1  failed 3 times: ")
+
+    main_host().edit_disk(disk => disk.denied = [])
+    write_file("none.csv", "student,courses\n")
+    expect run_resume("none.csv --retries 0").exit_code == 0
+    unplug("L1")
+    ran = run_resume("none.csv")
+    expect ran.exit_code == 0 and ran.stdout.contains("  L1  not in the dock\n")
+  })
 }

@@ -1,7 +1,7 @@
 // Decides what each of the dock's connections does next. It touches no files and reads no clock.
 import backoff
 import ./collect { Notice }
-import ./journal { Failure }
+import ./journal { Failure, Journal }
 import ./load { Pass }
 import ./matching
 import ./names { Name }
@@ -32,7 +32,7 @@ pub data Slot {
   student: Student? = none,  // who it's for
   stock: Stock = Stock {},
   failures: Int = 0,
-  given_up_for: Failure? = none,
+  given_up_for: Failure? = none,  // in any run of this turnaround, unless it has since been cleared
   retry_at: MonotonicTime = MonotonicTime.distant_past(),
   copied: Int = 0,
 }
@@ -129,6 +129,14 @@ pub fn Schedule.new(
   Schedule { students, slots, retries, is_open }
 }
 
+// Takes over what the turnaround's earlier runs found. Each laptop's retries start afresh.
+pub fn Schedule.resume(edit self, earlier: Journal) {
+  @notices = earlier.notices
+  for at in 0..@slots.size {
+    @slots[at].given_up_for = earlier.given_up.get(@slots[at].name)
+  }
+}
+
 // Gives a connection its next job. Clearing goes first, as the matching needs to know what's free.
 pub fn Schedule.next(edit self, now: MonotonicTime) -> Turn {
   claim if result is :work(job) { job.at < @slots.size and @slots[job.at].failures <= @retries }
@@ -196,6 +204,7 @@ pub fn Schedule.finish(edit self, at: Size, take outcome: Outcome, now: Monotoni
   match take outcome {
     :cleared(stock) => {
       slot.stock = stock
+      slot.given_up_for = none
       slot.phase = if slot.student is none { :free } else { :to_load }
     }
     :loaded(pass, copied) => {
@@ -262,7 +271,9 @@ fn Slot.is_being_cleared(self) -> Bool { @phase is :to_clear | :clearing }
 
 fn Slot.is_outside(self) -> Bool { @phase is :away | :put_away }
 
-fn Schedule.is_expected(self, slot: Slot) -> Bool { @is_open and slot.is_outside() }
+fn Schedule.is_expected(self, slot: Slot) -> Bool {
+  @is_open and slot.is_outside() and slot.given_up_for is none
+}
 
 fn Schedule.is_usable(self, slot: Slot) -> Bool { slot.phase is :free or @is_expected(slot) }
 

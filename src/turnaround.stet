@@ -6,7 +6,7 @@ import tasks
 import ./bundle { Bundle, Library }
 import ./collect
 import ./erase
-import ./journal
+import ./journal { Journal }
 import ./laptop
 import ./load
 import ./names { Name }
@@ -42,6 +42,7 @@ const probe_interval = 1s
 const changed = tasks.Notify.new()
 
 // Returns the schedule as it ended. A laptop's failures are in there, and don't fail this call.
+// `earlier` is the turnaround to carry on, or none for a new one.
 pub fn run(
   classroom: io.Folder,
   dock: io.Folder,
@@ -49,6 +50,7 @@ pub fn run(
   students: [Student],
   laptops: [(Name, Record)],
   limits: Limits,
+  earlier: Journal? = none,
 ) -> Schedule {
   // The file that's erased is on a laptop in the dock, and its copy is in the classroom. A draft
   // doesn't count as a copy, since the next one replaces it.
@@ -87,7 +89,10 @@ pub fn run(
     slots.push(Slot.new(name, record, docked[at], guess))
   }
 
-  with Board = Schedule.new(copy students, slots, limits.retries, is_open: limits.wait > 0s) {
+  var plan = Schedule.new(copy students, slots, limits.retries, is_open: limits.wait > 0s)
+  if earlier is some(so_far) { plan.resume(so_far) }
+
+  with Board = take plan {
     tasks.cancel_when(
       () => tasks.each_index(min(limits.connections, laptops.size), _ => {
         with watchdog.Pulse = watchdog.Beats {} { serve_connection(site) }
