@@ -27,7 +27,7 @@ pub fn is_ready_mark(entry: io.Entry) -> Bool {
     and entry.stat.size == 0
 }
 
-fn is_mark_for(entry: io.Entry, student: Name?) -> Bool {
+pub fn is_mark_for(entry: io.Entry, student: Name?) -> Bool {
   // Some disks respell an accented letter.
   is_ready_mark(entry)
     and student is some(name)

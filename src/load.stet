@@ -3,6 +3,7 @@ import io
 import ./bundle { Bundle }
 import ./contents
 import ./erase
+import ./journal { Journal }
 import ./laptop { Laptop }
 import ./names { Name }
 import ./records { Record }
@@ -22,7 +23,7 @@ pub Finding is Shown {
 }
 
 // Shows that a laptop passed its inspection for this student, and was marked ready. Other modules
-// can only get one from `hand_over`, and can't call a laptop ready without it.
+// can only get one from `hand_over` or `renew`, and can't call a laptop ready without it.
 pub type Pass { pub readonly laptop: Name, pub readonly student: Student }
 
 // `held` is the lessons that are on the laptop already. Returns how many bytes it copied.
@@ -80,8 +81,11 @@ pub fn hand_over(classroom: io.Folder, target: Laptop, files: Bundle) -> Pass {
   claim before mark_ready(marked, student) {
     marked.name == target.disk.name
       and student == files.student.name
-      and any inspect(sources, inspected, expected) returned _ {
-        inspected.name == marked.name and sources.name == classroom.name and expected == files
+      and any inspect(sources, inspected, expected, is_marked) returned _ {
+        not is_marked
+          and inspected.name == marked.name
+          and sources.name == classroom.name
+          and expected == files
       }
   }
 
@@ -98,11 +102,20 @@ pub fn hand_over(classroom: io.Folder, target: Laptop, files: Bundle) -> Pass {
     mark_ready returned _ and result.laptop == target.name and result.student == files.student
   }
 
-  inspect(classroom, target.disk, files)
+  inspect(classroom, target.disk, files, is_marked: false)
   record = Record { stage: :in_use, student: files.student.name, loaded: files.origins() }
   records.save(classroom, target.name, record)
   mark_ready(target.disk, files.student.name)
   Pass { laptop: target.name, student: files.student }
+}
+
+// Returns a pass for the laptop that the bundle's student may keep, if it was given exactly that
+// bundle. This goes by the records alone, so the laptop needn't be in the dock.
+pub fn renew(classroom: io.Folder, so_far: Journal, files: Bundle) -> Pass? {
+  name = try so_far.deliveries.get(files.student.name)?.laptop
+  record = records.load(classroom, name)
+  if record.uncollected() != files.student.name or record.loaded != files.origins() { return none }
+  Pass { laptop: name, student: files.student }
 }
 
 fn mark_ready(disk: io.Folder, student: Name) {
@@ -115,16 +128,19 @@ fn mark_ready(disk: io.Folder, student: Name) {
   disk.sync()
 }
 
-// This trusts nothing that came before it, and reads every file back.
-fn inspect(classroom: io.Folder, disk: io.Folder, files: Bundle) {
+// This trusts nothing that came before it, and reads every file back. With `is_marked`, the laptop
+// has to have its student's ready mark as well.
+pub fn inspect(classroom: io.Folder, disk: io.Folder, files: Bundle, is_marked: Bool) {
   claim never uses files except [files.read]
 
-  // Whatever is on the disk, apart from folders, is an exact copy of a file that the student may
-  // have.
+  // Whatever is on the disk, apart from folders and that mark, is an exact copy of a file that the
+  // student may have.
   claim if succeeds {
     any laptop.entries(_) returned found {
       laptop.is_whole_disk(disk, found) and every entry in found {
-        entry.stat.kind is :folder or is_allowed_copy(classroom, disk, entry.name, files.student)
+        entry.stat.kind is :folder
+          or (is_marked and laptop.is_mark_for(entry, files.student.name))
+          or is_allowed_copy(classroom, disk, entry.name, files.student)
       }
     }
   }
@@ -132,12 +148,18 @@ fn inspect(classroom: io.Folder, disk: io.Folder, files: Bundle) {
   entries = laptop.entries(disk)
   folders = folders_of(files)
   origins = files.origins()
+  mark = entries.find_where(entry => is_marked and laptop.is_mark_for(entry, files.student.name))
+  if is_marked and mark is none { fail Finding.absent("its ready mark") }
+
   for at, entry in entries {
     invariant every seen in entries[..at] {
-      seen.stat.kind is :folder or is_allowed_copy(classroom, disk, seen.name, files.student)
+      seen.stat.kind is :folder
+        or (is_marked and laptop.is_mark_for(seen, files.student.name))
+        or is_allowed_copy(classroom, disk, seen.name, files.student)
     }
 
-    if entry.stat.kind is :folder and folders.has(entry.name) { continue }
+    if mark == at or (entry.stat.kind is :folder and folders.has(entry.name)) { continue }
+    if entry.stat.kind is not :file { fail Finding.unexpected(entry.name) }
     origin = origins.get(entry.name) else fail Finding.unexpected(entry.name)
     if not contents.is_same(disk, entry.name, classroom, origin.source) {
       fail store.Mismatch { path: entry.name }
@@ -148,6 +170,8 @@ fn inspect(classroom: io.Folder, disk: io.Folder, files: Bundle) {
   for item in files.items {
     if not found.has(item.path) { fail Finding.absent(item.path) }
   }
+
+  if not found.has(laptop.work) { fail Finding.absent(laptop.work) }
 }
 
 spec fn is_allowed_copy(

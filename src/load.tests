@@ -74,3 +74,82 @@ test "a load that fails leaves a record of what it was copying, and no owner" {
   record = records.load(io.Folder.open_to_read("room"), "L1")
   expect record.copying == ["lessons/math/2", "work/essay"] and record.owner() is none
 }
+
+// Makes L1 ready for Ann, lets `meddle` change it, and inspects it again.
+fn inspect_again(meddle: fn(io.Folder) fails io.Error) {
+  _ = prepare(_ => {})
+  room = io.Folder.open_to_read("room")
+  disk = io.Folder.open_to_edit("L1")
+  meddle(disk)
+  inspect(room, disk, bundle_for("ann", ["math"]), is_marked: true)
+}
+
+fn bundle_for(name: Name, take courses: List<Name>) -> Bundle {
+  room = io.Folder.open_to_read("room")
+  student = Student { name, courses }
+  Bundle.read(room, bundle.Library.read(room, [student]), student)
+}
+
+expect inspect_again(_ => {}) succeeds
+
+test "a ready laptop has to have its own mark, empty, and no other" {
+  (is_removed, path, text) = each(
+    (true, "READY for bob.txt", ""),
+    (true, "READY for ann.txt", "psst"),
+    (false, "READY for bob.txt", ""),
+    (false, "READY for Ann.txt", ""),
+  )
+  expect inspect_again(disk => {
+    if is_removed { disk.remove("READY for ann.txt") }
+    disk.save(path, text)
+  }) fails Finding(_)
+}
+
+test "a link or a folder in a file's place is a difference, and not an error" {
+  is_link = each(true, false)
+  expect inspect_again(disk => {
+    disk.remove("work/essay")
+    if is_link {
+      file_details.make_symlink("../lessons/math/1", "L1/work/essay")
+    } else {
+      disk.make_folders("work/essay")
+    }
+  }) fails Finding.unexpected("work/essay")
+}
+
+test "so is the loss of an empty work folder" {
+  io.remove("room/students/ann/essay")
+  expect inspect_again(disk => disk.remove("work")) fails Finding.absent("work")
+}
+
+// Makes L1 ready for Ann, and returns a journal that says so.
+fn journal_with_l1() -> Journal {
+  _ = prepare(_ => {})
+  var so_far = Journal.new()
+  so_far.note_ready(pretend_pass("L1", Student { name: "ann", courses: ["math"] }), 0)
+  so_far
+}
+
+test "a pass is renewed for the same files, whatever the courses are called" {
+  so_far = journal_with_l1()
+  room = io.Folder.open_to_read("room")
+  io.make_folders("room/lessons/empty")
+  files = bundle_for("ann", ["empty", "math"])
+  expect renew(room, so_far, files) == Pass { laptop: "L1", student: files.student }
+  expect renew(room, Journal.new(), files) is none
+  expect renew(room, so_far, bundle_for("bob", ["math"])) is none
+  expect renew(room, so_far, bundle_for("ann", ["math", "art"])) is none
+}
+
+test "but not once a file has been added, changed or removed" {
+  so_far = journal_with_l1()
+  folder = each("room/lessons/math", "room/students/ann")
+  file = system.any_path("{folder}/{if folder.ends_with("ann") { "essay" } else { "1" }}")
+  match each("add", "change", "remove") {
+    "add" => Fs.write_file("{folder}/new", "")
+    "change" => io.save(file, io.read(file).upper_ascii())
+    else => io.remove(file)
+  }
+
+  expect renew(io.Folder.open_to_read("room"), so_far, bundle_for("ann", ["math"])) is none
+}
