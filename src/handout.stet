@@ -14,7 +14,7 @@ pub fn text(outcome: Schedule) -> Text {
 
   claim any section(title, rows) returned _ {
     title == "Work still uncollected" and every slot in outcome.slots {
-      if slot.uncollected is some(student) {
+      if slot.phase is not :ready(_) and slot.uncollected is some(student) {
         any row in rows {
           row.size == 2 and row[0] == student and row[1] == "on {slot.name}"
         }
@@ -47,7 +47,7 @@ spec fn is_safe_to_hand_out(outcome: Schedule, row: [Text]) -> Bool {
 // Whether everyone has a laptop, all work is in, and no laptop was left half done.
 pub fn is_all_well(outcome: Schedule) -> Bool {
   claim if result {
-    every slot in outcome.slots { slot.uncollected is none }
+    every slot in outcome.slots { slot.uncollected is none or slot.phase is :ready(_) }
   }
 
   claim if result {
@@ -60,7 +60,7 @@ pub fn is_all_well(outcome: Schedule) -> Bool {
 
   outcome.students.all(student => laptop_of(outcome, student.name) is not none)
     and outcome.slots.all(slot => {
-      slot.uncollected is none
+      slot.work_to_collect() is none
         and slot.given_up_for is none
         and slot.phase is :ready(_) | :free | :put_away | :away
     })
@@ -82,19 +82,24 @@ fn student_row(outcome: Schedule, student: Name) -> List<Text> {
     return [student, "-", "their folder can't be read: {why}"]
   }
 
-  holders = outcome.slots.filter(slot => slot.uncollected == student).map(slot => Text(slot.name))
+  holders =
+    outcome.slots.filter(slot => slot.work_to_collect() == student).map(slot => Text(slot.name))
   if holders.is_empty() { return [student, laptop] }
   [student, laptop, "without the work that's still on {holders.join(", ")}"]
 }
 
-fn uncollected_row(slot: Slot) -> List<Text>? { [try slot.uncollected, "on {slot.name}"] }
+fn uncollected_row(slot: Slot) -> List<Text>? { [try slot.work_to_collect(), "on {slot.name}"] }
 
 fn unready_row(slot: Slot) -> List<Text>? {
   why: Text = match slot.phase {
     :ready(_) => return none
-    :away if slot.given_up_for is none => "not in the dock"
+    :away if slot.given_up_for is none => {
+      is_outdated = slot.was_ready and slot.uncollected is not none
+      if is_outdated { "out of date, and not in the dock" } else { "not in the dock" }
+    }
     :free | :put_away => "spare, and cleared"
-    :to_clear | :clearing | :to_load | :loading => "stopped before it was done"
+    :to_clear | :clearing | :to_load | :loading | :to_inspect | :inspecting =>
+      "stopped before it was done"
     :away | :given_up => {
       failure = slot.given_up_for else panic("a laptop is only given up on after a failure")
       "failed {failure.tries.with_noun("time", "times")}: {failure.problem}"

@@ -27,7 +27,7 @@ claim never uses store.discard_draft except [store.keep]
 // That's the folder that the teacher named, and it isn't on a laptop.
 claim never uses erase.erase_file except [turnaround.run]
 
-claim before turnaround.run(classroom, dock, _, _, _, _, _) {
+claim before turnaround.run(classroom, dock, _, _, _, _, _, _) {
   any cli.read<Command>(_, _, _, _, _) returned :prepare(_, options) | :resume(_, options) {
     was_opened(classroom, options.classroom.path())
       and was_opened(dock, options.dock.path())
@@ -37,7 +37,7 @@ claim before turnaround.run(classroom, dock, _, _, _, _, _) {
 }
 
 // The limits are the ones that the teacher asked for.
-claim before turnaround.run(_, _, _, _, _, limits, _) {
+claim before turnaround.run(_, _, _, _, _, limits, _, _) {
   any cli.read<Command>(_, _, _, _, _) returned :prepare(_, options) | :resume(_, options) {
     limits.connections == options.connections and limits.retries == options.retries
   }
@@ -220,12 +220,14 @@ fn prepare(
     // The last turnaround ends here, before anything else is changed.
     if earlier is none { journal.save(classroom) }
 
+    kept = turnaround.up_to_date(classroom, library, students)
+
     // If this run is killed, the last class's list mustn't pass for this one's.
     save_handout(classroom, "The laptops are being prepared, or the run was cut short.\n")
 
     // The teacher still needs the list if the break ends first, so Ctrl-C only stops the work.
     (outcome, _) = sockets.until_signal([:int, :term, :hup], 10s, () => {
-      turnaround.run(classroom, dock, library, students, laptops, limits, earlier)
+      turnaround.run(classroom, dock, library, students, laptops, limits, earlier, kept)
     })
 
     is_recorded = record_findings(classroom, outcome)

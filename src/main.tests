@@ -2,7 +2,7 @@
 import file_details
 import server/scenarios {
   CommandResult, main_host, read_file, remove_file, run_command, set_disk_fault, start_command,
-  wait, write_file,
+  wait, wait_for, write_file,
 }
 import sim
 
@@ -930,5 +930,130 @@ test "it gets fresh retries in a later run, and loses its row once it works" wit
     unplug("L1")
     ran = run_resume("none.csv")
     expect ran.exit_code == 0 and ran.stdout.contains("  L1  not in the dock\n")
+  })
+}
+
+// Ann and Bob have just been given L1 and L2, which are still in the dock.
+fn before_class(scene: fn()) {
+  with_machine(() => {
+    write_file("dock/L1/lessons/math/1", "sums")
+    write_file("room/students/ann/essay", "draft")
+    expect run_command("enroll L1 L2 {folders}").exit_code == 0
+    expect run_prepare("am.csv").stdout.contains("  ann  L1\n  bob  L2\n")
+    scene()
+  })
+}
+
+test "ready laptops are kept, docked or not, and the handout is the same" with scenarios {
+  before_class(() => {
+    handout = read_file("room/handout.txt") else panic("prepare saves one")
+    expect handout.starts_with("2 of 2 students ready, with 16 bytes copied")
+    unplug("L2")
+    main_host()
+      .run_function(() => file_details.chmod("dock/L1", read_only) catch e { panic("{e}") })
+    for _ in 0..2 {
+      process = start_command("resume am.csv --wait 10m {folders}")
+      expect process.wait_for_exit(1s) == 0
+      expect process.stdout() == handout and process.stderr() == "L1: still ready\n"
+    }
+
+    expect run_prepare("am.csv").stdout.contains("  bob  on L2\n")
+  })
+}
+
+test "a docked laptop that differs in any way is loaded afresh, with no retry" with scenarios {
+  before_class(() => {
+    match each("work/essay", "work/poem", "lessons/math/1", "READY for bob.txt", "no mark") {
+      "no mark" => remove_file("dock/L1/READY for ann.txt")
+      path => write_file("dock/L1/{path}", if path.starts_with("READY") { "" } else { "new" })
+    }
+
+    was_written = texts_in("dock/L1").has("new")
+    ran = run_resume("am.csv --retries 0")
+    expect ran.exit_code == 0 and ran.stderr.contains("L1: collected and cleared\n")
+    expect ran.stderr.contains("L1: ready\n") and not ran.stderr.contains("L1: still ready")
+    expect (texts_in("room/students/ann") + texts_in("room/personal/ann")).has("new") == was_written
+  })
+}
+
+test "a laptop that has failed, been found changed or been cleared is never kept" with scenarios {
+  before_class(() => {
+    write_file("bob.csv", "student,courses\nbob,art\n")
+    trouble = each("error", "hang", "stranger", "cleared")
+    match trouble {
+      "error" => main_host().edit_disk(disk => disk.denied = ["dock/L1/work"])
+      "hang" => set_disk_fault(:stalled("dock/L1"))
+      "stranger" => move_folder("dock/L1/READY for ann.txt", "dock/L1/READY for cy.txt")
+      else => {}
+    }
+
+    // The run is killed before L1's retry, and so it's never given up on.
+    process =
+      start_command("resume {if trouble == "cleared" { "bob" } else { "am" }}.csv {folders}")
+    wait_for(1m, () => process.stderr().contains("L1: "))
+    process.signal(:kill)
+    _ = process.wait_for_exit(1s)
+    if trouble == "hang" { set_disk_fault(:ok) }
+    unplug("L1")
+
+    handout = run_resume("am.csv").stdout
+    expect handout.contains("  ann  -   no laptop is ready\n  bob  L2\n")
+    expect handout.contains("  L1  out of date, and not in the dock\n") == (trouble != "cleared")
+    expect handout.contains("  ann  on L1\n") == (trouble != "cleared")
+  })
+}
+
+test "a laptop that's out of date is kept again if that's undone before its student has another"
+    with scenarios {
+  has_spare = each(false, true)
+  before_class(() => {
+    unplug("L1")
+    if has_spare { expect run_command("enroll L3 {folders}").exit_code == 0 }
+    write_file("room/students/ann/essay", "marked")
+    handout = run_resume("am.csv").stdout
+    expect handout.contains("  ann  on L1\n")
+    expect handout.contains("  L1  out of date, and not in the dock\n")
+
+    write_file("room/students/ann/essay", "draft")
+    if has_spare { unplug("L3") }
+    expect run_resume("am.csv").stdout
+      .contains(if has_spare { "  ann  -   no laptop is ready\n" } else { "  ann  L1\n" })
+  })
+}
+
+test "a kept laptop is inspected each time that it arrives" with scenarios {
+  before_class(() => {
+    expect run_command("enroll L3 --student cy {folders}").exit_code == 0
+    unplug("L1")
+    unplug("L2")
+    unplug("L3")
+    process = start_command("resume am.csv --wait 1m {folders}")
+    wait(5s)
+    plug_in("L1")
+    wait(5s)
+    expect process.stderr() == "L1: still ready\n"
+    unplug("L1")
+    write_file("L1/work/essay", "final")
+    wait(5s)
+    plug_in("L1")
+    expect process.wait_for_exit(1m) == 1
+    expect process.stdout().contains("  ann  L1\n  bob  L2\n")
+    expect files_in("room/students/ann") == ["essay: final"]
+  })
+}
+
+test "Ctrl-C hands out no laptop that's yet to be inspected, and doesn't cost it its place"
+    with scenarios {
+  before_class(() => {
+    set_disk_fault(:stalled("dock/L1"))
+    process = start_command("resume am.csv {folders}")
+    wait(5s)
+    process.signal(:int)
+    expect process.wait_for_exit(1s) == 1
+    expect process.stdout().contains("  ann  -   no laptop is ready\n  bob  L2\n")
+    expect process.stdout().contains("  L1  stopped before it was done\n")
+
+    set_disk_fault(:ok)
+    expect run_resume("am.csv --connections 1").stderr == "L1: still ready\nL2: still ready\n"
   })
 }

@@ -8,8 +8,8 @@ import ./names { Name }
 import ./records { Record }
 import ./roster { Student }
 
-// A laptop goes down this list. After any failure it goes back to `to_clear`, since we no longer
-// know what's on it.
+// A laptop goes down this list, and is either loaded or inspected again. After any failure it goes
+// back to `to_clear`, since we no longer know what's on it.
 pub type Phase =
   | away  // It hasn't been in the dock.
   | to_clear
@@ -18,6 +18,8 @@ pub type Phase =
   | put_away  // It was unplugged while it was free.
   | to_load
   | loading
+  | to_inspect  // It was ready, and has come to the dock in a resumed run.
+  | inspecting
   | ready(Pass)
   | given_up
 
@@ -35,6 +37,13 @@ pub data Slot {
   given_up_for: Failure? = none,  // in any run of this turnaround, unless it has since been cleared
   retry_at: MonotonicTime = MonotonicTime.distant_past(),
   copied: Int = 0,
+  was_ready: Bool = false,     // at any time in this turnaround
+  is_unplugged: Bool = false,  // while it's ready, which only a resumed run follows
+}
+
+// Returns whose work the handout has to list. A ready laptop is trusted not to have been used.
+pub fn Slot.work_to_collect(self) -> Name? {
+  if @phase is :ready(_) { none } else { @uncollected }
 }
 
 pub fn Slot.new(name: Name, record: Record, is_docked: Bool, take guess: Stock = Stock {}) -> Slot {
@@ -49,12 +58,14 @@ pub fn Slot.new(name: Name, record: Record, is_docked: Bool, take guess: Stock =
 }
 
 pub data Job { at: Size, laptop: Name, task: Task }
-pub type Task = clear | load(Student, held: Set<Text>)
+pub type Task = clear | load(Student, held: Set<Text>) | inspect(Student)
 pub type Turn = work(Job) | wait(Duration) | finished
 
 pub type Outcome =
   | cleared(Stock)
   | loaded(Pass, copied: Int)
+  | still_ready(Pass)
+  | not_kept(Text)           // It's out of date or has been changed, which isn't a failure.
   | unreadable_folder(Text)  // The student's folder in the classroom is at fault, not the laptop.
   | failed(Text)
 
@@ -63,6 +74,7 @@ pub type Schedule {
   pub readonly slots: List<Slot>,
   pub readonly retries: Size,
   is_open: Bool,  // whether more laptops may be plugged in
+  pub readonly is_resumed: Bool = false,
   pub readonly notices: List<Notice> = [],
   pub readonly unreadable: Map<Name, Text> = Map(),  // students whose folders can't be loaded
   setbacks: Map<Name, Int> = Map(),  // how many laptops were given up on while loading each student
@@ -85,11 +97,11 @@ pub type Schedule {
     if slot.phase is :ready(pass) { slot.is_covered_by(pass) }
   }
 
-  // The laptops keep their places, and one that's ready stays so.
+  // The laptops keep their places, and one that's ready stays so unless the run is a resumed one.
   claim every method {
     @slots.size == old @slots.size and every at, before in old @slots {
       @slots[at].name == before.name
-        and (before.phase is not :ready(_) or @slots[at].phase == before.phase)
+        and (@is_resumed or before.phase is not :ready(_) or @slots[at].phase == before.phase)
     }
   }
 
@@ -111,7 +123,7 @@ pub type Schedule {
   }
 
   // Work stays uncollected until the schedule is told otherwise.
-  claim every method except [note_collected, note_uncollected] {
+  claim every method except [note_collected, note_uncollected, finish] {
     @slots.map(slot => slot.uncollected) == (old @slots).map(slot => slot.uncollected)
   }
 
@@ -131,10 +143,30 @@ pub fn Schedule.new(
 
 // Takes over what the turnaround's earlier runs found. Each laptop's retries start afresh.
 pub fn Schedule.resume(edit self, earlier: Journal) {
+  @is_resumed = true
   @notices = earlier.notices
-  for at in 0..@slots.size {
-    @slots[at].given_up_for = earlier.given_up.get(@slots[at].name)
+  for edit slot in @slots {
+    slot.given_up_for = earlier.given_up.get(slot.name)
+    slot.was_ready = earlier.were_ready.has(slot.name)
   }
+}
+
+// Leaves a laptop with the student that an earlier run gave it to. Call this before the first job.
+pub fn Schedule.keep(edit self, pass: Pass, copied: Int) {
+  require @students.has(pass.student) and not @has_laptop(pass.student.name)
+
+  // Only a laptop that's out of the dock is taken on trust.
+  claim every at, before in old @slots {
+    before.phase is not :to_clear or @slots[at].phase is :to_clear | :to_inspect
+  }
+
+  at = @slots.find_where(slot => slot.name == pass.laptop and slot.phase is :away | :to_clear)
+    else panic("a laptop with a pass is enrolled, and has no other")
+  edit slot = @slots[at]
+  slot.student = pass.student
+  slot.copied = copied
+  slot.is_unplugged = slot.phase is :away
+  slot.phase = if slot.is_unplugged { :ready(pass) } else { :to_inspect }
 }
 
 // Gives a connection its next job. Clearing goes first, as the matching needs to know what's free.
@@ -148,7 +180,7 @@ pub fn Schedule.next(edit self, now: MonotonicTime) -> Turn {
   claim if result is :work(job) {
     job.at < old @slots.size
       and job.laptop == old @slots[job.at].name
-      and old @slots[job.at].phase is :to_clear | :free | :to_load
+      and old @slots[job.at].phase is :to_clear | :free | :to_load | :to_inspect
   }
 
   if @slots.find_where(slot => @can_clear(slot, now)) is some(at) {
@@ -156,16 +188,23 @@ pub fn Schedule.next(edit self, now: MonotonicTime) -> Turn {
     return :work(Job { at, laptop: @slots[at].name, task: :clear })
   }
 
+  if @slots.find_where(slot => slot.phase is :to_inspect and @is_folder_settled(slot)) is some(at) {
+    edit slot = @slots[at]
+    slot.phase = :inspecting
+    student = slot.student else panic("a laptop is only kept for a student")
+    return :work(Job { at, laptop: slot.name, task: :inspect(student) })
+  }
+
   if @can_match() { @match_students() }
 
-  if @slots.find_where(slot => slot.phase is :to_load) is some(at) {
+  if @slots.find_where(slot => slot.phase is :to_load and @is_folder_settled(slot)) is some(at) {
     edit slot = @slots[at]
     slot.phase = :loading
     student = slot.student else panic("a laptop is only loaded for a student")
     return :work(Job { at, laptop: slot.name, task: :load(student, slot.stock.lessons) })
   }
 
-  is_busy = @slots.any(slot => slot.is_being_cleared() or slot.phase is :loading)
+  is_busy = @slots.any(slot => slot.is_being_cleared() or slot.phase is :loading | :inspecting)
   if not is_busy and not @needs_more_laptops() { return :finished }
 
   retry_times = @slots.filter(slot => slot.phase is :to_clear and slot.retry_at > now)
@@ -192,12 +231,26 @@ pub fn Schedule.note_uncollected(edit self, at: Size, student: Name) {
 }
 
 pub fn Schedule.finish(edit self, at: Size, take outcome: Outcome, now: MonotonicTime) {
-  require at < @slots.size and @slots[at].phase is :clearing | :loading
-  require if outcome is :loaded(pass, _) { @slots[at].is_covered_by(pass) }
+  require at < @slots.size and @slots[at].phase is :clearing | :loading | :inspecting
+  require if outcome is :loaded(pass, _) | :still_ready(pass) { @slots[at].is_covered_by(pass) }
+  claim if (old outcome) is :not_kept(_) {
+    @slots[at].phase is :to_clear and @slots[at].failures == old @slots[at].failures
+  }
+
   claim if (old outcome) is :failed(_) { @slots[at].failures == old @slots[at].failures + 1 }
   claim if (old outcome) is :failed(_) { @slots[at].phase is :to_clear | :given_up }
   claim every other, before in old @slots {
     other == at or (other < @slots.size and @slots[other].phase == before.phase)
+  }
+
+  // A laptop that has just been loaded may come to hold its student's work. No other's changes.
+  claim @slots.size == old @slots.size and every other, before in old @slots {
+    @slots[other].uncollected
+      == if other == at and (old outcome) is :loaded(pass, _) {
+        pass.student.name
+      } else {
+        before.uncollected
+      }
   }
 
   edit slot = @slots[at]
@@ -209,7 +262,16 @@ pub fn Schedule.finish(edit self, at: Size, take outcome: Outcome, now: Monotoni
     }
     :loaded(pass, copied) => {
       slot.copied = copied
+      slot.last_student = pass.student.name
+      slot.uncollected = pass.student.name
+      slot.was_ready = true
+      slot.is_unplugged = false
       slot.phase = :ready(pass)
+    }
+    :still_ready(pass) => slot.phase = :ready(pass)
+    :not_kept(_) => {
+      slot.student = none
+      slot.phase = :to_clear
     }
     :unreadable_folder(why) => {
       student = slot.student.take() else panic("a laptop is only loaded for a student")
@@ -217,6 +279,7 @@ pub fn Schedule.finish(edit self, at: Size, take outcome: Outcome, now: Monotoni
       slot.phase = :free
     }
     :failed(why) => {
+      if slot.phase is :inspecting { slot.student = none }
       slot.failures += 1
       if slot.failures <= @retries {
         slot.phase = :to_clear
@@ -230,10 +293,15 @@ pub fn Schedule.finish(edit self, at: Size, take outcome: Outcome, now: Monotoni
   }
 }
 
-// Records whether a laptop is in the dock. One that comes back is cleared again, in case it was
-// used.
+// Records whether a laptop is in the dock. One that comes back is cleared again, or inspected again
+// if it's ready, in case it was used.
 pub fn Schedule.note_docked(edit self, at: Size, is_docked: Bool) {
   edit slot = @slots[at]
+  if @is_resumed and slot.phase is :ready(_) {
+    if is_docked and slot.is_unplugged { slot.phase = :to_inspect }
+    slot.is_unplugged = not is_docked
+  }
+
   if is_docked and slot.is_outside() { slot.phase = :to_clear }
   if not is_docked and slot.phase is :free { slot.phase = :put_away }
 }
@@ -245,7 +313,9 @@ pub fn Schedule.close(edit self) { @is_open = false }
 pub fn Schedule.idle_laptops(self) -> List<(Size, Name)> {
   var idle = List<(Size, Name)>()
   for at, slot in @slots {
-    if slot.is_outside() or slot.phase is :free { idle.push((at, slot.name)) }
+    if slot.is_outside() or slot.phase is :free or (@is_resumed and slot.phase is :ready(_)) {
+      idle.push((at, slot.name))
+    }
   }
 
   idle
@@ -285,16 +355,27 @@ fn Schedule.needs_more_laptops(self) -> Bool {
 // The matching waits to see each docked laptop, unless that one has already failed.
 fn Schedule.can_match(self) -> Bool {
   @slots.any(slot => slot.phase is :free)
-    and not @slots.any(slot => slot.is_being_cleared() and slot.failures == 0)
+    and not @slots.any(
+      slot => (slot.is_being_cleared() or slot.phase is :inspecting) and slot.failures == 0
+    )
 }
 
-// Two laptops of one student take turns, so that the second sees what the first has stored.
+// Two laptops of one student take turns, so that the second sees what the first has stored. In a
+// resumed run, so do their loads and inspections, or one could miss work that's being stored.
 fn Schedule.can_clear(self, slot: Slot, now: MonotonicTime) -> Bool {
-  slot.phase is :to_clear and slot.retry_at <= now and not @slots.any(other => {
-    other.phase is :clearing
-      and other.last_student is not none
-      and other.last_student == slot.last_student
-  })
+  if slot.phase is not :to_clear or slot.retry_at > now { return false }
+  name = slot.last_student else return true
+  is_being_read =
+    @slots.any(other => other.phase is :loading | :inspecting and other.student?.name == name)
+  not @is_collecting_for(name) and not (@is_resumed and is_being_read)
+}
+
+fn Schedule.is_folder_settled(self, slot: Slot) -> Bool {
+  not (@is_resumed and slot.student is some(student) and @is_collecting_for(student.name))
+}
+
+fn Schedule.is_collecting_for(self, name: Name) -> Bool {
+  @slots.any(slot => slot.phase is :clearing and slot.last_student == name)
 }
 
 // Laptops that are still to come take part, so that a docked one isn't given to a student who has a

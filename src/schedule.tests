@@ -19,6 +19,7 @@ fn Schedule.turn(edit self, after: Duration = 0s) -> Text {
   match @next(start + after) {
     :work(Job { laptop, task: :clear, .. }) => "clear {laptop}"
     :work(Job { laptop, task: :load(student, _), .. }) => "load {laptop} for {student.name}"
+    :work(Job { laptop, task: :inspect(_), .. }) => "inspect {laptop}"
     :wait(time) => if time == forever { "wait" } else { "wait {time}" }
     :finished => "finished"
   }
@@ -219,6 +220,7 @@ test "in any order of events, the limits hold and the run ends" (
             schedule.finish(at, lacking(at), now)
           }
           :load(student, _) => schedule.finish(at, loaded(schedule.slots[at].name, student), now)
+          :inspect(_) => panic("only a resumed run inspects a laptop again")
         }
       }
       :fault(at) => if running.swap_remove(at) is not none {
@@ -270,6 +272,7 @@ test "a folder that no laptop can take costs the others one laptop at most" (
         }
         :load(meant, _) if meant.name == unlucky.name => :failed("too big")
         :load(meant, _) => loaded(job.laptop, meant)
+        :inspect(_) => panic("only a resumed run inspects a laptop again")
       }
 
       schedule.finish(job.at, outcome, start)
@@ -278,4 +281,48 @@ test "a folder that no laptop can take costs the others one laptop at most" (
 
   expect schedule.next(start) is :finished
   expect schedule.slots.count(slot => slot.phase is :ready(_)) >= min(2, cart.size - 1)
+}
+
+// Ann was given the first of these laptops in an earlier run.
+fn resumed(take slots: List<Slot>, retries: Size = 0, is_open: Bool = false) -> Schedule {
+  var schedule = Schedule.new([student("ann"), student("bob")], slots, retries, is_open)
+  schedule.resume(Journal.new())
+  schedule.keep(load.pretend_pass("L1", student("ann")), 0)
+  schedule
+}
+
+test "the matching waits for an inspection, and a difference costs no retry" {
+  var schedule = resumed([docked("L1", "ann"), docked("L2")])
+  expect schedule.turn() == "clear L2"
+  expect schedule.turn() == "inspect L1"
+  schedule.finish(1, lacking(0), start)
+  expect schedule.turn() == "wait"
+  schedule.finish(0, :not_kept("it has a new file"), start)
+  expect schedule.turn() == "clear L1"
+}
+
+test "an inspection that fails is a try, and doesn't reserve the laptop for its student" {
+  var schedule = resumed([docked("L1", "ann")], retries: 1)
+  expect schedule.turn() == "inspect L1"
+  schedule.finish(0, :failed("loose cable"), start)
+  expect schedule.slots[0].student is none and schedule.turn() == "wait 1s"
+  expect schedule.turn(1s) == "clear L1"
+  schedule.finish(0, :failed("loose cable"), start + 1s)
+  expect schedule.slots[0].phase is :given_up and schedule.slots[0].work_to_collect() == "ann"
+}
+
+test "a student's work isn't collected while their kept laptop is inspected" {
+  var schedule = resumed([docked("L1", "ann"), outside("L2", "ann")], is_open: true)
+  expect schedule.turn() == "inspect L1"
+  schedule.note_docked(1, true)
+  expect schedule.turn() == "wait"
+  schedule.finish(0, :still_ready(load.pretend_pass("L1", student("ann"))), start)
+  expect schedule.turn() == "clear L2"
+
+  // Nor the other way around.
+  schedule.note_docked(0, false)
+  schedule.note_docked(0, true)
+  expect schedule.turn() == "wait"
+  schedule.finish(1, :failed("dead"), start)
+  expect schedule.turn() == "inspect L1"
 }

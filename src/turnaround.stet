@@ -8,7 +8,7 @@ import ./collect
 import ./erase
 import ./journal { Journal }
 import ./laptop
-import ./load
+import ./load { Pass }
 import ./names { Name }
 import ./records { Record }
 import ./roster { Student }
@@ -37,12 +37,14 @@ shared port Board = Schedule {
   snapshot,
 }
 
+const out_of_date = "it's out of date"
 const probe_time = 2s
 const probe_interval = 1s
 const changed = tasks.Notify.new()
 
 // Returns the schedule as it ended. A laptop's failures are in there, and don't fail this call.
-// `earlier` is the turnaround to carry on, or none for a new one.
+// `earlier` is the turnaround to carry on, or none for a new one, and `kept` are its laptops that
+// are up to date.
 pub fn run(
   classroom: io.Folder,
   dock: io.Folder,
@@ -51,6 +53,7 @@ pub fn run(
   laptops: [(Name, Record)],
   limits: Limits,
   earlier: Journal? = none,
+  kept: [Pass] = [],
 ) -> Schedule {
   // The file that's erased is on a laptop in the dock, and its copy is in the classroom. A draft
   // doesn't count as a copy, since the next one replaces it.
@@ -90,7 +93,10 @@ pub fn run(
   }
 
   var plan = Schedule.new(copy students, slots, limits.retries, is_open: limits.wait > 0s)
-  if earlier is some(so_far) { plan.resume(so_far) }
+  if earlier is some(so_far) {
+    plan.resume(so_far)
+    for pass in kept { plan.keep(pass, so_far.deliveries[pass.student.name].copied) }
+  }
 
   with Board = take plan {
     tasks.cancel_when(
@@ -105,6 +111,20 @@ pub fn run(
 
     Board.snapshot()
   }
+}
+
+// Returns a pass for each laptop that was given just what its student would be given now.
+pub fn up_to_date(classroom: io.Folder, library: Library, students: [Student]) -> List<Pass> {
+  students.filter_map(student => (try renewal(classroom, library, student)).0)
+}
+
+// A folder or a record that can't be read is no proof that a laptop is up to date.
+fn renewal(classroom: io.Folder, library: Library, student: Student) -> (Pass, Bundle)? {
+  so_far = journal.Current.snapshot()
+  if not so_far.deliveries.has(student.name) { return none }
+  files = Bundle.read(classroom, library, student) catch _ { return none }
+  pass = load.renew(classroom, so_far, files) catch _ { return none }
+  (try pass, files)
 }
 
 // Tells the schedule as the teacher swaps laptops, and tells the teacher which are only in the way.
@@ -159,7 +179,10 @@ fn serve_connection(site: Site) {
         outcome = attempt(site, job)
 
         // Being stopped isn't the fault of the laptop, or of the student's folder.
-        if tasks.is_canceled() and outcome is :failed(_) | :unreadable_folder(_) { return }
+        if tasks.is_canceled() and outcome is :failed(_) | :unreadable_folder(_) | :not_kept(_) {
+          return
+        }
+
         announce(job, outcome)
         Board.finish(job.at, outcome, Clock.monotonic())
         changed.wake_all()
@@ -181,6 +204,7 @@ fn attempt(site: Site, job: Job) -> Outcome {
   match job.task {
     :clear => clear_laptop(site, job)
     :load(student, held) => load_laptop(site, job.laptop, student, held)
+    :inspect(student) => inspect_laptop(site, job.laptop, student)
   } catch e {
     // If this can't be saved now, it's tried again before the next clearing and as the run ends.
     if not tasks.is_canceled() {
@@ -195,6 +219,8 @@ fn announce(job: Job, outcome: Outcome) {
   news: Text = match outcome {
     :cleared(_) => "collected and cleared"
     :loaded(_, _) => "ready"
+    :still_ready(_) => "still ready"
+    :not_kept(why) => "not kept: {why}"
     :unreadable_folder(why) => "not loaded: {why}"
     :failed(why) => "failed: {why}"
   }
@@ -347,4 +373,22 @@ fn load_laptop(site: Site, name: Name, student: Student, held: Set<Text>) -> Out
 
   journal.record_ready(site.classroom, pass, copied)
   :loaded(pass, copied)
+}
+
+fn inspect_laptop(site: Site, name: Name, student: Student) -> Outcome {
+  // Their work may have been collected from another laptop since this run began.
+  (pass, files) = renewal(site.classroom, site.library, student) else return :not_kept(out_of_date)
+
+  watchdog.watch(site.patience, () => {
+    target = laptop.open(site.dock, name, student.name)
+    load.inspect(site.classroom, target.disk, files, is_marked: true)
+  }) catch e {
+    if e is not load.Finding(_) | store.Mismatch(_) | laptop.Stranger(_) { fail e }
+
+    // If this can't be saved, the clearing that comes next tries again, and reports it.
+    journal.record_withdrawal(site.classroom, name) catch _ {}
+    return :not_kept("{e}")
+  }
+
+  :still_ready(pass)
 }
