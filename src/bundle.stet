@@ -42,6 +42,14 @@ pub fn Library.read(classroom: io.Folder, students: [Student]) -> Library {
   Library { courses }
 }
 
+// Returns the courses whose lessons are no longer as they were read, or can't be read now.
+pub fn Library.changed_courses(self, classroom: io.Folder) -> List<Name> {
+  @courses.filter_map((course, files) => {
+    is_same = (list_files(classroom, "{laptop.lessons}/{course}") == files) catch _ { false }
+    if is_same { none } else { course }
+  })
+}
+
 // Returns, for each course, how many of its bytes a laptop with these lessons lacks.
 pub fn Library.missing_bytes(self, held: Set<Text>) -> Map<Name, Int> {
   var missing = Map<Name, Int>()

@@ -226,11 +226,15 @@ fn prepare(
     save_handout(classroom, "The laptops are being prepared, or the run was cut short.\n")
 
     // The teacher still needs the list if the break ends first, so Ctrl-C only stops the work.
-    (outcome, _) = sockets.until_signal([:int, :term, :hup], 10s, () => {
+    var (outcome, _) = sockets.until_signal([:int, :term, :hup], 10s, () => {
       turnaround.run(classroom, dock, library, students, laptops, limits, earlier, kept)
     })
 
     is_recorded = record_findings(classroom, outcome)
+    if earlier is not none {
+      turnaround.drop_outdated(classroom, dock, library, edit outcome)
+    }
+
     if not publish(classroom, handout.text(outcome)) or not is_recorded { return 3 }
     if handout.is_all_well(outcome) { 0 } else { 1 }
   }

@@ -1,8 +1,8 @@
 // These tests run the real main on a simulated machine.
 import file_details
 import server/scenarios {
-  CommandResult, main_host, read_file, remove_file, run_command, set_disk_fault, start_command,
-  wait, wait_for, write_file,
+  CommandResult, main_host, read_file, remove_file, run_command, send_sigterm, set_disk_fault,
+  start_command, wait, wait_for, write_file,
 }
 import sim
 
@@ -1055,5 +1055,227 @@ test "Ctrl-C hands out no laptop that's yet to be inspected, and doesn't cost it
 
     set_disk_fault(:ok)
     expect run_resume("am.csv --connections 1").stderr == "L1: still ready\nL2: still ready\n"
+  })
+}
+
+// As `before_class`, and L3 holds this essay of Ann's. It's in the dock, and hasn't been collected.
+fn with_late_work(essay: Str, scene: fn()) {
+  before_class(() => {
+    write_file("dock/L3/work/essay", essay)
+    expect run_command("enroll L3 --student ann {folders}").exit_code == 0
+    scene()
+  })
+}
+
+test "work from another laptop puts a kept one out of date, if any of it is new" with scenarios {
+  essay = each("draft", "final")
+  with_late_work(essay, () => {
+    ran = run_resume("am.csv --retries 0 --connections {each(1, 3)}")
+    expect ran.exit_code == 0 and ran.stdout.contains("  ann  L1\n  bob  L2\n")
+    expect ran.stderr.contains("L1: still ready\n") == (essay == "draft")
+    expect texts_in("dock/L1/work").has(essay)
+  })
+}
+
+test "so it does after that one was found still ready, whether or not it has been unplugged"
+    with scenarios {
+  is_unplugged = each(false, true)
+  with_late_work("final", () => {
+    unplug("L3")
+    process = start_command("resume am.csv --wait 1m {folders}")
+    wait(5500ms)
+    expect process.stderr().contains("L1: still ready\n")
+    if is_unplugged { unplug("L1") }
+    plug_in("L3")
+    expect process.wait_for_exit(2m) == if is_unplugged { 1 } else { 0 }
+    expect process.stderr().contains("L1: not kept: it's out of date\n")
+    expect process.stdout().contains("  L1  out of date, and not in the dock\n") == is_unplugged
+    expect texts_in("dock/{if is_unplugged { "L3" } else { "L1" }}/work").has("final")
+  })
+}
+
+test "and after it was loaded in this same run" with scenarios {
+  after_a_failure(() => {
+    write_file("ann.csv", "student,courses\nann,art\n")
+    expect run_command("enroll L3 --student cy {folders}").exit_code == 0
+    unplug("L3")
+    process = start_command("resume ann.csv --wait 1m {folders}")
+    wait(5s)
+    expect read_file("dock/L2/READY for ann.txt") is not none
+    plug_in("L1")
+    expect process.wait_for_exit(2m) == 1 and process.stdout().contains("Hand out\n  ann  L2\n")
+    expect files_in("dock/L2/work") == ["essay: by ann"]
+  })
+}
+
+test "wherever Ctrl-C stops a collection, a kept laptop is handed out just if it's up to date"
+    with scenarios {
+  set_time_limit(300s)
+  last_operation = 260
+  operation = each(1..=last_operation)
+  with_late_work("final", () => {
+    unplug("L1")
+    unplug("L2")
+    (handout, was_stored) = sim.pause_at_file_operation(
+      operation,
+      1s,
+      () => run_resume("am.csv").stdout,
+      _ => {
+        send_sigterm()
+        texts_in("room/students/ann").has("final")
+      },
+    )
+
+    if operation == last_operation { expect was_stored == true }
+    if handout.is_empty() { return }  // It hadn't started its work.
+    expect handout.contains("  bob  L2\n")
+    expect handout.contains("  ann  L1") == not texts_in("room/students/ann").has("final")
+  })
+}
+
+test "a file that the teacher withdraws during the run isn't handed out" with scenarios {
+  before_class(() => {
+    expect run_command("enroll L3 --student cy {folders}").exit_code == 0
+    unplug("L1")
+    unplug("L3")
+    process = start_command("resume am.csv --wait 1m {folders}")
+    wait(5s)
+    move_folder(each<Path>("room/lessons/math", "room/lessons/math/1", "room/students/ann"), "gone")
+    expect process.wait_for_exit(2m) == 1
+    expect process.stdout().contains("  ann  -   no laptop is ready\n  bob  L2\n")
+    expect process.stdout().contains("  L1  out of date, and not in the dock\n")
+  })
+}
+
+// The docks a and b stand for two batches.
+test "a turnaround in two batches, with a late student, a new lesson and a used laptop"
+    with scenarios {
+  files: [(Str, [u8])] = [
+    ("room/lessons/math/week1.txt", "2 + 2\n"),
+    ("room/lessons/art/week1.txt", "Mix red and blue\n"),
+    ("room/lessons/law/week1.txt", "Your rights\n"),
+    ("a/L1/lessons/math/week1.txt", "2 + 2\n"),
+    ("a/L1/found.txt", "Whose?\n"),
+    ("a/L2/lessons/law/week1.txt", "Your rights\n"),
+    ("b/L3/work/essay.txt", "My essay\n"),
+    ("first.csv", "student,courses\nAnn,math\nBob,art\n"),
+    ("late.csv", "student,courses\nBob,art\nCy,law\nAnn,math\n"),
+  ]
+  scenarios.run(main, autostart: false, files: files, () => {
+    var ran = run_command("enroll L1 L2 --classroom room --dock a")
+    expect ran.exit_code == 0 and ran.stdout == "L1 is enrolled\nL2 is enrolled\n"
+
+    ran = run_command("enroll L3 --student Ann --classroom room --dock b")
+    expect ran.exit_code == 0 and ran.stdout == "L3 is enrolled\n"
+
+    ran = run_command("resume first.csv --classroom room --dock a")
+    expect ran.exit_code == 2 and ran.stdout == ""
+    expect ran.stderr.contains("prepare")
+
+    ran = run_command("prepare first.csv --classroom room --dock a")
+    expect ran.exit_code == 1 and ran.stdout == """
+      2 of 2 students ready, with 17 bytes copied to their laptops
+
+      Hand out
+        Ann  L1  without the work that's still on L3
+        Bob  L2
+
+      Work still uncollected
+        Ann  on L3
+
+      Do not hand out
+        L3  not in the dock
+
+      To look at
+        owner unknown:  unclaimed/L1
+
+      """
+
+    ran = run_command("resume late.csv --classroom room --dock b")
+    expect ran.exit_code == 1 and ran.stdout == """
+      2 of 3 students ready, with 29 bytes copied to their laptops
+
+      Hand out
+        Ann  -   no laptop is ready
+        Bob  L2
+        Cy   L3
+
+      Work still uncollected
+        Ann  on L1
+
+      Do not hand out
+        L1  out of date, and not in the dock
+
+      To look at
+        owner unknown:  unclaimed/L1
+
+      """
+
+    ran = run_command("resume late.csv --classroom room --dock a")
+    expect ran.exit_code == 0 and ran.stdout == """
+      3 of 3 students ready, with 38 bytes copied to their laptops
+
+      Hand out
+        Ann  L1
+        Bob  L2
+        Cy   L3
+
+      Work still uncollected
+        (none)
+
+      Do not hand out
+        (none)
+
+      To look at
+        owner unknown:  unclaimed/L1
+
+      """
+    expect ran.stderr.contains("L2: still ready")
+    expect read_file("a/L1/work/essay.txt") == "My essay\n"
+
+    write_file("a/L2/work/poem.txt", "A poem\n")
+    write_file("room/lessons/law/week1.txt", "Your legal rights\n")
+    ran = run_command("resume late.csv --classroom room --dock a")
+    expect ran.exit_code == 1 and ran.stdout == """
+      2 of 3 students ready, with 16 bytes copied to their laptops
+
+      Hand out
+        Ann  L1
+        Bob  L2
+        Cy   -   no laptop is ready
+
+      Work still uncollected
+        Cy  on L3
+
+      Do not hand out
+        L3  out of date, and not in the dock
+
+      To look at
+        owner unknown:  unclaimed/L1
+
+      """
+    expect read_file("room/students/Bob/poem.txt") == "A poem\n"
+
+    ran = run_command("prepare late.csv --classroom room --dock b")
+    expect ran.exit_code == 1 and ran.stdout == """
+      1 of 3 students ready, with 18 bytes copied to their laptops
+
+      Hand out
+        Ann  -   no laptop is ready
+        Bob  -   no laptop is ready
+        Cy   L3
+
+      Work still uncollected
+        Ann  on L1
+        Bob  on L2
+
+      Do not hand out
+        L1  not in the dock
+        L2  not in the dock
+
+      To look at
+        (none)
+
+      """
   })
 }

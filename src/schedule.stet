@@ -306,6 +306,25 @@ pub fn Schedule.note_docked(edit self, at: Size, is_docked: Bool) {
   if not is_docked and slot.phase is :free { slot.phase = :put_away }
 }
 
+// Returns the pass of the ready laptop, if any, that collecting this one may put out of date.
+pub fn Schedule.pass_in_doubt(self, at: Size) -> Pass? {
+  if not @is_resumed { return none }
+  name = try @slots[at].last_student
+  slot = try @slots.first_where(slot => slot.student?.name == name)
+  if slot.phase is :ready(pass) { pass } else { none }
+}
+
+// Takes a ready laptop back from its student, who would now be given something else.
+pub fn Schedule.note_outdated(edit self, laptop: Name, is_docked: Bool) {
+  require @is_resumed
+
+  // If it has just come to the dock, its inspection will find that out.
+  at = @slots.find_where(slot => slot.name == laptop and slot.phase is :ready(_)) else return
+  edit slot = @slots[at]
+  slot.student = none
+  slot.phase = if is_docked { :to_clear } else { :away }
+}
+
 // Stops waiting for laptops that aren't in the dock.
 pub fn Schedule.close(edit self) { @is_open = false }
 

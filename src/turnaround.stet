@@ -31,6 +31,8 @@ shared port Board = Schedule {
   note_uncollected,
   finish,
   note_docked,
+  pass_in_doubt,
+  note_outdated,
   close,
   idle_laptops,
   spares,
@@ -118,6 +120,25 @@ pub fn up_to_date(classroom: io.Folder, library: Library, students: [Student]) -
   students.filter_map(student => (try renewal(classroom, library, student)).0)
 }
 
+// Takes back the laptops that have gone out of date during a resumed run. The teacher may have
+// changed the classroom, or Ctrl-C may have stopped a collection halfway.
+pub fn drop_outdated(
+  classroom: io.Folder,
+  dock: io.Folder,
+  library: Library,
+  edit ended: Schedule,
+) {
+  revised = library.changed_courses(classroom)
+  for slot in copy ended.slots {
+    :ready(pass) = slot.phase else continue
+    if pass.student.courses.any(course => revised.has(course))
+        or renewal(classroom, library, pass.student) is none {
+      ended.note_outdated(slot.name, is_docked(dock, slot.name))
+      announce(slot.name, :not_kept(out_of_date))
+    }
+  }
+}
+
 // A folder or a record that can't be read is no proof that a laptop is up to date.
 fn renewal(classroom: io.Folder, library: Library, student: Student) -> (Pass, Bundle)? {
   so_far = journal.Current.snapshot()
@@ -183,12 +204,25 @@ fn serve_connection(site: Site) {
           return
         }
 
-        announce(job, outcome)
+        announce(job.laptop, outcome)
+
+        // Even a clearing that failed may have stored some work.
+        if job.task is :clear and Board.pass_in_doubt(job.at) is some(pass) { recheck(site, pass) }
         Board.finish(job.at, outcome, Clock.monotonic())
         changed.wake_all()
       }
     }
   }
+}
+
+fn recheck(site: Site, pass: Pass) {
+  if renewal(site.classroom, site.library, pass.student) is not none { return }
+  is_in_dock = is_docked(site.dock, pass.laptop)
+
+  // After Ctrl-C those answers mean nothing, and `drop_outdated` asks again.
+  if tasks.is_canceled() { return }
+  Board.note_outdated(pass.laptop, is_in_dock)
+  announce(pass.laptop, :not_kept(out_of_date))
 }
 
 fn attempt(site: Site, job: Job) -> Outcome {
@@ -215,7 +249,7 @@ fn attempt(site: Site, job: Job) -> Outcome {
   }
 }
 
-fn announce(job: Job, outcome: Outcome) {
+fn announce(name: Name, outcome: Outcome) {
   news: Text = match outcome {
     :cleared(_) => "collected and cleared"
     :loaded(_, _) => "ready"
@@ -225,7 +259,7 @@ fn announce(job: Job, outcome: Outcome) {
     :failed(why) => "failed: {why}"
   }
 
-  io.print_error("{job.laptop}: {printf.replace_control_chars(news)}")
+  io.print_error("{name}: {printf.replace_control_chars(news)}")
 }
 
 fn clear_laptop(site: Site, job: Job) -> Outcome {
