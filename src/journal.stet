@@ -83,3 +83,14 @@ pub fn record_ready(classroom: io.Folder, pass: Pass, copied: Int) {
 pub fn record_withdrawal(classroom: io.Folder, laptop: Name) {
   if Current.withdraw(laptop) { save(classroom) }
 }
+
+// For a laptop that gets a new record, since the journal is about the one that was deleted.
+pub fn forget(classroom: io.Folder, laptop: Name) {
+  // A damaged journal can't be resumed anyway.
+  var so_far = (read(classroom) catch records.Damaged(_) { none }) else return
+  if not so_far.withdraw(laptop) and not so_far.given_up.has(laptop) { return }
+
+  so_far.were_ready.retain(name => name != laptop)
+  _ = so_far.given_up.swap_remove(laptop)
+  with Current = take so_far, Saving = Semaphore.new(1) { save(classroom) }
+}

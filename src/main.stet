@@ -181,6 +181,7 @@ fn enroll(classroom: io.Folder, dock: io.Folder, laptops: [Name], student: Name?
     if is_enrolled {
       Console.print("{name} was already enrolled, and its record is unchanged")
     } else {
+      journal.forget(classroom, name)
       stage: records.Stage = if student is none { :idle } else { :in_use }
       records.save(classroom, name, Record { stage, student })
       Console.print("{name} is enrolled")

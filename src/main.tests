@@ -872,6 +872,7 @@ test "a damaged journal can't be resumed, and prepare replaces it" with scenario
     write_file("room/turnaround.json", "\{")
     ran = run_resume("pm.csv")
     expect ran.exit_code == 2 and ran.stderr.contains("room/turnaround.json is damaged")
+    expect run_command("enroll L3 {folders}").exit_code == 0
     expect run_prepare("pm.csv").exit_code == 0 and run_resume("pm.csv").exit_code == 0
   })
 }
@@ -1277,5 +1278,29 @@ test "a turnaround in two batches, with a late student, a new lesson and a used 
         (none)
 
       """
+  })
+}
+
+// With no files to give Ann, the old record and the new one are alike.
+test "a laptop that's enrolled with a new record isn't kept" with scenarios {
+  with_machine(() => {
+    write_file("ann.csv", "student,courses\nann,\n")
+    expect run_command("enroll L1 {folders}").exit_code == 0
+    expect run_prepare("ann.csv").exit_code == 0
+    write_file("dock/L1/work/essay", "by ann")
+    remove_file("room/laptops/L1.json")
+    expect run_command("enroll L1 --student ann {folders}").exit_code == 0
+    unplug("L1")
+    expect run_resume("ann.csv").stdout
+      .contains("uncollected\n  ann  on L1\n\nDo not hand out\n  L1  not in the dock\n")
+  })
+}
+
+test "nor is one whose record is gone, and its student gets another" with scenarios {
+  before_class(() => {
+    remove_file("room/laptops/L1.json")
+    expect run_command("enroll L3 {folders}").exit_code == 0
+    ran = run_resume("am.csv")
+    expect ran.exit_code == 0 and ran.stdout.contains("  ann  L3\n  bob  L2\n")
   })
 }
