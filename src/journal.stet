@@ -3,6 +3,7 @@ import io
 import json { Json }
 import semaphore { Semaphore }
 import ./collect { Notice }
+import ./erase
 import ./load { Pass }
 import ./names { Name }
 import ./records
@@ -56,12 +57,29 @@ pub fn Journal.note_findings(
 
 pub fn Journal.snapshot(self) -> Journal { self }
 
+// An empty file that stands in for a withdrawal that couldn't be saved, since even a full disk
+// usually has room for one.
+fn veto_of(laptop: Name) -> Text { "{laptop}.withdrawn" }
+
+pub fn save_veto(classroom: io.Folder, laptop: Name) {
+  claim never uses files except [io.Folder.save]
+  claim before io.Folder.save(_, path, _, _, durable) { path == "{laptop}.withdrawn" and durable }
+
+  as_cleanup(() => classroom.save(veto_of(laptop), ""))
+}
+
 // Returns none if no turnaround is on record.
 pub fn read(classroom: io.Folder) -> Journal? {
   saved = classroom.read(file) catch io.Error { reason: :missing, .. } { return none }
-  json.decode_saved<Journal>(saved) catch json.Error(e) {
+  var so_far = json.decode_saved<Journal>(saved) catch json.Error(e) {
     fail records.Damaged { path: classroom.name_of(file), why: "{e}" }
   }
+
+  for delivery in so_far.deliveries.values() {
+    if classroom.exists(veto_of(delivery.laptop)) { _ = so_far.withdraw(delivery.laptop) }
+  }
+
+  so_far
 }
 
 // Saves the current journal, even after Ctrl-C.
@@ -75,13 +93,18 @@ pub fn save(classroom: io.Folder) {
 }
 
 pub fn record_ready(classroom: io.Folder, pass: Pass, copied: Int) {
+  as_cleanup(() => erase.erase_blank(classroom, veto_of(pass.laptop)))
   Current.note_ready(pass, copied)
   save(classroom)
 }
 
 // This saves even if the laptop was withdrawn already, since that may not have reached the disk.
 pub fn record_withdrawal(classroom: io.Folder, laptop: Name) {
-  if Current.withdraw(laptop) { save(classroom) }
+  if not Current.withdraw(laptop) { return }
+  save(classroom) catch e {
+    save_veto(classroom, laptop)
+    fail e
+  }
 }
 
 // For a laptop that gets a new record, since the journal is about the one that was deleted.

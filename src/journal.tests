@@ -32,11 +32,24 @@ test "a student may keep only their latest laptop, and not once it's withdrawn" 
 test "a withdrawal that couldn't be saved is saved when it's repeated" {
   room = io.Folder.open_or_create("room")
   record_ready(room, pass("L1", "ann"), 1)
-  Fs.free_bytes = 0
-  expect record_withdrawal(room, "L1") fails io.Error { reason: :full, .. }
-  Fs.free_bytes = 10_000
+  Fs.denied = ["room"]
+  expect record_withdrawal(room, "L1") fails io.Error { reason: :denied, .. }
+  Fs.denied = []
   record_withdrawal(room, "L1")
   expect saved_deliveries(room).is_empty()
+}
+
+test "a withdrawal on a full disk lasts until the laptop is ready again" {
+  room = io.Folder.open_or_create("room")
+  record_ready(room, pass("L1", "ann"), 1)
+  record_ready(room, pass("L2", "bob"), 2)
+  Fs.free_bytes = 0
+  expect record_withdrawal(room, "L1") fails io.Error { reason: :full, .. }
+  expect saved_deliveries(room) == ["bob L2 2"]
+
+  Fs.free_bytes = 10_000
+  record_ready(room, pass("L1", "ann"), 3)
+  expect saved_deliveries(room) == ["bob L2 2", "ann L1 3"]
 }
 
 test "connections that save at the same time lose none of each other's laptops" {

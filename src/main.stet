@@ -61,6 +61,7 @@ claim never uses files except [
   io.File.close,
   records.save,
   journal.save,
+  journal.save_veto,
   save_handout,
 ]
 

@@ -781,35 +781,35 @@ test "over a term, nothing that was handed in is lost or reaches another student
     expect run_command("enroll L1 L2 L3 {folders}").exit_code == 0
     expect run_prepare("am.csv").exit_code == 0
 
-    for number, step in steps + [Step.hold_class(:ann, :cy)] {
-      match step {
-        :write(machine, assignment) => if user_of(machine) is some(pupil) {
-          _ = try_to_write("dock/L{machine}/work/{assignment.path}", "{pupil.name} wrote {number}")
-        }
-        :hide_in_lesson(machine) => if user_of(machine) is some(pupil) {
-          write_file("dock/L{machine}/lessons/{pupil.course}/1", "{pupil.name} wrote {number}")
-        }
-        :mark(pupil, assignment) => _ = try_to_write(
-          "room/students/{pupil.name}/{assignment.path}",
-          "{pupil.name} was told {number}",
-        )
-        :revise_lesson => write_file("room/lessons/math/1", "sums {number}")
-        :mislay_or_find(machine, leaves_mount_point) => if is_mislaid(machine) {
-          move_folder("L{machine}", "dock/L{machine}")
-        } else {
-          move_folder("dock/L{machine}", "L{machine}")
-          if leaves_mount_point {
-            main_host().edit_disk(disk => disk.folders["dock/L{machine}"] = true)
-          }
-        }
-        :enroll_again(machine) => {
-          ran = run_command("enroll L{machine} {folders}")
-          expect ran.exit_code == if is_mislaid(machine) { 2 } else { 0 }
-        }
-        :hold_class(first, second) => expect_a_safe_turnaround(Set.of([first, second]).keys())
+    for number, step in steps + [Step.hold_class(:ann, :cy)] { take_step(number, step) }
+  })
+}
+
+fn take_step(number: Int, step: Step) {
+  match step {
+    :write(machine, assignment) => if user_of(machine) is some(pupil) {
+      _ = try_to_write("dock/L{machine}/work/{assignment.path}", "{pupil.name} wrote {number}")
+    }
+    :hide_in_lesson(machine) => if user_of(machine) is some(pupil) {
+      write_file("dock/L{machine}/lessons/{pupil.course}/1", "{pupil.name} wrote {number}")
+    }
+    :mark(pupil, assignment) => _ =
+      try_to_write("room/students/{pupil.name}/{assignment.path}", "{pupil.name} was told {number}")
+    :revise_lesson => write_file("room/lessons/math/1", "sums {number}")
+    :mislay_or_find(machine, leaves_mount_point) => if is_mislaid(machine) {
+      move_folder("L{machine}", "dock/L{machine}")
+    } else {
+      move_folder("dock/L{machine}", "L{machine}")
+      if leaves_mount_point {
+        main_host().edit_disk(disk => disk.folders["dock/L{machine}"] = true)
       }
     }
-  })
+    :enroll_again(machine) => {
+      ran = run_command("enroll L{machine} {folders}")
+      expect ran.exit_code == if is_mislaid(machine) { 2 } else { 0 }
+    }
+    :hold_class(first, second) => expect_a_safe_turnaround(Set.of([first, second]).keys())
+  }
 }
 
 fn texts_in(folder: Str) -> List<Text> {
@@ -1303,4 +1303,152 @@ test "nor is one whose record is gone, and its student gets another" with scenar
     ran = run_resume("am.csv")
     expect ran.exit_code == 0 and ran.stdout.contains("  ann  L3\n  bob  L2\n")
   })
+}
+
+// Returns the student and the laptop of each row under "Hand out" that has one.
+fn handed_out(handout: Str) -> List<(Text, Text)> {
+  handout.cut_text("Work still").0.lines().filter_map(line => {
+    [student, laptop, ..] = line.words().list() else return none
+    if laptop is "L1" | "L2" | "L3" { (Text(student), Text(laptop)) } else { none }
+  })
+}
+
+// Resumes with an empty dock, which shows what's on record, and returns the laptops that are kept.
+fn kept_on_trust(roster_file: Str) -> List<Text> {
+  main_host().edit_disk(disk => disk.folders["empty"] = true)
+  ran = run_command("resume {roster_file} --classroom room --dock empty")
+  expect ran.exit_code is 0 | 1
+  handed_out(ran.stdout).map(((_, laptop)) => laptop)
+}
+
+test "whatever fails, a laptop that was reported ready is kept, and resume finishes the job"
+    with scenarios {
+  set_time_limit(300s)
+  before_a_busy_break(() => {
+    ran = simulate(() => run_prepare("next.csv"))
+    kept = kept_on_trust("next.csv")
+    expect_no_harm()
+    for name in ["L1", "L2"] {
+      expect kept.has(name) or not ran.stderr.contains("{name}: ready")
+    }
+
+    expect run_resume("next.csv").exit_code == 0
+    expect_no_harm()
+    expect files_in("room/students").has("ann/essay (2): ann's ending")
+  })
+}
+
+test "whatever fails in a resume, only laptops that are up to date are kept, and no work is lost"
+    with scenarios {
+  set_time_limit(300s)
+  with_late_work("final", () => {
+    write_file("dock/L2/work/poem", "by bob")
+    main_host().run_function(() => io.sync_tree(".") catch e { panic("{e}") })
+    ran = simulate(() => run_resume("am.csv"))
+    kept = kept_on_trust("am.csv")
+    for name in ["L1", "L2", "L3"] {
+      news = ran.stderr.lines().last_where(line => line.starts_with("{name}: "))
+      if news == "{name}: ready" { expect kept.has(name) }
+    }
+
+    // Bob's poem is trusted not to be there only while nothing has been said of his laptop.
+    for (student, name) in handed_out(read_file("room/handout.txt") else "") {
+      expect read_file("dock/{name}/READY for {student}.txt") is not none
+      if name == "L2" and not ran.stderr.contains("L2: ") { continue }
+      expect files_in("dock/{name}/work") == files_in("room/students/{student}")
+    }
+
+    expect run_resume("am.csv").exit_code == 0
+    expect files_in("room/students")
+      == ["ann/essay (2): final", "ann/essay: draft", "bob/poem: by bob"]
+  })
+}
+
+// A laptop that may be kept, as the teacher would know it from the reports: who it was made ready
+// for, and the files that it had then.
+data Promise { student: Text, files: List<Text> }
+
+data Batch { before: Step, class: (Pupil, Pupil) }
+type Batches = List<Batch> where it.size <= 8
+
+fn files_on(laptop: Str) -> List<Text> { files_in(laptop) + files_in("dock/{laptop}") }
+
+// Leaves out the files' names, which may be numbered on a laptop.
+fn is_current(promise: Promise, class: [Pupil]) -> Bool {
+  pupil = class.first_where(pupil => pupil.name == promise.student) else return false
+  due = texts_in("room/students/{pupil.name}") + texts_in("room/lessons/{pupil.course}") + [""]
+  promise.files.map(file => Text(file.cut_text(": ").1 else "")).sorted() == due.sorted()
+}
+
+fn promises_in(handout: Str) -> Map<Text, Promise> {
+  Map.of(
+    handed_out(handout),
+    ((student, name)) => (name, Promise { student, files: files_on(name) }),
+  )
+}
+
+test "however a turnaround is split, just the laptops that are up to date are kept" (
+  batches: Batches,
+) with scenarios {
+  set_time_limit(300s)
+  with_machine(() => {
+    expect run_command("enroll L1 L2 L3 {folders}").exit_code == 0
+    var promises = promises_in(run_prepare("am.csv").stdout)
+    for number, batch in batches {
+      take_step(number, batch.before)
+      if batch.before is :hold_class(_, _) {
+        promises = promises_in(read_file("room/handout.txt") else "")
+      }
+
+      class = Set.of([batch.class.0, batch.class.1]).keys()
+      expect_a_safe_resume(class, edit promises)
+    }
+  })
+}
+
+fn expect_a_safe_resume(class: [Pupil], edit promises: Map<Text, Promise>) {
+  rows = class.map(pupil => "{pupil.name},{pupil.course}\n")
+  write_file("next.csv", "student,courses\n{rows.join("")}")
+  before = (texts_in("dock") + texts_in("room/students")).filter(text => not text.is_empty())
+  docked = ["L1", "L2", "L3"].filter(name => files_in(name).is_empty())
+  due = promises.filter((name, promise) => {
+    is_current(promise, class) and (not docked.has(name) or files_on(name) == promise.files)
+  })
+
+  ran = run_resume("next.csv")
+  expect not ran.stderr.contains("failed")
+  stored = texts_in("room")
+  for text in before { expect stored.has(text) }
+
+  given = handed_out(ran.stdout)
+  for name, promise in due {
+    if not is_current(promise, class) { continue }  // More of their work has been collected.
+    expect given.has((promise.student, name))
+    expect ran.stderr.contains("{name}: still ready") == docked.has(name)
+    expect not ran.stderr.contains("{name}: collected")
+  }
+
+  promises.retain((name, _) => not ran.stderr.contains("{name}: collected"))
+  for name, promise in promises_in(ran.stdout) {
+    if not ran.stderr.contains("{name}: ready") { continue }
+    promises.retain((_, other) => other.student != promise.student)
+    promises[name] = promise
+  }
+
+  expect Set.of(given.map(((student, _)) => student)).size == given.size
+  for (student, name) in given {
+    expect promises.get(name) is some(promise)
+      and promise.student == student
+      and is_current(promise, class)
+      and (not docked.has(name) or files_on(name) == promise.files)
+  }
+
+  // Every other laptop that's still marked is listed, and nobody goes without while one is spare.
+  for name in ["L1", "L2", "L3"] {
+    is_marked = files_on(name).any(file => file.starts_with("READY for "))
+    is_given = given.any(((_, laptop)) => laptop == name)
+    expect ran.stdout.contains("  on {name}\n") == (is_marked and not is_given)
+  }
+
+  expect given.size == class.size or not ran.stdout.contains("spare, and cleared")
 }

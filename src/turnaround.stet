@@ -378,7 +378,7 @@ spec fn is_tidied(site: Site, job: Job) -> Bool {
 
 fn load_laptop(site: Site, name: Name, student: Student, held: Set<Text>) -> Outcome {
   // Nothing is changed on the laptop once its inspection has begun.
-  claim never uses files except [files.read, load.load, load.hand_over, journal.save]
+  claim never uses files except [files.read, load.load, load.hand_over, journal.record_ready]
   claim before load.load(_, _, _, _) { load.hand_over never called }
 
   // Nothing is loaded onto a disk that's still marked for anyone.
