@@ -102,7 +102,10 @@ pub fn record_ready(classroom: io.Folder, pass: Pass, copied: Int) {
 pub fn record_withdrawal(classroom: io.Folder, laptop: Name) {
   if not Current.withdraw(laptop) { return }
   save(classroom) catch e {
-    save_veto(classroom, laptop)
+    save_veto(classroom, laptop) catch _ {
+      io.print_error("cart: it wasn't saved that {laptop} can't be kept, so run prepare next")
+    }
+
     fail e
   }
 }

@@ -250,7 +250,7 @@ fn owners_of(laptops: [(Name, Record)]) -> List<Text> {
 fn record_findings(classroom: io.Folder, outcome: Schedule) -> Bool {
   journal.Current.note_findings(outcome.given_up(), outcome.notices)
   journal.save(classroom) catch e {
-    Log.line("cart: the turnaround wasn't saved, so run prepare next: {e}")
+    Log.line("cart: this run's notices and failures weren't saved: {e}")
     return false
   }
 

@@ -1338,6 +1338,25 @@ test "whatever fails, a laptop that was reported ready is kept, and resume finis
   })
 }
 
+const unsaved_warning = "cart: it wasn't saved that L2 can't be kept, so run prepare next\n"
+
+test "a laptop that's found changed on a full disk isn't kept, and a dead disk is reported"
+    with scenarios {
+  is_dead = each(false, true)
+  before_class(() => {
+    write_file("dock/L2/work/poem", "by bob")
+    set_disk_fault(:stalled("dock/L2"))
+    process = start_command("resume am.csv {folders}")
+    wait(5s)
+    set_disk_fault(if is_dead { :error } else { :full })
+    expect process.wait_for_exit(2m) == 3
+    expect process.stderr().contains(unsaved_warning) == is_dead
+
+    set_disk_fault(:ok)
+    if not is_dead { expect kept_on_trust("am.csv") == ["L1"] }
+  })
+}
+
 test "whatever fails in a resume, only laptops that are up to date are kept, and no work is lost"
     with scenarios {
   set_time_limit(300s)
@@ -1351,10 +1370,13 @@ test "whatever fails in a resume, only laptops that are up to date are kept, and
       if news == "{name}: ready" { expect kept.has(name) }
     }
 
-    // Bob's poem is trusted not to be there only while nothing has been said of his laptop.
+    // Bob's poem is trusted not to be there only until his laptop has been looked at, or if the
+    // classroom's disk took no write at all and the teacher was told not to resume.
+    was_seen = ran.stderr.replace("L2: not kept: it's out of date", "").contains("L2: ")
+    is_trusted = not was_seen or ran.stderr.contains(unsaved_warning)
     for (student, name) in handed_out(read_file("room/handout.txt") else "") {
       expect read_file("dock/{name}/READY for {student}.txt") is not none
-      if name == "L2" and not ran.stderr.contains("L2: ") { continue }
+      if name == "L2" and is_trusted { continue }
       expect files_in("dock/{name}/work") == files_in("room/students/{student}")
     }
 
