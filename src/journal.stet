@@ -35,6 +35,11 @@ pub shared port Saving = Semaphore
 
 // This takes the place of any other laptop that the student was given.
 pub fn Journal.note_ready(edit self, pass: Pass, copied: Int) {
+  claim @deliveries.get(pass.student.name) == Delivery { laptop: pass.laptop, copied }
+  claim every other: Name {
+    other == pass.student.name or @deliveries.get(other) == (old @deliveries).get(other)
+  }
+
   @deliveries[pass.student.name] = Delivery { laptop: pass.laptop, copied }
   _ = @were_ready.push_unique(pass.laptop)
   _ = @given_up.swap_remove(pass.laptop)
@@ -42,6 +47,11 @@ pub fn Journal.note_ready(edit self, pass: Pass, copied: Int) {
 
 // Keeps a laptop from being kept until it's loaded afresh. Returns whether it has ever been ready.
 pub fn Journal.withdraw(edit self, laptop: Name) -> Bool {
+  claim every student: Name {
+    before = (old @deliveries).get(student)
+    @deliveries.get(student) == if before?.laptop == laptop { none } else { before }
+  }
+
   @deliveries.retain((_, delivery) => delivery.laptop != laptop)
   @were_ready.has(laptop)
 }
@@ -93,6 +103,14 @@ pub fn save(classroom: io.Folder) {
 }
 
 pub fn record_ready(classroom: io.Folder, pass: Pass, copied: Int) {
+  claim never uses files except [erase.erase_blank, save]
+  claim before erase.erase_blank(room, _) { room.name == classroom.name }
+  claim before save(room) {
+    room.name == classroom.name and Current.note_ready(pass, copied) called
+  }
+
+  claim if succeeds { save returned _ }
+
   as_cleanup(() => erase.erase_blank(classroom, veto_of(pass.laptop)))
   Current.note_ready(pass, copied)
   save(classroom)
@@ -100,6 +118,12 @@ pub fn record_ready(classroom: io.Folder, pass: Pass, copied: Int) {
 
 // This saves even if the laptop was withdrawn already, since that may not have reached the disk.
 pub fn record_withdrawal(classroom: io.Folder, laptop: Name) {
+  claim never uses files except [save, save_veto]
+  claim if succeeds { Current.withdraw(laptop) returned false or save returned _ }
+  claim before save(room) {
+    room.name == classroom.name and Current.withdraw(laptop) called
+  }
+
   if not Current.withdraw(laptop) { return }
   save(classroom) catch e {
     save_veto(classroom, laptop) catch _ {

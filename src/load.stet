@@ -112,10 +112,26 @@ pub fn hand_over(classroom: io.Folder, target: Laptop, files: Bundle) -> Pass {
 // Returns a pass for the laptop that the bundle's student may keep, if it was given exactly that
 // bundle. This goes by the records alone, so the laptop needn't be in the dock.
 pub fn renew(classroom: io.Folder, so_far: Journal, files: Bundle) -> Pass? {
+  claim if succeeds and result is some(pass) {
+    pass.student == files.student
+      and so_far.deliveries.get(pass.student.name)?.laptop == pass.laptop
+      and any records.load(room, loaded_for) returned record {
+        room.name == classroom.name and loaded_for == pass.laptop and was_given(record, files)
+      }
+  }
+
   name = try so_far.deliveries.get(files.student.name)?.laptop
   record = records.load(classroom, name)
   if record.uncollected() != files.student.name or record.loaded != files.origins() { return none }
   Pass { laptop: name, student: files.student }
+}
+
+// The laptop is still the student's, and was given these files and nothing that they may not have.
+spec fn was_given(record: Record, files: Bundle) -> Bool {
+  record.stage is :in_use
+    and record.student == files.student.name
+    and record.loaded == files.origins()
+    and every _, origin in record.loaded { bundle.may_have(files.student, origin.source) }
 }
 
 fn mark_ready(disk: io.Folder, student: Name) {

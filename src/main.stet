@@ -86,6 +86,11 @@ claim never uses records.save except [enroll, turnaround.clear_laptop, load.load
 claim never uses load.mark_ready except [load.hand_over]
 claim never uses laptop.ready_mark except [load.mark_ready]
 
+// Only a load puts a laptop in the journal, and only the journal can renew its pass.
+claim never uses journal.Current.note_ready except [journal.record_ready]
+claim never uses journal.record_ready except [turnaround.load_laptop]
+claim never uses load.renew except [turnaround.renewal]
+
 const handout_file = "handout.txt"
 
 // Turns a cart of offline laptops around between classes.
@@ -205,6 +210,9 @@ fn prepare(
   options: Prepare,
   earlier: Journal?,
 ) -> u8 {
+  // A resumed run's handout is only written once its laptops have been checked a last time.
+  claim before handout.text(_) { earlier is none or turnaround.drop_outdated returned _ }
+
   students = roster.parse(io.read_text(roster_file))
   laptops = records.load_all(classroom)
   roster.check_spelling(students, store.known_students(classroom), owners_of(laptops))

@@ -115,6 +115,13 @@ pub type Schedule {
     }
   }
 
+  // A laptop only becomes ready by being kept, or at the end of a job.
+  claim every method except [keep, finish] {
+    every at, before in old @slots {
+      at < @slots.size and (before.phase is :ready(_) or @slots[at].phase is not :ready(_))
+    }
+  }
+
   // No failure is forgotten, and the limit doesn't move.
   claim every method {
     @retries == old @retries and every at, before in old @slots {
@@ -306,21 +313,28 @@ pub fn Schedule.note_docked(edit self, at: Size, is_docked: Bool) {
   if not is_docked and slot.phase is :free { slot.phase = :put_away }
 }
 
-// Returns the pass of the ready laptop, if any, that collecting this one may put out of date.
-pub fn Schedule.pass_in_doubt(self, at: Size) -> Pass? {
+// Returns the ready laptop, if any, that collecting this one may put out of date.
+pub fn Schedule.laptop_in_doubt(self, at: Size) -> (Size, Pass)? {
   if not @is_resumed { return none }
   name = try @slots[at].last_student
-  slot = try @slots.first_where(slot => slot.student?.name == name)
-  if slot.phase is :ready(pass) { pass } else { none }
+  other = try @slots.find_where(slot => slot.student?.name == name)
+  if @slots[other].phase is :ready(pass) { (other, pass) } else { none }
 }
 
 // Takes a ready laptop back from its student, who would now be given something else.
-pub fn Schedule.note_outdated(edit self, laptop: Name, is_docked: Bool) {
+pub fn Schedule.note_outdated(edit self, at: Size, is_docked: Bool) {
   require @is_resumed
+  claim @slots.size == old @slots.size and every other, before in old @slots {
+    if other == at {
+      @slots[at].phase is not :ready(_)
+    } else {
+      @slots[other].phase == before.phase
+    }
+  }
 
   // If it has just come to the dock, its inspection will find that out.
-  at = @slots.find_where(slot => slot.name == laptop and slot.phase is :ready(_)) else return
   edit slot = @slots[at]
+  if slot.phase is not :ready(_) { return }
   slot.student = none
   slot.phase = if is_docked { :to_clear } else { :away }
 }

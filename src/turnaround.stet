@@ -31,7 +31,7 @@ shared port Board = Schedule {
   note_uncollected,
   finish,
   note_docked,
-  pass_in_doubt,
+  laptop_in_doubt,
   note_outdated,
   close,
   idle_laptops,
@@ -128,19 +128,49 @@ pub fn drop_outdated(
   library: Library,
   edit ended: Schedule,
 ) {
+  claim never uses files except [files.read]
+
+  // Each laptop that's still ready has just been found to be up to date.
+  claim any Library.changed_courses(_, _) returned courses {
+    every slot in ended.slots { is_confirmed(slot, courses) }
+  }
+
   revised = library.changed_courses(classroom)
-  for slot in copy ended.slots {
-    :ready(pass) = slot.phase else continue
+  for at in 0..ended.slots.size {
+    invariant ended.slots.size == old ended.slots.size
+      and every done in 0..at { is_confirmed(ended.slots[done], revised) }
+
+    :ready(pass) = ended.slots[at].phase else continue
     if pass.student.courses.any(course => revised.has(course))
         or renewal(classroom, library, pass.student) is none {
-      ended.note_outdated(slot.name, is_docked(dock, slot.name))
-      announce(slot.name, :not_kept(out_of_date))
+      announce(pass.laptop, :not_kept(out_of_date))
+      ended.note_outdated(at, is_docked(dock, pass.laptop))
     }
+  }
+}
+
+spec fn is_confirmed(slot: Slot, revised: [Name]) -> Bool {
+  if slot.phase is :ready(pass) {
+    (every course in pass.student.courses { not revised.has(course) })
+      and any renewal(_, _, student) returned some(_) { student == pass.student }
+  } else {
+    true
   }
 }
 
 // A folder or a record that can't be read is no proof that a laptop is up to date.
 fn renewal(classroom: io.Folder, library: Library, student: Student) -> (Pass, Bundle)? {
+  // The pass is for the files that the student would be given now.
+  claim if result is some((pass, files)) {
+    files.student == student
+      and (any Bundle.read(room, _, _) returned read_now {
+        room.name == classroom.name and identical(read_now, files)
+      })
+      and any load.renew(room, _, compared) returned some(renewed) {
+        room.name == classroom.name and identical(compared, files) and renewed == pass
+      }
+  }
+
   so_far = journal.Current.snapshot()
   if not so_far.deliveries.has(student.name) { return none }
   files = Bundle.read(classroom, library, student) catch _ { return none }
@@ -207,7 +237,10 @@ fn serve_connection(site: Site) {
         announce(job.laptop, outcome)
 
         // Even a clearing that failed may have stored some work.
-        if job.task is :clear and Board.pass_in_doubt(job.at) is some(pass) { recheck(site, pass) }
+        if job.task is :clear and Board.laptop_in_doubt(job.at) is some((at, pass)) {
+          recheck(site, at, pass)
+        }
+
         Board.finish(job.at, outcome, Clock.monotonic())
         changed.wake_all()
       }
@@ -215,25 +248,33 @@ fn serve_connection(site: Site) {
   }
 }
 
-fn recheck(site: Site, pass: Pass) {
+fn recheck(site: Site, at: Size, pass: Pass) {
   if renewal(site.classroom, site.library, pass.student) is not none { return }
   is_in_dock = is_docked(site.dock, pass.laptop)
 
   // After Ctrl-C those answers mean nothing, and `drop_outdated` asks again.
   if tasks.is_canceled() { return }
-  Board.note_outdated(pass.laptop, is_in_dock)
+  Board.note_outdated(at, is_in_dock)
   announce(pass.laptop, :not_kept(out_of_date))
 }
 
 fn attempt(site: Site, job: Job) -> Outcome {
   // A job gets one try, and its failure is never hidden from the schedule, which limits the
   // retries.
-  claim clear_laptop.calls.size + load_laptop.calls.size <= 1
-  claim result is :failed(_) or (clear_laptop never failed and load_laptop never failed)
+  claim clear_laptop.calls.size + load_laptop.calls.size + inspect_laptop.calls.size <= 1
+  claim result is :failed(_)
+    or (clear_laptop never failed and load_laptop never failed and inspect_laptop never failed)
   claim if job.task is :clear { result is :failed(_) or clear_laptop returned _ }
   claim before load_laptop(_, name, student, _) {
     name == job.laptop and job.task is :load(meant, _) and meant == student
   }
+
+  claim before inspect_laptop(_, name, student) {
+    name == job.laptop and job.task is :inspect(meant) and meant == student
+  }
+
+  // A kept laptop isn't cleared or loaded by its inspection.
+  claim if job.task is :inspect(_) { clear_laptop never called and load_laptop never called }
 
   match job.task {
     :clear => clear_laptop(site, job)
@@ -287,7 +328,15 @@ fn clear_laptop(site: Site, job: Job) -> Outcome {
     any records.load(_, _) returned saved { laptop.could_be_for(disk, saved.student) }
   }
 
+  // It can't be kept once its clearing has begun.
+  claim before laptop.open(_, _, _) {
+    any journal.record_withdrawal(room, name) returned _ {
+      room.name == site.classroom.name and name == job.laptop
+    }
+  }
+
   // Its work only counts as collected, in this run or a later one, once all of it is stored.
+  claim if succeeds { collect.collect returned _ }
   claim before Board.note_collected(at, _) { at == job.at and collect.collect returned _ }
   claim before records.save(_, _, record) { record.stage is :in_use or collect.collect returned _ }
 
@@ -395,6 +444,17 @@ fn load_laptop(site: Site, name: Name, student: Student, held: Set<Text>) -> Out
     pass.laptop == name and any load.hand_over(_, _, _) returned given { given == pass }
   }
 
+  // It's in the journal only if it passed, and before it's reported.
+  claim before journal.record_ready(_, pass, _) {
+    any load.hand_over(_, _, _) returned given { given == pass }
+  }
+
+  claim if succeeds and result is :loaded(pass, _) {
+    any journal.record_ready(room, recorded, _) returned _ {
+      room.name == site.classroom.name and recorded == pass
+    }
+  }
+
   files = Bundle.read(site.classroom, site.library, student) catch e {
     return :unreadable_folder("{e}")
   }
@@ -410,6 +470,20 @@ fn load_laptop(site: Site, name: Name, student: Student, held: Set<Text>) -> Out
 }
 
 fn inspect_laptop(site: Site, name: Name, student: Student) -> Outcome {
+  // Nothing is written to the laptop.
+  claim never uses files except [files.read, journal.record_withdrawal]
+  claim before journal.record_withdrawal(room, _) { room.name == site.classroom.name }
+
+  // It's only still ready if the disk that's docked under its name passed, mark included.
+  claim if succeeds and result is :still_ready(_) {
+    any load.inspect(room, disk, files, is_marked) returned _ {
+      is_marked
+        and room.name == site.classroom.name
+        and is_disk_of(site, name, disk)
+        and files.student == student
+    }
+  }
+
   // Their work may have been collected from another laptop since this run began.
   (pass, files) = renewal(site.classroom, site.library, student) else return :not_kept(out_of_date)
 
