@@ -36,6 +36,7 @@ pub shared port Saving = Semaphore
 // This takes the place of any other laptop that the student was given.
 pub fn Journal.note_ready(edit self, pass: Pass, copied: Int) {
   claim @deliveries.get(pass.student.name) == Delivery { laptop: pass.laptop, copied }
+  claim @were_ready.has(pass.laptop)
   claim every other: Name {
     other == pass.student.name or @deliveries.get(other) == (old @deliveries).get(other)
   }
@@ -47,6 +48,7 @@ pub fn Journal.note_ready(edit self, pass: Pass, copied: Int) {
 
 // Keeps a laptop from being kept until it's loaded afresh. Returns whether it has ever been ready.
 pub fn Journal.withdraw(edit self, laptop: Name) -> Bool {
+  claim result == (old @were_ready).has(laptop) and @were_ready == old @were_ready
   claim every student: Name {
     before = (old @deliveries).get(student)
     @deliveries.get(student) == if before?.laptop == laptop { none } else { before }
