@@ -66,7 +66,9 @@
 - "To look at" has what all of the turnaround's runs found. A crash may lose that run's notices and
   failures, and so leave two versions stored and unreported, but no laptop that it reported ready.
 - If the record of the turnaround is damaged, `resume` is refused, and `prepare` replaces it. If it
-  can't be saved, a laptop isn't reported ready, and one that was ready isn't cleared.
+  can't be saved, a laptop isn't reported ready, and one that was ready isn't cleared. If nothing at
+  all can be written to say that a laptop can't be kept, the teacher is told to run `prepare` next.
+- A student whose folder can't be read doesn't keep their laptop.
 - Deleting a file on a laptop doesn't delete the stored one, so it comes back. A file that the teacher
   deletes stays deleted, unless the student has changed it meanwhile.
 - Links, pipes and empty folders on a laptop are removed without being stored.

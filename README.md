@@ -45,9 +45,34 @@ saves as `room/handout.txt`:
 | `--patience TIME` | 20s | How long a laptop may go without answering before that's a failure. |
 | `--wait TIME` | 0s | How long to keep watching for laptops. If they don't all fit in the dock, pass `--wait 15m`, and swap each one for another when it's reported ready or spare. The run ends as soon as it needs no more. |
 
-Ctrl-C stops the work and still prints the handout. After that, a crash or a power cut, just run it
-again. It exits with 0 if everyone has a laptop, all work is in and no laptop was left half done, and
-otherwise with 1. 2 means that it couldn't start, and 3 that the handout couldn't be saved or printed.
+Ctrl-C stops the work and still prints the handout. After that, a crash or a power cut, run `resume`.
+Both commands exit with 0 if everyone has a laptop, all work is in and no laptop was left half done,
+and otherwise with 1. 2 means that the run couldn't start, and 3 that the handout couldn't be printed,
+or that it or the record of the turnaround couldn't be saved.
+
+**The dock gives no serial numbers,** so a laptop is known only by its name there. A ready mark gives
+away one that's mounted under the wrong name. Nothing gives away one with no mark, one that's mounted
+under two names, or an empty mount point that's enrolled as a new laptop.
+
+## In batches, or after an interruption
+
+Each `prepare` begins a new turnaround. `cart resume ROSTER` carries on the latest one, as often as you
+like, with the same options and one handout for all of its runs. The roster may change between them.
+To go on with the trial above, as if the dock took one laptop at a time:
+
+    mv dock/L2 .
+    cart prepare next.csv --classroom room --dock dock    # 1 of 2 students ready
+    mv dock/L1 . && mv L2 dock
+    cart resume next.csv --classroom room --dock dock     # 2 of 2, with Ann still on L1
+
+A laptop that was reported ready is kept, docked or not, if its student is on the roster and it was
+given exactly the files that they'd be given now. One that's in the dock is first inspected again, and
+reported as `L1: still ready`. If it has been changed or is out of date, it's collected and cleared like
+any other. One that's listed as `out of date, and not in the dock` counts as uncollected, so dock it
+and resume. A laptop that was given up on isn't waited for, and gets fresh retries when it's docked.
+
+**`resume` trusts that a kept laptop that's out of the dock hasn't been used. So after a class, always
+run `prepare`,** which counts every laptop that was handed out as uncollected.
 
 ## Where things are
 
@@ -59,6 +84,7 @@ otherwise with 1. 2 means that it couldn't start, and 3 that the handout couldn'
 | `unclaimed/LAPTOP/` | Files from a laptop that nobody had been given. |
 | `earlier/` | Versions of work and lessons that have been replaced. |
 | `laptops/`, `incoming/` | The program's records of who has what, and its unfinished copies. |
+| `turnaround.json` | Its record of the latest turnaround. If that couldn't be saved, an empty `LAPTOP.withdrawn` beside it says that a laptop can't be kept. |
 
 A ready laptop holds `work/`, `lessons/COURSE/`, an empty folder `.cart` that shows it's enrolled,
 and an empty file `READY for NAME.txt`.
@@ -89,17 +115,27 @@ that the job gets done at all is only tested.
   which every file was an exact copy of one in that student's folder or in one of their courses.
   Reading the roster is only tested, and so is that the laptop has all of its files and no stray
   folders.
-- *Versions.* No file is overwritten, apart from the laptops' records and the handout. A stored version
+- *Versions.* No file is overwritten, apart from the program's records and the handout. A stored version
   gives way only if its digest is that of the one that the laptop was given, and then it moves to
   `earlier/`. Otherwise the laptop's is stored as well. Working out a digest is only tested.
-- *The handout.* Each laptop under "Hand out" passed its inspection in this run, for the student
-  beside it. A laptop that was handed out stays under "Work still uncollected" until every file with
-  anything in it has a copy. These proofs stop at the rows of the two lists. Finding every laptop's
+- *The handout.* Each laptop under "Hand out" passed its inspection in this run for the student
+  beside it, or is kept for them. Any other that was handed out stays under "Work still uncollected"
+  until every file with anything in it has a copy. These proofs stop at the rows of the two lists. Finding every laptop's
   record, noticing a file that appears or changes after it was collected, passing the run's outcome
   to the handout and printing it are only tested.
+- *Kept laptops.* A laptop is kept only if the turnaround's record has it for that student, and its own
+  record lists just the files and digests that they'd be given, all from their folder or courses. A
+  resumed run asks that again before its handout. A laptop goes on the turnaround's record only after
+  passing its inspection, in place of the student's other one, and that's saved before it's reported
+  ready. It's taken off before its clearing begins. `still ready` is only reported after another
+  inspection, which writes nothing to the laptop, and in which every file but its ready mark was a copy
+  of one that the student may have. It's only tested that the record reads back as it was saved, that
+  `prepare` empties it, that a laptop which fails or has changed is taken off it, that each docked
+  laptop gets its inspection, and that a lesson which changes during a run is noticed.
 - *Limits.* Each failed try counts against its laptop, unless the run is being stopped, and one that
-  has used up `--retries` gets no more. There are no more workers than `--connections`, and each does
-  one job at a time. A call that a hung laptop never answers is abandoned, and isn't counted.
+  has used up `--retries` gets no more in that run. There are no more workers than `--connections`,
+  and each does one job at a time. A call that a hung laptop never answers is abandoned, and isn't
+  counted.
 
 **Checked on every run**
 - No student is given a second laptop, and no laptop a second student.
@@ -109,8 +145,11 @@ that the job gets done at all is only tested.
 - What's left on a cleared laptop for the next load to keep or erase is all below `lessons/`.
 
 **Only tested**
-- That those syncs are enough, and that a second run finishes the job. A simulation tries crashes,
-  power cuts, and full or failing disks. `stet test --thorough` tries about a third of its faults.
+- That those syncs are enough, and that a second `prepare` or a `resume` finishes the job. Simulations
+  try crashes, power cuts, and full or failing disks. `stet test --thorough` tries about a third of
+  their faults.
+- That every laptop which is up to date is kept, on random batches, rosters and changes. So are the
+  bytes, notices and failures that a handout carries over from earlier runs, on examples.
 - That the matching copies the least, by comparing it with every other matching of small classes.
 - Hung, slow, unreadable and read-only laptops, a folder that's too big for any laptop, the delays
   between retries, swapping laptops during a run, the rest of the handout, and the exit codes.
