@@ -46,7 +46,7 @@
 - A docked laptop that Ctrl-C keeps from being inspected isn't handed out, but the next `resume` may
   keep it.
 - A laptop that was given up on keeps its "failed" row while it's out of the dock, and isn't waited
-  for. In a later run it gets fresh retries.
+  for. Its student then counts as not having returned it. In a later run it gets fresh retries.
 - A laptop counts as holding uncollected work from when it's marked ready until it's next collected,
   except while it's under "Hand out". If it isn't cleared then, it counts again as soon as one of its
   files can't be matched with a copy.
