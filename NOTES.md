@@ -1,10 +1,11 @@
 # Notes
 
 ## Open questions about the spec
-- **Is a laptop still "given up on" once a later run has cleared it?** We say no, so if it's then out
-  of the dock, it's listed as `not in the dock` like any other spare.
-- **Does an earlier run's "failed" row count against the exit code?** We say yes, since the handout
-  is the whole turnaround's. So `resume` exits with 1 until that laptop works or its record is deleted.
+- **Should a retired laptop leave the handout while a student's work may still be on it?** The ticket
+  says that it drops off, and rule 7 that all uncollected work is named. We keep the rule, so that one
+  row stays, as `Ann  on L1`. It isn't waited for, and doesn't count against the exit code.
+- **How is work written off when its laptop is destroyed or wiped?** No command does that, so the row
+  stays until the laptop's record is deleted from laptops/.
 
 ## Rules that must always hold
 1. A student's work is erased only after a stored copy matches it byte for byte.
@@ -21,6 +22,8 @@
     and everything that it was given is still theirs or approved for them.
 12. However a turnaround is split or interrupted, its handout gives no student two laptops, and no
     work is lost.
+13. A retired laptop is given to no student until it's enrolled again.
+14. Once `retire` has reported a laptop retired, a crash or power cut doesn't undo that.
 
 ## Other rules that a user would notice
 - A docked laptop is mounted as a folder named after it, which is all that a student can write to.
@@ -39,7 +42,7 @@
   after any of the student's work is collected, and again before it prints the handout.
 - Being out of date isn't final: undo the change, and the laptop is kept again. But until it's loaded
   afresh, it's never kept once it has failed, been found changed or begun to be cleared, its student
-  has been given another, or it has been enrolled with a new record.
+  has been given another, or it has been retired or enrolled with a new record.
 - A lesson that changes during a `resume` puts that course's laptops out of date until the next one.
 - Each time that a kept laptop comes to the dock, it's inspected again, ready mark and folders included.
   A difference costs no retry, but an error or a hang does. Either way it's then like any other laptop.
@@ -47,6 +50,7 @@
   keep it.
 - A laptop that was given up on keeps its "failed" row while it's out of the dock, and isn't waited
   for. Its student then counts as not having returned it. In a later run it gets fresh retries.
+- A "failed" row goes once a later run clears the laptop, and counts against the exit code while it stands.
 - A laptop counts as holding uncollected work from when it's marked ready until it's next collected,
   except while it's under "Hand out". If it isn't cleared then, it counts again as soon as one of its
   files can't be matched with a copy.
@@ -80,8 +84,14 @@
 - A laptop that's marked ready, but not for the student on its record, fails and is left untouched.
   Mount it under its own name. If the mark is what's wrong, delete that.
 - A laptop whose `.cart` folder is gone counts as not in the dock, until it's enrolled again. That's
-  refused if it has nothing at all on it, since it may be an empty mount point. To retire a laptop, or
-  to enroll a wiped one afresh, delete its record from laptops/.
+  refused if it has nothing at all on it, since it may be an empty mount point. To enroll a wiped one
+  afresh, delete its record from laptops/.
+- A retired laptop keeps its record, so what's on it is still its student's when it comes back. While
+  it may hold their files, `enroll` refuses it if it's empty, or if `--student` would change whose they
+  are. Otherwise it's enrolled like a new laptop. Either way it comes back with no "failed" row.
+- A student whose laptop was retired keeps their place in the roster's order.
+- A cart whose laptops are all retired is refused as empty, unless the handout has work to list on one.
+- If the list of retired laptops is damaged, every command is refused until it's mended or deleted.
 - Files in a student's folder whose names differ only in case are numbered on the laptop. A name that
   the laptop's disk can't hold fails the load.
 - A link or an unreadable file in a student's folder leaves that student without a laptop. In a course
