@@ -44,10 +44,13 @@ spec fn is_safe_to_hand_out(outcome: Schedule, row: [Text]) -> Bool {
     })
 }
 
-// Whether everyone has a laptop, all work is in, and no laptop was left half done.
+// Whether everyone has a laptop, all work is in, and no laptop was left half done. Retired laptops
+// don't count.
 pub fn is_all_well(outcome: Schedule) -> Bool {
   claim if result {
-    every slot in outcome.slots { slot.uncollected is none or slot.phase is :ready(_) }
+    every slot in outcome.slots {
+      slot.uncollected is none or slot.phase is :ready(_) | :retired
+    }
   }
 
   claim if result {
@@ -59,11 +62,13 @@ pub fn is_all_well(outcome: Schedule) -> Bool {
   }
 
   outcome.students.all(student => laptop_of(outcome, student.name) is not none)
-    and outcome.slots.all(slot => {
-      slot.work_to_collect() is none
-        and slot.given_up_for is none
-        and slot.phase is :ready(_) | :free | :put_away | :away
-    })
+    and outcome.slots.all(slot => slot.phase is :retired or is_done(slot))
+}
+
+fn is_done(slot: Slot) -> Bool {
+  slot.work_to_collect() is none
+    and slot.given_up_for is none
+    and slot.phase is :ready(_) | :free | :put_away | :away
 }
 
 // Students choose the file names in some cells, and the table makes those safe to print.
@@ -82,8 +87,9 @@ fn student_row(outcome: Schedule, student: Name) -> List<Text> {
     return [student, "-", "their folder can't be read: {why}"]
   }
 
-  holders =
-    outcome.slots.filter(slot => slot.work_to_collect() == student).map(slot => Text(slot.name))
+  holders = outcome.slots
+    .filter(slot => slot.phase is not :retired and slot.work_to_collect() == student)
+    .map(slot => Text(slot.name))
   if holders.is_empty() { return [student, laptop] }
   [student, laptop, "without the work that's still on {holders.join(", ")}"]
 }
@@ -92,7 +98,7 @@ fn uncollected_row(slot: Slot) -> List<Text>? { [try slot.work_to_collect(), "on
 
 fn unready_row(slot: Slot) -> List<Text>? {
   why: Text = match slot.phase {
-    :ready(_) => return none
+    :ready(_) | :retired => return none
     :away if slot.given_up_for is none => {
       is_outdated = slot.was_ready and slot.uncollected is not none
       if is_outdated { "out of date, and not in the dock" } else { "not in the dock" }

@@ -65,6 +65,32 @@ test "all is well only if nothing is left to do" {
   expect not is_all_well(outcome_of([], [Slot.new("L2", Record {}, true)], []))
 }
 
+test "a retired laptop is only listed for work that's still on it, and doesn't count" {
+  slots: List<Slot> = [
+    Slot.new("L1", Record {}, true),
+    Slot.retired("L2", Record { stage: :in_use, student: "ann" }),
+    Slot.retired("L3", Record { stage: each(:idle, :collected), student: "bob" }),
+  ]
+  outcome = outcome_of(["ann"], slots, [])
+  expect is_all_well(outcome)
+  expect text(outcome) == """
+    1 of 1 student ready, with 1,500 bytes copied to their laptops
+
+    Hand out
+      ann  L1
+
+    Work still uncollected
+      ann  on L2
+
+    Do not hand out
+      (none)
+
+    To look at
+      (none)
+
+    """
+}
+
 type Pupil = ann | bob | cy
 data Machine { stage: records.Stage, user: Pupil?, is_docked: Bool }
 type Cart = List<Machine> where it.size <= 5

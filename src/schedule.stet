@@ -22,6 +22,7 @@ pub type Phase =
   | inspecting
   | ready(Pass)
   | given_up
+  | retired  // It's out of the cart for the whole run, docked or not.
 
 // What a cleared laptop still holds. Until then, `missing` is a guess from what it was last given.
 pub data Stock { lessons: Set<Text> = Set(), missing: Map<Name, Int> = Map() }
@@ -55,6 +56,11 @@ pub fn Slot.new(name: Name, record: Record, is_docked: Bool, take guess: Stock =
     phase,
     stock: guess,
   }
+}
+
+// A retired laptop only has a slot so that work that's still on it isn't forgotten.
+pub fn Slot.retired(name: Name, record: Record) -> Slot {
+  Slot { name, last_student: record.student, uncollected: record.uncollected(), phase: :retired }
 }
 
 pub data Job { at: Size, laptop: Name, task: Task }
@@ -140,9 +146,10 @@ pub fn Schedule.new(
   retries: Size,
   is_open: Bool = false,
 ) -> Schedule {
-  require slots.all(
-    slot => slot.student is none and slot.failures == 0 and slot.phase is :away | :to_clear
-  )
+  require slots.all(slot => {
+    slot.student is none and slot.failures == 0 and slot.phase is :away | :to_clear | :retired
+  })
+
   claim identical(result.slots, old slots) and result.retries == retries
 
   Schedule { students, slots, retries, is_open }

@@ -326,3 +326,16 @@ test "a student's work isn't collected while their kept laptop is inspected" {
   schedule.finish(1, :failed("dead"), start)
   expect schedule.turn() == "inspect L1"
 }
+
+test "a retired laptop gets no job, isn't waited for, and doesn't cost its student their place" {
+  retired = Slot.retired("L2", Record { stage: :in_use, student: "ann" })
+  var schedule =
+    Schedule.new([student("ann"), student("bob")], [docked("L1"), retired], 0, is_open: true)
+  schedule.note_docked(1, each(false, true))
+  expect schedule.idle_laptops().is_empty()
+  expect schedule.turn() == "clear L1"
+  schedule.finish(0, lacking(0), start)
+  expect schedule.turn() == "load L1 for ann"
+  schedule.finish(0, loaded("L1", student("ann")), start)
+  expect schedule.turn() == "finished"
+}
