@@ -14,6 +14,7 @@ import ./laptop
 import ./load
 import ./names { Name }
 import ./records { Record }
+import ./retirements
 import ./roster
 import ./schedule { Schedule }
 import ./store
@@ -27,7 +28,7 @@ claim never uses store.discard_draft except [store.keep]
 // That's the folder that the teacher named, and it isn't on a laptop.
 claim never uses erase.erase_file except [turnaround.run]
 
-claim before turnaround.run(classroom, dock, _, _, _, _, _, _) {
+claim before turnaround.run(classroom, dock, _, _, _, _, _, _, _) {
   any cli.read<Command>(_, _, _, _, _) returned :prepare(_, options) | :resume(_, options) {
     was_opened(classroom, options.classroom.path())
       and was_opened(dock, options.dock.path())
@@ -37,7 +38,7 @@ claim before turnaround.run(classroom, dock, _, _, _, _, _, _) {
 }
 
 // The limits are the ones that the teacher asked for.
-claim before turnaround.run(_, _, _, _, _, limits, _, _) {
+claim before turnaround.run(_, _, _, _, _, limits, _, _, _) {
   any cli.read<Command>(_, _, _, _, _) returned :prepare(_, options) | :resume(_, options) {
     limits.connections == options.connections and limits.retries == options.retries
   }
@@ -62,6 +63,7 @@ claim never uses files except [
   records.save,
   journal.save,
   journal.save_veto,
+  retirements.save,
   save_handout,
 ]
 
@@ -96,6 +98,7 @@ const handout_file = "handout.txt"
 // Turns a cart of offline laptops around between classes.
 type Command =
   | enroll(laptops: Laptops, Enroll)    // add docked laptops to the cart
+  | retire(laptops: Laptops, Retire)    // take laptops out of the cart until they're enrolled again
   | prepare(roster: cli.File, Prepare)  // collect the work, and load the laptops for a class
   | resume(roster: cli.File, Prepare)   // carry on from the last prepare, keeping ready laptops
 
@@ -105,6 +108,10 @@ data Enroll {
   classroom: cli.File,  // the folder with the lessons and the students' work
   dock: cli.File,       // the folder where the laptops are mounted
   student: Name?,       // whose work is on the laptop now
+}
+
+data Retire {
+  classroom: cli.File,  // the folder with the lessons and the students' work
 }
 
 type Connections = Int where it >= 1
@@ -120,6 +127,7 @@ data Prepare {
 }
 
 Command is cli.Cli
+Retire is cli.Cli { classroom as "--classroom DIR" }
 Prepare is cli.Cli { classroom as "--classroom DIR", dock as "--dock DIR" }
 
 Enroll is cli.Cli {
@@ -138,6 +146,8 @@ type Refusal =
   | no_laptops
   | no_turnaround
   | not_mounted(Name)
+  | not_enrolled(Name)
+  | already_retired(Name)
   | misspelled(Text)
 
 Refusal is Shown {
@@ -149,12 +159,21 @@ Refusal is Shown {
       :no_turnaround => "there is no turnaround to resume, so run prepare"
       :not_mounted(name) => "{name} is enrolled, but its folder in the dock is empty. "
         + "Is it mounted? If it has been wiped, delete its record and enroll it again"
+      :not_enrolled(name) => "{name} isn't enrolled"
+      :already_retired(name) => "{name} is retired already"
       :misspelled(why) => why
     }
   }
 }
 
-// Opens both folders, and keeps other runs out of the classroom until `work` ends.
+// Opens the classroom, and keeps other runs out of it until `work` ends.
+fn with_classroom<E>(path: Path, work: fn(io.Folder) -> u8 fails E) -> u8 {
+  classroom = io.Folder.open_to_edit(path)
+  _lock = classroom.lock(0s) catch io.Error { reason: :busy, .. } { fail Refusal.already_running }
+  work(classroom)
+}
+
+// Like `with_classroom`, and opens the dock as well.
 fn with_folders<E>(
   classroom_path: Path,
   dock_path: Path,
@@ -165,9 +184,7 @@ fn with_folders<E>(
     fail Refusal.nested_folders
   }
 
-  classroom = io.Folder.open_to_edit(classroom_path)
-  _lock = classroom.lock(0s) catch io.Error { reason: :busy, .. } { fail Refusal.already_running }
-  work(classroom, io.Folder.open_to_edit(dock_path))
+  with_classroom(classroom_path, classroom => work(classroom, io.Folder.open_to_edit(dock_path)))
 }
 
 fn enroll(classroom: io.Folder, dock: io.Folder, laptops: [Name], student: Name?) -> u8 {
@@ -197,6 +214,26 @@ fn enroll(classroom: io.Folder, dock: io.Folder, laptops: [Name], student: Name?
   0
 }
 
+fn retire(classroom: io.Folder, laptops: [Name]) -> u8 {
+  // A disk that ignores case would find L1's record for l1, so this goes by the listed names.
+  enrolled = records.laptop_names(classroom)
+  retired = retirements.read(classroom)
+  leaving = Set.of(laptops).keys()
+  var warnings = List<Text>()
+  for name in leaving {
+    if not enrolled.has(name) { fail Refusal.not_enrolled(name) }
+    if retired.has(name) { fail Refusal.already_retired(name) }
+    if records.load(classroom, name).uncollected() is some(student) {
+      warnings.push("cart: {name} may hold {student}'s work, which stays listed as uncollected")
+    }
+  }
+
+  retirements.save(classroom, retired + leaving)
+  for name in leaving { Console.print("{name} is retired") }
+  for warning in warnings { io.print_error(warning) }
+  0
+}
+
 fn resume(classroom: io.Folder, dock: io.Folder, roster_file: Path, options: Prepare) -> u8 {
   earlier = journal.read(classroom) else fail Refusal.no_turnaround
   prepare(classroom, dock, roster_file, options, earlier)
@@ -216,7 +253,13 @@ fn prepare(
   students = roster.parse(io.read_text(roster_file))
   laptops = records.load_all(classroom)
   roster.check_spelling(students, store.known_students(classroom), owners_of(laptops))
-  if laptops.is_empty() { fail Refusal.no_laptops }
+  retired = retirements.read(classroom)
+
+  // Even with no laptop left in the cart, a handout has to name any work that's on a retired one.
+  if laptops.all(((name, record)) => retired.has(name) and record.uncollected() is none) {
+    fail Refusal.no_laptops
+  }
+
   library = bundle.Library.read(classroom, students)
   limits = turnaround.Limits {
     connections: options.connections,
@@ -231,13 +274,14 @@ fn prepare(
     if earlier is none { journal.save(classroom) }
 
     kept = turnaround.up_to_date(classroom, library, students)
+      .filter(pass => not retired.has(pass.laptop))
 
     // If this run is killed, the last class's list mustn't pass for this one's.
     save_handout(classroom, "The laptops are being prepared, or the run was cut short.\n")
 
     // The teacher still needs the list if the break ends first, so Ctrl-C only stops the work.
     var (outcome, _) = sockets.until_signal([:int, :term, :hup], 10s, () => {
-      turnaround.run(classroom, dock, library, students, laptops, limits, earlier, kept)
+      turnaround.run(classroom, dock, library, students, laptops, limits, earlier, kept, retired)
     })
 
     is_recorded = record_findings(classroom, outcome)
@@ -295,6 +339,8 @@ fn run(command: Command) -> u8 {
       options.dock.path(),
       (classroom, dock) => enroll(classroom, dock, laptops, options.student),
     )
+    :retire(laptops, options) =>
+      with_classroom(options.classroom.path(), classroom => retire(classroom, laptops))
     :prepare(roster_file, options) => with_folders(
       options.classroom.path(),
       options.dock.path(),

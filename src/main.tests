@@ -371,6 +371,7 @@ test "a second run is kept out while one is going" with scenarios {
     wait(1s)
     expect run_command("{each("prepare am.csv", "resume am.csv", "enroll L3")} {folders}")
       == refusal("another run is using this classroom")
+    expect run_retire("L2") == refusal("another run is using this classroom")
   })
 }
 
@@ -1473,4 +1474,86 @@ fn expect_a_safe_resume(class: [Pupil], edit promises: Map<Text, Promise>) {
   }
 
   expect given.size == class.size or not ran.stdout.contains("spare, and cleared")
+}
+
+fn run_retire(laptops: Str) -> CommandResult { run_command("retire {laptops} --classroom room") }
+
+test "if one laptop can't be retired, none is" with scenarios {
+  (name, why) =
+    each(("L9", "L9 isn't enrolled"), ("l2", "l2 isn't enrolled"), ("L3", "L3 is retired already"))
+  before_class(() => {
+    main_host().edit_disk(disk => disk.ignores_case = true)
+    expect run_command("enroll L3 {folders}").exit_code == 0
+    expect run_retire("L3 L3") == CommandResult { exit_code: 0, stdout: "L3 is retired\n" }
+    before = files_in("room")
+    expect run_retire("L1 {name} L2") == refusal(why)
+    expect files_in("room") == before
+  })
+}
+
+test "a retired laptop isn't kept, touched or waited for, and its student gets another"
+    with scenarios {
+  command = each("prepare", "resume")
+  before_class(() => {
+    expect run_command("enroll L3 {folders}").exit_code == 0
+    expect run_retire("L1") == CommandResult {
+      exit_code: 0,
+      stdout: "L1 is retired\n",
+      stderr: "cart: L1 may hold ann's work, which stays listed as uncollected\n",
+    }
+
+    before = files_on("L1")
+    match each("docked", "away", "hung") {
+      "away" => unplug("L1")
+      "hung" => set_disk_fault(:stalled("dock/L1"), optional: true)  // Nothing should run into it.
+      else => {}
+    }
+
+    process = start_command("{command} am.csv --wait 10m {folders}")
+    expect process.wait_for_exit(1s) == 0
+    expect process.stdout().contains("Hand out\n  ann  L3\n  bob  L2\n")
+    expect process.stdout().contains("uncollected\n  ann  on L1\n\nDo not hand out\n  (none)\n")
+    expect process.stderr().contains("L2: still ready\n") == (command == "resume")
+    expect not process.stderr().contains("L1") and files_on("L1") == before
+  })
+}
+
+test "a retired laptop loses its failed row, and no longer counts against the exit code"
+    with scenarios {
+  after_a_failure(() => {
+    expect run_retire("L1").exit_code == 0
+    for _ in 0..2 {
+      ran = run_resume("ann.csv")
+      expect ran.exit_code == 0
+      expect ran.stdout.contains("uncollected\n  ann  on L1\n\nDo not hand out\n  (none)\n")
+    }
+  })
+}
+
+test "a cart of retired laptops is refused as empty, unless there's work to list" with scenarios {
+  is_collected = each(false, true)
+  after_class(() => {
+    write_file("none.csv", "student,courses\n")
+    if is_collected { expect run_prepare("none.csv").exit_code == 0 }
+    expect run_retire("L1 L2").exit_code == 0
+    ran = run_command("{each("prepare", "resume")} am.csv --wait 10m {folders}")
+    if is_collected {
+      expect ran == refusal("no laptop is enrolled in this classroom")
+    } else {
+      expect ran.exit_code == 1 and handed_out(ran.stdout).is_empty()
+      expect ran.stdout.contains("uncollected\n  ann  on L1\n  bob  on L2\n")
+    }
+  })
+}
+
+test "a damaged list of retired laptops isn't taken for an empty one" with scenarios {
+  before_class(() => {
+    write_file("room/retired.json", each("\{", "\{}", ""))
+    before = files_in("room") + files_in("dock")
+    for ran in [run_prepare("pm.csv"), run_resume("pm.csv"), run_retire("L1")] {
+      expect ran.exit_code == 2 and ran.stderr.contains("room/retired.json is damaged")
+    }
+
+    expect files_in("room") + files_in("dock") == before
+  })
 }

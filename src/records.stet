@@ -90,13 +90,16 @@ pub fn load(classroom: io.Folder, laptop: Str) -> Record {
   record
 }
 
-// Returns every enrolled laptop, sorted by name.
+// Returns every laptop that has a record, even if it's retired, sorted by name.
 pub fn load_all(classroom: io.Folder) -> List<(Name, Record)> {
+  laptop_names(classroom).map(laptop => (laptop, load(classroom, laptop)))
+}
+
+pub fn laptop_names(classroom: io.Folder) -> List<Name> {
   if not classroom.exists(folder) { return [] }
 
   // This skips the hidden files that an interrupted save leaves.
-  laptops = classroom.list_names(folder).filter_map(file => Name.of(try file.strip_suffix(".json")))
-  laptops.map(laptop => (laptop, load(classroom, laptop)))
+  classroom.list_names(folder).filter_map(file => Name.of(try file.strip_suffix(".json")))
 }
 
 pub fn save(classroom: io.Folder, laptop: Str, record: Record) {

@@ -46,7 +46,7 @@ const changed = tasks.Notify.new()
 
 // Returns the schedule as it ended. A laptop's failures are in there, and don't fail this call.
 // `earlier` is the turnaround to carry on, or none for a new one, and `kept` are its laptops that
-// are up to date.
+// are up to date. Those of the `laptops` that are `retired` are left alone.
 pub fn run(
   classroom: io.Folder,
   dock: io.Folder,
@@ -56,6 +56,7 @@ pub fn run(
   limits: Limits,
   earlier: Journal? = none,
   kept: [Pass] = [],
+  retired: [Name] = [],
 ) -> Schedule {
   // The file that's erased is on a laptop in the dock, and its copy is in the classroom. A draft
   // doesn't count as a copy, since the next one replaces it.
@@ -87,11 +88,15 @@ pub fn run(
   claim before Schedule.new(_, _, retries, _) { retries == limits.retries }
 
   site = Site { classroom, dock, library, patience: limits.patience }
-  docked = tasks.map(laptops, ((name, _)) => is_docked(dock, name))
+  docked = tasks.map(laptops, ((name, _)) => not retired.has(name) and is_docked(dock, name))
   var slots = List<Slot>()
   for at, (name, record) in laptops {
-    guess = Stock { missing: library.missing_bytes(Set.of(record.loaded.keys())) }
-    slots.push(Slot.new(name, record, docked[at], guess))
+    if retired.has(name) {
+      slots.push(Slot.retired(name, record))
+    } else {
+      guess = Stock { missing: library.missing_bytes(Set.of(record.loaded.keys())) }
+      slots.push(Slot.new(name, record, docked[at], guess))
+    }
   }
 
   var plan = Schedule.new(copy students, slots, limits.retries, is_open: limits.wait > 0s)
