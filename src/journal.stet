@@ -136,7 +136,7 @@ pub fn record_withdrawal(classroom: io.Folder, laptop: Name) {
   }
 }
 
-// For a laptop that gets a new record, since the journal is about the one that was deleted.
+// For a laptop that joins the cart, since the journal is about one that was deleted or retired.
 pub fn forget(classroom: io.Folder, laptop: Name) {
   // A damaged journal can't be resumed anyway.
   var so_far = (read(classroom) catch records.Damaged(_) { none }) else return

@@ -97,7 +97,7 @@ const handout_file = "handout.txt"
 
 // Turns a cart of offline laptops around between classes.
 type Command =
-  | enroll(laptops: Laptops, Enroll)    // add docked laptops to the cart
+  | enroll(laptops: Laptops, Enroll)    // add docked laptops to the cart, or bring them back
   | retire(laptops: Laptops, Retire)    // take laptops out of the cart until they're enrolled again
   | prepare(roster: cli.File, Prepare)  // collect the work, and load the laptops for a class
   | resume(roster: cli.File, Prepare)   // carry on from the last prepare, keeping ready laptops
@@ -146,6 +146,8 @@ type Refusal =
   | no_laptops
   | no_turnaround
   | not_mounted(Name)
+  | not_returned(Name)
+  | has_holder(Name)
   | not_enrolled(Name)
   | already_retired(Name)
   | misspelled(Text)
@@ -159,6 +161,10 @@ Refusal is Shown {
       :no_turnaround => "there is no turnaround to resume, so run prepare"
       :not_mounted(name) => "{name} is enrolled, but its folder in the dock is empty. "
         + "Is it mounted? If it has been wiped, delete its record and enroll it again"
+      :not_returned(name) => "{name} was retired with a student's files on it, but its folder in "
+        + "the dock is empty. Is it mounted? If it has been wiped, delete its record and enroll it"
+      :has_holder(name) =>
+        "{name} was retired with a student's files on it, so enroll it without --student"
       :not_enrolled(name) => "{name} isn't enrolled"
       :already_retired(name) => "{name} is retired already"
       :misspelled(why) => why
@@ -197,18 +203,32 @@ fn enroll(classroom: io.Folder, dock: io.Folder, laptops: [Name], student: Name?
   for name in laptops {
     disk = dock.subfolder(name)
     is_enrolled = records.is_enrolled(classroom, name)
-
-    // A tagged mount point would be collected in place of the laptop.
-    if is_enrolled and disk.list_names().is_empty() { fail Refusal.not_mounted(name) }
-    laptop.add_tag(disk)
-    if is_enrolled {
+    retired = retirements.read(classroom)
+    if is_enrolled and not retired.has(name) {
+      // A tagged mount point would be collected in place of the laptop.
+      if disk.list_names().is_empty() { fail Refusal.not_mounted(name) }
+      laptop.add_tag(disk)
       Console.print("{name} was already enrolled, and its record is unchanged")
-    } else {
-      journal.forget(classroom, name)
-      stage: records.Stage = if student is none { :idle } else { :in_use }
-      records.save(classroom, name, Record { stage, student })
-      Console.print("{name} is enrolled")
+      continue
     }
+
+    // A retired laptop may come back wiped, so it can be empty unless a student's files were on it.
+    earlier = if is_enrolled { records.load(classroom, name) } else { Record {} }
+    if earlier.holder() is not none and disk.list_names().is_empty() {
+      fail Refusal.not_returned(name)
+    }
+
+    record = earlier.enrolled_for(student) else fail Refusal.has_holder(name)
+    laptop.add_tag(disk)
+    journal.forget(classroom, name)
+    records.save(classroom, name, record)
+
+    // This comes last, so that a crash can't bring it back with its old place in the turnaround.
+    if retired.has(name) {
+      retirements.save(classroom, retired.filter(other => other != name))
+    }
+
+    Console.print("{name} is enrolled")
   }
 
   0

@@ -1557,3 +1557,179 @@ test "a damaged list of retired laptops isn't taken for an empty one" with scena
     expect files_in("room") + files_in("dock") == before
   })
 }
+
+test "laptops that failed, went missing or were spare are retired, and one comes back"
+    with scenarios {
+  files: [(Str, [u8])] = [
+    ("room/lessons/math/week1.txt", "2 + 2\n"),
+    ("room/lessons/art/week1.txt", "Mix red and blue\n"),
+    ("room/lessons/law/week1.txt", "Your rights\n"),
+    ("a/L1/lessons/math/week1.txt", "2 + 2\n"),
+    ("a/L2/lessons/art/week1.txt", "Mix red and blue\n"),
+    ("a/L3/READY for Zed.txt", ""),
+    ("a/L4/found.txt", "Whose?\n"),
+    ("b/L5/lessons/law/week1.txt", "Your rights\n"),
+    ("first.csv", "student,courses\nAnn,math\nBob,art\n"),
+    ("late.csv", "student,courses\nAnn,math\nBob,art\nCy,law\n"),
+  ]
+  scenarios.run(main, autostart: false, files: files, () => {
+    var ran = run_command("enroll L1 L2 L3 L4 --classroom room --dock a")
+    expect ran.exit_code == 0
+      and ran.stdout == "L1 is enrolled\nL2 is enrolled\nL3 is enrolled\nL4 is enrolled\n"
+
+    ran = run_command("enroll L5 --classroom room --dock b")
+    expect ran.exit_code == 0 and ran.stdout == "L5 is enrolled\n"
+
+    ran = run_command("prepare first.csv --retries 0 --classroom room --dock a")
+    expect ran.exit_code == 1 and ran.stdout == """
+      2 of 2 students ready, with 0 bytes copied to their laptops
+
+      Hand out
+        Ann  L1
+        Bob  L2
+
+      Work still uncollected
+        (none)
+
+      Do not hand out
+        L3  failed 1 time: it has the mark READY for Zed.txt, which its record doesn't explain
+        L4  spare, and cleared
+        L5  not in the dock
+
+      To look at
+        owner unknown:  unclaimed/L4
+
+      """
+
+    ran = run_command("retire L3 L9 --classroom room")
+    expect ran.exit_code == 2 and ran.stdout == ""
+    expect ran.stderr.contains("L9")
+
+    ran = run_command("retire L5 L3 L4 L5 --classroom room")
+    expect ran.exit_code == 0 and ran.stdout == "L5 is retired\nL3 is retired\nL4 is retired\n"
+
+    ran = run_command("resume late.csv --wait 1m --classroom room --dock a")
+    expect ran.exit_code == 1 and ran.stdout == """
+      2 of 3 students ready, with 0 bytes copied to their laptops
+
+      Hand out
+        Ann  L1
+        Bob  L2
+        Cy   -   no laptop is ready
+
+      Work still uncollected
+        (none)
+
+      Do not hand out
+        (none)
+
+      To look at
+        owner unknown:  unclaimed/L4
+
+      """
+    expect ran.stderr.contains("still")
+
+    ran = run_command("enroll L4 --classroom room --dock a")
+    expect ran.exit_code == 0 and ran.stdout == "L4 is enrolled\n"
+
+    ran = run_command("resume late.csv --classroom room --dock a")
+    expect ran.exit_code == 0 and ran.stdout == """
+      3 of 3 students ready, with 12 bytes copied to their laptops
+
+      Hand out
+        Ann  L1
+        Bob  L2
+        Cy   L4
+
+      Work still uncollected
+        (none)
+
+      Do not hand out
+        (none)
+
+      To look at
+        owner unknown:  unclaimed/L4
+
+      """
+
+    expect files_in("a/L3") == ["READY for Zed.txt: "]
+    expect files_in("room/unclaimed") == ["L4/found.txt: Whose?\n"]
+  })
+}
+
+test "work on a retired laptop is still its student's when it comes back" with scenarios {
+  after_class(() => {
+    expect run_retire("L1 L2").exit_code == 0
+    before = files_in("room")
+    expect run_command("enroll L1 --student bob {folders}")
+      == refusal("L1 was retired with a student's files on it, so enroll it without --student")
+    expect files_in("room") == before
+
+    expect run_command("enroll L1 {each("", "--student ann ")}{folders}").stdout
+      == "L1 is enrolled\n"
+    expect run_prepare("pm.csv").stdout.contains("uncollected\n  bob  on L2\n")
+    expect files_in("room/students") == ["ann/essay: by ann"]
+  })
+}
+
+test "part of a load that's on a retired laptop can't be taken for anyone's work" with scenarios {
+  with_machine(() => {
+    expect run_command("enroll L1 {folders}").exit_code == 0
+    write_file("room/students/ann/diary", "by ann")
+    write_file("room/students/ann/film", "a long film ".repeat(1000))
+    main_host().edit_disk(disk => disk.max_file_size = 4000)
+    expect run_prepare("am.csv --retries 0").stdout.contains("  L1  failed 1 time: ")
+    expect read_file("dock/L1/work/diary") == "by ann" and run_retire("L1").exit_code == 0
+    expect run_command("enroll L1 --student {each("ann", "bob")} {folders}")
+      == refusal("L1 was retired with a student's files on it, so enroll it without --student")
+  })
+}
+
+test "a retired laptop that was cleared can come back wiped, or with anyone's work" with scenarios {
+  is_wiped = each(false, true)
+  after_class(() => {
+    write_file("none.csv", "student,courses\n")
+    expect run_prepare("none.csv").exit_code == 0 and run_retire("L1").exit_code == 0
+    unplug("L1")
+    main_host().edit_disk(disk => disk.folders["dock/L1"] = true)
+    if not is_wiped { write_file("dock/L1/work/sketch", "by cy") }
+    expect run_command("enroll L1 {if is_wiped { "" } else { "--student cy " }}{folders}").stdout
+      == "L1 is enrolled\n"
+    expect run_resume("pm.csv").exit_code == 0
+    expect read_file("room/students/cy/sketch") == if is_wiped { none } else { "by cy" }
+  })
+}
+
+test "an empty mount point can't stand in for a retired laptop that has work on it" with scenarios {
+  after_class(() => {
+    expect run_retire("L1").exit_code == 0
+    unplug("L1")
+    main_host().edit_disk(disk => disk.folders["dock/L1"] = true)
+    ran = run_command("enroll L1 {folders}")
+    expect ran.exit_code == 2 and ran.stderr.contains("Is it mounted?")
+    expect run_prepare("pm.csv").stdout.contains("uncollected\n  ann  on L1\n")
+
+    // The teacher knows that it was wiped.
+    remove_file("room/laptops/L1.json")
+    expect run_command("enroll L1 {folders}").stdout == "L1 is enrolled\n"
+    expect run_resume("pm.csv").exit_code == 0
+  })
+}
+
+test "a laptop that comes back isn't kept" with scenarios {
+  before_class(() => {
+    expect run_retire("L1").exit_code == 0
+    expect run_command("enroll L1 {folders}").exit_code == 0
+    expect kept_on_trust("am.csv") == ["L2"]
+  })
+}
+
+test "nor does it have its old failed row" with scenarios {
+  after_a_failure(() => {
+    expect run_retire("L1").exit_code == 0
+    plug_in("L1")
+    expect run_command("enroll L1 {folders}").exit_code == 0
+    unplug("L1")
+    expect run_resume("ann.csv").stdout.contains("Do not hand out\n  L1  not in the dock\n")
+  })
+}

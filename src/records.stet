@@ -62,6 +62,19 @@ pub fn Record.uncollected(self) -> Name? {
   if @stage is :in_use { @student } else { none }
 }
 
+// Returns the student whose files may be on the laptop, if only from a load that didn't finish.
+pub fn Record.holder(self) -> Name? {
+  if @stage is :idle and @copying.is_empty() { none } else { @student }
+}
+
+// Returns the record for a laptop that's enrolled with this student's work on it, or none if that
+// could make someone else's files theirs, or a torn copy their work. A new laptop has `Record {}`.
+pub fn Record.enrolled_for(self, student: Name?) -> Record? {
+  if student is none { return self }
+  if @owner() == student { return Record { ..self, stage: :in_use } }
+  if @holder() is none { Record { stage: :in_use, student } } else { none }
+}
+
 pub fn is_enrolled(classroom: io.Folder, laptop: Str) -> Bool { classroom.exists(path_of(laptop)) }
 
 pub fn load(classroom: io.Folder, laptop: Str) -> Record {
