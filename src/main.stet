@@ -150,6 +150,8 @@ type Refusal =
   | has_holder(Name)
   | not_enrolled(Name)
   | already_retired(Name)
+  | not_saved(List<Name>, why: Text)
+  | in_doubt(List<Name>, why: Text)
   | misspelled(Text)
 
 Refusal is Shown {
@@ -167,6 +169,8 @@ Refusal is Shown {
         "{name} was retired with a student's files on it, so enroll it without --student"
       :not_enrolled(name) => "{name} isn't enrolled"
       :already_retired(name) => "{name} is retired already"
+      :not_saved(laptops, why) => "{laptops.join(", ")} couldn't be retired: {why}"
+      :in_doubt(laptops, why) => "{laptops.join(", ")} may not be retired, so try again: {why}"
       :misspelled(why) => why
     }
   }
@@ -242,13 +246,22 @@ fn retire(classroom: io.Folder, laptops: [Name]) -> u8 {
   var warnings = List<Text>()
   for name in leaving {
     if not enrolled.has(name) { fail Refusal.not_enrolled(name) }
-    if retired.has(name) { fail Refusal.already_retired(name) }
+    if retired.has(name) {
+      classroom.sync()  // The run that retired it may have been killed before it synced.
+      fail Refusal.already_retired(name)
+    }
+
     if records.load(classroom, name).uncollected() is some(student) {
       warnings.push("cart: {name} may hold {student}'s work, which stays listed as uncollected")
     }
   }
 
-  retirements.save(classroom, retired + leaving)
+  retirements.save(classroom, retired + leaving) catch e {
+    retirements.restore(classroom, retired) catch _ { fail Refusal.in_doubt(leaving, why: "{e}") }
+
+    fail Refusal.not_saved(leaving, why: "{e}")
+  }
+
   for name in leaving { Console.print("{name} is retired") }
   for warning in warnings { io.print_error(warning) }
   0

@@ -1733,3 +1733,117 @@ test "nor does it have its old failed row" with scenarios {
     expect run_resume("ann.csv").stdout.contains("Do not hand out\n  L1  not in the dock\n")
   })
 }
+
+fn cut_power() {
+  seed = each(0..2)
+  main_host().edit_disk(disk => disk.restart(seed))
+}
+
+test "whatever fails, retire takes all of its laptops or none, and what it reported lasts"
+    with scenarios {
+  before_class(() => {
+    ran = simulate(() => run_retire("L1 L2"))
+    is_retried = each(false, true)
+    if is_retried {
+      again = run_retire("L2 L1")
+      expect again.exit_code == 0 or again == refusal("L2 is retired already")
+    }
+
+    cut_power()
+    kept = kept_on_trust("am.csv")
+    if is_retried or ran.stdout.contains("is retired") {
+      expect kept.is_empty()
+    } else if ran.exit_code == 2 and not ran.stderr.contains("L1, L2 may not be retired") {
+      expect kept.size == 2
+    } else {
+      // It was killed, or the disk failed again as the save was being undone.
+      expect kept.is_empty() or kept.size == 2
+    }
+  })
+}
+
+test "whatever fails as a laptop comes back, it isn't kept, and its work and the others stay put"
+    with scenarios {
+  after_class(() => {
+    expect run_retire("L1 L2").exit_code == 0
+    main_host().run_function(() => io.sync_tree(".") catch e { panic("{e}") })
+    _ = simulate(() => run_command("enroll L1 {folders}"))
+    expect kept_on_trust("am.csv").is_empty()
+
+    expect run_command("enroll L1 {folders}").exit_code == 0
+    expect handed_out(run_resume("am.csv").stdout) == [("ann", "L1")]
+    expect files_in("room/students") == ["ann/essay: by ann"]
+  })
+}
+
+test "a retire loses nothing to a run that starts at the same time" with scenarios {
+  other = each("retire L1 --classroom room", "retire L2 --classroom room", "enroll L3 {folders}")
+  before_class(() => {
+    expect run_command("enroll L3 {folders}").exit_code == 0 and run_retire("L3").exit_code == 0
+    scenarios.check_concurrent("retire L1 --classroom room", other, busy: ["another run"])
+  })
+}
+
+type Move = retire(Machine, Machine) | bring_back(Machine) | hold_class | resume | swap(Machine)
+type Moves = List<Move> where it.size <= 10
+
+test "however laptops come and go, a retired one is left alone and no work on it is forgotten" (
+  moves: Moves,
+) with scenarios {
+  set_time_limit(300s)
+  with_machine(() => {
+    expect run_command("enroll L1 L2 L3 {folders}").exit_code == 0
+    expect run_prepare("am.csv").exit_code == 0
+    var retired = Set<Text>()
+    for number, move in moves + [Move.resume] {
+      match move {
+        :retire(first, second) => {
+          pair = Set.of(["L{first}", "L{second}"])
+          ran = run_retire("L{first} L{second}")
+          expect ran.exit_code == if retired.has_any(pair) { 2 } else { 0 }
+          if ran.exit_code == 0 { retired.add_all(pair) }
+        }
+        :bring_back(machine) => {
+          ran = run_command("enroll L{machine} {folders}")
+          expect ran.exit_code == if is_mislaid(machine) { 2 } else { 0 }
+          if ran.exit_code == 0 { _ = retired.swap_remove("L{machine}") }
+        }
+        :swap(machine) => take_step(number, :mislay_or_find(machine, leaves_mount_point: false))
+        :hold_class => {
+          for machine in 1..=3 { take_step(number, :write(Machine(machine), :essay)) }
+          expect_retirements_to_hold("prepare", retired)
+        }
+        :resume => expect_retirements_to_hold("resume", retired)
+      }
+    }
+  })
+}
+
+fn expect_retirements_to_hold(command: Str, retired: Set<Text>) {
+  before = retired.map(name => files_on(name))
+  ran = run_command("{command} am.csv {folders}")
+  expect retired.map(name => files_on(name)) == before
+  expect not ran.stderr.contains("failed")
+  for student in ["ann", "bob"] {
+    expect texts_in("room/students/{student}").all(text => text.starts_with(student))
+  }
+
+  given = handed_out(ran.stdout).map(((_, laptop)) => laptop)
+  for name in ["L1", "L2", "L3"] {
+    is_marked = files_on(name).any(file => file.starts_with("READY for "))
+    expect ran.stdout.contains("  on {name}\n") == (is_marked and not given.has(name))
+
+    // Each laptop in the cart is either handed out or held back, and a retired one is neither.
+    expect (given.has(name) or ran.stdout.contains("\n  {name}  ")) == not retired.has(name)
+  }
+}
+
+test "on a full disk nothing is retired, and the laptops are named" with scenarios {
+  before_class(() => {
+    main_host().edit_disk(disk => disk.free_bytes = 0)
+    ran = run_retire("L1 L2")
+    expect ran.exit_code == 2 and ran.stdout == ""
+    expect ran.stderr.starts_with("cart: L1, L2 couldn't be retired: ")
+    expect read_file("room/retired.json") is none
+  })
+}

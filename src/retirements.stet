@@ -26,3 +26,8 @@ pub fn save(classroom: io.Folder, laptops: [Name]) {
 
   classroom.save(file, json.encode(Retirements { laptops }))
 }
+
+// Undoes a save that failed, since one can fail after it has replaced the file.
+pub fn restore(classroom: io.Folder, laptops: [Name]) {
+  if read(classroom) != laptops { save(classroom, laptops) }
+}
