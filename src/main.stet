@@ -44,6 +44,11 @@ claim before turnaround.run(_, _, _, _, _, limits, _, _, _) {
   }
 }
 
+// The run is told of every laptop that's retired in its classroom.
+claim before turnaround.run(classroom, _, _, _, _, _, _, _, retired) {
+  any retirements.read(room) returned listed { room.name == classroom.name and listed == retired }
+}
+
 // Nothing overwrites a file, apart from the saves of the program's records and of the handout.
 claim never uses files except [
   files.read,
@@ -83,6 +88,9 @@ claim never uses io.Folder.make_folders except [contents.make_folders, records.s
 
 // A laptop's record only changes as it's enrolled, cleared or loaded.
 claim never uses records.save except [enroll, turnaround.clear_laptop, load.load, load.hand_over]
+
+// Only these change which laptops are retired, and each claims how.
+claim never uses retirements.save except [enroll, retire]
 
 // A ready mark is only made after an inspection.
 claim never uses load.mark_ready except [load.hand_over]
@@ -198,6 +206,13 @@ fn with_folders<E>(
 }
 
 fn enroll(classroom: io.Folder, dock: io.Folder, laptops: [Name], student: Name?) -> u8 {
+  // Only a laptop that was named comes back, and not with its old place in the turnaround.
+  claim before retirements.save(_, still_retired) {
+    last retirements.read(_) returned retired and every name in retired {
+      still_retired.has(name) or (laptops.has(name) and journal.forget(laptop: name) returned _)
+    }
+  }
+
   if student is some(name) {
     owners = owners_of(records.load_all(classroom))
     why = roster.misspelling(name, store.known_students(classroom), owners)
@@ -239,6 +254,22 @@ fn enroll(classroom: io.Folder, dock: io.Folder, laptops: [Name], student: Name?
 }
 
 fn retire(classroom: io.Folder, laptops: [Name]) -> u8 {
+  // Nothing is reported until all of the laptops are saved as retired.
+  claim before Console.print(_) {
+    last retirements.save(room, saved) returned _
+      and room.name == classroom.name
+      and every name in laptops { saved.has(name) }
+  }
+
+  // No laptop comes back, even when a failed save is undone, and nothing else is written.
+  claim before retirements.save(_, saved) {
+    any retirements.read(_) returned retired {
+      every name in retired { saved.has(name) }
+    }
+  }
+
+  claim never uses files except [files.read, io.Folder.sync, retirements.save]
+
   // A disk that ignores case would find L1's record for l1, so this goes by the listed names.
   enrolled = records.laptop_names(classroom)
   retired = retirements.read(classroom)

@@ -70,6 +70,19 @@ pub fn Record.holder(self) -> Name? {
 // Returns the record for a laptop that's enrolled with this student's work on it, or none if that
 // could make someone else's files theirs, or a torn copy their work. A new laptop has `Record {}`.
 pub fn Record.enrolled_for(self, student: Name?) -> Record? {
+  // Nobody's files change hands, and no work stops counting as uncollected.
+  claim if result is some(record) and (@stage is not :idle or not @copying.is_empty()) {
+    @student is none or (record.student == @student and identical(record.loaded, @loaded))
+  }
+
+  claim if result is some(record) and @stage is :in_use { record.stage is :in_use }
+
+  // Any other laptop is accepted, and the student who was named is recorded.
+  claim if student is none or (@stage is :idle and @copying.is_empty()) { result is not none }
+  claim if result is some(record) and student is not none {
+    record.stage is :in_use and record.student == student
+  }
+
   if student is none { return self }
   if @owner() == student { return Record { ..self, stage: :in_use } }
   if @holder() is none { Record { stage: :in_use, student } } else { none }

@@ -12,6 +12,10 @@ data Retirements { laptops: List<Name> }
 Retirements is Json { is_saved = true }
 
 pub fn read(classroom: io.Folder) -> List<Name> {
+  claim before io.Folder.read(room, path, _) {
+    room.name == classroom.name and path == "retired.json"
+  }
+
   saved = classroom.read(file) catch io.Error { reason: :missing, .. } { return [] }
   retirements = json.decode_saved<Retirements>(saved) catch json.Error(e) {
     fail records.Damaged { path: classroom.name_of(file), why: "{e}" }
@@ -23,6 +27,9 @@ pub fn read(classroom: io.Folder) -> List<Name> {
 pub fn save(classroom: io.Folder, laptops: [Name]) {
   claim never uses files except [io.Folder.save]
   claim before io.Folder.save(_, path, _, _, durable) { path == "retired.json" and durable }
+  claim if succeeds {
+    any io.Folder.save(room, _, _, _, _) returned _ { room.name == classroom.name }
+  }
 
   classroom.save(file, json.encode(Retirements { laptops }))
 }

@@ -128,6 +128,15 @@ pub type Schedule {
     }
   }
 
+  // A retired laptop is for no student, and stays retired.
+  claim every slot in @slots { slot.phase is not :retired or slot.student is none }
+
+  claim every method {
+    every at, before in old @slots {
+      at < @slots.size and (before.phase is :retired) == (@slots[at].phase is :retired)
+    }
+  }
+
   // No failure is forgotten, and the limit doesn't move.
   claim every method {
     @retries == old @retries and every at, before in old @slots {

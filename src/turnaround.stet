@@ -81,6 +81,11 @@ pub fn run(
     }
   }
 
+  // Just the retired laptops start as retired, and the schedule gives those no job and no student.
+  claim before Schedule.new(_, slots, _, _) {
+    every slot in slots { (slot.phase is :retired) == retired.has(slot.name) }
+  }
+
   // Only the connections work on laptops, and there are no more of them than the dock has.
   claim never uses files except [files.read, attempt]
   claim never uses attempt except [serve_connection]
