@@ -74,6 +74,28 @@ and resume. A laptop that was given up on isn't waited for, and gets fresh retri
 **`resume` trusts that a kept laptop that's out of the dock hasn't been used. So after a class, always
 run `prepare`,** which counts every laptop that was handed out as uncollected.
 
+## Retiring a laptop, and bringing it back
+
+When a laptop breaks, goes for repair or is taken away, retire it. That needs no dock, but bringing it
+back does. To go on with the trial:
+
+    cart retire L2 --classroom room                       # L2 is retired
+    cart resume next.csv --classroom room --dock dock     # 1 of 2, with Ann still on L1
+    cart enroll L2 --classroom room --dock dock           # L2 is enrolled
+    cart resume next.csv --classroom room --dock dock     # 2 of 2
+
+`retire` takes any number of laptops. If one isn't enrolled or is retired already, or another run is
+using the classroom, it retires none and exits with 2. If the disk fails so that it can't tell whether
+they were retired, it says so, and you should run it again.
+
+From the next `prepare` or `resume` on, a retired laptop is off the handout, isn't waited for, doesn't
+count against the exit code, and is left alone if it's docked. The turnaround goes on, and what was
+stored from the laptop stays, as do its rows under "To look at".
+
+**Work that may still be on a retired laptop stays under "Work still uncollected",** as `Bob  on L2`
+does above, and `retire` warns you of that. It's collected for that student when the laptop is back.
+If it's gone for good, or was wiped, delete `laptops/L2.json` to give up on the work.
+
 ## Where things are
 
 | In the classroom folder | |
@@ -84,6 +106,7 @@ run `prepare`,** which counts every laptop that was handed out as uncollected.
 | `unclaimed/LAPTOP/` | Files from a laptop that nobody had been given. |
 | `earlier/` | Versions of work and lessons that have been replaced. |
 | `laptops/`, `incoming/` | The program's records of who has what, and its unfinished copies. |
+| `retired.json` | Its list of the retired laptops. |
 | `turnaround.json` | Its record of the latest turnaround. If that couldn't be saved, an empty `LAPTOP.withdrawn` beside it says that a laptop can't be kept. |
 
 A ready laptop holds `work/`, `lessons/COURSE/`, an empty folder `.cart` that shows it's enrolled,
@@ -132,6 +155,11 @@ that the job gets done at all is only tested.
   of one that the student may have. It's only tested that the record reads back as it was saved, that
   `prepare` empties it, that a laptop which fails or has changed is taken off it, that each docked
   laptop gets its inspection, and that a lesson which changes during a run is noticed.
+- *Retired laptops.* A run is given the classroom's list of retired laptops, and its schedule has no
+  job and no student for any of those. `retire` prints `is retired` only after a durable save of a list
+  with all of the laptops that were named, and takes none off it. `enroll` takes off only those that it
+  was given. It's only tested that the list reads back as it was saved, that a refusal retires none, and
+  that a laptop which comes back isn't kept and still has its student.
 - *Limits.* Each failed try counts against its laptop, unless the run is being stopped, and one that
   has used up `--retries` gets no more in that run. There are no more workers than `--connections`,
   and each does one job at a time. A call that a hung laptop never answers is abandoned, and isn't
@@ -146,8 +174,8 @@ that the job gets done at all is only tested.
 
 **Only tested**
 - That those syncs are enough, and that a second `prepare` or a `resume` finishes the job. Simulations
-  try crashes, power cuts, and full or failing disks. `stet test --thorough` tries about a third of
-  their faults.
+  try crashes, power cuts, and full or failing disks, on `retire` too. `stet test --thorough` tries
+  about a third of their faults.
 - That every laptop which is up to date is kept, on random batches, rosters and changes. So are the
   bytes, notices and failures that a handout carries over from earlier runs, on examples.
 - That the matching copies the least, by comparing it with every other matching of small classes.
