@@ -52,7 +52,8 @@ or that it or the record of the turnaround couldn't be saved.
 
 **The dock gives no serial numbers,** so a laptop is known only by its name there. A ready mark gives
 away one that's mounted under the wrong name. Nothing gives away one with no mark, one that's mounted
-under two names, or an empty mount point that's enrolled as a new laptop.
+under two names, or an empty mount point that's enrolled as a new laptop, or as a retired one that had
+been cleared.
 
 ## In batches, or after an interruption
 
@@ -114,56 +115,61 @@ and an empty file `READY for NAME.txt`.
 
 ## What's proved, and what's tested
 
-The proofs are about what the program asks of the disks and what they answer. They suppose that no
-other program changes a file while it's being worked on, and that a disk keeps what it has synced.
-They tell folders apart by their paths, so they can't see one that's mounted in two places. They
-know a laptop only by its name in the dock and its ready mark. Nearly all say what never happens, so
-that the job gets done at all is only tested.
+Nearly all of the proofs say what never happens, so it's only tested that the job gets done at all.
+They're about what the program asks of the disks and what they answer, and they share these gaps:
+- They suppose that a disk keeps what it has synced, and that no other program changes a file while
+  it's being worked on.
+- They know a laptop only by its name in the dock and its ready mark, and a folder only by its path.
+  So they can't see one that's mounted in two places.
+- It's only tested that the program's records read back as they were saved, that the roster is read
+  correctly, that a ready mark is recognized, and that a file's digest (its fingerprint) is right.
 
 **Proved**
-- *Erasing.* A file with anything in it is removed only right after it was compared with its copy,
-  and that comparison only passes if every byte is the same. The file is on a laptop in `--dock`, the
-  copy is in `--classroom` and outside `incoming/`, and neither folder is inside the other. The one
-  exception is the program's own unfinished copies, in the classroom's `incoming/`.
+- *Erasing.* A file with anything in it is removed only right after every byte has matched its copy.
+  The file is on a laptop in `--dock`, the copy is in `--classroom`, and neither folder is inside the
+  other. The program's unfinished copies in `incoming/` never count as copies, and are the only files
+  that it removes without that check.
 - *Syncing.* A collected file's copy is synced before the file is erased. The erasing is synced before
   the laptop stops being its student's, and a load is synced before it's inspected.
 - *Whose work.* A laptop is recorded as a student's before it's marked ready for them. What's collected
-  from it never goes to a folder of any student but the one on its record. A new or changed file in
-  `work/` goes to their `students/NAME/`. That a record reads back as it was saved, that `enroll`
-  records the right student and not an empty mount point in place of an enrolled laptop, and that
-  names which differ only in case are refused, are only tested.
-- *The wrong laptop.* A disk with ready marks is collected only if one is for the student on its
-  record, and none is loaded while it has a mark. Recognizing a mark is only tested.
-- *Ready.* A laptop is marked ready only after a listing that entered every folder on its disk, in
-  which every file was an exact copy of one in that student's folder or in one of their courses.
-  Reading the roster is only tested, and so is that the laptop has all of its files and no stray
-  folders.
-- *Versions.* No file is overwritten, apart from the program's records and the handout. A stored version
-  gives way only if its digest is that of the one that the laptop was given, and then it moves to
-  `earlier/`. Otherwise the laptop's is stored as well. Working out a digest is only tested.
+  from it never goes to another student's folder, and a new or changed file in `work/` goes to their
+  `students/NAME/`. It's only tested that `enroll` records the right student, that it refuses an empty
+  mount point for a laptop that may hold a student's files, and that names which differ only in case
+  are refused.
+- *The wrong laptop.* A disk with ready marks is collected only if one of them is for the student on
+  its record. No disk is loaded while it has a mark.
+- *Ready.* A laptop is marked ready only after an inspection of every folder on its disk, in which
+  every file was an exact copy of one in that student's folder or courses. It's only tested that the
+  laptop has all of its files and no stray folders.
+- *Versions.* No file is overwritten, apart from the program's records and the handout. A stored file
+  gives way only if it has the digest on record for the one that the laptop was given, and then it
+  moves to `earlier/`. Otherwise both versions are stored.
 - *The handout.* Each laptop under "Hand out" passed its inspection in this run for the student
   beside it, or is kept for them. Any other that was handed out stays under "Work still uncollected"
-  until every file with anything in it has a copy. These proofs stop at the rows of the two lists. Finding every laptop's
-  record, noticing a file that appears or changes after it was collected, passing the run's outcome
-  to the handout and printing it are only tested.
-- *Kept laptops.* A laptop is kept only if the turnaround's record has it for that student, and its own
-  record lists just the files and digests that they'd be given, all from their folder or courses. A
-  resumed run asks that again before its handout. A laptop goes on the turnaround's record only after
-  passing its inspection, in place of the student's other one, and that's saved before it's reported
-  ready. It's taken off before its clearing begins. `still ready` is only reported after another
-  inspection, which writes nothing to the laptop, and in which every file but its ready mark was a copy
-  of one that the student may have. It's only tested that the record reads back as it was saved, that
-  `prepare` empties it, that a laptop which fails or has changed is taken off it, that each docked
-  laptop gets its inspection, and that a lesson which changes during a run is noticed.
-- *Retired laptops.* A run is given the classroom's list of retired laptops, and its schedule has no
-  job and no student for any of those. `retire` prints `is retired` only after a durable save of a list
-  with all of the laptops that were named, and takes none off it. `enroll` takes off only those that it
-  was given. It's only tested that the list reads back as it was saved, that a refusal retires none, and
-  that a laptop which comes back isn't kept and still has its student.
+  until every file with anything in it has a copy. That's proved of the rows of those two lists. It's
+  only tested that every laptop's record is found, that a file which appears or changes after it was
+  collected is noticed, and that the printed handout shows how the run ended.
+- *Kept laptops.* `resume` keeps a laptop only if the turnaround's record has it for that student, and
+  its own record lists just the files and digests that they'd be given now, all from their folder or
+  courses. It asks that again before the handout. **This is proved of the records, and not of what's on
+  a laptop that's out of the dock.** If a lesson is changed during a run and later changed back, a
+  laptop that got the changed one can be kept (see REVIEWS.md). It's only tested that `resume` notices
+  a lesson that changes while it runs, and `prepare` doesn't look for that.
+- *The turnaround's record.* A laptop goes on it only after passing its inspection, and takes the place
+  of any other that its student had. That's saved before the laptop is reported ready. It's taken off
+  before its clearing begins. It's only tested that `prepare` empties the record, and that a laptop
+  which fails or has changed is taken off it.
+- *Still ready.* A kept laptop is reported `still ready` only after another inspection, in which every
+  file but its ready mark was a copy of one that the student may have. That inspection writes nothing
+  to the laptop. It's only tested that each kept laptop in the dock gets one.
+- *Retired laptops.* `prepare` and `resume` schedule nothing for a laptop that's on the retired list,
+  and give it to no student. `retire` prints `is retired` only once a list with all of the named laptops
+  is saved and synced. Only `enroll` takes a laptop off the list, and only one that you name. It's only
+  tested that a refusal retires none, and that a laptop which comes back isn't kept and still has its
+  student.
 - *Limits.* Each failed try counts against its laptop, unless the run is being stopped, and one that
-  has used up `--retries` gets no more in that run. There are no more workers than `--connections`,
-  and each does one job at a time. A call that a hung laptop never answers is abandoned, and isn't
-  counted.
+  has used up `--retries` gets no more in that run. No more than `--connections` laptops are worked on
+  at once, not counting a hung one whose unanswered call has been abandoned.
 
 **Checked on every run**
 - No student is given a second laptop, and no laptop a second student.
