@@ -314,6 +314,11 @@ fn prepare(
   // A resumed run's handout is only written once its laptops have been checked a last time.
   claim before handout.text(_) { earlier is none or turnaround.drop_outdated returned _ }
 
+  // Reading a file through can take minutes, so by then the last class's list has to be gone.
+  claim before contents.digest(_, _) {
+    earlier is not none or (journal.save returned _ and save_handout returned _)
+  }
+
   students = roster.parse(io.read_text(roster_file))
   laptops = records.load_all(classroom)
   roster.check_spelling(students, store.known_students(classroom), owners_of(laptops))

@@ -1,8 +1,8 @@
 // These tests run the real main on a simulated machine.
 import file_details
 import server/scenarios {
-  CommandResult, main_host, read_file, remove_file, run_command, send_sigterm, set_disk_fault,
-  start_command, wait, wait_for, write_file,
+  CommandResult, HostProcess, main_host, read_file, remove_file, run_command, send_sigterm,
+  set_disk_fault, start_command, wait, wait_for, write_file,
 }
 import sim
 
@@ -1129,9 +1129,92 @@ test "wherever Ctrl-C stops a collection, a kept laptop is handed out just if it
     )
 
     if operation == last_operation { expect was_stored == true }
-    if handout.is_empty() { return }  // It hadn't started its work.
+    if operation <= first_instant { return }
     expect handout.contains("  bob  L2\n")
     expect handout.contains("  ann  L1") == not texts_in("room/students/ann").has("final")
+  })
+}
+
+// A run can't answer Ctrl-C during these file operations, which open its folders and its roster.
+const first_instant = 24
+
+// Calls `meddle` just before the command's file operation of that number. Returns how the command
+// ended, and whether it had that many.
+fn run_and_meddle(
+  command: Str,
+  operation: Int,
+  meddle: concurrent fn(HostProcess),
+) -> (CommandResult, Bool) {
+  process = start_command("{command} {folders}")
+  (exit_code, meddled) = sim.pause_at_file_operation(
+    operation,
+    1s,
+    () => process.wait_for_exit(1h),
+    _ => meddle(process),
+  )
+  ran = CommandResult {
+    exit_code: exit_code else panic("the command ends"),
+    stdout: process.stdout(),
+    stderr: process.stderr(),
+  }
+
+  (ran, meddled is not none)
+}
+
+test "wherever Ctrl-C comes, there's a handout, and after a prepare none of it is the last class's"
+    with scenarios {
+  set_time_limit(300s)
+  last_operation = 320
+  operation = each((first_instant + 1)..=last_operation)
+  command = each("prepare", "resume")
+  before_class(() => {
+    unplug("L1")
+    (ran, was_stopped) = run_and_meddle("{command} am.csv", operation, run => run.signal(:int))
+    if operation == last_operation { expect not was_stopped }
+    expect ran.stdout.contains("To look at") and read_file("room/handout.txt") == ran.stdout
+    expect ran.exit_code == if ran.stdout.starts_with("2 of 2") { 0 } else { 1 }
+
+    for handout in [ran.stdout, run_resume("am.csv").stdout] {
+      expect handout.contains("  ann  L1\n") == (command == "resume")
+      expect handout.contains("  ann  on L1\n") == (command == "prepare")
+      expect handout.contains("  L1  not in the dock\n") == (command == "prepare")
+    }
+  })
+}
+
+test "after Ctrl-C, resume finishes checking the lessons, however long that takes" with scenarios {
+  is_late = each(false, true)
+  before_class(() => {
+    expect run_command("enroll L3 --student cy {folders}").exit_code == 0
+    for name in ["L1", "L2", "L3"] { unplug(name) }
+    if not is_late { set_disk_fault(:stalled("room/lessons/math/1")) }
+    process = start_command("resume am.csv --wait 5s {folders}")
+    wait(2s)
+    if is_late { set_disk_fault(:stalled("room/lessons/math/1")) }
+    wait(5s)
+    process.signal(:int)
+    wait(1m)
+    set_disk_fault(:ok)
+    expect process.wait_for_exit(3s) == 1 and process.stdout().contains("  ann  L1\n  bob  L2\n")
+  })
+}
+
+test "whenever a lesson turns unreadable, a prepare that's refused leaves the turnaround alone"
+    with scenarios {
+  set_time_limit(300s)
+  last_operation = 120
+  operation = each(1..=last_operation)
+  before_class(() => {
+    move_folder("dock", "shelf")
+    main_host().edit_disk(disk => disk.folders["dock"] = true)
+    before = files_in("room")
+    (ran, _) = run_and_meddle("prepare am.csv", operation, _ => {
+      main_host().edit_disk(disk => disk.denied = ["room/lessons/art/1"])
+    })
+
+    if operation == 1 { expect ran.exit_code == 2 }
+    if operation == last_operation { expect ran.exit_code == 1 }
+    if ran.exit_code == 2 { expect files_in("room") == before } else { expect ran.exit_code == 1 }
   })
 }
 
