@@ -19,7 +19,7 @@
 9. A student's work is stored under that student and no other.
 10. What was erased from a cleared laptop doesn't come back after a power cut.
 11. `resume` hands out a laptop only if it passed an inspection for that student in this turnaround,
-    and everything that it was given is still theirs or approved for them.
+    never an earlier class's, and everything that it was given is still theirs or approved for them.
 12. However a turnaround is split or interrupted, its handout gives no student two laptops, and no
     work is lost.
 13. A retired laptop is given to no student until it's enrolled again.
@@ -35,8 +35,11 @@
 - A student whose work is stuck on a missing or broken laptop gets another, with the folder as it was
   last stored. The handout says so, and the work is merged when it turns up.
 - Nothing is thrown away, so earlier/, personal/ and unclaimed/ grow until the teacher empties them.
-- A `prepare` that starts its work begins a new turnaround, and one that's refused doesn't. It collects
-  and clears every docked laptop, even one that's ready, and lists as ready only those it has inspected.
+- `prepare` begins a new turnaround once it has checked the roster and the records and opened each
+  lesson, and before it reads any through. If a lesson then can't be read, it's refused and puts the last
+  turnaround and handout back. If it can't save the handout, it exits with 2 and doesn't put them back.
+- `prepare` collects and clears every docked laptop, even one that's ready, and lists as ready only those
+  it has inspected.
 - `resume` keeps a laptop that was reported ready in this turnaround, if its student is on the roster
   and it was given exactly the files and bytes that they'd be given now. It asks that as it starts,
   after any of the student's work is collected, and again before it prints the handout.

@@ -45,7 +45,12 @@ saves as `room/handout.txt`:
 | `--patience TIME` | 20s | How long a laptop may go without answering before that's a failure. |
 | `--wait TIME` | 0s | How long to keep watching for laptops. If they don't all fit in the dock, pass `--wait 15m`, and swap each one for another when it's reported ready or spare. The run ends as soon as it needs no more. |
 
-Ctrl-C stops the work and still prints the handout. After that, a crash or a power cut, run `resume`.
+Ctrl-C stops the work and still prints the handout. `resume` first finishes checking the lessons, which
+takes a while if they're large, and a second Ctrl-C kills it. After Ctrl-C, a crash or a power cut, run
+`resume`. **But if `prepare` was stopped in its very first instant, run `prepare` again,** since `resume`
+would carry on the last class's turnaround. You can tell by `handout.txt`, which is then still that
+class's. The same goes for a `prepare` that was refused.
+
 Both commands exit with 0 if everyone has a laptop, all work is in and no laptop was left half done,
 and otherwise with 1. 2 means that the run couldn't start, and 3 that the handout couldn't be printed,
 or that it or the record of the turnaround couldn't be saved.

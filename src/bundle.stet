@@ -29,17 +29,27 @@ pub spec fn may_have(student: Student, source: Str) -> Bool {
     or any course in student.courses { source.starts_with("lessons/{course}/") }
 }
 
+pub fn Library.empty() -> Library { Library { courses: Map() } }
+
 pub fn Library.read(classroom: io.Folder, students: [Student]) -> Library {
   var courses = Map<Name, List<Listed>>()
-  for student in students {
-    for course in student.courses {
-      if not courses.has(course) {
-        courses[course] = list_files(classroom, "{laptop.lessons}/{course}")
-      }
-    }
+  for course in courses_of(students) {
+    courses[course] = list_files(classroom, "{laptop.lessons}/{course}")
   }
 
   Library { courses }
+}
+
+// Fails as `Library.read` would if a lesson can't be opened, but is quick however large they are.
+pub fn check_lessons(classroom: io.Folder, students: [Student]) {
+  for course in courses_of(students) {
+    folder = "{laptop.lessons}/{course}"
+    for file in files_below(classroom, folder) { _ = classroom.open("{folder}/{file.name}") }
+  }
+}
+
+fn courses_of(students: [Student]) -> Set<Name> {
+  Set.of(students.flat_map(student => student.courses))
 }
 
 // Returns the courses whose lessons are no longer as they were read, or can't be read now.
@@ -112,10 +122,13 @@ fn Listed.item(self, path: Str, source: Str) -> Item {
 
 // Fails at a link, which could lead to another student's files.
 fn list_files(classroom: io.Folder, folder: Str) -> List<Listed> {
-  files = classroom.walk(folder, enter: _ => true).filter(entry => entry.stat.kind is not :folder)
-  cores.map(files, file => Listed {
+  cores.map(files_below(classroom, folder), file => Listed {
     name: file.name,
     size: file.stat.size,
     digest: contents.digest(classroom, "{folder}/{file.name}"),
   })
+}
+
+fn files_below(classroom: io.Folder, folder: Str) -> List<io.Entry> {
+  classroom.walk(folder, enter: _ => true).filter(entry => entry.stat.kind is not :folder)
 }

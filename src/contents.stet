@@ -2,6 +2,7 @@
 import codec
 import io
 import sha256
+import tasks
 import ./watchdog { note_progress }
 
 const piece_size = 1 << 18
@@ -68,6 +69,9 @@ pub fn digest(folder: io.Folder, path: Str) -> Digest {
   folder.open(path).read_with(piece => {
     hash.add(piece)
     note_progress()
+
+    // Reading a large file mustn't hold up Ctrl-C, or the other connections.
+    if not tasks.yield_now() { fail folder.error(path, :canceled) }
   })
 
   codec.hex(hash.digest())

@@ -144,5 +144,10 @@ pub fn forget(classroom: io.Folder, laptop: Name) {
 
   so_far.were_ready.retain(name => name != laptop)
   _ = so_far.given_up.swap_remove(laptop)
+  overwrite(classroom, so_far)
+}
+
+// Saves this journal, and not the current one. No connection may be at work.
+pub fn overwrite(classroom: io.Folder, take so_far: Journal) {
   with Current = take so_far, Saving = Semaphore.new(1) { save(classroom) }
 }

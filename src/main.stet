@@ -4,7 +4,9 @@ import io
 import semaphore { Semaphore }
 import sockets
 import system
-import ./bundle
+import tasks
+import unix
+import ./bundle { Library }
 import ./collect
 import ./contents
 import ./erase
@@ -15,7 +17,7 @@ import ./load
 import ./names { Name }
 import ./records { Record }
 import ./retirements
-import ./roster
+import ./roster { Student }
 import ./schedule { Schedule }
 import ./store
 import ./turnaround
@@ -102,6 +104,10 @@ claim never uses journal.record_ready except [turnaround.load_laptop]
 claim never uses load.renew except [turnaround.renewal]
 
 const handout_file = "handout.txt"
+const stop_signals: [unix.SignalKind] = [:int, :term, :hup]
+
+// If a run is killed, the list from before it mustn't pass for its own.
+const under_way = "The laptops are being prepared, or the run was cut short.\n"
 
 // Turns a cart of offline laptops around between classes.
 type Command =
@@ -311,6 +317,22 @@ fn prepare(
   options: Prepare,
   earlier: Journal?,
 ) -> u8 {
+  students = roster.parse(io.read_text(roster_file))
+
+  // The teacher still needs the list if the break ends first, so Ctrl-C only stops the work. The
+  // checks for that list take as long as the lessons take to read, so there's no time limit here.
+  sockets.until_signal(stop_signals, forever, () => {
+    turn_around(classroom, dock, students, options, earlier)
+  }).0
+}
+
+fn turn_around(
+  classroom: io.Folder,
+  dock: io.Folder,
+  students: [Student],
+  options: Prepare,
+  earlier: Journal?,
+) -> u8 {
   // A resumed run's handout is only written once its laptops have been checked a last time.
   claim before handout.text(_) { earlier is none or turnaround.drop_outdated returned _ }
 
@@ -319,7 +341,6 @@ fn prepare(
     earlier is not none or (journal.save returned _ and save_handout returned _)
   }
 
-  students = roster.parse(io.read_text(roster_file))
   laptops = records.load_all(classroom)
   roster.check_spelling(students, store.known_students(classroom), owners_of(laptops))
   retired = retirements.read(classroom)
@@ -329,7 +350,6 @@ fn prepare(
     fail Refusal.no_laptops
   }
 
-  library = bundle.Library.read(classroom, students)
   limits = turnaround.Limits {
     connections: options.connections,
     retries: options.retries,
@@ -339,28 +359,65 @@ fn prepare(
 
   so_far = earlier else Journal.new()
   with journal.Current = copy so_far, journal.Saving = Semaphore.new(1) {
-    // The last turnaround ends here, before anything else is changed.
-    if earlier is none { journal.save(classroom) }
+    library = if earlier is none {
+      begin_turnaround(classroom, students)
+    } else {
+      even_if_stopped(() => begin_resumed_run(classroom, students))
+    }
 
-    kept = turnaround.up_to_date(classroom, library, students)
+    kept = even_if_stopped(() => turnaround.up_to_date(classroom, library, students))
       .filter(pass => not retired.has(pass.laptop))
 
-    // If this run is killed, the last class's list mustn't pass for this one's.
-    save_handout(classroom, "The laptops are being prepared, or the run was cut short.\n")
-
-    // The teacher still needs the list if the break ends first, so Ctrl-C only stops the work.
-    var (outcome, _) = sockets.until_signal([:int, :term, :hup], 10s, () => {
+    var (outcome, _) = sockets.until_signal(stop_signals, 10s, () => {
       turnaround.run(classroom, dock, library, students, laptops, limits, earlier, kept, retired)
     })
 
-    is_recorded = record_findings(classroom, outcome)
-    if earlier is not none {
-      turnaround.drop_outdated(classroom, dock, library, edit outcome)
+    even_if_stopped(() => {
+      is_recorded = record_findings(classroom, outcome)
+      if earlier is not none {
+        turnaround.drop_outdated(classroom, dock, library, edit outcome)
+      }
+
+      if not publish(classroom, handout.text(outcome)) or not is_recorded { return 3 }
+      if handout.is_all_well(outcome) { 0 } else { 1 }
+    })
+  }
+}
+
+// For the steps that a true handout depends on.
+fn even_if_stopped<R: Any, E>(step: fn() -> R fails E) -> R { tasks.uncanceled(forever, step) }
+
+// Ends the last turnaround and reads the lessons, or fails because of them and leaves it standing.
+fn begin_turnaround(classroom: io.Folder, students: [Student]) -> Library {
+  even_if_stopped(() => bundle.check_lessons(classroom, students))
+
+  // These may be missing or damaged, and then there's nothing to lose.
+  last_journal = journal.read(classroom) catch _ { none }
+  last_handout: Text? = classroom.read_text(handout_file) catch _ { none }
+  even_if_stopped(() => {
+    journal.save(classroom)
+    save_handout(classroom, under_way)
+  })
+
+  Library.read(classroom, students) catch e {
+    // No laptop is worked on after Ctrl-C, so the handout needs no lessons.
+    if tasks.is_canceled() { return Library.empty() }
+
+    even_if_stopped(() => {
+      if last_handout is some(text) { save_handout(classroom, text) }
+      if last_journal is some(standing) { journal.overwrite(classroom, standing) }
+    }) catch unsaved {
+      Log.line("cart: the last turnaround couldn't be put back: {unsaved}")
     }
 
-    if not publish(classroom, handout.text(outcome)) or not is_recorded { return 3 }
-    if handout.is_all_well(outcome) { 0 } else { 1 }
+    fail e
   }
+}
+
+fn begin_resumed_run(classroom: io.Folder, students: [Student]) -> Library {
+  library = Library.read(classroom, students)
+  save_handout(classroom, under_way)
+  library
 }
 
 fn owners_of(laptops: [(Name, Record)]) -> List<Text> {

@@ -93,7 +93,12 @@ pub fn run(
   claim before Schedule.new(_, _, retries, _) { retries == limits.retries }
 
   site = Site { classroom, dock, library, patience: limits.patience }
-  docked = tasks.map(laptops, ((name, _)) => not retired.has(name) and is_docked(dock, name))
+
+  // The handout says which laptops are in the dock, even if Ctrl-C has come already.
+  docked = tasks.uncanceled(probe_time, () => {
+    tasks.map(laptops, ((name, _)) => not retired.has(name) and is_docked(dock, name))
+  })
+
   var slots = List<Slot>()
   for at, (name, record) in laptops {
     if retired.has(name) {
