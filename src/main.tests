@@ -1232,6 +1232,31 @@ test "a file that the teacher withdraws during the run isn't handed out" with sc
   })
 }
 
+test "a laptop that got a lesson while it was overwritten is kept only while that's the lesson"
+    with scenarios {
+  command = each("prepare", "resume")
+  with_machine(() => {
+    write_file("ann.csv", "student,courses\nann,math\n")
+    expect run_command("enroll L1 {folders}").exit_code == 0
+    unplug("L1")
+    expect run_prepare("ann.csv").exit_code == 1
+    process = start_command("{command} ann.csv --wait 1m --retries 0 {folders}")
+    wait(2s)
+    write_file("room/lessons/math/1", "keys")
+    plug_in("L1")
+    expect process.wait_for_exit(1m) == if command == "prepare" { 0 } else { 1 }
+    expect not process.stderr().contains("failed") and texts_in("dock/L1/lessons") == ["keys"]
+
+    unplug("L1")
+    write_file("room/lessons/math/1", "sums")
+    ran = run_resume("ann.csv")
+    expect ran.exit_code == 1 and ran.stdout.contains("  L1  out of date, and not in the dock\n")
+
+    write_file("room/lessons/math/1", "keys")
+    expect run_resume("ann.csv").stdout.contains("  ann  L1\n")
+  })
+}
+
 // The docks a and b stand for two batches.
 test "a turnaround in two batches, with a late student, a new lesson and a used laptop"
     with scenarios {
