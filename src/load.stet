@@ -98,6 +98,11 @@ pub fn hand_over(classroom: io.Folder, target: Laptop, files: Bundle) -> Pass {
       and record.student == student
   }
 
+  // The record has the digests of the bytes on the laptop, whatever the classroom held earlier.
+  claim before records.save(_, _, record) {
+    every path, origin in record.loaded { has_digest(target.disk, path, origin.digest) }
+  }
+
   claim if succeeds {
     mark_ready returned _ and result.laptop == target.name and result.student == files.student
   }
@@ -107,6 +112,12 @@ pub fn hand_over(classroom: io.Folder, target: Laptop, files: Bundle) -> Pass {
   records.save(classroom, target.name, record)
   mark_ready(target.disk, files.student.name)
   Pass { laptop: target.name, student: files.student }
+}
+
+spec fn has_digest(disk: io.Folder, path: Str, digest: Str) -> Bool {
+  any contents.digest(folder, hashed) returned found {
+    folder.name == disk.name and hashed == path and found == digest
+  }
 }
 
 // Returns a pass for the laptop that the bundle's student may keep, if it was given exactly that

@@ -1257,6 +1257,43 @@ test "a laptop that got a lesson while it was overwritten is kept only while tha
   })
 }
 
+// L1 is about to lose an art lesson, keep a math one, and get another and Ann's essay.
+fn before_a_load(scene: fn()) {
+  with_machine(() => {
+    write_file("ann.csv", "student,courses\nann,math\n")
+    write_file("room/lessons/math/2", "fractions")
+    write_file("room/students/ann/essay", "draft")
+    write_file("dock/L1/lessons/art/1", "color wheel")
+    write_file("dock/L1/lessons/math/1", "sums")
+    expect run_command("enroll L1 {folders}").exit_code == 0
+    scene()
+  })
+}
+
+const sources: List<Text> = [
+  "lessons/art/1", "lessons/math/1", "lessons/math/2", "students/ann/essay",
+]
+
+test "whenever a file is overwritten and later restored, only the right bytes are kept"
+    with scenarios {
+  set_time_limit(300s)
+  last_operation = 400
+  operation = each(1..=last_operation)
+  source = "room/{sources[each(0..sources.size)]}"
+  before_a_load(() => {
+    approved = read_file(source) else panic("it was written")
+    (ran, was_overwritten) =
+      run_and_meddle("prepare ann.csv", operation, _ => write_file(source, "key"))
+    if operation == last_operation { expect not was_overwritten }
+    if ran == refusal("\"{source}\": it's busy") { return }  // It shrank as it was first read.
+
+    write_file(source, approved)
+    is_right = texts_in("dock/L1") == ["", "sums", "fractions", "draft"]
+    if operation == last_operation { expect is_right }
+    expect kept_on_trust("ann.csv").has("L1") == is_right
+  })
+}
+
 // The docks a and b stand for two batches.
 test "a turnaround in two batches, with a late student, a new lesson and a used laptop"
     with scenarios {
