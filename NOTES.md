@@ -19,7 +19,7 @@
 9. A student's work is stored under that student and no other.
 10. What was erased from a cleared laptop doesn't come back after a power cut.
 11. `resume` hands out a laptop only if it passed an inspection for that student in this turnaround,
-    never an earlier class's, and everything that it was given is still theirs or approved for them.
+    never an earlier class's, and the bytes that it was really given are still theirs or approved.
 12. However a turnaround is split or interrupted, its handout gives no student two laptops, and no
     work is lost.
 13. A retired laptop is given to no student until it's enrolled again.
@@ -46,6 +46,7 @@
 - Being out of date isn't final: undo the change, and the laptop is kept again. But until it's loaded
   afresh, it's never kept once it has failed, been found changed or begun to be cleared, its student
   has been given another, or it has been retired or enrolled with a new record.
+- A laptop gets each lesson as it is when it's loaded, even if that has changed since the run began.
 - A lesson that changes during a `resume` puts that course's laptops out of date until the next one.
 - Each time that a kept laptop comes to the dock, it's inspected again, ready mark and folders included.
   A difference costs no retry, but an error or a hang does. Either way it's then like any other laptop.

@@ -156,10 +156,10 @@ They're about what the program asks of the disks and what they answer, and they 
   collected is noticed, and that the printed handout shows how the run ended.
 - *Kept laptops.* `resume` keeps a laptop only if the turnaround's record has it for that student, and
   its own record lists just the files and digests that they'd be given now, all from their folder or
-  courses. It asks that again before the handout. **This is proved of the records, and not of what's on
-  a laptop that's out of the dock.** If a lesson is changed during a run and later changed back, a
-  laptop that got the changed one can be kept (see REVIEWS.md). It's only tested that `resume` notices
-  a lesson that changes while it runs, and `prepare` doesn't look for that.
+  courses. It asks that again before the handout. The digests on that record come from reading the
+  laptop's own files before it's marked ready. **Nothing is proved of what happens to a laptop while
+  it's out of the dock.** It's only tested that `resume` notices a lesson that changes while it runs,
+  and `prepare` doesn't look for that.
 - *The turnaround's record.* A laptop goes on it only after passing its inspection, and takes the place
   of any other that its student had. That's saved before the laptop is reported ready. It's taken off
   before its clearing begins. It's only tested that `prepare` empties the record, and that a laptop

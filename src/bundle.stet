@@ -1,7 +1,7 @@
 // Works out which of the classroom's files a student's laptop should hold.
 import cores
 import io
-import ./contents { Digest }
+import ./contents { Fingerprint }
 import ./laptop
 import ./names { Name }
 import ./records { Origin }
@@ -9,10 +9,10 @@ import ./roster { Student }
 import ./store
 
 // A file in a course's or a student's folder. `name` is its path below that folder.
-data Listed { name: Text, size: Int, digest: Digest }
+data Listed { name: Text, size: Int, fingerprint: Fingerprint }
 
 // A file to put at `path` on a laptop.
-pub data Item { path: Text, size: Int, origin: Origin }
+pub data Item { path: Text, size: Int, origin: Origin, checksum: u64 }
 
 // The approved lessons of the courses that the class takes.
 pub type Library { courses: Map<Name, List<Listed>> }
@@ -117,7 +117,8 @@ pub fn Bundle.origins(self) -> Map<Text, Origin> {
 fn lesson_path(course: Name, file: Listed) -> Text { "{laptop.lessons}/{course}/{file.name}" }
 
 fn Listed.item(self, path: Str, source: Str) -> Item {
-  Item { path, size: @size, origin: Origin { source, digest: @digest } }
+  origin = Origin { source, digest: @fingerprint.digest }
+  Item { path, size: @size, origin, checksum: @fingerprint.checksum }
 }
 
 // Fails at a link, which could lead to another student's files.
@@ -125,7 +126,7 @@ fn list_files(classroom: io.Folder, folder: Str) -> List<Listed> {
   cores.map(files_below(classroom, folder), file => Listed {
     name: file.name,
     size: file.stat.size,
-    digest: contents.digest(classroom, "{folder}/{file.name}"),
+    fingerprint: contents.fingerprint(classroom, "{folder}/{file.name}"),
   })
 }
 

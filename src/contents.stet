@@ -3,6 +3,7 @@ import codec
 import io
 import sha256
 import tasks
+import xxh
 import ./watchdog { note_progress }
 
 const piece_size = 1 << 18
@@ -64,17 +65,38 @@ pub spec fn has_matched(folder: io.Folder, path: Str, other: io.Folder, other_pa
   }
 }
 
-pub fn digest(folder: io.Folder, path: Str) -> Digest {
-  var hash = sha256.Sha256.new()
-  folder.open(path).read_with(piece => {
+pub fn digest(folder: io.Folder, path: Str) -> Digest { fingerprint(folder, path).digest }
+
+// Two hashes of the same bytes. The checksum is much quicker to work out again.
+pub data Fingerprint { digest: Digest, checksum: u64 }
+
+pub fn fingerprint(folder: io.Folder, path: Str) -> Fingerprint {
+  var hash = sha256.Sha256.new(), sum = xxh.Xxh64.new()
+  read_through(folder, path, piece => {
     hash.add(piece)
+    sum.add(piece)
+  })
+
+  Fingerprint { digest: codec.hex(hash.digest()), checksum: sum.digest() }
+}
+
+// Returns the digest of a file that's likely to hold the bytes which had this fingerprint.
+pub fn digest_of_copy(folder: io.Folder, path: Str, original: Fingerprint) -> Digest {
+  claim never uses files except [files.read]
+
+  var sum = xxh.Xxh64.new()
+  read_through(folder, path, piece => sum.add(piece))
+  if sum.digest() == original.checksum { original.digest } else { digest(folder, path) }
+}
+
+fn read_through(folder: io.Folder, path: Str, add: fn([u8])) {
+  folder.open(path).read_with(piece => {
+    add(piece)
     note_progress()
 
     // Reading a large file mustn't hold up Ctrl-C, or the other connections.
     if not tasks.yield_now() { fail folder.error(path, :canceled) }
   })
-
-  codec.hex(hash.digest())
 }
 
 // Copies a file to a name that's free. The bytes are durable when this returns, but the new name

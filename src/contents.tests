@@ -14,6 +14,18 @@ test "one different byte anywhere makes two files differ" {
   expect digest(here, "a") != digest(here, "b")
 }
 
+test "a copy's digest is its own, whether or not it has the original's bytes" (
+  original: List<u8>,
+  other: List<u8>,
+) {
+  Fs.files["a"] = original
+  here = io.Folder.open_to_read(".")
+  for bytes in [original, other, original.reversed()] {
+    Fs.files["b"] = bytes
+    expect digest_of_copy(here, "b", fingerprint(here, "a")) == codec.hex(sha256.sha256(bytes))
+  }
+}
+
 test "a prefix, a folder or nothing at all isn't a copy" {
   Fs.write_file("a", "essay")
   Fs.write_file("short", "ess")

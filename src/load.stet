@@ -6,7 +6,7 @@ import ./erase
 import ./journal { Journal }
 import ./laptop { Laptop }
 import ./names { Name }
-import ./records { Record }
+import ./records { Origin, Record }
 import ./roster { Student }
 import ./store
 
@@ -77,7 +77,7 @@ pub fn load(classroom: io.Folder, target: Laptop, files: Bundle, held: Set<Text>
 
 // Gives the laptop to the bundle's student, if it holds exactly that bundle.
 pub fn hand_over(classroom: io.Folder, target: Laptop, files: Bundle) -> Pass {
-  claim never uses files except [inspect, records.save, mark_ready]
+  claim never uses files except [inspect, contents.digest_of_copy, records.save, mark_ready]
   claim before mark_ready(marked, student) {
     marked.name == target.disk.name
       and student == files.student.name
@@ -108,14 +108,23 @@ pub fn hand_over(classroom: io.Folder, target: Laptop, files: Bundle) -> Pass {
   }
 
   inspect(classroom, target.disk, files, is_marked: false)
-  record = Record { stage: :in_use, student: files.student.name, loaded: files.origins() }
+
+  // A file may have changed in the classroom between being listed in the bundle and being copied.
+  var loaded = Map<Text, Origin>()
+  for item in files.items {
+    listed = contents.Fingerprint { digest: item.origin.digest, checksum: item.checksum }
+    digest = contents.digest_of_copy(target.disk, item.path, listed)
+    loaded[item.path] = Origin { source: item.origin.source, digest }
+  }
+
+  record = Record { stage: :in_use, student: files.student.name, loaded }
   records.save(classroom, target.name, record)
   mark_ready(target.disk, files.student.name)
   Pass { laptop: target.name, student: files.student }
 }
 
 spec fn has_digest(disk: io.Folder, path: Str, digest: Str) -> Bool {
-  any contents.digest(folder, hashed) returned found {
+  any contents.digest_of_copy(folder, hashed, _) returned found {
     folder.name == disk.name and hashed == path and found == digest
   }
 }

@@ -337,7 +337,7 @@ fn turn_around(
   claim before handout.text(_) { earlier is none or turnaround.drop_outdated returned _ }
 
   // Reading a file through can take minutes, so by then the last class's list has to be gone.
-  claim before contents.digest(_, _) {
+  claim before contents.fingerprint(_, _) {
     earlier is not none or (journal.save returned _ and save_handout returned _)
   }
 
