@@ -1294,6 +1294,40 @@ test "whenever a file is overwritten and later restored, only the right bytes ar
   })
 }
 
+test "whenever a lesson is overwritten, the laptop uses up no retry" with scenarios {
+  set_time_limit(300s)
+  last_operation = 400
+  operation = each(1..=last_operation)
+  lesson = each("art/1", "math/1", "math/2")
+  before_a_load(() => {
+    (ran, was_overwritten) = run_and_meddle("prepare ann.csv --retries 0", operation, _ => {
+      write_file("room/lessons/{lesson}", "key")
+    })
+
+    if operation == last_operation { expect not was_overwritten }
+    if ran == refusal("\"room/lessons/{lesson}\": it's busy") { return }
+    expect ran.exit_code == 0 and not ran.stderr.contains("failed")
+  })
+}
+
+test "but it's excused only once for each change, and only for trouble with that lesson"
+    with scenarios {
+  lesson = each("1", "2")
+  before_a_load(() => {
+    expect run_command("enroll L3 --student ann {folders}").exit_code == 0
+    unplug("L3")
+
+    // L1 is cleared and then waits, since Ann's work may still come on L3.
+    process = start_command("prepare ann.csv --wait 10s --retries 0 {folders}")
+    wait(5s)
+    write_file("room/lessons/math/{lesson}", "too long for the laptop ".repeat(1000))
+    write_file("dock/L1/lessons/math/1", "psst")
+    if lesson == "1" { main_host().edit_disk(disk => disk.max_file_size = 4000) }
+    expect process.wait_for_exit(1m) == 1 and process.stdout().contains("  L1  failed 1 time: ")
+    expect process.stderr().count("L1: collected and cleared") == if lesson == "1" { 2 } else { 1 }
+  })
+}
+
 // The docks a and b stand for two batches.
 test "a turnaround in two batches, with a late student, a new lesson and a used laptop"
     with scenarios {
