@@ -46,7 +46,9 @@
 - Being out of date isn't final: undo the change, and the laptop is kept again. But until it's loaded
   afresh, it's never kept once it has failed, been found changed or begun to be cleared, its student
   has been given another, or it has been retired or enrolled with a new record.
-- A laptop gets each lesson as it is when it's loaded, even if that has changed since the run began.
+- A laptop gets each lesson as it is when it's loaded, even if that has changed since the run began. If
+  it trips over one that was overwritten since its clearing began, it starts again and uses up no retry.
+  So a lesson that never stops changing can keep a run going until Ctrl-C.
 - A lesson that changes during a `resume` puts that course's laptops out of date until the next one.
 - Each time that a kept laptop comes to the dock, it's inspected again, ready mark and folders included.
   A difference costs no retry, but an error or a hang does. Either way it's then like any other laptop.

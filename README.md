@@ -172,9 +172,11 @@ They're about what the program asks of the disks and what they answer, and they 
   is saved and synced. Only `enroll` takes a laptop off the list, and only one that you name. It's only
   tested that a refusal retires none, and that a laptop which comes back isn't kept and still has its
   student.
-- *Limits.* Each failed try counts against its laptop, unless the run is being stopped, and one that
-  has used up `--retries` gets no more in that run. No more than `--connections` laptops are worked on
-  at once, not counting a hung one whose unanswered call has been abandoned.
+- *Limits.* Each failed try counts against its laptop, unless the run is being stopped or a lesson was
+  found to have changed during the try, and one that has used up `--retries` gets no more in that run.
+  It's only tested that a change excuses just one try, and only trouble with that lesson.
+  No more than `--connections` laptops are worked on at once, not counting a hung one whose unanswered
+  call has been abandoned.
 
 **Checked on every run**
 - No student is given a second laptop, and no laptop a second student.

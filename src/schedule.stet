@@ -37,6 +37,7 @@ pub data Slot {
   failures: Int = 0,
   given_up_for: Failure? = none,  // in any run of this turnaround, unless it has since been cleared
   retry_at: MonotonicTime = MonotonicTime.distant_past(),
+  clearing_began: MonotonicTime = MonotonicTime.distant_past(),
   copied: Int = 0,
   was_ready: Bool = false,     // at any time in this turnaround
   is_unplugged: Bool = false,  // while it's ready, which only a resumed run follows
@@ -63,7 +64,9 @@ pub fn Slot.retired(name: Name, record: Record) -> Slot {
   Slot { name, last_student: record.student, uncollected: record.uncollected(), phase: :retired }
 }
 
-pub data Job { at: Size, laptop: Name, task: Task }
+// A try at a laptop runs from its clearing through its load, and `began` is when this one did.
+pub data Job { at: Size, laptop: Name, task: Task, began: MonotonicTime }
+
 pub type Task = clear | load(Student, held: Set<Text>) | inspect(Student)
 pub type Turn = work(Job) | wait(Duration) | finished
 
@@ -72,6 +75,7 @@ pub type Outcome =
   | loaded(Pass, copied: Int)
   | still_ready(Pass)
   | not_kept(Text)           // It's out of date or has been changed, which isn't a failure.
+  | lesson_changed(Text)     // Nor is it one if a lesson is overwritten during the laptop's try.
   | unreadable_folder(Text)  // The student's folder in the classroom is at fault, not the laptop.
   | failed(Text)
 
@@ -208,14 +212,15 @@ pub fn Schedule.next(edit self, now: MonotonicTime) -> Turn {
 
   if @slots.find_where(slot => @can_clear(slot, now)) is some(at) {
     @slots[at].phase = :clearing
-    return :work(Job { at, laptop: @slots[at].name, task: :clear })
+    @slots[at].clearing_began = now
+    return :work(Job { at, laptop: @slots[at].name, task: :clear, began: now })
   }
 
   if @slots.find_where(slot => slot.phase is :to_inspect and @is_folder_settled(slot)) is some(at) {
     edit slot = @slots[at]
     slot.phase = :inspecting
     student = slot.student else panic("a laptop is only kept for a student")
-    return :work(Job { at, laptop: slot.name, task: :inspect(student) })
+    return :work(Job { at, laptop: slot.name, task: :inspect(student), began: now })
   }
 
   if @can_match() { @match_students() }
@@ -224,7 +229,8 @@ pub fn Schedule.next(edit self, now: MonotonicTime) -> Turn {
     edit slot = @slots[at]
     slot.phase = :loading
     student = slot.student else panic("a laptop is only loaded for a student")
-    return :work(Job { at, laptop: slot.name, task: :load(student, slot.stock.lessons) })
+    task = Task.load(student, slot.stock.lessons)
+    return :work(Job { at, laptop: slot.name, task, began: slot.clearing_began })
   }
 
   is_busy = @slots.any(slot => slot.is_being_cleared() or slot.phase is :loading | :inspecting)
@@ -256,7 +262,7 @@ pub fn Schedule.note_uncollected(edit self, at: Size, student: Name) {
 pub fn Schedule.finish(edit self, at: Size, take outcome: Outcome, now: MonotonicTime) {
   require at < @slots.size and @slots[at].phase is :clearing | :loading | :inspecting
   require if outcome is :loaded(pass, _) | :still_ready(pass) { @slots[at].is_covered_by(pass) }
-  claim if (old outcome) is :not_kept(_) {
+  claim if (old outcome) is :not_kept(_) | :lesson_changed(_) {
     @slots[at].phase is :to_clear and @slots[at].failures == old @slots[at].failures
   }
 
@@ -292,7 +298,7 @@ pub fn Schedule.finish(edit self, at: Size, take outcome: Outcome, now: Monotoni
       slot.phase = :ready(pass)
     }
     :still_ready(pass) => slot.phase = :ready(pass)
-    :not_kept(_) => {
+    :not_kept(_) | :lesson_changed(_) => {
       slot.student = none
       slot.phase = :to_clear
     }

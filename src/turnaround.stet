@@ -1,5 +1,6 @@
 // Carries out the schedule, with one task for each of the dock's connections.
 import cores
+import file_details
 import io
 import printf
 import tasks
@@ -274,12 +275,16 @@ fn recheck(site: Site, at: Size, pass: Pass) {
 }
 
 fn attempt(site: Site, job: Job) -> Outcome {
-  // A job gets one try, and its failure is never hidden from the schedule, which limits the
-  // retries.
+  // A job gets one try. Unless a lesson was changed under it, its failure is never hidden from the
+  // schedule, which limits the retries.
   claim clear_laptop.calls.size + load_laptop.calls.size + inspect_laptop.calls.size <= 1
   claim result is :failed(_)
+    or is_excused(site, job, result)
     or (clear_laptop never failed and load_laptop never failed and inspect_laptop never failed)
-  claim if job.task is :clear { result is :failed(_) or clear_laptop returned _ }
+  claim if job.task is :clear {
+    result is :failed(_) or is_excused(site, job, result) or clear_laptop returned _
+  }
+
   claim before load_laptop(_, name, student, _) {
     name == job.laptop and job.task is :load(meant, _) and meant == student
   }
@@ -301,8 +306,33 @@ fn attempt(site: Site, job: Job) -> Outcome {
       journal.record_withdrawal(site.classroom, job.laptop) catch _ {}
     }
 
+    path: Text? = match e {
+      store.Mismatch(mismatch) => mismatch.path
+      collect.Problem(problem) => problem.path
+      io.Error(error) => error.path.strip_prefix(site.classroom.name_of(laptop.lessons))
+        .map(below => "{laptop.lessons}{below}")
+      else => none
+    }
+
+    if path is some(lesson) and is_changed_lesson(site.classroom, lesson, job.began) {
+      return :lesson_changed(lesson)
+    }
+
     :failed("{e}")
   }
+}
+
+spec fn is_excused(site: Site, job: Job, outcome: Outcome) -> Bool {
+  outcome is :lesson_changed(lesson) and any is_changed_lesson(room, path, since) returned true {
+    room.name == site.classroom.name and path == lesson and since == job.began
+  }
+}
+
+// A change excuses only the try that it fell in, even if the classroom's disk has the wrong time.
+fn is_changed_lesson(classroom: io.Folder, path: Str, since: MonotonicTime) -> Bool {
+  if not path.starts_with("{laptop.lessons}/") { return false }
+  details = (file_details.metadata_in(classroom, path) catch _ { none }) else return false
+  0s <= Clock.now() - details.changed.moment() < Clock.monotonic() - since
 }
 
 fn announce(name: Name, outcome: Outcome) {
@@ -311,6 +341,7 @@ fn announce(name: Name, outcome: Outcome) {
     :loaded(_, _) => "ready"
     :still_ready(_) => "still ready"
     :not_kept(why) => "not kept: {why}"
+    :lesson_changed(path) => "starting again, since {path} was changed"
     :unreadable_folder(why) => "not loaded: {why}"
     :failed(why) => "failed: {why}"
   }
