@@ -239,6 +239,34 @@ test "a hung laptop gets its retries, and doesn't hold up the others" with scena
   })
 }
 
+fn write_pages(folder: Str) {
+  for page in 10..30 { write_file("{folder}/page {page}", "text {page}") }
+}
+
+// Has L1 take a second over each of these pages, so that it's slow but never silent for long.
+fn slow_down_l1(first_page: Int, count: Int) {
+  for page in first_page..first_page + count {
+    set_disk_fault(:stalled("dock/L1/work/page {page}"))
+    wait(1s)
+  }
+}
+
+test "a slow laptop holds up only its own student, and uses up no retry" with scenarios {
+  with_machine(() => {
+    write_pages("dock/L1/work")
+    expect run_command("enroll L1 --student ann {folders}").exit_code == 0
+    expect run_command("enroll L2 L3 {folders}").exit_code == 0
+    write_file("next.csv", "student,courses\nann,math\nbob,art\ncy,art\n")
+    process = start_command("prepare next.csv --patience 2s --retries 0 {folders}")
+    slow_down_l1(10, 8)
+    expect process.stderr().count(": ready") == 2 and not process.stderr().contains("L1")
+
+    set_disk_fault(:ok)
+    expect process.wait_for_exit(1m) == 0 and process.stdout().contains("  ann  L1\n")
+    expect files_in("dock/L1/work").size == 20
+  })
+}
+
 test "a laptop that gives errors gets its retries, and isn't taken to be away" with scenarios {
   after_class(() => {
     main_host().edit_disk(disk => disk.denied = ["dock/L1/.cart"])
