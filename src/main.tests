@@ -267,6 +267,54 @@ test "a slow laptop holds up only its own student, and uses up no retry" with sc
   })
 }
 
+test "however a laptop is slow, idle connections wait for it just as long as their patience"
+    with scenarios {
+  connections = each(2, 3, 9)
+  trouble = each("clearing", "inspection", "queue", "retries")
+  is_l3_late = each(false, true)
+  with_machine(() => {
+    write_pages("room/students/ann")
+    write_file("ann.csv", "student,courses\nann,math\n")
+    write_file("next.csv", "student,courses\nann,math\nbob,art\ncy,art\n")
+    expect run_command("enroll L1 {folders}").exit_code == 0
+    expect run_prepare("ann.csv").exit_code == 0
+    expect run_command("enroll L2 L3 {folders}").exit_code == 0
+    if is_l3_late { unplug("L3") }
+
+    // Another laptop of Ann's has to wait for its turn, or a stranger's keeps being retried.
+    if trouble is "queue" | "retries" {
+      write_file("dock/L4/READY for ann.txt", "")
+      owner = if trouble == "queue" { "ann" } else { "dee" }
+      expect run_command("enroll L4 --student {owner} {folders}").exit_code == 0
+    }
+
+    command = if trouble == "inspection" { "resume" } else { "prepare" }
+    process = start_command(
+      "{command} next.csv --patience 5s --retries 9 --wait 1m --connections {connections} {folders}"
+    )
+
+    // With only two connections, each retry keeps the other one from being idle.
+    slow_down_l1(10, 5)
+    expect not process.stderr().contains("ready")
+    if trouble == "retries" and connections == 2 {
+      slow_down_l1(15, 8)
+    } else {
+      slow_down_l1(15, 1)
+    }
+
+    expect process.stderr().count(": ready") == if is_l3_late { 1 } else { 2 }
+
+    // It isn't waited for a second time.
+    if is_l3_late { plug_in("L3") }
+    slow_down_l1(23, 2)
+    expect process.stderr().count(": ready") == 2 and not process.stderr().contains("L1")
+
+    process.signal(:int)
+    expect process.wait_for_exit(1s) == 1
+    expect process.stdout().starts_with("2 of 3") and process.stdout().contains("  ann  -  ")
+  })
+}
+
 test "a laptop that gives errors gets its retries, and isn't taken to be away" with scenarios {
   after_class(() => {
     main_host().edit_disk(disk => disk.denied = ["dock/L1/.cart"])
