@@ -12,7 +12,8 @@
 2. No laptop is marked ready while it holds another student's files or unapproved lessons.
 3. When two versions of an assignment have diverged, both are kept. Stored work is never overwritten.
 4. No student is given two laptops, and no laptop is given to two students.
-5. An unreliable laptop gets a limited number of retries, and doesn't hold up the rest.
+5. An unreliable laptop gets a limited number of retries, and doesn't hold up the rest. One that's slow
+   to clear doesn't stop idle connections from loading the others.
 6. No more laptops are worked on at once than the dock has connections.
 7. The handout names everyone whose work is still uncollected. A kept laptop is trusted to hold none.
 8. The handout gives out a laptop only if it passed its inspection for that student.
@@ -68,6 +69,9 @@
   keep the laptops that they had.
 - The matching is the cheapest among the laptops that are cleared at that moment. It doesn't wait for
   one that has failed, and with `--wait` it fills docked laptops before better ones that may yet come.
+- The matching waits for laptops that are being cleared or inspected, until a connection has been idle
+  for `--patience` during that wait. Those laptops then carry on, use up no retry, aren't waited for
+  again, and can be given out later. Their own students still wait for their work.
 - A laptop's retries cover the whole run, whether it failed while being collected or loaded. They come
   after 1, 2, 4 and then every 8 seconds.
 - `--patience` is the time for one step: a piece of a file, listing one folder, or syncing 40 files.

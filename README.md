@@ -42,7 +42,7 @@ saves as `room/handout.txt`:
 |-|-|-|
 | `--connections N` | 4 | How many laptops to work on at once. |
 | `--retries N` | 2 | How many more tries a laptop gets after it fails. Then its student gets a spare. |
-| `--patience TIME` | 20s | How long a laptop may go without answering before that's a failure. |
+| `--patience TIME` | 20s | How long a laptop may go without answering before that's a failure. It's also how long an idle connection waits for a slow laptop, before students are matched without it. |
 | `--wait TIME` | 0s | How long to keep watching for laptops. If they don't all fit in the dock, pass `--wait 15m`, and swap each one for another when it's reported ready or spare. The run ends as soon as it needs no more. |
 
 Ctrl-C stops the work and still prints the handout. `resume` first finishes checking the lessons, which

@@ -136,7 +136,7 @@ data Prepare {
   dock: cli.File,                // the folder where the laptops are mounted
   connections: Connections = 4,  // how many laptops to work on at once
   retries: Size = 2,             // how many more tries a laptop gets after it fails
-  patience: Patience = 20s,      // how long a laptop may go without answering
+  patience: Patience = 20s,      // how long a laptop may be silent, or hold up the matching
   wait: Duration = 0s,           // how long to keep watching for laptops to be plugged in
 }
 

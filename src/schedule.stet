@@ -38,6 +38,7 @@ pub data Slot {
   given_up_for: Failure? = none,  // in any run of this turnaround, unless it has since been cleared
   retry_at: MonotonicTime = MonotonicTime.distant_past(),
   clearing_began: MonotonicTime = MonotonicTime.distant_past(),
+  is_slow: Bool = false,  // The matching has stopped waiting for it to be cleared or inspected.
   copied: Int = 0,
   was_ready: Bool = false,     // at any time in this turnaround
   is_unplugged: Bool = false,  // while it's ready, which only a resumed run follows
@@ -84,6 +85,9 @@ pub type Schedule {
   pub readonly slots: List<Slot>,
   pub readonly retries: Size,
   is_open: Bool,  // whether more laptops may be plugged in
+  connections: Int,
+  patience: Duration,
+  held_since: MonotonicTime? = none,  // since when a connection has been idle as the matching waits
   pub readonly is_resumed: Bool = false,
   pub readonly notices: List<Notice> = [],
   pub readonly unreadable: Map<Name, Text> = Map(),  // students whose folders can't be loaded
@@ -158,6 +162,8 @@ pub fn Schedule.new(
   take slots: List<Slot>,
   retries: Size,
   is_open: Bool = false,
+  connections: Int = 1,
+  patience: Duration = forever,
 ) -> Schedule {
   require slots.all(slot => {
     slot.student is none and slot.failures == 0 and slot.phase is :away | :to_clear | :retired
@@ -165,7 +171,7 @@ pub fn Schedule.new(
 
   claim identical(result.slots, old slots) and result.retries == retries
 
-  Schedule { students, slots, retries, is_open }
+  Schedule { students, slots, retries, is_open, connections, patience }
 }
 
 // Takes over what the turnaround's earlier runs found. Each laptop's retries start afresh.
@@ -210,6 +216,8 @@ pub fn Schedule.next(edit self, now: MonotonicTime) -> Turn {
       and old @slots[job.at].phase is :to_clear | :free | :to_load | :to_inspect
   }
 
+  if @held_since is some(since) and now - since >= @patience { @pass_slow_laptops() }
+
   if @slots.find_where(slot => @can_clear(slot, now)) is some(at) {
     @slots[at].phase = :clearing
     @slots[at].clearing_began = now
@@ -233,11 +241,19 @@ pub fn Schedule.next(edit self, now: MonotonicTime) -> Turn {
     return :work(Job { at, laptop: slot.name, task, began: slot.clearing_began })
   }
 
-  is_busy = @slots.any(slot => slot.is_being_cleared() or slot.phase is :loading | :inspecting)
+  is_busy = @slots.any(slot => slot.has_job() or slot.phase is :to_clear)
   if not is_busy and not @needs_more_laptops() { return :finished }
 
-  retry_times = @slots.filter(slot => slot.phase is :to_clear and slot.retry_at > now)
-  :wait(retry_times.map(slot => slot.retry_at - now).min() else forever)
+  var waits = @slots
+    .filter(slot => slot.phase is :to_clear and slot.retry_at > now)
+    .map(slot => slot.retry_at - now)
+  if @is_matching_held() {
+    since = @held_since else now
+    @held_since = since
+    waits.push(@patience - (now - since))
+  }
+
+  :wait(waits.min() else forever)
 }
 
 // Records that all of a laptop's files are stored, which stays true even if erasing them fails.
@@ -282,7 +298,9 @@ pub fn Schedule.finish(edit self, at: Size, take outcome: Outcome, now: Monotoni
       }
   }
 
+  was_anyone_idle = @slots.count(slot => slot.has_job()) < @connections
   edit slot = @slots[at]
+  if outcome is :cleared(_) | :still_ready(_) { slot.is_slow = false }
   match take outcome {
     :cleared(stock) => {
       slot.stock = stock
@@ -320,6 +338,8 @@ pub fn Schedule.finish(edit self, at: Size, take outcome: Outcome, now: Monotoni
       }
     }
   }
+
+  if not was_anyone_idle or not @is_matching_held() { @held_since = none }
 }
 
 // Records whether a laptop is in the dock. One that comes back is cleared again, or inspected again
@@ -394,6 +414,12 @@ fn Slot.is_covered_by(self, pass: Pass) -> Bool {
 
 fn Slot.is_being_cleared(self) -> Bool { @phase is :to_clear | :clearing }
 
+fn Slot.is_clearing_for(self, name: Name) -> Bool { @phase is :clearing and @last_student == name }
+
+fn Slot.is_unseen(self) -> Bool { @is_being_cleared() or @phase is :inspecting }
+
+fn Slot.has_job(self) -> Bool { @phase is :clearing | :loading | :inspecting }
+
 fn Slot.is_outside(self) -> Bool { @phase is :away | :put_away }
 
 fn Schedule.is_expected(self, slot: Slot) -> Bool {
@@ -407,12 +433,18 @@ fn Schedule.needs_more_laptops(self) -> Bool {
   @slots.any(slot => @is_expected(slot) and (is_anyone_left or slot.uncollected is not none))
 }
 
-// The matching waits to see each docked laptop, unless that one has already failed.
 fn Schedule.can_match(self) -> Bool {
-  @slots.any(slot => slot.phase is :free)
-    and not @slots.any(
-      slot => (slot.is_being_cleared() or slot.phase is :inspecting) and slot.failures == 0
-    )
+  @slots.any(slot => slot.phase is :free) and not @is_matching_held()
+}
+
+// The matching waits to see each docked laptop, unless that one has already failed or is slow.
+fn Schedule.is_matching_held(self) -> Bool {
+  @slots.any(slot => slot.is_unseen() and slot.failures == 0 and not slot.is_slow)
+}
+
+fn Schedule.pass_slow_laptops(edit self) {
+  @held_since = none
+  for edit slot in @slots { slot.is_slow = slot.is_unseen() }
 }
 
 // Two laptops of one student take turns, so that the second sees what the first has stored. In a
@@ -430,7 +462,7 @@ fn Schedule.is_folder_settled(self, slot: Slot) -> Bool {
 }
 
 fn Schedule.is_collecting_for(self, name: Name) -> Bool {
-  @slots.any(slot => slot.phase is :clearing and slot.last_student == name)
+  @slots.any(slot => slot.is_clearing_for(name))
 }
 
 // Laptops that are still to come take part, so that a docked one isn't given to a student who has a
@@ -496,7 +528,9 @@ fn Schedule.has_laptop_away(self, name: Name) -> Bool {
 
 fn Schedule.has_laptop(self, name: Name) -> Bool { @slots.any(slot => slot.student?.name == name) }
 
-// A student isn't given an old copy of their folder while newer work may yet be collected.
+// A student isn't given an old copy of their folder while newer work may yet be collected. Nor is a
+// laptop set aside for one whose load would have to wait for a slow one.
 fn Schedule.is_work_coming(self, name: Name) -> Bool {
   @slots.any(slot => slot.uncollected == name and (slot.is_being_cleared() or @is_expected(slot)))
+    or @slots.any(slot => @is_resumed and slot.is_slow and slot.is_clearing_for(name))
 }

@@ -182,6 +182,45 @@ test "a student who never returned a laptop goes after one who has none" {
   expect schedule.turn() == "load L1 for bob"
 }
 
+fn impatient(take slots: List<Slot>, connections: Int = 4) -> Schedule {
+  students: List<Student> = [student("ann"), student("bob")]
+  Schedule.new(students, slots, 0, is_open: true, connections: connections, patience: 20s)
+}
+
+test "the wait for a slow laptop begins when a connection has nothing to do" {
+  var schedule = impatient([docked("L1", "ann"), docked("L2"), docked("L3")], connections: 2)
+  expect schedule.turn() == "clear L1" and schedule.turn() == "clear L2"
+  schedule.finish(1, lacking(0), start + 30s)
+  expect schedule.turn(30s) == "clear L3"
+  schedule.finish(2, lacking(1), start + 60s)
+  expect schedule.turn(60s) == "wait 20s" and schedule.turn(79s) == "wait 1s"
+  expect schedule.turn(80s) == "load L2 for bob"
+  schedule.finish(1, loaded("L2", student("bob")), start + 81s)
+  expect schedule.turn(81s) == "wait"
+
+  schedule.note_collected(0, [])
+  schedule.finish(0, lacking(0), start + 1h)
+  expect schedule.turn(1h) == "load L1 for ann" and schedule.slots[0].failures == 0
+}
+
+test "laptops that come after a long wait are still compared with each other" {
+  var schedule = impatient([outside("L1"), outside("L2"), outside("L3")])
+  expect schedule.turn() == "wait"
+  for at in 0..3 { schedule.note_docked(Size(at), true) }
+  for at in 0..3 { expect schedule.turn(1h) == "clear L{at + 1}" }
+  schedule.finish(0, lacking(9), start + 1h)
+  expect schedule.turn(1h) == "wait 20s"
+}
+
+test "in a resumed run, no laptop sits idle for a student whose old one is slow to erase" {
+  var schedule = impatient([docked("L1", "ann"), docked("L2")])
+  schedule.resume(Journal.new())
+  expect schedule.turn() == "clear L1" and schedule.turn() == "clear L2"
+  schedule.note_collected(0, [])
+  schedule.finish(1, lacking(0), start)
+  expect schedule.turn() == "wait 20s" and schedule.turn(20s) == "load L2 for bob"
+}
+
 type Position = Int where 0 <= it <= 3
 type Retries = Int where 0 <= it <= 2
 type Event = ask | succeed(Position) | fault(Position) | plug(Position, Bool) | close

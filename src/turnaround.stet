@@ -75,7 +75,7 @@ pub fn run(
 
   // Every laptop that was handed out starts as uncollected, and only clearing it changes that.
   claim never uses Board.note_collected except [clear_laptop]
-  claim before Schedule.new(_, slots, _, _) {
+  claim before Schedule.new(_, slots, _, _, _, _) {
     slots.size == laptops.size and every at, (name, record) in laptops {
       slots[at].name == name
         and (record.stage is not :in_use or slots[at].uncollected == record.student)
@@ -83,7 +83,7 @@ pub fn run(
   }
 
   // Just the retired laptops start as retired, and the schedule gives those no job and no student.
-  claim before Schedule.new(_, slots, _, _) {
+  claim before Schedule.new(_, slots, _, _, _, _) {
     every slot in slots { (slot.phase is :retired) == retired.has(slot.name) }
   }
 
@@ -91,7 +91,7 @@ pub fn run(
   claim never uses files except [files.read, attempt]
   claim never uses attempt except [serve_connection]
   claim serve_connection.calls.size <= max(limits.connections, 0)
-  claim before Schedule.new(_, _, retries, _) { retries == limits.retries }
+  claim before Schedule.new(_, _, retries, _, _, _) { retries == limits.retries }
 
   site = Site { classroom, dock, library, patience: limits.patience }
 
@@ -110,7 +110,15 @@ pub fn run(
     }
   }
 
-  var plan = Schedule.new(copy students, slots, limits.retries, is_open: limits.wait > 0s)
+  var plan = Schedule.new(
+    copy students,
+    slots,
+    limits.retries,
+    is_open: limits.wait > 0s,
+    connections: limits.connections,
+    patience: limits.patience,
+  )
+
   if earlier is some(so_far) {
     plan.resume(so_far)
     for pass in kept { plan.keep(pass, so_far.deliveries[pass.student.name].copied) }
