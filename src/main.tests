@@ -471,6 +471,53 @@ test "laptops can take turns in a dock with one connection" with scenarios {
   })
 }
 
+test "a student keeps their place while a laptop is awaited, whether or not it comes"
+    with scenarios {
+  is_coming = each(false, true)
+  files: [(Str, [u8])] = [
+    ("room/lessons/math/week1.txt", "2 + 2\n"),
+    ("room/lessons/art/week1.txt", "Mix red and blue\n"),
+    ("room/lessons/law/week1.txt", "Your rights\n"),
+    ("b/L1/work/essay.txt", "My essay\n"),
+    ("a/L2/lessons/law/week1.txt", "Your rights\n"),
+    ("next.csv", "student,courses\nAnn,math\nBob,art\nCy,law\n"),
+  ]
+  scenarios.run(main, autostart: false, files: files, () => {
+    expect run_command("enroll L1 --student Ann --classroom room --dock b")
+      == CommandResult { stdout: "L1 is enrolled\n" }
+    expect run_command("enroll L2 --classroom room --dock a")
+      == CommandResult { stdout: "L2 is enrolled\n" }
+
+    process = start_command("prepare next.csv --wait 2s --classroom room --dock a")
+    wait(500ms)
+    if is_coming { move_folder("b/L1", "a/L1") }
+    expect process.wait_for_exit(5s) == 1
+    if is_coming {
+      expect process.stdout().contains("  Ann  L1\n  Bob  L2\n  Cy   -   no laptop is ready\n")
+      return
+    }
+
+    expect process.stdout() == """
+      1 of 3 students ready, with 17 bytes copied to their laptops
+
+      Hand out
+        Ann  -   no laptop is ready
+        Bob  L2
+        Cy   -   no laptop is ready
+
+      Work still uncollected
+        Ann  on L1
+
+      Do not hand out
+        L1  not in the dock
+
+      To look at
+        (none)
+
+      """
+  })
+}
+
 test "a folder that's too big for any laptop doesn't use up those that are still to come"
     with scenarios {
   after_class(() => {
