@@ -322,6 +322,71 @@ test "a folder that no laptop can take costs the others one laptop at most" (
   expect schedule.slots.count(slot => slot.phase is :ready(_)) >= min(2, cart.size - 1)
 }
 
+type Seat = Int where 0 <= it <= 5
+data Arrival { user: Seat?, is_late: Bool, lacks: [u8; 3] }
+type Arrivals = List<Arrival> where 1 <= it.size <= 5
+type Move = ask | end_job(Seat) | plug_in(Seat) | unplug(Seat)
+
+test "in whatever order laptops come and are cleared, the first students on the roster get them" (
+  cart: Arrivals,
+  moves: List<Move>,
+) {
+  students = List.filled_by(6, at => Student { name: "s{at}", courses: ["c{at % 3}"] })
+  var slots = List<Slot>()
+  for at, arrival in cart {
+    var missing = Map<Name, Int>()
+    for course, bytes in arrival.lacks { missing["c{course}"] = bytes }
+    record = Record { stage: :in_use, student: arrival.user.map(user => students[user].name) }
+    slots.push(Slot.new("L{at}", record, not arrival.is_late, Stock { missing }))
+  }
+
+  // After the generated moves, every laptop comes and every job ends.
+  var all = copy moves
+  for _ in 0..15 {
+    for at in 0..=5 { all += [Move.plug_in(at), :ask, :end_job(at)] }
+  }
+
+  var schedule = Schedule.new(copy students, slots, 0, is_open: true, connections: 6, patience: 3s)
+  var running = Map<Int, Job>(), now = start
+  for move in all {
+    now += 1s
+    match move {
+      :ask => if schedule.next(now) is :work(job) { running[job.at] = job }
+      :end_job(at) => if running.swap_remove(at) is some(job) {
+        if job.task is :load(meant, _) {
+          schedule.finish(at, loaded(job.laptop, meant), now)
+        } else {
+          schedule.note_collected(at, [])
+          schedule.finish(at, :cleared(schedule.slots[at].stock), now)
+        }
+      }
+      :plug_in(at) | :unplug(at) => if at < cart.size {
+        schedule.note_docked(at, move is :plug_in(_))
+      }
+    }
+  }
+
+  expect schedule.next(now) is :finished
+  expect schedule.slots.filter_map(slot => slot.student?.name).sorted()
+    == students[..cart.size].map(first => first.name)
+}
+
+test "among those students, a docked laptop goes to the one who needs the least copying" {
+  courses: List<Name> = ["math", "art", "law", "law"]
+  students = List.filled_by(4, at => Student { name: "s{at}", courses: [courses[at]] })
+  guess = Stock { missing: Map<Name, Int>.of_pairs([("math", 9), ("art", 9), ("law", 9)]) }
+  slots: List<Slot> = [
+    docked("L1"),
+    Slot.new("L2", Record { stage: :in_use, student: "s0" }, false, guess),
+    Slot.new("L3", Record {}, false, guess),
+  ]
+  var schedule = Schedule.new(students, slots, 0, is_open: true)
+  _ = schedule.turn()
+  missing = Map<Name, Int>.of_pairs([("math", 9), ("art", 9), ("law", 0)])
+  schedule.finish(0, :cleared(Stock { missing }), start)
+  expect schedule.turn() == "load L1 for s2"
+}
+
 // Ann was given the first of these laptops in an earlier run.
 fn resumed(take slots: List<Slot>, retries: Size = 0, is_open: Bool = false) -> Schedule {
   var schedule = Schedule.new([student("ann"), student("bob")], slots, retries, is_open)
