@@ -63,7 +63,8 @@
   files can't be matched with a copy.
 - With too few laptops, the roster's order decides. Students who haven't returned a laptop go after
   the rest, and those whose new laptop has just been given up on only get one that nobody else needs.
-  Apart from that, no laptop is held back for a student whose old one is still being retried.
+  Apart from that, no laptop is held back for a student whose old one is still being retried. While
+  `--wait` lasts, a laptop that may yet come counts as returned.
 - Copying is counted in bytes of lessons, since a student's own folder is always copied afresh. It's
   rounded for large courses, by about 15 bytes for each gigabyte in a class of 30. On a tie, students
   keep the laptops that they had.

@@ -45,6 +45,11 @@ saves as `room/handout.txt`:
 | `--patience TIME` | 20s | How long a laptop may go without answering before that's a failure. It's also how long an idle connection waits for a slow laptop, before students are matched without it. |
 | `--wait TIME` | 0s | How long to keep watching for laptops. If they don't all fit in the dock, pass `--wait 15m`, and swap each one for another when it's reported ready or spare. The run ends as soon as it needs no more. |
 
+With too few laptops, the roster's order decides who gets one. `--wait` counts on every awaited laptop,
+so if they all come and none fails, the same students get laptops as if all had been docked from the
+start. **One that never comes can upset that order,** since a docked laptop may have gone to a later
+student whose course it held. Retire a laptop that you know won't come.
+
 Ctrl-C stops the work and still prints the handout. `resume` first finishes checking the lessons, which
 takes a while if they're large, and a second Ctrl-C kills it. After Ctrl-C, a crash or a power cut, run
 `resume`. **But if `prepare` was stopped in its very first instant, run `prepare` again,** since `resume`

@@ -476,8 +476,7 @@ fn Schedule.match_students(edit self) {
     if @is_usable(slot) { usable.push(at) }
   }
 
-  var students = @waiting_students()
-  students.truncate(usable.size)
+  students = @waiting_students()
   candidates = usable.map(at => matching.Candidate {
     missing: @slots[at].stock.missing,
     last_student: @slots[at].last_student,
@@ -497,10 +496,10 @@ fn Schedule.seat(edit self, student: Student, at: Size) {
   @slots[at].phase = :to_load
 }
 
-// Returns the students who could be given a laptop now, with those who come first if there are too
+// Returns the students who could be given a laptop now, or those who come first if there are too
 // few. A folder that no laptop can take goes last, and only gets one that's left over once everyone
 // ahead has been counted, even those whose work is still coming. Before those go the students who
-// still have a laptop that never came to the dock.
+// still have a laptop that never came to the dock, and is no longer expected.
 fn Schedule.waiting_students(self) -> List<Student> {
   claim every student in result { @students.has(student) }
 
@@ -509,8 +508,12 @@ fn Schedule.waiting_students(self) -> List<Student> {
     .sorted_by(student => (@setbacks.get(student.name) else 0, @has_laptop_away(student.name)))
 
   usable = @slots.count(slot => @is_usable(slot))
-  var waiting = List<Student>()
+  var waiting = List<Student>(), held_places = 0
   for place, student in queue {
+    if waiting.size + held_places == usable { break }
+
+    // A student's laptop that's still to come counts as usable, so they have to count as well.
+    if @is_awaited(student.name) { held_places += 1 }
     has_turn = place < usable or not @setbacks.has(student.name)
     if has_turn and not @is_work_coming(student.name) { waiting.push(student) }
   }
@@ -523,7 +526,11 @@ fn Schedule.needs_laptop(self, name: Name) -> Bool {
 }
 
 fn Schedule.has_laptop_away(self, name: Name) -> Bool {
-  @slots.any(slot => slot.uncollected == name and slot.phase is :away)
+  @slots.any(slot => slot.uncollected == name and slot.phase is :away and not @is_expected(slot))
+}
+
+fn Schedule.is_awaited(self, name: Name) -> Bool {
+  @slots.any(slot => slot.uncollected == name and @is_expected(slot))
 }
 
 fn Schedule.has_laptop(self, name: Name) -> Bool { @slots.any(slot => slot.student?.name == name) }
@@ -531,6 +538,7 @@ fn Schedule.has_laptop(self, name: Name) -> Bool { @slots.any(slot => slot.stude
 // A student isn't given an old copy of their folder while newer work may yet be collected. Nor is a
 // laptop set aside for one whose load would have to wait for a slow one.
 fn Schedule.is_work_coming(self, name: Name) -> Bool {
-  @slots.any(slot => slot.uncollected == name and (slot.is_being_cleared() or @is_expected(slot)))
+  @is_awaited(name)
+    or @slots.any(slot => slot.uncollected == name and slot.is_being_cleared())
     or @slots.any(slot => @is_resumed and slot.is_slow and slot.is_clearing_for(name))
 }
