@@ -1959,6 +1959,52 @@ test "laptops that failed, went missing or were spare are retired, and one comes
   })
 }
 
+test "two versions are reported though their laptop then fails, and after it's retired"
+    with scenarios {
+  files: [(Str, [u8])] = [
+    ("room/lessons/math/week1.txt", "2 + 2\n"),
+    ("room/students/Ann/essay.txt", "Teacher's version\n"),
+    ("room/personal/Ann", "Not a folder\n"),
+    ("a/L1/work/essay.txt", "Ann's version\n"),
+    ("a/L1/diary.txt", "Diary\n"),
+    ("a/L2/lessons/math/week1.txt", "2 + 2\n"),
+    ("next.csv", "student,courses\nAnn,math\n"),
+  ]
+  scenarios.run(main, autostart: false, files: files, () => {
+    expect run_command("enroll L1 --student Ann --classroom room --dock a")
+      == CommandResult { stdout: "L1 is enrolled\n" }
+    expect run_command("enroll L2 --classroom room --dock a")
+      == CommandResult { stdout: "L2 is enrolled\n" }
+
+    var ran = run_command("prepare next.csv --retries 1 --classroom room --dock a")
+    expect ran.exit_code == 1 and ran.stdout == """
+      1 of 1 student ready, with 32 bytes copied to their laptops
+
+      Hand out
+        Ann  L2  without the work that's still on L1
+
+      Work still uncollected
+        Ann  on L1
+
+      Do not hand out
+        L1  failed 2 times: couldn't store diary.txt: "room/personal/Ann/diary.txt": it isn't a folder
+
+      To look at
+        two versions:  students/Ann/essay.txt and students/Ann/essay (2).txt
+
+      """
+
+    ran = run_retire("L1")
+    expect ran.exit_code == 0 and ran.stdout == "L1 is retired\n" and ran.stderr.contains("Ann")
+
+    ran = run_command("resume next.csv --classroom room --dock a")
+    expect ran.exit_code == 0 and ran.stderr.contains("still")
+    expect ran.stdout.ends_with(
+      "at\n  two versions:  students/Ann/essay.txt and students/Ann/essay (2).txt\n"
+    )
+  })
+}
+
 test "work on a retired laptop is still its student's when it comes back" with scenarios {
   after_class(() => {
     expect run_retire("L1 L2").exit_code == 0
