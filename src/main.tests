@@ -652,6 +652,7 @@ test "a file that's stored in the same place meanwhile isn't taken for the lapto
     // By then her essay is stored, so no earlier moment has been left out.
     if operation == last_operation { expect was_free == false }
     expect ran.exit_code == 0
+    expect_a_row_for_just_what_was_stored(ran.stdout)
     expect files_in("room/students/ann")
       == if was_free == true { ["essay (2): by ann", "essay: marked"] } else { ["essay: by ann"] }
   })
@@ -799,6 +800,7 @@ test "whatever fails, no work is lost or misplaced, and another run finishes the
     expect_no_harm()
     if ran.stdout.contains("To look at") {
       stored = files_in("room/students")
+      expect ran.stdout.contains("two versions:") == stored.has("ann/essay (2): ann's ending")
       expect stored.has("ann/essay (2): ann's ending") or ran.stdout.contains("  ann  on L1\n")
       expect stored.has("bob/poem: bob's new verse") or ran.stdout.contains("  bob  on L2\n")
     }
@@ -812,6 +814,42 @@ test "whatever fails, no work is lost or misplaced, and another run finishes the
       "bob/poem: bob's new verse",
       "cy/sketch: cy's sketch",
     ]
+  })
+}
+
+// This goes by the files in the classroom.
+fn expect_a_row_for_just_what_was_stored(handout: Str) {
+  is_diverged = files_in("room/students/ann").size == 2
+  expect handout.count("  students/ann/essay and students/ann/essay (2)\n") == Int(is_diverged)
+  expect handout.count("two versions:") == Int(is_diverged)
+  expect handout.count("personal files:") == Int(not files_in("room/personal").is_empty())
+  expect handout.count("owner unknown:") == Int(not files_in("room/unclaimed").is_empty())
+}
+
+test "whatever cuts a collection short, the handout has a row for just what was stored"
+    with scenarios {
+  set_time_limit(300s)
+  last_operation = 330
+  operation = each(1..=last_operation)
+  trouble = each("Ctrl-C", "error", "full", "hang")
+  with_machine(() => {
+    write_file("none.csv", "student,courses\n")
+    write_file("room/students/ann/essay", "marked")
+    for path in ["L1/letter", "L1/work/essay", "L2/found"] { write_file("dock/{path}", path) }
+    expect run_command("enroll L1 --student ann {folders}").exit_code == 0
+    expect run_command("enroll L2 {folders}").exit_code == 0
+
+    (ran, was_troubled) = run_and_meddle("prepare none.csv --retries 0", operation, run => {
+      match trouble {
+        "Ctrl-C" => run.signal(:int)
+        "error" => main_host().edit_disk(disk => disk.failing_calls = [0])
+        "full" => main_host().edit_disk(disk => disk.free_bytes = 0)
+        else => set_disk_fault(:stalled("dock/L1"), optional: true)
+      }
+    })
+
+    if operation == last_operation { expect not was_troubled }
+    expect_a_row_for_just_what_was_stored(ran.stdout)
   })
 }
 
