@@ -25,6 +25,7 @@
     work is lost.
 13. A retired laptop is given to no student until it's enrolled again.
 14. Once `retire` has reported a laptop retired, a crash or power cut doesn't undo that.
+15. Whenever two versions are stored, the handout says so, unless the run crashed.
 
 ## Other rules that a user would notice
 - A docked laptop is mounted as a folder named after it, which is all that a student can write to.
@@ -78,8 +79,9 @@
 - `--patience` is the time for one step: a piece of a file, listing one folder, or syncing 40 files.
 - With `--wait`, nothing announces that a failed laptop has had its last try, or that a spare which
   was unplugged is needed after all.
-- "To look at" has what all of the turnaround's runs found. A crash may lose that run's notices and
-  failures, and so leave two versions stored and unreported, but no laptop that it reported ready.
+- "To look at" has one row for whatever any of the turnaround's runs stored, even if the laptop then
+  failed, was stopped or was retired. What wasn't stored has none, unless the classroom's disk can't say.
+  A crash may lose that run's notices and failures, but no laptop that it reported ready.
 - If the record of the turnaround is damaged, `resume` is refused, and `prepare` replaces it. If it
   can't be saved, a laptop isn't reported ready, and one that was ready isn't cleared. If nothing at
   all can be written to say that a laptop can't be kept, the teacher is told to run `prepare` next.

@@ -15,7 +15,39 @@ pub type Notice =
 pub data Collection {
   copies: Map<Text, Text> = Map(),  // for each of the laptop's files, where its copy is
   lessons: List<Text> = [],         // intact lessons, which can stay on it and aren't in `copies`
-  notices: List<Notice> = [],
+}
+
+// Returns the notices for the files that have been stored since the last call, however their
+// collection ended. If the classroom can't say whether a file is there, it's taken to be.
+pub fn take_notices(classroom: io.Folder) -> List<Notice> {
+  var notices = List<Notice>()
+  for placement in store.Ledger.take_all() {
+    notice = notice_for(placement) else continue
+    if notices.has(notice) { continue }
+    is_true = {
+      classroom.exists(placement.place)
+        and (notice is not :diverged(first, _) or classroom.stat(first)?.kind == :file)
+    } catch _ {
+      true
+    }
+
+    if is_true { notices.push(notice) }
+  }
+
+  notices
+}
+
+fn notice_for(placement: store.Placement) -> Notice? {
+  folder = placement.wanted.folder
+  owner = try Name.of(try folder.cut('/').1)
+  if folder == store.unclaimed_folder(owner) { return :unclaimed_files(owner) }
+  if folder == store.personal_folder(owner) { return :personal_files(owner) }
+  if folder != store.student_folder(owner) { return none }
+
+  // The folders on the way may have got numbers too, which doesn't make it a second version.
+  file_name = try placement.wanted.path().cut_last('/').1
+  first = "{placement.place.cut_last('/').0}/{file_name}"
+  if first == placement.place { none } else { :diverged(first, placement.place) }
 }
 
 type Verdict = add | supersede | keep_both
@@ -94,7 +126,7 @@ pub fn collect(classroom: io.Folder, source: Laptop, record: Record) -> Collecti
       if suspect != path and is_intact_lesson(classroom, source, path) {
         collection.lessons.push(path)
       } else {
-        stored_at = collection.store_file(classroom, source, record, path)
+        stored_at = store_file(classroom, source, record, path)
         collection.copies[path] = stored_at
       }
     } catch e {
@@ -143,13 +175,7 @@ fn is_intact_lesson(classroom: io.Folder, source: Laptop, path: Str) -> Bool {
 }
 
 // Returns where the file's copy is.
-fn Collection.store_file(
-  edit self,
-  classroom: io.Folder,
-  source: Laptop,
-  record: Record,
-  path: Str,
-) -> Text {
+fn store_file(classroom: io.Folder, source: Laptop, record: Record, path: Str) -> Text {
   proved require records.is_sound(record)
 
   claim if succeeds {
@@ -185,13 +211,11 @@ fn Collection.store_file(
   }
 
   student = record.owner() else {
-    _ = @notices.push_unique(:unclaimed_files(source.name))
     unclaimed = Place { folder: store.unclaimed_folder(source.name), name: path }
     return store.keep(classroom, source, path, unclaimed)
   }
 
   assignment = path.strip_prefix("{laptop.work}/") else {
-    _ = @notices.push_unique(:personal_files(student))
     personal = Place { folder: store.personal_folder(student), name: path }
     return store.keep(classroom, source, path, personal)
   }
@@ -203,15 +227,10 @@ fn Collection.store_file(
   }
 
   match verdict(origin?.digest, stored_digest(classroom, home.path())) {
-    :add => store.keep(classroom, source, path, home)
+    :add | :keep_both => store.keep(classroom, source, path, home)
     :supersede => {
       store.supersede(classroom, source, path, home)
       home.path()
-    }
-    :keep_both => {
-      place = store.keep(classroom, source, path, home)
-      if place != home.path() { @notices.push(:diverged(home.path(), place)) }
-      place
     }
   }
 }

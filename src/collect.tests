@@ -23,6 +23,8 @@ fn collect_l1(record: Record) -> Collection {
   collect(io.Folder.open_or_create("room"), source, record)
 }
 
+fn notices() -> List<Notice> { take_notices(io.Folder.open_to_read("room")) }
+
 // Returns a line for each file in the classroom.
 fn room() -> List<Text> {
   folder = io.Folder.open_to_read("room")
@@ -35,7 +37,8 @@ test "work that was changed on the laptop becomes the stored version" {
   Fs.write_file("L1/work/essay", "final")
   Fs.write_file("L1/work/new/poem", "roses")
   for _ in 0..2 {
-    expect collect_l1(anns_record()).notices.is_empty()
+    _ = collect_l1(anns_record())
+    expect notices().is_empty()
     expect room() == [
       "earlier/students/ann/essay: draft",
       "students/ann/essay: final",
@@ -49,9 +52,20 @@ test "versions that have diverged are both kept" {
   Fs.write_file("L1/work/essay", "final")
   record = each(anns_record(), Record { stage: :in_use, student: "ann" })
   for _ in 0..2 {
-    expect collect_l1(record).notices == [:diverged("students/ann/essay", "students/ann/essay (2)")]
+    _ = collect_l1(record)
+    expect notices() == [:diverged("students/ann/essay", "students/ann/essay (2)")]
     expect room() == ["students/ann/essay: marked", "students/ann/essay (2): final"]
   }
+}
+
+test "a file and a folder of one name aren't two versions, but files in a numbered folder can be" {
+  Fs.write_file("room/students/ann/essay/part", "a folder's")
+  Fs.write_file("room/students/ann/poems", "a file")
+  Fs.write_file("room/students/ann/poems (2)/first", "marked")
+  for path in ["essay", "poems/first", "poems/second"] { Fs.write_file("L1/work/{path}", path) }
+  _ = collect_l1(Record { stage: :in_use, student: "ann" })
+  expect notices()
+    == [:diverged("students/ann/poems (2)/first", "students/ann/poems (2)/first (2)")]
 }
 
 test "a file that the student didn't touch doesn't undo the teacher's change" {
@@ -59,7 +73,7 @@ test "a file that the student didn't touch doesn't undo the teacher's change" {
   Fs.write_file("L1/work/essay", "draft")
   Fs.write_file("L1/lessons/math/1", "sums")  // The teacher has withdrawn this.
   collection = collect_l1(anns_record())
-  expect collection.notices.is_empty() and collection.lessons.is_empty()
+  expect notices().is_empty() and collection.lessons.is_empty()
   expect room() == [
     "earlier/lessons/math/1: sums",
     "earlier/students/ann/essay: draft",
@@ -74,7 +88,7 @@ test "an edited lesson and a stray file are personal, and an intact lesson isn't
   Fs.write_file("L1/lessons/math/2", "more")
   Fs.write_file("L1/.letter", "dear")
   collection = collect_l1(anns_record())
-  expect collection.lessons == ["lessons/math/2"] and collection.notices == [:personal_files("ann")]
+  expect collection.lessons == ["lessons/math/2"] and notices() == [:personal_files("ann")]
   expect room()[2..] == ["personal/ann/.letter: dear", "personal/ann/lessons/math/1: psst"]
 }
 
@@ -86,13 +100,14 @@ test "the lesson that a failed load was last copying has to be copied again" {
 
   copying: List<Text> = ["lessons/math/0", "lessons/math/1", "work/essay"]
   collection = collect_l1(Record { ..anns_record(), stage: :idle, copying })
-  expect collection.lessons == ["lessons/math/0"] and collection.notices.is_empty()
+  expect collection.lessons == ["lessons/math/0"] and notices().is_empty()
   expect collection.copies.get("lessons/math/1") == "lessons/math/1"
 }
 
 test "files on a laptop that nobody was given don't go to its last student" {
   Fs.write_file("L1/work/essay", "whose?")
-  expect collect_l1(Record { ..anns_record(), stage: :idle }).notices == [:unclaimed_files("L1")]
+  _ = collect_l1(Record { ..anns_record(), stage: :idle })
+  expect notices() == [:unclaimed_files("L1")]
   expect room() == ["unclaimed/L1/work/essay: whose?"]
 }
 

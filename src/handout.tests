@@ -17,7 +17,8 @@ fn outcome_of(students: [Name], take slots: List<Slot>, notices: [Notice]) -> Sc
     } else if job.task is :load(student, _) {
       outcome.finish(job.at, :loaded(load.pretend_pass(job.laptop, student), 1500), now)
     } else {
-      outcome.note_collected(job.at, notices)
+      outcome.note_collected(job.at)
+      outcome.add_notices(notices)
       outcome.finish(job.at, :cleared(schedule.Stock {}), now)
     }
   }

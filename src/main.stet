@@ -80,7 +80,7 @@ claim never uses io.Folder.swap except [store.supersede]
 claim never uses io.Folder.create_new except [contents.copy_new, load.mark_ready]
 claim never uses contents.copy_new except [store.keep, load.load]
 claim never uses store.keep except [collect.collect]
-claim never uses store.supersede except [collect.Collection.store_file]
+claim never uses store.supersede except [collect.store_file]
 claim never uses collect.collect except [turnaround.clear_laptop]
 
 // One of these calls can make any number of syncs, which would look like a hung laptop.

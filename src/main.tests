@@ -829,7 +829,7 @@ fn expect_a_row_for_just_what_was_stored(handout: Str) {
 test "whatever cuts a collection short, the handout has a row for just what was stored"
     with scenarios {
   set_time_limit(300s)
-  last_operation = 330
+  last_operation = 400
   operation = each(1..=last_operation)
   trouble = each("Ctrl-C", "error", "full", "hang")
   with_machine(() => {

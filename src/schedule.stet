@@ -257,12 +257,15 @@ pub fn Schedule.next(edit self, now: MonotonicTime) -> Turn {
 }
 
 // Records that all of a laptop's files are stored, which stays true even if erasing them fails.
-pub fn Schedule.note_collected(edit self, at: Size, notices: [Notice]) {
+pub fn Schedule.note_collected(edit self, at: Size) {
   claim @slots.size == old @slots.size and every other, before in old @slots {
     other == at or @slots[other].uncollected == before.uncollected
   }
 
   @slots[at].uncollected = none
+}
+
+pub fn Schedule.add_notices(edit self, notices: [Notice]) {
   for notice in notices { _ = @notices.push_unique(notice) }
 }
 

@@ -198,7 +198,7 @@ test "the wait for a slow laptop begins when a connection has nothing to do" {
   schedule.finish(1, loaded("L2", student("bob")), start + 81s)
   expect schedule.turn(81s) == "wait"
 
-  schedule.note_collected(0, [])
+  schedule.note_collected(0)
   schedule.finish(0, lacking(0), start + 1h)
   expect schedule.turn(1h) == "load L1 for ann" and schedule.slots[0].failures == 0
 }
@@ -216,7 +216,7 @@ test "in a resumed run, no laptop sits idle for a student whose old one is slow 
   var schedule = impatient([docked("L1", "ann"), docked("L2")])
   schedule.resume(Journal.new())
   expect schedule.turn() == "clear L1" and schedule.turn() == "clear L2"
-  schedule.note_collected(0, [])
+  schedule.note_collected(0)
   schedule.finish(1, lacking(0), start)
   expect schedule.turn() == "wait 20s" and schedule.turn(20s) == "load L2 for bob"
 }
@@ -255,7 +255,7 @@ test "in any order of events, the limits hold and the run ends" (
       :succeed(at) => if running.swap_remove(at) is some(task) {
         match task {
           :clear => {
-            schedule.note_collected(at, [])
+            schedule.note_collected(at)
             schedule.finish(at, lacking(at), now)
           }
           :load(student, _) => schedule.finish(at, loaded(schedule.slots[at].name, student), now)
@@ -306,7 +306,7 @@ test "a folder that no laptop can take costs the others one laptop at most" (
     while schedule.next(start) is :work(job) {
       outcome: Outcome = match job.task {
         :clear => {
-          schedule.note_collected(job.at, [])
+          schedule.note_collected(job.at)
           lacking(cart[job.at].lacks)
         }
         :load(meant, _) if meant.name == unlucky.name => :failed("too big")
@@ -356,7 +356,7 @@ test "in whatever order laptops come and are cleared, the first students on the 
         if job.task is :load(meant, _) {
           schedule.finish(at, loaded(job.laptop, meant), now)
         } else {
-          schedule.note_collected(at, [])
+          schedule.note_collected(at)
           schedule.finish(at, :cleared(schedule.slots[at].stock), now)
         }
       }

@@ -43,6 +43,23 @@ pub spec fn is_in(path: Str, folder: Str) -> Bool { path.starts_with("{folder}/"
 
 pub fn Place.in_earlier(self) -> Place { Place { folder: "{earlier}/{@folder}", name: @name } }
 
+// A file that was meant for `wanted` is at `place`, unless the move there failed.
+pub data Placement { wanted: Place, place: Text }
+
+// A collection can end at any step, even after a move has taken effect. So each place is noted
+// beforehand, where that can't lose it. Each connection provides its own.
+pub locked port Ledger = Placements { note, take_all }
+
+default Ledger = Placements {}
+
+pub type Placements { pub noted: List<Placement> = [] }
+
+fn Placements.note(edit self, wanted: Place, place: Str) {
+  @noted.push(Placement { wanted, place })
+}
+
+fn Placements.take_all(edit self) -> List<Placement> { replace(edit @noted, []) }
+
 // Stores the laptop's file at `wanted`, or beside it if that's taken, and returns where it is. If
 // it's already in one of those places, nothing is added, so an interrupted run can be repeated.
 pub fn keep(classroom: io.Folder, laptop: Laptop, path: Str, wanted: Place) -> Text {
@@ -67,6 +84,9 @@ pub fn keep(classroom: io.Folder, laptop: Laptop, path: Str, wanted: Place) -> T
 
   claim if succeeds { is_in(result, wanted.folder) }
 
+  // No file is stored without being in the ledger first.
+  claim before io.Folder.rename_new(_, _, to, _, _) { Ledger.note(wanted, to) called }
+
   // What's there was compared with the laptop's file, either in place or just before it was moved.
   claim if succeeds {
     contents.has_matched(laptop.disk, path, classroom, result)
@@ -80,6 +100,7 @@ pub fn keep(classroom: io.Folder, laptop: Laptop, path: Str, wanted: Place) -> T
   loop {
     (place, is_stored) =
       find_place(classroom, wanted, at => contents.is_same(laptop.disk, path, classroom, at))
+    Ledger.note(wanted, place)
     if is_stored { return place }
 
     add(classroom, laptop, path, place) catch e {

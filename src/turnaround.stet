@@ -29,6 +29,7 @@ data Site {
 shared port Board = Schedule {
   next,
   note_collected,
+  add_notices,
   note_uncollected,
   finish,
   note_docked,
@@ -127,7 +128,9 @@ pub fn run(
   with Board = take plan {
     tasks.cancel_when(
       () => tasks.each_index(min(limits.connections, laptops.size), _ => {
-        with watchdog.Pulse = watchdog.Beats {} { serve_connection(site) }
+        with watchdog.Pulse = watchdog.Beats {}, store.Ledger = store.Placements {} {
+          serve_connection(site)
+        }
       }),
       () => {
         watch_dock(dock, limits.wait)
@@ -246,12 +249,17 @@ fn serve_connection(site: Site) {
 
   claim before Board.next(_) { attempt.calls.size == Board.finish.calls.size }
 
+  // However a job ends, the notices for what it stored are passed on.
+  claim after attempt(_, _) returned _ { collect.take_notices called }
+  claim after collect.take_notices(_) returned notices { Board.add_notices(notices) called }
+
   while not tasks.is_canceled() {
     match Board.next(Clock.monotonic()) {
       :finished => return
       :wait(time) => _ = changed.wait(time)
       :work(job) => {
         outcome = attempt(site, job)
+        Board.add_notices(as_cleanup(() => collect.take_notices(site.classroom)))
 
         // Being stopped isn't the fault of the laptop, or of the student's folder.
         if tasks.is_canceled() and outcome is :failed(_) | :unreadable_folder(_) | :not_kept(_) {
@@ -391,7 +399,7 @@ fn clear_laptop(site: Site, job: Job) -> Outcome {
 
   // Its work only counts as collected, in this run or a later one, once all of it is stored.
   claim if succeeds { collect.collect returned _ }
-  claim before Board.note_collected(at, _) { at == job.at and collect.collect returned _ }
+  claim before Board.note_collected(at) { at == job.at and collect.collect returned _ }
   claim before records.save(_, _, record) { record.stage is :in_use or collect.collect returned _ }
 
   // A file is erased against the copy that was just stored and synced for it.
@@ -431,7 +439,7 @@ fn clear_laptop(site: Site, job: Job) -> Outcome {
     records.save(site.classroom, job.laptop, Record { ..record, stage: :collected })
   }
 
-  Board.note_collected(job.at, collection.notices)
+  Board.note_collected(job.at)
 
   lessons = Set.of(collection.lessons)
   watchdog.watch(site.patience, () => {
