@@ -78,7 +78,7 @@ test "a retired laptop is only listed for work that's still on it, and doesn't c
     1 of 1 student ready, with 1,500 bytes copied to their laptops
 
     Hand out
-      ann  L1
+      ann  L1  without the work that's still on L2
 
     Work still uncollected
       ann  on L2

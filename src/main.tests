@@ -1851,7 +1851,8 @@ test "a retired laptop isn't kept, touched or waited for, and its student gets a
 
     process = start_command("{command} am.csv --wait 10m {folders}")
     expect process.wait_for_exit(1s) == 0
-    expect process.stdout().contains("Hand out\n  ann  L3\n  bob  L2\n")
+    expect process.stdout()
+      .contains("Hand out\n  ann  L3  without the work that's still on L1\n  bob  L2\n")
     expect process.stdout().contains("uncollected\n  ann  on L1\n\nDo not hand out\n  (none)\n")
     expect process.stderr().contains("L2: still ready\n") == (command == "resume")
     expect not process.stderr().contains("L1") and files_on("L1") == before
@@ -2037,9 +2038,22 @@ test "two versions are reported though their laptop then fails, and after it's r
 
     ran = run_command("resume next.csv --classroom room --dock a")
     expect ran.exit_code == 0 and ran.stderr.contains("still")
-    expect ran.stdout.ends_with(
-      "at\n  two versions:  students/Ann/essay.txt and students/Ann/essay (2).txt\n"
-    )
+    expect ran.stdout == """
+      1 of 1 student ready, with 32 bytes copied to their laptops
+
+      Hand out
+        Ann  L2  without the work that's still on L1
+
+      Work still uncollected
+        Ann  on L1
+
+      Do not hand out
+        (none)
+
+      To look at
+        two versions:  students/Ann/essay.txt and students/Ann/essay (2).txt
+
+      """
   })
 }
 
@@ -2212,6 +2226,13 @@ fn expect_retirements_to_hold(command: Str, retired: Set<Text>) {
   expect not ran.stderr.contains("failed")
   for student in ["ann", "bob"] {
     expect texts_in("room/students/{student}").all(text => text.starts_with(student))
+  }
+
+  // A student who gets a laptop is warned of each other one that has their work, retired or not.
+  for (student, laptop) in handed_out(ran.stdout) {
+    holders = ["L1", "L2", "L3"].filter(name => ran.stdout.contains("  {student}  on {name}\n"))
+    warning = if holders.is_empty() { "" } else { "  without the work that's still on " }
+    expect ran.stdout.contains("  {student}  {laptop}{warning}{holders.join(", ")}\n")
   }
 
   given = handed_out(ran.stdout).map(((_, laptop)) => laptop)
