@@ -104,8 +104,9 @@ count against the exit code, and is left alone if it's docked. The turnaround go
 stored from the laptop stays, as do its rows under "To look at".
 
 **Work that may still be on a retired laptop stays under "Work still uncollected",** as `Bob  on L2`
-does above, and `retire` warns you of that. It's collected for that student when the laptop is back.
-If it's gone for good, or was wiped, delete `laptops/L2.json` to give up on the work.
+does above, and `retire` warns you of that. If Bob gets another laptop, his row says `without the work
+that's still on L2`. It's collected for him when the laptop is back. If it's gone for good, or was
+wiped, delete `laptops/L2.json` to give up on the work.
 
 ## Where things are
 

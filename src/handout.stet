@@ -87,9 +87,8 @@ fn student_row(outcome: Schedule, student: Name) -> List<Text> {
     return [student, "-", "their folder can't be read: {why}"]
   }
 
-  holders = outcome.slots
-    .filter(slot => slot.phase is not :retired and slot.work_to_collect() == student)
-    .map(slot => Text(slot.name))
+  holders =
+    outcome.slots.filter(slot => slot.work_to_collect() == student).map(slot => Text(slot.name))
   if holders.is_empty() { return [student, laptop] }
   [student, laptop, "without the work that's still on {holders.join(", ")}"]
 }
