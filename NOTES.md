@@ -1,11 +1,12 @@
 # Notes
 
 ## Open questions about the spec
-- **Should a retired laptop leave the handout while a student's work may still be on it?** The ticket
-  says that it drops off, and rule 7 that all uncollected work is named. We keep the rule, so that one
-  row stays, as `Ann  on L1`. It isn't waited for, and doesn't count against the exit code.
-- **How is work written off when its laptop is destroyed or wiped?** No command does that, so the row
-  stays until the laptop's record is deleted from laptops/.
+- **Should a `prepare` that can't save its handout leave the last turnaround alone?** (Bug 5 in
+  REVIEWS.md.) The ticket asks that only of one that's refused for its roster or lessons. We end the
+  turnaround, since reloading ready laptops does less harm than handing out used ones.
+- **Does a connection's idle time count from before a slow laptop was docked?** We count only the time
+  for which the matching has been held up. Otherwise, late in a `--wait`, laptops that are docked together
+  would be given out one at a time, with more copying.
 
 ## Rules that must always hold
 1. A student's work is erased only after a stored copy matches it byte for byte.
@@ -39,7 +40,7 @@
 - Nothing is thrown away, so earlier/, personal/ and unclaimed/ grow until the teacher empties them.
 - `prepare` begins a new turnaround once it has checked the roster and the records and opened each
   lesson, and before it reads any through. If a lesson then can't be read, it's refused and puts the last
-  turnaround and handout back. If it can't save the handout, it exits with 2 and doesn't put them back.
+  turnaround and handout back.
 - `prepare` collects and clears every docked laptop, even one that's ready, and lists as ready only those
   it has inspected.
 - `resume` keeps a laptop that was reported ready in this turnaround, if its student is on the roster
@@ -102,6 +103,9 @@
 - A retired laptop keeps its record, so what's on it is still its student's when it comes back. While
   it may hold their files, `enroll` refuses it if it's empty, or if `--student` would change whose they
   are. Otherwise it's enrolled like a new laptop. Either way it comes back with no "failed" row.
+- A retired laptop that may hold a student's work keeps its row under "Work still uncollected", and the
+  warning beside that student. It isn't waited for, and doesn't count against the exit code.
+- Work is written off by deleting its laptop's record from laptops/. No command does that.
 - A student whose laptop was retired keeps their place in the roster's order.
 - A cart whose laptops are all retired is refused as empty, unless the handout has work to list on one.
 - If the list of retired laptops is damaged, every command is refused until it's mended or deleted.

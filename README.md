@@ -54,7 +54,7 @@ Ctrl-C stops the work and still prints the handout. `resume` first finishes chec
 takes a while if they're large, and a second Ctrl-C kills it. After Ctrl-C, a crash or a power cut, run
 `resume`. **But if `prepare` was stopped in its very first instant, run `prepare` again,** since `resume`
 would carry on the last class's turnaround. You can tell by `handout.txt`, which is then still that
-class's. The same goes for a `prepare` that was refused.
+class's. The same goes for a `prepare` that was refused. If in doubt, `prepare` is always safe.
 
 Both commands exit with 0 if everyone has a laptop, all work is in and no laptop was left half done,
 and otherwise with 1. 2 means that the run couldn't start, and 3 that the handout couldn't be printed,
@@ -134,6 +134,7 @@ They're about what the program asks of the disks and what they answer, and they 
   So they can't see one that's mounted in two places.
 - It's only tested that the program's records read back as they were saved, that the roster is read
   correctly, that a ready mark is recognized, and that a file's digest (its fingerprint) is right.
+  A loaded file is taken to have its original's digest if their 64-bit checksums agree.
 
 **Proved**
 - *Erasing.* A file with anything in it is removed only right after every byte has matched its copy.
@@ -154,7 +155,7 @@ They're about what the program asks of the disks and what they answer, and they 
   laptop has all of its files and no stray folders.
 - *Versions.* No file is overwritten, apart from the program's records and the handout. A stored file
   gives way only if it has the digest on record for the one that the laptop was given, and then it
-  moves to `earlier/`. Otherwise both versions are stored.
+  moves to `earlier/`. Otherwise both versions are stored. It's only tested that the handout says so.
 - *The handout.* Each laptop under "Hand out" passed its inspection in this run for the student
   beside it, or is kept for them. Any other that was handed out stays under "Work still uncollected"
   until every file with anything in it has a copy. That's proved of the rows of those two lists. It's
@@ -168,8 +169,9 @@ They're about what the program asks of the disks and what they answer, and they 
   and `prepare` doesn't look for that.
 - *The turnaround's record.* A laptop goes on it only after passing its inspection, and takes the place
   of any other that its student had. That's saved before the laptop is reported ready. It's taken off
-  before its clearing begins. It's only tested that `prepare` empties the record, and that a laptop
-  which fails or has changed is taken off it.
+  before its clearing begins. `prepare` saves the record and the handout before it takes the digest of
+  any lesson. It's only tested that this empties the record, that a refusal leaves the old one standing,
+  and that a laptop which fails or has changed is taken off it.
 - *Still ready.* A kept laptop is reported `still ready` only after another inspection, in which every
   file but its ready mark was a copy of one that the student may have. That inspection writes nothing
   to the laptop. It's only tested that each kept laptop in the dock gets one.
@@ -197,7 +199,10 @@ They're about what the program asks of the disks and what they answer, and they 
   about a third of their faults.
 - That every laptop which is up to date is kept, on random batches, rosters and changes. So are the
   bytes, notices and failures that a handout carries over from earlier runs, on examples.
-- That the matching copies the least, by comparing it with every other matching of small classes.
+- That Ctrl-C gives a handout, that a lesson which is overwritten costs no retry, and that "To look at"
+  has a row for just what was stored. Each is tried at every file operation of a small run.
+- That the matching copies the least, by comparing it with every other matching of small classes, and
+  that the roster's order decides who goes without, on random orders of arrival.
 - Hung, slow, unreadable and read-only laptops, a folder that's too big for any laptop, the delays
   between retries, swapping laptops during a run, the rest of the handout, and the exit codes.
 

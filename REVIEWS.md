@@ -1,4 +1,6 @@
 # Reviews
+Each review describes the program at its commit. Bugs 1 to 4 have since been fixed, and one slow laptop
+no longer keeps the class waiting. Bug 5 and the other questions stand.
 
 ## 2027-01-09, at deaedb0
 Tried with the built program, on plain folders:
