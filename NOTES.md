@@ -80,8 +80,9 @@
 - `--patience` is the time for one step: a piece of a file, listing one folder, or syncing 40 files.
 - With `--wait`, nothing announces that a failed laptop has had its last try, or that a spare which
   was unplugged is needed after all.
-- "To look at" has one row for whatever any of the turnaround's runs stored, even if the laptop then
-  failed, was stopped or was retired. What wasn't stored has none, unless the classroom's disk can't say.
+- Second versions, personal files and unclaimed files get their row under "To look at" once, whichever of
+  the turnaround's runs stored them, and even if the laptop then failed, was stopped or was retired. What
+  wasn't stored gets none, unless the classroom's disk is failing and can't say whether it's there.
   A crash may lose that run's notices and failures, but no laptop that it reported ready.
 - If the record of the turnaround is damaged, `resume` is refused, and `prepare` replaces it. If it
   can't be saved, a laptop isn't reported ready, and one that was ready isn't cleared. If nothing at

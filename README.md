@@ -163,10 +163,10 @@ They're about what the program asks of the disks and what they answer, and they 
   collected is noticed, and that the printed handout shows how the run ended.
 - *Kept laptops.* `resume` keeps a laptop only if the turnaround's record has it for that student, and
   its own record lists just the files and digests that they'd be given now, all from their folder or
-  courses. It asks that again before the handout. The digests on that record come from reading the
-  laptop's own files before it's marked ready. **Nothing is proved of what happens to a laptop while
-  it's out of the dock.** It's only tested that `resume` notices a lesson that changes while it runs,
-  and `prepare` doesn't look for that.
+  courses. It asks that again before the handout. Each digest on that record is taken for the laptop's
+  own copy, and it's only tested that this catches a file which changed before it was copied. **Nothing
+  is proved of what happens to a laptop while it's out of the dock.** It's only tested that `resume`
+  notices a lesson that changes while it runs, and `prepare` doesn't look for that.
 - *The turnaround's record.* A laptop goes on it only after passing its inspection, and takes the place
   of any other that its student had. That's saved before the laptop is reported ready. It's taken off
   before its clearing begins. `prepare` saves the record and the handout before it takes the digest of
@@ -200,7 +200,8 @@ They're about what the program asks of the disks and what they answer, and they 
 - That every laptop which is up to date is kept, on random batches, rosters and changes. So are the
   bytes, notices and failures that a handout carries over from earlier runs, on examples.
 - That Ctrl-C gives a handout, that a lesson which is overwritten costs no retry, and that "To look at"
-  has a row for just what was stored. Each is tried at every file operation of a small run.
+  has a row for just what was stored. Each is tried at every file operation of a small run, apart from
+  Ctrl-C in its first instant.
 - That the matching copies the least, by comparing it with every other matching of small classes, and
   that the roster's order decides who goes without, on random orders of arrival.
 - Hung, slow, unreadable and read-only laptops, a folder that's too big for any laptop, the delays
