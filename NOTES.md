@@ -82,8 +82,8 @@
   was unplugged is needed after all.
 - Second versions, personal files and unclaimed files get their row under "To look at" once, whichever of
   the turnaround's runs stored them, and even if the laptop then failed, was stopped or was retired. What
-  wasn't stored gets none, unless the classroom's disk is failing and can't say whether it's there.
-  A crash may lose that run's notices and failures, but no laptop that it reported ready.
+  wasn't stored gets none. A crash may lose that run's notices and failures, but no laptop that it
+  reported ready.
 - If the record of the turnaround is damaged, `resume` is refused, and `prepare` replaces it. If it
   can't be saved, a laptop isn't reported ready, and one that was ready isn't cleared. If nothing at
   all can be written to say that a laptop can't be kept, the teacher is told to run `prepare` next.

@@ -18,20 +18,18 @@ pub data Collection {
 }
 
 // Returns the notices for the files that have been stored since the last call, however their
-// collection ended. If the classroom can't say whether a file is there, it's taken to be.
+// collection ended.
 pub fn take_notices(classroom: io.Folder) -> List<Notice> {
   var notices = List<Notice>()
   for placement in store.Ledger.take_all() {
     notice = notice_for(placement) else continue
     if notices.has(notice) { continue }
-    is_true = {
-      classroom.exists(placement.place)
-        and (notice is not :diverged(first, _) or classroom.stat(first)?.kind == :file)
-    } catch _ {
-      true
-    }
+    is_there = placement.is_certain or (classroom.exists(placement.place) catch _ { false })
 
-    if is_true { notices.push(notice) }
+    // A file also gets a number if a folder has its name.
+    is_alone =
+      notice is :diverged(first, _) and ((classroom.stat(first)?.kind != :file) catch _ { false })
+    if is_there and not is_alone { notices.push(notice) }
   }
 
   notices

@@ -58,6 +58,21 @@ test "versions that have diverged are both kept" {
   }
 }
 
+test "on a disk that stops answering, there's a notice just if the second version was stored" {
+  Fs.write_file("room/students/ann/essay", "marked")
+  Fs.write_file("L1/work/essay", "final")
+  classroom = io.Folder.open_to_edit("room")
+  source = Laptop { name: "L1", disk: io.Folder.open_to_edit("L1") }
+  last_call = 120
+  call = each(0..=last_call)
+  Fs.failing_calls = [call] + List.filled(1000, 0)
+  _ = collect(classroom, source, anns_record()) catch _ { Collection {} }
+
+  is_diverged = Fs.files.has("room/students/ann/essay (2)")
+  if call == last_call { expect is_diverged }
+  expect take_notices(classroom).size == Int(is_diverged)
+}
+
 test "a file and a folder of one name aren't two versions, but files in a numbered folder can be" {
   Fs.write_file("room/students/ann/essay/part", "a folder's")
   Fs.write_file("room/students/ann/poems", "a file")

@@ -43,19 +43,19 @@ pub spec fn is_in(path: Str, folder: Str) -> Bool { path.starts_with("{folder}/"
 
 pub fn Place.in_earlier(self) -> Place { Place { folder: "{earlier}/{@folder}", name: @name } }
 
-// A file that was meant for `wanted` is at `place`, unless the move there failed.
-pub data Placement { wanted: Place, place: Text }
+// A file that was meant for `wanted` is at `place`, or if that isn't certain, was on its way there.
+pub data Placement { wanted: Place, place: Text, is_certain: Bool }
 
-// A collection can end at any step, even after a move has taken effect. So each place is noted
-// beforehand, where that can't lose it. Each connection provides its own.
+// A collection can end at any step, and even a move that fails may have taken effect. So each place
+// is noted here, both before the move and after it. Each connection provides its own.
 pub locked port Ledger = Placements { note, take_all }
 
 default Ledger = Placements {}
 
 pub type Placements { pub noted: List<Placement> = [] }
 
-fn Placements.note(edit self, wanted: Place, place: Str) {
-  @noted.push(Placement { wanted, place })
+fn Placements.note(edit self, wanted: Place, place: Str, is_certain: Bool) {
+  @noted.push(Placement { wanted, place, is_certain })
 }
 
 fn Placements.take_all(edit self) -> List<Placement> { replace(edit @noted, []) }
@@ -67,6 +67,7 @@ pub fn keep(classroom: io.Folder, laptop: Laptop, path: Str, wanted: Place) -> T
     files.read,
     io.Folder.make_folders,
     io.Folder.rename_new,
+    io.Folder.sync,
     contents.copy_new,
     discard_draft,
   ]
@@ -100,7 +101,7 @@ pub fn keep(classroom: io.Folder, laptop: Laptop, path: Str, wanted: Place) -> T
   loop {
     (place, is_stored) =
       find_place(classroom, wanted, at => contents.is_same(laptop.disk, path, classroom, at))
-    Ledger.note(wanted, place)
+    Ledger.note(wanted, place, is_certain: is_stored)
     if is_stored { return place }
 
     add(classroom, laptop, path, place) catch e {
@@ -112,6 +113,9 @@ pub fn keep(classroom: io.Folder, laptop: Laptop, path: Str, wanted: Place) -> T
       fail e
     }
 
+    // The move is synced only now, so that a sync which fails leaves no doubt about it.
+    Ledger.note(wanted, place, is_certain: true)
+    for folder in [place.cut_last('/').0, drafts] { classroom.sync(folder) }
     return place
   }
 }
@@ -211,7 +215,8 @@ fn add(classroom: io.Folder, laptop: Laptop, path: Str, place: Str) {
   discard_draft(classroom, laptop.name)
   contents.copy_new(laptop.disk, path, classroom, draft)
   if not contents.is_same(laptop.disk, path, classroom, draft) { fail Mismatch { path } }
-  move(classroom, draft, place)
+  make_folder_for(classroom, place)
+  classroom.rename_new(draft, place, durable: false)
 }
 
 // A draft that's left over was never counted as stored, so its original hasn't been erased.
