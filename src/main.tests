@@ -796,11 +796,12 @@ test "whatever fails, no work is lost or misplaced, and another run finishes the
     with scenarios {
   set_time_limit(300s)
   before_a_busy_break(() => {
-    ran = simulate(() => run_prepare("next.csv"))
+    // The power may fail after the run, and take away a copy that Ctrl-C kept from being synced.
+    (ran, at_the_end) = simulate(() => (run_prepare("next.csv"), files_in("room/students")))
     expect_no_harm()
     if ran.stdout.contains("To look at") {
       stored = files_in("room/students")
-      expect ran.stdout.contains("two versions:") == stored.has("ann/essay (2): ann's ending")
+      expect ran.stdout.contains("two versions:") == at_the_end.has("ann/essay (2): ann's ending")
       expect stored.has("ann/essay (2): ann's ending") or ran.stdout.contains("  ann  on L1\n")
       expect stored.has("bob/poem: bob's new verse") or ran.stdout.contains("  bob  on L2\n")
     }
