@@ -1,13 +1,5 @@
 # Notes
 
-## Open questions about the spec
-- **Should a `prepare` that can't save its handout leave the last turnaround alone?** (Bug 5 in
-  REVIEWS.md.) The ticket asks that only of one that's refused for its roster or lessons. We end the
-  turnaround, since reloading ready laptops does less harm than handing out used ones.
-- **Does a connection's idle time count from before a slow laptop was docked?** We count only the time
-  for which the matching has been held up. Otherwise, late in a `--wait`, laptops that are docked together
-  would be given out one at a time, with more copying.
-
 ## Rules that must always hold
 1. A student's work is erased only after a stored copy matches it byte for byte.
 2. No laptop is marked ready while it holds another student's files or unapproved lessons.
@@ -73,8 +65,9 @@
 - The matching is the cheapest among the laptops that are cleared at that moment. It doesn't wait for
   one that has failed, and with `--wait` it fills docked laptops before better ones that may yet come.
 - The matching waits for laptops that are being cleared or inspected, until a connection has been idle
-  for `--patience` during that wait. Those laptops then carry on, use up no retry, aren't waited for
-  again, and can be given out later. Their own students still wait for their work.
+  for `--patience` during that wait. Idle time from before the wait doesn't count, so laptops that are
+  docked together late in a `--wait` are still compared. Slow laptops then carry on, use up no retry,
+  aren't waited for again, and can be given out later. Their own students still wait for their work.
 - A laptop's retries cover the whole run, whether it failed while being collected or loaded. They come
   after 1, 2, 4 and then every 8 seconds.
 - `--patience` is the time for one step: a piece of a file, listing one folder, or syncing 40 files.

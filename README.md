@@ -108,6 +108,16 @@ does above, and `retire` warns you of that. If Bob gets another laptop, his row 
 that's still on L2`. It's collected for him when the laptop is back. If it's gone for good, or was
 wiped, delete `laptops/L2.json` to give up on the work.
 
+## Known limits
+
+- A `prepare` that exits with 2 because it can't save the handout has still ended the last turnaround.
+- Extended attributes on lessons and folders survive clearing, so students could pass notes in them.
+- Deleting a lesson during `prepare` can make a healthy laptop fail.
+- `resume` keeps a docked laptop whose `.cart` folder is gone, without inspecting it.
+- A docked laptop whose lesson changes during `resume` is listed as `stopped before it was done`.
+- If a laptop is retired with a student's work on it and then wiped, whatever it comes back with is
+  stored as theirs, unless you delete its record first.
+
 ## Where things are
 
 | In the classroom folder | |
