@@ -53,3 +53,11 @@ test "a laptop opens only if it has no ready mark, or has its student's" {
   dock.save("L1/READY for {each("José", "Jose\u{301}")}.txt", "")
   expect open(dock, "L1", "José") succeeds
 }
+
+test "a ready mark isn't taken for that of a student whose name is only part of it, or longer" {
+  (marked, student) = each<(Str, Name)>(("Anna", "Ann"), ("Ann", "Anna"), ("Jo Ann", "Ann"))
+  dock = io.Folder.open_or_create("dock")
+  dock.make_folders("L1/{tag}")
+  dock.save("L1/READY for {marked}.txt", "")
+  expect open(dock, "L1", student) fails Stranger { .. }
+}

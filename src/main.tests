@@ -2255,3 +2255,82 @@ test "on a full disk nothing is retired, and the laptops are named" with scenari
     expect read_file("room/retired.json") is none
   })
 }
+
+test "Anna's mark doesn't pass for Ann's, through a typo, a resume, a second class and retirement"
+    with scenarios {
+  files: [(Str, [u8])] = [
+    ("room/lessons/math/week1.txt", "2 + 2\n"),
+    ("a/L1/READY for Anna.txt", ""),
+    ("a/L1/work/essay.txt", "Anna's essay\n"),
+    ("a/L2/work/poem.txt", "A poem\n"),
+    ("a/L2/letter.txt", "Dear Mom\n"),
+    ("b/stick/photo.txt", "Not a laptop\n"),
+    ("next.csv", "student,courses\nBob,math\nAnn,math\n"),
+    ("typo.csv", "student,courses\nBob,maths\n"),
+    ("bob.csv", "student,courses\nBob,math\n"),
+  ]
+  scenarios.run(main, autostart: false, files: files, () => {
+    var ran = run_command("enroll L1 --student Ann --classroom room --dock a")
+    expect ran.exit_code == 0 and ran.stdout == "L1 is enrolled\n"
+
+    ran = run_command("enroll L1 L2 --student Bob --classroom room --dock a")
+    expect ran.exit_code == 0
+    expect ran.stdout == "L1 was already enrolled, and its record is unchanged\nL2 is enrolled\n"
+
+    first_handout = """
+      1 of 2 students ready, with 13 bytes copied to their laptops
+
+      Hand out
+        Ann  -   no laptop is ready
+        Bob  L2
+
+      Work still uncollected
+        Ann  on L1
+
+      Do not hand out
+        L1  failed 1 time: it has the mark READY for Anna.txt, which its record doesn't explain
+
+      To look at
+        personal files:  personal/Bob
+
+      """
+    ran = run_command("prepare next.csv --retries 0 --classroom room --dock a")
+    expect ran.exit_code == 1 and ran.stdout == first_handout
+    expect not files_in("room").any(file => file.contains("Anna's essay"))
+    expect files_in("a/L1") == ["READY for Anna.txt: ", "work/essay.txt: Anna's essay\n"]
+
+    ran = run_command("prepare typo.csv --classroom room --dock a")
+    expect ran.exit_code == 2 and ran.stdout == "" and ran.stderr.contains("maths")
+
+    ran = run_command("resume next.csv --classroom room --dock b")
+    expect ran.exit_code == 1 and ran.stdout == first_handout
+
+    write_file("a/L2/work/poem.txt", "A longer poem\n")
+    write_file("a/L2/lessons/math/week1.txt", "2 + 2 = 4\n")
+    ran = run_command("prepare bob.csv --retries 0 --classroom room --dock a")
+    expect ran.exit_code == 1 and ran.stdout == """
+      1 of 1 student ready, with 20 bytes copied to their laptops
+
+      Hand out
+        Bob  L2
+
+      Work still uncollected
+        Ann  on L1
+
+      Do not hand out
+        L1  failed 1 time: it has the mark READY for Anna.txt, which its record doesn't explain
+
+      To look at
+        personal files:  personal/Bob
+
+      """
+    expect files_in("room/students") == ["Bob/poem.txt: A longer poem\n"]
+    expect files_in("room/earlier") == ["students/Bob/poem.txt: A poem\n"]
+
+    ran = run_command("retire L1 --classroom room")
+    expect ran.exit_code == 0 and ran.stdout == "L1 is retired\n" and ran.stderr.contains("Ann")
+
+    ran = run_command("enroll L1 --student Anna --classroom room --dock a")
+    expect ran.exit_code == 2 and ran.stdout == "" and ran.stderr.contains("retired")
+  })
+}
