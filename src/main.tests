@@ -1,56 +1,23 @@
 // These tests run the real main on a simulated machine.
 import file_details
-import server/scenarios {
-  CommandResult, HostProcess, main_host, read_file, remove_file, run_command, send_sigterm,
-  set_disk_fault, start_command, wait, wait_for, write_file,
-}
 import sim
+import server/scenarios {
+  CommandResult, main_host, read_file, remove_file, run_command, send_sigterm, set_disk_fault,
+  start_command, wait, wait_for, write_file,
+}
+import ./scenes/commands {
+  folders, handed_out, kept_on_trust, refusal, run_and_meddle, run_prepare, run_resume, run_retire,
+}
+import ./scenes/disk { files_in, files_on, move_folder, plug_in, texts_in, try_to_write, unplug }
+import ./scenes/setups {
+  after_a_failure, after_class, before_a_busy_break, before_class, with_late_work, with_machine,
+}
 
-const folders = "--classroom room --dock dock"
 const read_only = 0x16d  // r-xr-xr-x
 
-// Three blank laptops are docked, and none is enrolled.
-fn with_machine(scene: fn()) {
-  files: [(Str, [u8])] = [
-    ("room/lessons/math/1", "sums"),
-    ("room/lessons/art/1", "color wheel"),
-    ("am.csv", "student,courses\nann,math\nbob,art\n"),
-    ("pm.csv", "student,courses\ncy,art\ndee,math\n"),
-  ]
-  scenarios.run(main, autostart: false, files: files, () => {
-    main_host().edit_disk(disk => {
-      for name in ["dock", "dock/L1", "dock/L2", "dock/L3"] { disk.folders[name] = true }
-    })
-
-    scene()
-  })
-}
-
-// The morning class has just ended. Ann has written an essay on L1, and Bob a poem on L2.
-fn after_class(scene: fn()) {
-  with_machine(() => {
-    write_file("dock/L1/lessons/math/1", "sums")
-    expect run_command("enroll L1 L2 {folders}").exit_code == 0
-    expect run_prepare("am.csv").stdout.contains("  ann  L1\n  bob  L2\n")
-    write_file("dock/L1/work/essay", "by ann")
-    write_file("dock/L2/work/poem", "by bob")
-    scene()
-  })
-}
-
-fn run_prepare(arguments: Str) -> CommandResult { run_command("prepare {arguments} {folders}") }
-
-// Returns a line for each file below the folder.
-fn files_in(folder: Str) -> List<Text> {
-  main_host().edit_disk(disk => {
-    disk.files
-      .filter_map((path, bytes) => "{try path.strip_prefix("{folder}/")}: {bytes.utf8_lossy()}")
-      .sorted()
-  })
-}
-
-fn refusal(message: Str) -> CommandResult {
-  CommandResult { exit_code: 2, stderr: "cart: {message}\n" }
+// Runs a scene on a machine that has the program, and starts with these files.
+pub fn with_files(files: [(Str, [u8])], scene: fn()) {
+  scenarios.run(main, autostart: false, files: files, scene)
 }
 
 test "enrolling a laptop twice doesn't forget whose work is on it" with scenarios {
@@ -451,10 +418,6 @@ test "a second run is kept out while one is going" with scenarios {
   })
 }
 
-fn move_folder(from: Path, to: Path) {
-  main_host().run_function(() => io.rename(from, to) catch e { panic("{e}") })
-}
-
 test "laptops can take turns in a dock with one connection" with scenarios {
   after_class(() => {
     move_folder("dock/L2", "L2")
@@ -482,7 +445,7 @@ test "a student keeps their place while a laptop is awaited, whether or not it c
     ("a/L2/lessons/law/week1.txt", "Your rights\n"),
     ("next.csv", "student,courses\nAnn,math\nBob,art\nCy,law\n"),
   ]
-  scenarios.run(main, autostart: false, files: files, () => {
+  with_files(files, () => {
     expect run_command("enroll L1 --student Ann --classroom room --dock b")
       == CommandResult { stdout: "L1 is enrolled\n" }
     expect run_command("enroll L2 --classroom room --dock a")
@@ -725,24 +688,6 @@ test "stored names that differ only in case each get their own edits back" with 
   })
 }
 
-// Ann's essay has diverged, Bob has revised his poem and left a letter, and the next class needs
-// lessons moved. Only the laptops have the latest work.
-fn before_a_busy_break(scene: fn()) {
-  after_class(() => {
-    expect run_prepare("am.csv").exit_code == 0
-    write_file("dock/L1/work/essay", "ann's ending")
-    write_file("room/students/ann/essay", "ann's marks")
-    write_file("dock/L2/work/poem", "bob's new verse")
-    write_file("dock/L2/letter", "bob's letter")
-    write_file("room/students/cy/sketch", "cy's sketch")
-    write_file("next.csv", "student,courses\nbob,math\ncy,math\n")
-
-    // The power may fail, but not before the students' computers have saved all this.
-    main_host().run_function(() => io.sync_tree(".") catch e { panic("{e}") })
-    scene()
-  })
-}
-
 // A laptop that's pulled from the dock loses whatever wasn't synced, just as in a power cut.
 test "what the handout says is still so after a power cut, on a spare laptop too" with scenarios {
   before_a_busy_break(() => {
@@ -929,13 +874,6 @@ fn user_of(machine: Machine) -> Pupil? {
 
 fn is_mislaid(machine: Int) -> Bool { main_host().edit_disk(disk => disk.is_folder("L{machine}")) }
 
-// Writes a file unless a file or a folder is in the way, and returns whether it did.
-fn try_to_write(path: Str, text: Str) -> Bool {
-  if not files_in(path).is_empty() or read_file(path.cut_last('/').0) is not none { return false }
-  write_file(path, text)
-  true
-}
-
 // Every text is written once and signed, so it can be followed wherever it goes.
 test "over a term, nothing that was handed in is lost or reaches another student" (steps: Term)
     with scenarios {
@@ -975,10 +913,6 @@ fn take_step(number: Int, step: Step) {
   }
 }
 
-fn texts_in(folder: Str) -> List<Text> {
-  files_in(folder).map(file => Text(file.cut_text(": ").1 else panic("each line has a colon")))
-}
-
 fn expect_a_safe_turnaround(class: [Pupil]) {
   rows = class.map(pupil => "{pupil.name},{pupil.course}\n")
   write_file("next.csv", "student,courses\n{rows.join("")}")
@@ -1013,12 +947,6 @@ fn expect_a_safe_turnaround(class: [Pupil]) {
 
   expect ready == min(class.size, docked)
 }
-
-fn run_resume(arguments: Str) -> CommandResult { run_command("resume {arguments} {folders}") }
-
-fn unplug(laptop: Str) { move_folder("dock/{laptop}", "./{laptop}") }
-
-fn plug_in(laptop: Str) { move_folder("./{laptop}", "dock/{laptop}") }
 
 test "with no turnaround on record, resume changes nothing" with scenarios {
   after_class(() => {
@@ -1056,19 +984,6 @@ test "the handout has each of the turnaround's notices once, until the next prep
   })
 }
 
-// L1 was given up on, with Ann's essay still on it, and has been unplugged. Ann has L2.
-fn after_a_failure(scene: fn()) {
-  after_class(() => {
-    write_file("ann.csv", "student,courses\nann,math\n")
-    set_disk_fault(:stalled("dock/L1"))
-    process = start_command("prepare ann.csv --retries 1 --patience 1s {folders}")
-    expect process.wait_for_exit(1m) == 1
-    set_disk_fault(:ok)
-    unplug("L1")
-    scene()
-  })
-}
-
 test "a laptop that was given up on keeps its row, and isn't waited for" with scenarios {
   after_a_failure(() => {
     for _ in 0..2 {
@@ -1094,17 +1009,6 @@ test "it gets fresh retries in a later run, and loses its row once it works" wit
     unplug("L1")
     ran = run_resume("none.csv")
     expect ran.exit_code == 0 and ran.stdout.contains("  L1  not in the dock\n")
-  })
-}
-
-// Ann and Bob have just been given L1 and L2, which are still in the dock.
-fn before_class(scene: fn()) {
-  with_machine(() => {
-    write_file("dock/L1/lessons/math/1", "sums")
-    write_file("room/students/ann/essay", "draft")
-    expect run_command("enroll L1 L2 {folders}").exit_code == 0
-    expect run_prepare("am.csv").stdout.contains("  ann  L1\n  bob  L2\n")
-    scene()
   })
 }
 
@@ -1222,15 +1126,6 @@ test "Ctrl-C hands out no laptop that's yet to be inspected, and doesn't cost it
   })
 }
 
-// As `before_class`, and L3 holds this essay of Ann's. It's in the dock, and hasn't been collected.
-fn with_late_work(essay: Str, scene: fn()) {
-  before_class(() => {
-    write_file("dock/L3/work/essay", essay)
-    expect run_command("enroll L3 --student ann {folders}").exit_code == 0
-    scene()
-  })
-}
-
 test "work from another laptop puts a kept one out of date, if any of it is new" with scenarios {
   essay = each("draft", "final")
   with_late_work(essay, () => {
@@ -1299,29 +1194,6 @@ test "wherever Ctrl-C stops a collection, a kept laptop is handed out just if it
 
 // A run can't answer Ctrl-C during these file operations, which open its folders and its roster.
 const first_instant = 24
-
-// Calls `meddle` just before the command's file operation of that number. Returns how the command
-// ended, and whether it had that many.
-fn run_and_meddle(
-  command: Str,
-  operation: Int,
-  meddle: concurrent fn(HostProcess),
-) -> (CommandResult, Bool) {
-  process = start_command("{command} {folders}")
-  (exit_code, meddled) = sim.pause_at_file_operation(
-    operation,
-    1s,
-    () => process.wait_for_exit(1h),
-    _ => meddle(process),
-  )
-  ran = CommandResult {
-    exit_code: exit_code else panic("the command ends"),
-    stdout: process.stdout(),
-    stderr: process.stderr(),
-  }
-
-  (ran, meddled is not none)
-}
 
 test "wherever Ctrl-C comes, there's a handout, and after a prepare none of it is the last class's"
     with scenarios {
@@ -1504,7 +1376,7 @@ test "a turnaround in two batches, with a late student, a new lesson and a used 
     ("first.csv", "student,courses\nAnn,math\nBob,art\n"),
     ("late.csv", "student,courses\nBob,art\nCy,law\nAnn,math\n"),
   ]
-  scenarios.run(main, autostart: false, files: files, () => {
+  with_files(files, () => {
     var ran = run_command("enroll L1 L2 --classroom room --dock a")
     expect ran.exit_code == 0 and ran.stdout == "L1 is enrolled\nL2 is enrolled\n"
 
@@ -1647,22 +1519,6 @@ test "nor is one whose record is gone, and its student gets another" with scenar
   })
 }
 
-// Returns the student and the laptop of each row under "Hand out" that has one.
-fn handed_out(handout: Str) -> List<(Text, Text)> {
-  handout.cut_text("Work still").0.lines().filter_map(line => {
-    [student, laptop, ..] = line.words().list() else return none
-    if laptop is "L1" | "L2" | "L3" { (Text(student), Text(laptop)) } else { none }
-  })
-}
-
-// Resumes with an empty dock, which shows what's on record, and returns the laptops that are kept.
-fn kept_on_trust(roster_file: Str) -> List<Text> {
-  main_host().edit_disk(disk => disk.folders["empty"] = true)
-  ran = run_command("resume {roster_file} --classroom room --dock empty")
-  expect ran.exit_code is 0 | 1
-  handed_out(ran.stdout).map(((_, laptop)) => laptop)
-}
-
 test "whatever fails, a laptop that was reported ready is kept, and resume finishes the job"
     with scenarios {
   set_time_limit(300s)
@@ -1734,8 +1590,6 @@ data Promise { student: Text, files: List<Text> }
 
 data Batch { before: Step, class: (Pupil, Pupil) }
 type Batches = List<Batch> where it.size <= 8
-
-fn files_on(laptop: Str) -> List<Text> { files_in(laptop) + files_in("dock/{laptop}") }
 
 // Leaves out the files' names, which may be numbered on a laptop.
 fn is_current(promise: Promise, class: [Pupil]) -> Bool {
@@ -1816,8 +1670,6 @@ fn expect_a_safe_resume(class: [Pupil], edit promises: Map<Text, Promise>) {
 
   expect given.size == class.size or not ran.stdout.contains("spare, and cleared")
 }
-
-fn run_retire(laptops: Str) -> CommandResult { run_command("retire {laptops} --classroom room") }
 
 test "if one laptop can't be retired, none is" with scenarios {
   (name, why) =
@@ -1914,7 +1766,7 @@ test "laptops that failed, went missing or were spare are retired, and one comes
     ("first.csv", "student,courses\nAnn,math\nBob,art\n"),
     ("late.csv", "student,courses\nAnn,math\nBob,art\nCy,law\n"),
   ]
-  scenarios.run(main, autostart: false, files: files, () => {
+  with_files(files, () => {
     var ran = run_command("enroll L1 L2 L3 L4 --classroom room --dock a")
     expect ran.exit_code == 0
       and ran.stdout == "L1 is enrolled\nL2 is enrolled\nL3 is enrolled\nL4 is enrolled\n"
@@ -2010,7 +1862,7 @@ test "two versions are reported though their laptop then fails, and after it's r
     ("a/L2/lessons/math/week1.txt", "2 + 2\n"),
     ("next.csv", "student,courses\nAnn,math\n"),
   ]
-  scenarios.run(main, autostart: false, files: files, () => {
+  with_files(files, () => {
     expect run_command("enroll L1 --student Ann --classroom room --dock a")
       == CommandResult { stdout: "L1 is enrolled\n" }
     expect run_command("enroll L2 --classroom room --dock a")
@@ -2269,7 +2121,7 @@ test "Anna's mark doesn't pass for Ann's, through a typo, a resume, a second cla
     ("typo.csv", "student,courses\nBob,maths\n"),
     ("bob.csv", "student,courses\nBob,math\n"),
   ]
-  scenarios.run(main, autostart: false, files: files, () => {
+  with_files(files, () => {
     var ran = run_command("enroll L1 --student Ann --classroom room --dock a")
     expect ran.exit_code == 0 and ran.stdout == "L1 is enrolled\n"
 

@@ -1,0 +1,56 @@
+// Helpers that run the commands, and read what they print.
+import sim
+import server/scenarios { CommandResult, HostProcess, main_host, run_command, start_command }
+
+pub const folders = "--classroom room --dock dock"
+
+pub fn run_prepare(arguments: Str) -> CommandResult { run_command("prepare {arguments} {folders}") }
+
+pub fn run_resume(arguments: Str) -> CommandResult { run_command("resume {arguments} {folders}") }
+
+pub fn run_retire(laptops: Str) -> CommandResult {
+  run_command("retire {laptops} --classroom room")
+}
+
+pub fn refusal(message: Str) -> CommandResult {
+  CommandResult { exit_code: 2, stderr: "cart: {message}\n" }
+}
+
+// Returns the student and the laptop of each row under "Hand out" that has one.
+pub fn handed_out(handout: Str) -> List<(Text, Text)> {
+  handout.cut_text("Work still").0.lines().filter_map(line => {
+    [student, laptop, ..] = line.words().list() else return none
+    if laptop is "L1" | "L2" | "L3" { (Text(student), Text(laptop)) } else { none }
+  })
+}
+
+// Resumes with an empty dock, which shows what's on record, and returns the laptops that are kept.
+pub fn kept_on_trust(roster_file: Str) -> List<Text> {
+  main_host().edit_disk(disk => disk.folders["empty"] = true)
+  ran = run_command("resume {roster_file} --classroom room --dock empty")
+  expect ran.exit_code is 0 | 1
+  handed_out(ran.stdout).map(((_, laptop)) => laptop)
+}
+
+// Calls `meddle` just before the command's file operation of that number. Returns how the command
+// ended, and whether it had that many.
+pub fn run_and_meddle(
+  command: Str,
+  operation: Int,
+  meddle: concurrent fn(HostProcess),
+) -> (CommandResult, Bool) {
+  process = start_command("{command} {folders}")
+  (exit_code, meddled) = sim.pause_at_file_operation(
+    operation,
+    1s,
+    () => process.wait_for_exit(1h),
+    _ => meddle(process),
+  )
+  ran = CommandResult {
+    exit_code: exit_code else panic("the command ends"),
+    stdout: process.stdout(),
+    stderr: process.stderr(),
+  }
+
+  (ran, meddled is not none)
+}
