@@ -6,14 +6,16 @@ import server/scenarios {
   start_command, wait, wait_for, write_file,
 }
 import ./scenes/commands {
-  folders, handed_out, kept_on_trust, refusal, run_and_meddle, run_prepare, run_resume, run_retire,
+  folders, handed_out, kept_on_trust, refusal, run_and_meddle, run_enroll, run_prepare, run_resume,
+  run_retire, saved_handout,
 }
-import ./scenes/disk { files_in, files_on, move_folder, plug_in, texts_in, try_to_write, unplug }
+import ./scenes/disk {
+  cut_power, deny_access, files_in, files_on, make_folder, move_folder, plug_in, read_only,
+  set_mode, sync_everything, texts_in, try_to_write, unplug,
+}
 import ./scenes/setups {
   after_a_failure, after_class, before_a_busy_break, before_class, with_late_work, with_machine,
 }
-
-const read_only = 0x16d  // r-xr-xr-x
 
 // Runs a scene on a machine that has the program, and starts with these files.
 pub fn with_files(files: [(Str, [u8])], scene: fn()) {
@@ -23,8 +25,8 @@ pub fn with_files(files: [(Str, [u8])], scene: fn()) {
 test "enrolling a laptop twice doesn't forget whose work is on it" with scenarios {
   with_machine(() => {
     write_file("dock/L1/old.txt", "left behind")
-    expect run_command("enroll L1 --student ann {folders}").stdout == "L1 is enrolled\n"
-    expect run_command("enroll L1 --student bob {folders}").stdout
+    expect run_enroll("L1 --student ann").stdout == "L1 is enrolled\n"
+    expect run_enroll("L1 --student bob").stdout
       == "L1 was already enrolled, and its record is unchanged\n"
     expect read_file("room/laptops/L1.json") is some(record) and record.contains("ann")
     expect read_file("dock/L1/old.txt") == "left behind"
@@ -33,17 +35,17 @@ test "enrolling a laptop twice doesn't forget whose work is on it" with scenario
 
 test "only a docked laptop can be enrolled" with scenarios {
   with_machine(() => {
-    expect run_command("enroll L4 {folders}") == refusal(`"dock/L4": no such file or folder`)
-    expect run_command("enroll .. {folders}").exit_code == 2
+    expect run_enroll("L4") == refusal(`"dock/L4": no such file or folder`)
+    expect run_enroll("..").exit_code == 2
     expect read_file("room/laptops/L4.json") is none
   })
 }
 
 test "an empty mount point can't be enrolled in place of a laptop that's away" with scenarios {
   after_class(() => {
-    move_folder("dock/L1", "L1")
-    main_host().edit_disk(disk => disk.folders["dock/L1"] = true)
-    enrolled = run_command("enroll L1 {folders}")
+    unplug("L1")
+    make_folder("dock/L1")
+    enrolled = run_enroll("L1")
     expect run_prepare("pm.csv").stdout.contains("uncollected\n  ann  on L1\n")
     expect enrolled == refusal(
       "L1 is enrolled, but its folder in the dock is empty. Is it mounted? "
@@ -56,7 +58,7 @@ test "a laptop that has lost its tag can be enrolled again, and keeps its studen
   after_class(() => {
     move_folder("dock/L1/.cart", "tag")
     expect run_prepare("pm.csv").stdout.contains("  L1  not in the dock\n")
-    expect run_command("enroll L1 {folders}").exit_code == 0
+    expect run_enroll("L1").exit_code == 0
     expect run_prepare("pm.csv").exit_code == 0
     expect files_in("room/students/ann") == ["essay: by ann"]
   })
@@ -157,7 +159,7 @@ test "a laptop can't be enrolled for another spelling of a student" with scenari
       ("Cy", "Cy is spelled cy in the students' folder"),
       ("Ann", "Ann is spelled ann in the laptops' records"),
     )
-    expect run_command("enroll L3 --student {name} {folders}") == refusal(why)
+    expect run_enroll("L3 --student {name}") == refusal(why)
     expect read_file("room/laptops/L3.json") is none
   })
 }
@@ -199,7 +201,7 @@ test "a hung laptop gets its retries, and doesn't hold up the others" with scena
     expect read_file("dock/L2/READY for cy.txt") is not none
     expect process.wait_for_exit(25s) == 1
 
-    handout = read_file("room/handout.txt") else ""
+    handout = saved_handout()
     expect handout.contains("uncollected\n  ann  on L1\n")
     expect handout.contains("  L1  failed 3 times: it didn't answer for 10s\n")
     expect read_file("dock/L1/work/essay") == "by ann"
@@ -221,8 +223,8 @@ fn slow_down_l1(first_page: Int, count: Int) {
 test "a slow laptop holds up only its own student, and uses up no retry" with scenarios {
   with_machine(() => {
     write_pages("dock/L1/work")
-    expect run_command("enroll L1 --student ann {folders}").exit_code == 0
-    expect run_command("enroll L2 L3 {folders}").exit_code == 0
+    expect run_enroll("L1 --student ann").exit_code == 0
+    expect run_enroll("L2 L3").exit_code == 0
     write_file("next.csv", "student,courses\nann,math\nbob,art\ncy,art\n")
     process = start_command("prepare next.csv --patience 2s --retries 0 {folders}")
     slow_down_l1(10, 8)
@@ -243,16 +245,16 @@ test "however a laptop is slow, idle connections wait for it just as long as the
     write_pages("room/students/ann")
     write_file("ann.csv", "student,courses\nann,math\n")
     write_file("next.csv", "student,courses\nann,math\nbob,art\ncy,art\n")
-    expect run_command("enroll L1 {folders}").exit_code == 0
+    expect run_enroll("L1").exit_code == 0
     expect run_prepare("ann.csv").exit_code == 0
-    expect run_command("enroll L2 L3 {folders}").exit_code == 0
+    expect run_enroll("L2 L3").exit_code == 0
     if is_l3_late { unplug("L3") }
 
     // Another laptop of Ann's has to wait for its turn, or a stranger's keeps being retried.
     if trouble is "queue" | "retries" {
       write_file("dock/L4/READY for ann.txt", "")
       owner = if trouble == "queue" { "ann" } else { "dee" }
-      expect run_command("enroll L4 --student {owner} {folders}").exit_code == 0
+      expect run_enroll("L4 --student {owner}").exit_code == 0
     }
 
     command = if trouble == "inspection" { "resume" } else { "prepare" }
@@ -284,7 +286,7 @@ test "however a laptop is slow, idle connections wait for it just as long as the
 
 test "a laptop that gives errors gets its retries, and isn't taken to be away" with scenarios {
   after_class(() => {
-    main_host().edit_disk(disk => disk.denied = ["dock/L1/.cart"])
+    deny_access("dock/L1/.cart")
     ran = run_prepare("pm.csv --retries 3")
     expect ran.stdout.contains("uncollected\n  ann  on L1\n")
     expect ran.stdout.contains("  L1  failed 4 times: ")
@@ -293,8 +295,7 @@ test "a laptop that gives errors gets its retries, and isn't taken to be away" w
 
 test "work on a laptop that can't be erased is still collected, and stays so" with scenarios {
   after_class(() => {
-    main_host()
-      .run_function(() => file_details.chmod("dock/L1", read_only) catch e { panic("{e}") })
+    set_mode("dock/L1", read_only)
     ran = run_prepare("pm.csv")
     expect ran.exit_code == 1 and ran.stdout.contains("  L1  failed 3 times: ")
     expect ran.stdout.contains("uncollected\n  (none)\n")
@@ -304,7 +305,7 @@ test "work on a laptop that can't be erased is still collected, and stays so" wi
     expect files_in("dock/L1")
       == ["READY for ann.txt: ", "lessons/math/1: sums", "work/essay: by ann"]
 
-    main_host().edit_disk(disk => disk.denied = ["dock/L1/.cart"])
+    deny_access("dock/L1/.cart")
     expect run_prepare("pm.csv").stdout.contains("uncollected\n  (none)\n")
   })
 }
@@ -313,8 +314,7 @@ test "a folder that can't be read doesn't keep the rest of the work from its stu
     with scenarios {
   after_class(() => {
     write_file("dock/L1/lost+found/1", "who knows")
-    main_host()
-      .run_function(() => file_details.chmod("dock/L1/lost+found", 0) catch e { panic("{e}") })
+    set_mode("dock/L1/lost+found", 0)
     write_file("ann.csv", "student,courses\nann,art\n")
     ran = run_prepare("ann.csv")
     expect files_in("dock/L2/work") == ["essay: by ann"]
@@ -377,7 +377,7 @@ test "a laptop that recovers is used" with scenarios {
 test "as many laptops are worked on at once as there are connections, and no more" with scenarios {
   (connections, rounds) = each((1, 3), (2, 2), (3, 1), (9, 1))
   with_machine(() => {
-    expect run_command("enroll L1 L2 L3 {folders}").exit_code == 0
+    expect run_enroll("L1 L2 L3").exit_code == 0
 
     // Each laptop hangs as its file is stored, and so takes up its connection for just 30 s.
     for name in ["L1", "L2", "L3"] { write_file("dock/{name}/file", name) }
@@ -420,14 +420,14 @@ test "a second run is kept out while one is going" with scenarios {
 
 test "laptops can take turns in a dock with one connection" with scenarios {
   after_class(() => {
-    move_folder("dock/L2", "L2")
+    unplug("L2")
     process = start_command("prepare pm.csv --connections 1 --wait 10m {folders}")
     wait(5s)
 
     // Cy is first on the roster, but L2 is known to hold her course.
     expect process.stderr() == "L1: collected and cleared\nL1: ready\n"
-    move_folder("dock/L1", "L1")
-    move_folder("L2", "dock/L2")
+    unplug("L1")
+    plug_in("L2")
     expect process.wait_for_exit(5s) == 0
     expect process.stdout().starts_with("2 of 2 students ready, with 0 bytes copied")
     expect process.stdout().contains("  cy   L2\n  dee  L1\n")
@@ -484,16 +484,16 @@ test "a student keeps their place while a laptop is awaited, whether or not it c
 test "a folder that's too big for any laptop doesn't use up those that are still to come"
     with scenarios {
   after_class(() => {
-    expect run_command("enroll L3 {folders}").exit_code == 0
+    expect run_enroll("L3").exit_code == 0
     write_file("room/students/cy/film", "a long film ".repeat(1000))
     main_host().edit_disk(disk => disk.max_file_size = 4000)
     write_file("next.csv", "student,courses\ncy,math\nann,art\nbob,art\n")
-    move_folder("dock/L1", "L1")
-    move_folder("dock/L2", "L2")
+    unplug("L1")
+    unplug("L2")
     process = start_command("prepare next.csv --retries 0 --wait 10m {folders}")
     for name in ["L1", "L2"] {
       wait(10s)
-      move_folder("./{name}", "dock/{name}")
+      plug_in(name)
     }
 
     expect process.wait_for_exit(1m) == 1
@@ -504,8 +504,8 @@ test "a folder that's too big for any laptop doesn't use up those that are still
 test "work on a laptop that never comes is listed, and is merged when it turns up" with scenarios {
   after_class(() => {
     // L1 leaves only an empty mount point.
-    move_folder("dock/L1", "L1")
-    main_host().edit_disk(disk => disk.folders["dock/L1"] = true)
+    unplug("L1")
+    make_folder("dock/L1")
     write_file("ann.csv", "student,courses\nann,art\n")
     ran = run_prepare("ann.csv --wait 5s")
     expect ran.exit_code == 1 and ran.stderr.contains("L2: spare for now")
@@ -513,7 +513,7 @@ test "work on a laptop that never comes is listed, and is merged when it turns u
     expect ran.stdout.contains("uncollected\n  ann  on L1\n")
 
     write_file("dock/L2/work/essay", "started over")
-    move_folder("L1", "dock/L1")
+    plug_in("L1")
     expect run_prepare("pm.csv").stdout.contains("students/ann/essay and students/ann/essay (2)\n")
     expect files_in("room/students/ann") == ["essay (2): started over", "essay: by ann"]
   })
@@ -527,9 +527,9 @@ test "a laptop that fails its inspection isn't handed out until it has passed" w
   with_machine(() => {
     write_file("dock/L1/lessons/math/1", "sums")
     write_file("ann.csv", "student,courses\nann,math\n")
-    expect run_command("enroll L1 {folders}").exit_code == 0
-    expect run_command("enroll L3 --student ann {folders}").exit_code == 0
-    move_folder("dock/L3", "L3")
+    expect run_enroll("L1").exit_code == 0
+    expect run_enroll("L3 --student ann").exit_code == 0
+    unplug("L3")
     process = start_command("prepare ann.csv --wait 10s --retries {retries} {folders}")
     wait(5s)
     write_file("dock/L1/{planted}", "psst")
@@ -568,7 +568,7 @@ test "work isn't stored under another student when a file has its folder's name"
 
 test "laptops that are mounted under each other's names are left as they are" with scenarios {
   after_class(() => {
-    move_folder("dock/L1", "L1")
+    unplug("L1")
     move_folder("dock/L2", "dock/L1")
     move_folder("L1", "dock/L2")
     before = files_in("dock")
@@ -584,15 +584,15 @@ test "nobody's files are loaded onto another's laptop that takes a cleared one's
   after_class(() => {
     write_file("room/students/ann/diary", "by ann")
     write_file("ann.csv", "student,courses\nann,math\n")
-    expect run_command("enroll L3 --student ann {folders}").exit_code == 0
-    move_folder("dock/L3", "L3")
+    expect run_enroll("L3 --student ann").exit_code == 0
+    unplug("L3")
     before = files_in("dock/L2")
-    move_folder("dock/L2", "L2")
+    unplug("L2")
 
     // L1 is cleared and then waits, since more of Ann's work may come on L3.
     process = start_command("prepare ann.csv --wait 10s {folders}")
     wait(5500ms)
-    move_folder("dock/L1", "L1")
+    unplug("L1")
     move_folder("L2", "dock/L1")
     expect process.wait_for_exit(1m) == 1
     expect files_in("dock/L1") == before
@@ -664,14 +664,13 @@ test "whatever changes before the erasing ends, work with no copy is on the hand
 test "a collected laptop is listed again if it turns out to hold work that can't be stored"
     with scenarios {
   after_class(() => {
-    main_host()
-      .run_function(() => file_details.chmod("dock/L1", read_only) catch e { panic("{e}") })
+    set_mode("dock/L1", read_only)
     expect run_prepare("pm.csv").stdout.contains("uncollected\n  (none)\n")
 
     write_file("dock/L1/work/novel", "and then ".repeat(1000))
     main_host().edit_disk(disk => disk.max_file_size = 4000)
     expect run_prepare("pm.csv").stdout.contains("uncollected\n  ann  on L1\n")
-    main_host().edit_disk(disk => disk.denied = ["dock/L1/.cart"])
+    deny_access("dock/L1/.cart")
     expect run_prepare("pm.csv").stdout.contains("uncollected\n  ann  on L1\n")
   })
 }
@@ -696,8 +695,7 @@ test "what the handout says is still so after a power cut, on a spare laptop too
     expect ran.stdout.contains("  cy  L1\n") and ran.stdout.contains("  L2  spare, and cleared\n")
     room = files_in("room")
 
-    seed = each(0..3)
-    main_host().edit_disk(disk => disk.restart(seed))
+    cut_power(seed: each(0..3))
     expect files_in("room").filter(file => not file.starts_with("incoming/")) == room
     expect files_in("dock") == [
       "L1/READY for cy.txt: ",
@@ -716,10 +714,8 @@ fn expect_no_harm() {
   }
 
   // The saved handout may be the morning's, but only while that's still true.
-  for line in (read_file("room/handout.txt") else "").cut_text("Work still").0.lines() {
-    if line.words().list() is [student, laptop, ..] and laptop is "L1" | "L2" {
-      expect read_file("dock/{laptop}/READY for {student}.txt") is not none
-    }
+  for (student, laptop) in handed_out(saved_handout()) {
+    expect read_file("dock/{laptop}/READY for {student}.txt") is not none
   }
 
   // The morning's marks are for laptops that haven't been touched yet.
@@ -782,8 +778,8 @@ test "whatever cuts a collection short, the handout has a row for just what was 
     write_file("none.csv", "student,courses\n")
     write_file("room/students/ann/essay", "marked")
     for path in ["L1/letter", "L1/work/essay", "L2/found"] { write_file("dock/{path}", path) }
-    expect run_command("enroll L1 --student ann {folders}").exit_code == 0
-    expect run_command("enroll L2 {folders}").exit_code == 0
+    expect run_enroll("L1 --student ann").exit_code == 0
+    expect run_enroll("L2").exit_code == 0
 
     (ran, was_troubled) = run_and_meddle("prepare none.csv --retries 0", operation, run => {
       match trouble {
@@ -806,13 +802,13 @@ type Mentions = List<Mention> where it.size <= 6
 test "however a student's name is typed, their laptop gets all of their work" (mentions: Mentions)
     with scenarios {
   with_machine(() => {
-    expect run_command("enroll L1 {folders}").exit_code == 0
+    expect run_enroll("L1").exit_code == 0
     var written = List<Text>()
     for number, mention in mentions {
       match mention {
         :enroll(spelling) => {
           write_file("dock/M{number}/work/{number}", "page {number}")
-          ran = run_command("enroll M{number} --student {spelling.name} {folders}")
+          ran = run_enroll("M{number} --student {spelling.name}")
           if ran.exit_code == 0 { written.push("page {number}") }
         }
         :on_roster(spelling) => {
@@ -879,7 +875,7 @@ test "over a term, nothing that was handed in is lost or reaches another student
     with scenarios {
   set_time_limit(300s)
   with_machine(() => {
-    expect run_command("enroll L1 L2 L3 {folders}").exit_code == 0
+    expect run_enroll("L1 L2 L3").exit_code == 0
     expect run_prepare("am.csv").exit_code == 0
 
     for number, step in steps + [Step.hold_class(:ann, :cy)] { take_step(number, step) }
@@ -898,15 +894,13 @@ fn take_step(number: Int, step: Step) {
       try_to_write("room/students/{pupil.name}/{assignment.path}", "{pupil.name} was told {number}")
     :revise_lesson => write_file("room/lessons/math/1", "sums {number}")
     :mislay_or_find(machine, leaves_mount_point) => if is_mislaid(machine) {
-      move_folder("L{machine}", "dock/L{machine}")
+      plug_in("L{machine}")
     } else {
-      move_folder("dock/L{machine}", "L{machine}")
-      if leaves_mount_point {
-        main_host().edit_disk(disk => disk.folders["dock/L{machine}"] = true)
-      }
+      unplug("L{machine}")
+      if leaves_mount_point { make_folder("dock/L{machine}") }
     }
     :enroll_again(machine) => {
-      ran = run_command("enroll L{machine} {folders}")
+      ran = run_enroll("L{machine}")
       expect ran.exit_code == if is_mislaid(machine) { 2 } else { 0 }
     }
     :hold_class(first, second) => expect_a_safe_turnaround(Set.of([first, second]).keys())
@@ -963,7 +957,7 @@ test "a damaged journal can't be resumed, and prepare replaces it" with scenario
     write_file("room/turnaround.json", "\{")
     ran = run_resume("pm.csv")
     expect ran.exit_code == 2 and ran.stderr.contains("room/turnaround.json is damaged")
-    expect run_command("enroll L3 {folders}").exit_code == 0
+    expect run_enroll("L3").exit_code == 0
     expect run_prepare("pm.csv").exit_code == 0 and run_resume("pm.csv").exit_code == 0
   })
 }
@@ -1000,7 +994,7 @@ test "a laptop that was given up on keeps its row, and isn't waited for" with sc
 test "it gets fresh retries in a later run, and loses its row once it works" with scenarios {
   after_a_failure(() => {
     plug_in("L1")
-    main_host().edit_disk(disk => disk.denied = ["dock/L1/.cart"])
+    deny_access("dock/L1/.cart")
     expect run_resume("ann.csv").stdout.contains("  L1  failed 3 times: ")
 
     main_host().edit_disk(disk => disk.denied = [])
@@ -1017,8 +1011,7 @@ test "ready laptops are kept, docked or not, and the handout is the same" with s
     handout = read_file("room/handout.txt") else panic("prepare saves one")
     expect handout.starts_with("2 of 2 students ready, with 16 bytes copied")
     unplug("L2")
-    main_host()
-      .run_function(() => file_details.chmod("dock/L1", read_only) catch e { panic("{e}") })
+    set_mode("dock/L1", read_only)
     for _ in 0..2 {
       process = start_command("resume am.csv --wait 10m {folders}")
       expect process.wait_for_exit(1s) == 0
@@ -1049,7 +1042,7 @@ test "a laptop that has failed, been found changed or been cleared is never kept
     write_file("bob.csv", "student,courses\nbob,art\n")
     trouble = each("error", "hang", "stranger", "cleared")
     match trouble {
-      "error" => main_host().edit_disk(disk => disk.denied = ["dock/L1/work"])
+      "error" => deny_access("dock/L1/work")
       "hang" => set_disk_fault(:stalled("dock/L1"))
       "stranger" => move_folder("dock/L1/READY for ann.txt", "dock/L1/READY for cy.txt")
       else => {}
@@ -1076,7 +1069,7 @@ test "a laptop that's out of date is kept again if that's undone before its stud
   has_spare = each(false, true)
   before_class(() => {
     unplug("L1")
-    if has_spare { expect run_command("enroll L3 {folders}").exit_code == 0 }
+    if has_spare { expect run_enroll("L3").exit_code == 0 }
     write_file("room/students/ann/essay", "marked")
     handout = run_resume("am.csv").stdout
     expect handout.contains("  ann  on L1\n")
@@ -1091,7 +1084,7 @@ test "a laptop that's out of date is kept again if that's undone before its stud
 
 test "a kept laptop is inspected each time that it arrives" with scenarios {
   before_class(() => {
-    expect run_command("enroll L3 --student cy {folders}").exit_code == 0
+    expect run_enroll("L3 --student cy").exit_code == 0
     unplug("L1")
     unplug("L2")
     unplug("L3")
@@ -1156,7 +1149,7 @@ test "so it does after that one was found still ready, whether or not it has bee
 test "and after it was loaded in this same run" with scenarios {
   after_a_failure(() => {
     write_file("ann.csv", "student,courses\nann,art\n")
-    expect run_command("enroll L3 --student cy {folders}").exit_code == 0
+    expect run_enroll("L3 --student cy").exit_code == 0
     unplug("L3")
     process = start_command("resume ann.csv --wait 1m {folders}")
     wait(5s)
@@ -1219,7 +1212,7 @@ test "wherever Ctrl-C comes, there's a handout, and after a prepare none of it i
 test "after Ctrl-C, resume finishes checking the lessons, however long that takes" with scenarios {
   is_late = each(false, true)
   before_class(() => {
-    expect run_command("enroll L3 --student cy {folders}").exit_code == 0
+    expect run_enroll("L3 --student cy").exit_code == 0
     for name in ["L1", "L2", "L3"] { unplug(name) }
     if not is_late { set_disk_fault(:stalled("room/lessons/math/1")) }
     process = start_command("resume am.csv --wait 5s {folders}")
@@ -1240,11 +1233,10 @@ test "whenever a lesson turns unreadable, a prepare that's refused leaves the tu
   operation = each(1..=last_operation)
   before_class(() => {
     move_folder("dock", "shelf")
-    main_host().edit_disk(disk => disk.folders["dock"] = true)
+    make_folder("dock")
     before = files_in("room")
-    (ran, _) = run_and_meddle("prepare am.csv", operation, _ => {
-      main_host().edit_disk(disk => disk.denied = ["room/lessons/art/1"])
-    })
+    (ran, _) =
+      run_and_meddle("prepare am.csv", operation, _ => { deny_access("room/lessons/art/1") })
 
     if operation == 1 { expect ran.exit_code == 2 }
     if operation == last_operation { expect ran.exit_code == 1 }
@@ -1254,7 +1246,7 @@ test "whenever a lesson turns unreadable, a prepare that's refused leaves the tu
 
 test "a file that the teacher withdraws during the run isn't handed out" with scenarios {
   before_class(() => {
-    expect run_command("enroll L3 --student cy {folders}").exit_code == 0
+    expect run_enroll("L3 --student cy").exit_code == 0
     unplug("L1")
     unplug("L3")
     process = start_command("resume am.csv --wait 1m {folders}")
@@ -1271,7 +1263,7 @@ test "a laptop that got a lesson while it was overwritten is kept only while tha
   command = each("prepare", "resume")
   with_machine(() => {
     write_file("ann.csv", "student,courses\nann,math\n")
-    expect run_command("enroll L1 {folders}").exit_code == 0
+    expect run_enroll("L1").exit_code == 0
     unplug("L1")
     expect run_prepare("ann.csv").exit_code == 1
     process = start_command("{command} ann.csv --wait 1m --retries 0 {folders}")
@@ -1299,7 +1291,7 @@ fn before_a_load(scene: fn()) {
     write_file("room/students/ann/essay", "draft")
     write_file("dock/L1/lessons/art/1", "color wheel")
     write_file("dock/L1/lessons/math/1", "sums")
-    expect run_command("enroll L1 {folders}").exit_code == 0
+    expect run_enroll("L1").exit_code == 0
     scene()
   })
 }
@@ -1348,7 +1340,7 @@ test "but it's excused only once for each change, and only for trouble with that
     with scenarios {
   lesson = each("1", "2")
   before_a_load(() => {
-    expect run_command("enroll L3 --student ann {folders}").exit_code == 0
+    expect run_enroll("L3 --student ann").exit_code == 0
     unplug("L3")
 
     // L1 is cleared and then waits, since Ann's work may still come on L3.
@@ -1499,11 +1491,11 @@ test "a turnaround in two batches, with a late student, a new lesson and a used 
 test "a laptop that's enrolled with a new record isn't kept" with scenarios {
   with_machine(() => {
     write_file("ann.csv", "student,courses\nann,\n")
-    expect run_command("enroll L1 {folders}").exit_code == 0
+    expect run_enroll("L1").exit_code == 0
     expect run_prepare("ann.csv").exit_code == 0
     write_file("dock/L1/work/essay", "by ann")
     remove_file("room/laptops/L1.json")
-    expect run_command("enroll L1 --student ann {folders}").exit_code == 0
+    expect run_enroll("L1 --student ann").exit_code == 0
     unplug("L1")
     expect run_resume("ann.csv").stdout
       .contains("uncollected\n  ann  on L1\n\nDo not hand out\n  L1  not in the dock\n")
@@ -1513,7 +1505,7 @@ test "a laptop that's enrolled with a new record isn't kept" with scenarios {
 test "nor is one whose record is gone, and its student gets another" with scenarios {
   before_class(() => {
     remove_file("room/laptops/L1.json")
-    expect run_command("enroll L3 {folders}").exit_code == 0
+    expect run_enroll("L3").exit_code == 0
     ran = run_resume("am.csv")
     expect ran.exit_code == 0 and ran.stdout.contains("  ann  L3\n  bob  L2\n")
   })
@@ -1560,7 +1552,7 @@ test "whatever fails in a resume, only laptops that are up to date are kept, and
   set_time_limit(300s)
   with_late_work("final", () => {
     write_file("dock/L2/work/poem", "by bob")
-    main_host().run_function(() => io.sync_tree(".") catch e { panic("{e}") })
+    sync_everything()
     ran = simulate(() => run_resume("am.csv"))
     kept = kept_on_trust("am.csv")
     for name in ["L1", "L2", "L3"] {
@@ -1572,7 +1564,7 @@ test "whatever fails in a resume, only laptops that are up to date are kept, and
     // classroom's disk took no write at all and the teacher was told not to resume.
     was_seen = ran.stderr.replace("L2: not kept: it's out of date", "").contains("L2: ")
     is_trusted = not was_seen or ran.stderr.contains(unsaved_warning)
-    for (student, name) in handed_out(read_file("room/handout.txt") else "") {
+    for (student, name) in handed_out(saved_handout()) {
       expect read_file("dock/{name}/READY for {student}.txt") is not none
       if name == "L2" and is_trusted { continue }
       expect files_in("dock/{name}/work") == files_in("room/students/{student}")
@@ -1610,13 +1602,11 @@ test "however a turnaround is split, just the laptops that are up to date are ke
 ) with scenarios {
   set_time_limit(300s)
   with_machine(() => {
-    expect run_command("enroll L1 L2 L3 {folders}").exit_code == 0
+    expect run_enroll("L1 L2 L3").exit_code == 0
     var promises = promises_in(run_prepare("am.csv").stdout)
     for number, batch in batches {
       take_step(number, batch.before)
-      if batch.before is :hold_class(_, _) {
-        promises = promises_in(read_file("room/handout.txt") else "")
-      }
+      if batch.before is :hold_class(_, _) { promises = promises_in(saved_handout()) }
 
       class = Set.of([batch.class.0, batch.class.1]).keys()
       expect_a_safe_resume(class, edit promises)
@@ -1676,7 +1666,7 @@ test "if one laptop can't be retired, none is" with scenarios {
     each(("L9", "L9 isn't enrolled"), ("l2", "l2 isn't enrolled"), ("L3", "L3 is retired already"))
   before_class(() => {
     main_host().edit_disk(disk => disk.ignores_case = true)
-    expect run_command("enroll L3 {folders}").exit_code == 0
+    expect run_enroll("L3").exit_code == 0
     expect run_retire("L3 L3") == CommandResult { exit_code: 0, stdout: "L3 is retired\n" }
     before = files_in("room")
     expect run_retire("L1 {name} L2") == refusal(why)
@@ -1688,7 +1678,7 @@ test "a retired laptop isn't kept, touched or waited for, and its student gets a
     with scenarios {
   command = each("prepare", "resume")
   before_class(() => {
-    expect run_command("enroll L3 {folders}").exit_code == 0
+    expect run_enroll("L3").exit_code == 0
     expect run_retire("L1") == CommandResult {
       exit_code: 0,
       stdout: "L1 is retired\n",
@@ -1795,11 +1785,11 @@ test "laptops that failed, went missing or were spare are retired, and one comes
 
       """
 
-    ran = run_command("retire L3 L9 --classroom room")
+    ran = run_retire("L3 L9")
     expect ran.exit_code == 2 and ran.stdout == ""
     expect ran.stderr.contains("L9")
 
-    ran = run_command("retire L5 L3 L4 L5 --classroom room")
+    ran = run_retire("L5 L3 L4 L5")
     expect ran.exit_code == 0 and ran.stdout == "L5 is retired\nL3 is retired\nL4 is retired\n"
 
     ran = run_command("resume late.csv --wait 1m --classroom room --dock a")
@@ -1914,12 +1904,11 @@ test "work on a retired laptop is still its student's when it comes back" with s
   after_class(() => {
     expect run_retire("L1 L2").exit_code == 0
     before = files_in("room")
-    expect run_command("enroll L1 --student bob {folders}")
+    expect run_enroll("L1 --student bob")
       == refusal("L1 was retired with a student's files on it, so enroll it without --student")
     expect files_in("room") == before
 
-    expect run_command("enroll L1 {each("", "--student ann ")}{folders}").stdout
-      == "L1 is enrolled\n"
+    expect run_enroll(each("L1", "L1 --student ann")).stdout == "L1 is enrolled\n"
     expect run_prepare("pm.csv").stdout.contains("uncollected\n  bob  on L2\n")
     expect files_in("room/students") == ["ann/essay: by ann"]
   })
@@ -1927,13 +1916,13 @@ test "work on a retired laptop is still its student's when it comes back" with s
 
 test "part of a load that's on a retired laptop can't be taken for anyone's work" with scenarios {
   with_machine(() => {
-    expect run_command("enroll L1 {folders}").exit_code == 0
+    expect run_enroll("L1").exit_code == 0
     write_file("room/students/ann/diary", "by ann")
     write_file("room/students/ann/film", "a long film ".repeat(1000))
     main_host().edit_disk(disk => disk.max_file_size = 4000)
     expect run_prepare("am.csv --retries 0").stdout.contains("  L1  failed 1 time: ")
     expect read_file("dock/L1/work/diary") == "by ann" and run_retire("L1").exit_code == 0
-    expect run_command("enroll L1 --student {each("ann", "bob")} {folders}")
+    expect run_enroll("L1 --student {each("ann", "bob")}")
       == refusal("L1 was retired with a student's files on it, so enroll it without --student")
   })
 }
@@ -1944,10 +1933,9 @@ test "a retired laptop that was cleared can come back wiped, or with anyone's wo
     write_file("none.csv", "student,courses\n")
     expect run_prepare("none.csv").exit_code == 0 and run_retire("L1").exit_code == 0
     unplug("L1")
-    main_host().edit_disk(disk => disk.folders["dock/L1"] = true)
+    make_folder("dock/L1")
     if not is_wiped { write_file("dock/L1/work/sketch", "by cy") }
-    expect run_command("enroll L1 {if is_wiped { "" } else { "--student cy " }}{folders}").stdout
-      == "L1 is enrolled\n"
+    expect run_enroll(if is_wiped { "L1" } else { "L1 --student cy" }).stdout == "L1 is enrolled\n"
     expect run_resume("pm.csv").exit_code == 0
     expect read_file("room/students/cy/sketch") == if is_wiped { none } else { "by cy" }
   })
@@ -1957,14 +1945,14 @@ test "an empty mount point can't stand in for a retired laptop that has work on 
   after_class(() => {
     expect run_retire("L1").exit_code == 0
     unplug("L1")
-    main_host().edit_disk(disk => disk.folders["dock/L1"] = true)
-    ran = run_command("enroll L1 {folders}")
+    make_folder("dock/L1")
+    ran = run_enroll("L1")
     expect ran.exit_code == 2 and ran.stderr.contains("Is it mounted?")
     expect run_prepare("pm.csv").stdout.contains("uncollected\n  ann  on L1\n")
 
     // The teacher knows that it was wiped.
     remove_file("room/laptops/L1.json")
-    expect run_command("enroll L1 {folders}").stdout == "L1 is enrolled\n"
+    expect run_enroll("L1").stdout == "L1 is enrolled\n"
     expect run_resume("pm.csv").exit_code == 0
   })
 }
@@ -1972,7 +1960,7 @@ test "an empty mount point can't stand in for a retired laptop that has work on 
 test "a laptop that comes back isn't kept" with scenarios {
   before_class(() => {
     expect run_retire("L1").exit_code == 0
-    expect run_command("enroll L1 {folders}").exit_code == 0
+    expect run_enroll("L1").exit_code == 0
     expect kept_on_trust("am.csv") == ["L2"]
   })
 }
@@ -1981,15 +1969,10 @@ test "nor does it have its old failed row" with scenarios {
   after_a_failure(() => {
     expect run_retire("L1").exit_code == 0
     plug_in("L1")
-    expect run_command("enroll L1 {folders}").exit_code == 0
+    expect run_enroll("L1").exit_code == 0
     unplug("L1")
     expect run_resume("ann.csv").stdout.contains("Do not hand out\n  L1  not in the dock\n")
   })
-}
-
-fn cut_power() {
-  seed = each(0..2)
-  main_host().edit_disk(disk => disk.restart(seed))
 }
 
 test "whatever fails, retire takes all of its laptops or none, and what it reported lasts"
@@ -2002,7 +1985,7 @@ test "whatever fails, retire takes all of its laptops or none, and what it repor
       expect again.exit_code == 0 or again == refusal("L2 is retired already")
     }
 
-    cut_power()
+    cut_power(seed: each(0..2))
     kept = kept_on_trust("am.csv")
     if is_retried or ran.stdout.contains("is retired") {
       expect kept.is_empty()
@@ -2019,11 +2002,11 @@ test "whatever fails as a laptop comes back, it isn't kept, and its work and the
     with scenarios {
   after_class(() => {
     expect run_retire("L1 L2").exit_code == 0
-    main_host().run_function(() => io.sync_tree(".") catch e { panic("{e}") })
-    _ = simulate(() => run_command("enroll L1 {folders}"))
+    sync_everything()
+    _ = simulate(() => run_enroll("L1"))
     expect kept_on_trust("am.csv").is_empty()
 
-    expect run_command("enroll L1 {folders}").exit_code == 0
+    expect run_enroll("L1").exit_code == 0
     expect handed_out(run_resume("am.csv").stdout) == [("ann", "L1")]
     expect files_in("room/students") == ["ann/essay: by ann"]
   })
@@ -2032,7 +2015,7 @@ test "whatever fails as a laptop comes back, it isn't kept, and its work and the
 test "a retire loses nothing to a run that starts at the same time" with scenarios {
   other = each("retire L1 --classroom room", "retire L2 --classroom room", "enroll L3 {folders}")
   before_class(() => {
-    expect run_command("enroll L3 {folders}").exit_code == 0 and run_retire("L3").exit_code == 0
+    expect run_enroll("L3").exit_code == 0 and run_retire("L3").exit_code == 0
     scenarios.check_concurrent("retire L1 --classroom room", other, busy: ["another run"])
   })
 }
@@ -2045,7 +2028,7 @@ test "however laptops come and go, a retired one is left alone and no work on it
 ) with scenarios {
   set_time_limit(300s)
   with_machine(() => {
-    expect run_command("enroll L1 L2 L3 {folders}").exit_code == 0
+    expect run_enroll("L1 L2 L3").exit_code == 0
     expect run_prepare("am.csv").exit_code == 0
     var retired = Set<Text>()
     for number, move in moves + [Move.resume] {
@@ -2057,7 +2040,7 @@ test "however laptops come and go, a retired one is left alone and no work on it
           if ran.exit_code == 0 { retired.add_all(pair) }
         }
         :bring_back(machine) => {
-          ran = run_command("enroll L{machine} {folders}")
+          ran = run_enroll("L{machine}")
           expect ran.exit_code == if is_mislaid(machine) { 2 } else { 0 }
           if ran.exit_code == 0 { _ = retired.swap_remove("L{machine}") }
         }
@@ -2179,7 +2162,7 @@ test "Anna's mark doesn't pass for Ann's, through a typo, a resume, a second cla
     expect files_in("room/students") == ["Bob/poem.txt: A longer poem\n"]
     expect files_in("room/earlier") == ["students/Bob/poem.txt: A poem\n"]
 
-    ran = run_command("retire L1 --classroom room")
+    ran = run_retire("L1")
     expect ran.exit_code == 0 and ran.stdout == "L1 is retired\n" and ran.stderr.contains("Ann")
 
     ran = run_command("enroll L1 --student Anna --classroom room --dock a")

@@ -1,4 +1,5 @@
 // Helpers that look at the machine's files, and change them behind the program's back.
+import file_details
 import io
 import server/scenarios { main_host, read_file, write_file }
 
@@ -31,3 +32,21 @@ pub fn move_folder(from: Path, to: Path) {
 pub fn unplug(laptop: Str) { move_folder("dock/{laptop}", "./{laptop}") }
 
 pub fn plug_in(laptop: Str) { move_folder("./{laptop}", "dock/{laptop}") }
+
+pub fn make_folder(path: Str) { main_host().edit_disk(disk => disk.folders[path] = true) }
+
+// Every call on this path fails from now on, in place of any path that was denied before.
+pub fn deny_access(path: Str) { main_host().edit_disk(disk => disk.denied = [path]) }
+
+pub const read_only = 0x16d  // r-xr-xr-x
+
+pub fn set_mode(path: Path, mode: Int) {
+  main_host().run_function(() => file_details.chmod(path, mode) catch e { panic("{e}") })
+}
+
+pub fn sync_everything() {
+  main_host().run_function(() => io.sync_tree(".") catch e { panic("{e}") })
+}
+
+// The seed decides how much of what wasn't synced is lost.
+pub fn cut_power(seed: Int) { main_host().edit_disk(disk => disk.restart(seed)) }

@@ -1,9 +1,8 @@
 // The situations that scenes start from.
-import io
-import server/scenarios { main_host, run_command, set_disk_fault, start_command, write_file }
+import server/scenarios { set_disk_fault, start_command, write_file }
 import ../main { with_files }
-import ./commands { folders, run_prepare }
-import ./disk { unplug }
+import ./commands { folders, run_enroll, run_prepare }
+import ./disk { make_folder, sync_everything, unplug }
 
 // Three blank laptops are docked, and none is enrolled.
 pub fn with_machine(scene: fn()) {
@@ -14,10 +13,7 @@ pub fn with_machine(scene: fn()) {
     ("pm.csv", "student,courses\ncy,art\ndee,math\n"),
   ]
   with_files(files, () => {
-    main_host().edit_disk(disk => {
-      for name in ["dock", "dock/L1", "dock/L2", "dock/L3"] { disk.folders[name] = true }
-    })
-
+    for path in ["dock", "dock/L1", "dock/L2", "dock/L3"] { make_folder(path) }
     scene()
   })
 }
@@ -27,7 +23,7 @@ pub fn before_class(scene: fn()) {
   with_machine(() => {
     write_file("dock/L1/lessons/math/1", "sums")
     write_file("room/students/ann/essay", "draft")
-    expect run_command("enroll L1 L2 {folders}").exit_code == 0
+    expect run_enroll("L1 L2").exit_code == 0
     expect run_prepare("am.csv").stdout.contains("  ann  L1\n  bob  L2\n")
     scene()
   })
@@ -37,7 +33,7 @@ pub fn before_class(scene: fn()) {
 pub fn with_late_work(essay: Str, scene: fn()) {
   before_class(() => {
     write_file("dock/L3/work/essay", essay)
-    expect run_command("enroll L3 --student ann {folders}").exit_code == 0
+    expect run_enroll("L3 --student ann").exit_code == 0
     scene()
   })
 }
@@ -46,7 +42,7 @@ pub fn with_late_work(essay: Str, scene: fn()) {
 pub fn after_class(scene: fn()) {
   with_machine(() => {
     write_file("dock/L1/lessons/math/1", "sums")
-    expect run_command("enroll L1 L2 {folders}").exit_code == 0
+    expect run_enroll("L1 L2").exit_code == 0
     expect run_prepare("am.csv").stdout.contains("  ann  L1\n  bob  L2\n")
     write_file("dock/L1/work/essay", "by ann")
     write_file("dock/L2/work/poem", "by bob")
@@ -80,7 +76,7 @@ pub fn before_a_busy_break(scene: fn()) {
     write_file("next.csv", "student,courses\nbob,math\ncy,math\n")
 
     // The power may fail, but not before the students' computers have saved all this.
-    main_host().run_function(() => io.sync_tree(".") catch e { panic("{e}") })
+    sync_everything()
     scene()
   })
 }
