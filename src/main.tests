@@ -1,13 +1,12 @@
 // These tests run the real main on a simulated machine.
 import file_details
-import sim
 import server/scenarios {
   CommandResult, main_host, read_file, remove_file, run_command, send_sigterm, set_disk_fault,
   start_command, wait, wait_for, write_file,
 }
 import ./scenes/commands {
-  folders, handed_out, kept_on_trust, refusal, run_and_meddle, run_enroll, run_prepare, run_resume,
-  run_retire, saved_handout,
+  folders, handed_out, kept_on_trust, refusal, run_enroll, run_prepare, run_resume, run_retire,
+  saved_handout,
 }
 import ./scenes/disk {
   cut_power, deny_access, files_in, files_on, make_folder, move_folder, plug_in, read_only,
@@ -16,6 +15,7 @@ import ./scenes/disk {
 import ./scenes/setups {
   after_a_failure, after_class, before_a_busy_break, before_class, with_late_work, with_machine,
 }
+import ./scenes/sweeps { first_instant, sweep_until_too_late, sweep_whole_run }
 
 // Runs a scene on a machine that has the program, and starts with these files.
 pub fn with_files(files: [(Str, [u8])], scene: fn()) {
@@ -601,23 +601,16 @@ test "nobody's files are loaded onto another's laptop that takes a cleared one's
 
 test "a file that's stored in the same place meanwhile isn't taken for the laptop's copy"
     with scenarios {
-  last_operation = 150
-  operation = each(1..=last_operation)
   after_class(() => {
-    (ran, was_free) = sim.pause_at_file_operation(
-      operation,
-      1s,
-      () => run_prepare("pm.csv --connections 1 --retries 0"),
-      _ => read_file("room/students/ann/essay") is none
-        and try_to_write("room/students/ann/essay", "marked"),
-    )
+    swept = sweep_until_too_late("prepare pm.csv --connections 1 --retries 0", up_to: 150, _ => {
+      read_file("room/students/ann/essay") is none
+        and try_to_write("room/students/ann/essay", "marked")
+    })
 
-    // By then her essay is stored, so no earlier moment has been left out.
-    if operation == last_operation { expect was_free == false }
-    expect ran.exit_code == 0
-    expect_a_row_for_just_what_was_stored(ran.stdout)
+    expect swept.ran.exit_code == 0
+    expect_a_row_for_just_what_was_stored(swept.ran.stdout)
     expect files_in("room/students/ann")
-      == if was_free == true { ["essay (2): by ann", "essay: marked"] } else { ["essay: by ann"] }
+      == if swept.was_in_time { ["essay (2): by ann", "essay: marked"] } else { ["essay: by ann"] }
   })
 }
 
@@ -639,19 +632,13 @@ test "work that's saved just after the laptop was listed is still its student's"
 test "whatever changes before the erasing ends, work with no copy is on the handout"
     with scenarios {
   set_time_limit(300s)
-  last_operation = 180
-  operation = each(1..=last_operation)
   path = each("dock/L1/work/essay", "dock/L1/work/late", "room/students/ann/essay")
   after_class(() => {
     write_file("none.csv", "student,courses\n")
-    (ran, was_in_time) = sim.pause_at_file_operation(
-      operation,
-      1s,
-      () => run_prepare("none.csv --connections 1 --retries 0"),
-      _ => read_file("dock/L1/work/essay") is not none and try_to_write(path, "changed"),
-    )
+    ran = sweep_until_too_late("prepare none.csv --connections 1 --retries 0", up_to: 180, _ => {
+      read_file("dock/L1/work/essay") is not none and try_to_write(path, "changed")
+    }).ran
 
-    if operation == last_operation { expect was_in_time == false }
     is_left = not files_in("dock/L1/work").is_empty()
     expect ran.stdout.contains("uncollected\n  ann  on L1\n") == is_left
     expect (ran.exit_code == 0) == not is_left
@@ -771,8 +758,6 @@ fn expect_a_row_for_just_what_was_stored(handout: Str) {
 test "whatever cuts a collection short, the handout has a row for just what was stored"
     with scenarios {
   set_time_limit(300s)
-  last_operation = 400
-  operation = each(1..=last_operation)
   trouble = each("Ctrl-C", "error", "full", "hang")
   with_machine(() => {
     write_file("none.csv", "student,courses\n")
@@ -781,7 +766,7 @@ test "whatever cuts a collection short, the handout has a row for just what was 
     expect run_enroll("L1 --student ann").exit_code == 0
     expect run_enroll("L2").exit_code == 0
 
-    (ran, was_troubled) = run_and_meddle("prepare none.csv --retries 0", operation, run => {
+    swept = sweep_whole_run("prepare none.csv --retries 0", up_to: 400, run => {
       match trouble {
         "Ctrl-C" => run.signal(:int)
         "error" => main_host().edit_disk(disk => disk.failing_calls = [0])
@@ -790,8 +775,7 @@ test "whatever cuts a collection short, the handout has a row for just what was 
       }
     })
 
-    if operation == last_operation { expect not was_troubled }
-    expect_a_row_for_just_what_was_stored(ran.stdout)
+    expect_a_row_for_just_what_was_stored(swept.ran.stdout)
   })
 }
 
@@ -1163,41 +1147,31 @@ test "and after it was loaded in this same run" with scenarios {
 test "wherever Ctrl-C stops a collection, a kept laptop is handed out just if it's up to date"
     with scenarios {
   set_time_limit(300s)
-  last_operation = 260
-  operation = each(1..=last_operation)
   with_late_work("final", () => {
     unplug("L1")
     unplug("L2")
-    (handout, was_stored) = sim.pause_at_file_operation(
-      operation,
-      1s,
-      () => run_resume("am.csv").stdout,
-      _ => {
-        send_sigterm()
-        texts_in("room/students/ann").has("final")
-      },
-    )
+    swept = sweep_until_too_late("resume am.csv", up_to: 260, _ => {
+      send_sigterm()
+      not texts_in("room/students/ann").has("final")
+    })
 
-    if operation == last_operation { expect was_stored == true }
-    if operation <= first_instant { return }
+    if swept.operation <= first_instant { return }
+    handout = swept.ran.stdout
     expect handout.contains("  bob  L2\n")
     expect handout.contains("  ann  L1") == not texts_in("room/students/ann").has("final")
   })
 }
 
-// A run can't answer Ctrl-C during these file operations, which open its folders and its roster.
-const first_instant = 24
-
 test "wherever Ctrl-C comes, there's a handout, and after a prepare none of it is the last class's"
     with scenarios {
   set_time_limit(300s)
-  last_operation = 320
-  operation = each((first_instant + 1)..=last_operation)
   command = each("prepare", "resume")
   before_class(() => {
     unplug("L1")
-    (ran, was_stopped) = run_and_meddle("{command} am.csv", operation, run => run.signal(:int))
-    if operation == last_operation { expect not was_stopped }
+    ran = sweep_whole_run("{command} am.csv", from: first_instant + 1, up_to: 320, run => {
+      run.signal(:int)
+    }).ran
+
     expect ran.stdout.contains("To look at") and read_file("room/handout.txt") == ran.stdout
     expect ran.exit_code == if ran.stdout.starts_with("2 of 2") { 0 } else { 1 }
 
@@ -1229,17 +1203,14 @@ test "after Ctrl-C, resume finishes checking the lessons, however long that take
 test "whenever a lesson turns unreadable, a prepare that's refused leaves the turnaround alone"
     with scenarios {
   set_time_limit(300s)
-  last_operation = 120
-  operation = each(1..=last_operation)
   before_class(() => {
     move_folder("dock", "shelf")
     make_folder("dock")
     before = files_in("room")
-    (ran, _) =
-      run_and_meddle("prepare am.csv", operation, _ => { deny_access("room/lessons/art/1") })
-
-    if operation == 1 { expect ran.exit_code == 2 }
-    if operation == last_operation { expect ran.exit_code == 1 }
+    swept = sweep_whole_run("prepare am.csv", up_to: 120, _ => deny_access("room/lessons/art/1"))
+    ran = swept.ran
+    if swept.operation == 1 { expect ran.exit_code == 2 }
+    if swept.is_last { expect ran.exit_code == 1 }
     if ran.exit_code == 2 { expect files_in("room") == before } else { expect ran.exit_code == 1 }
   })
 }
@@ -1303,34 +1274,29 @@ const sources: List<Text> = [
 test "whenever a file is overwritten and later restored, only the right bytes are kept"
     with scenarios {
   set_time_limit(300s)
-  last_operation = 400
-  operation = each(1..=last_operation)
   source = "room/{sources[each(0..sources.size)]}"
   before_a_load(() => {
     approved = read_file(source) else panic("it was written")
-    (ran, was_overwritten) =
-      run_and_meddle("prepare ann.csv", operation, _ => write_file(source, "key"))
-    if operation == last_operation { expect not was_overwritten }
-    if ran == refusal("\"{source}\": it's busy") { return }  // It shrank as it was first read.
+    swept = sweep_whole_run("prepare ann.csv", up_to: 400, _ => write_file(source, "key"))
+
+    // It shrank as it was first read.
+    if swept.ran == refusal("\"{source}\": it's busy") { return }
 
     write_file(source, approved)
     is_right = texts_in("dock/L1") == ["", "sums", "fractions", "draft"]
-    if operation == last_operation { expect is_right }
+    if swept.is_last { expect is_right }
     expect kept_on_trust("ann.csv").has("L1") == is_right
   })
 }
 
 test "whenever a lesson is overwritten, the laptop uses up no retry" with scenarios {
   set_time_limit(300s)
-  last_operation = 400
-  operation = each(1..=last_operation)
   lesson = each("art/1", "math/1", "math/2")
   before_a_load(() => {
-    (ran, was_overwritten) = run_and_meddle("prepare ann.csv --retries 0", operation, _ => {
+    ran = sweep_whole_run("prepare ann.csv --retries 0", up_to: 400, _ => {
       write_file("room/lessons/{lesson}", "key")
-    })
+    }).ran
 
-    if operation == last_operation { expect not was_overwritten }
     if ran == refusal("\"room/lessons/{lesson}\": it's busy") { return }
     expect ran.exit_code == 0 and not ran.stderr.contains("failed")
   })

@@ -1,6 +1,5 @@
 // Helpers that run the commands, and read what they print.
-import sim
-import server/scenarios { CommandResult, HostProcess, read_file, run_command, start_command }
+import server/scenarios { CommandResult, read_file, run_command }
 import ./disk { make_folder }
 
 pub const folders = "--classroom room --dock dock"
@@ -35,27 +34,4 @@ pub fn kept_on_trust(roster_file: Str) -> List<Text> {
   ran = run_command("resume {roster_file} --classroom room --dock empty")
   expect ran.exit_code is 0 | 1
   handed_out(ran.stdout).map(((_, laptop)) => laptop)
-}
-
-// Calls `meddle` just before the command's file operation of that number. Returns how the command
-// ended, and whether it had that many.
-pub fn run_and_meddle(
-  command: Str,
-  operation: Int,
-  meddle: concurrent fn(HostProcess),
-) -> (CommandResult, Bool) {
-  process = start_command("{command} {folders}")
-  (exit_code, meddled) = sim.pause_at_file_operation(
-    operation,
-    1s,
-    () => process.wait_for_exit(1h),
-    _ => meddle(process),
-  )
-  ran = CommandResult {
-    exit_code: exit_code else panic("the command ends"),
-    stdout: process.stdout(),
-    stderr: process.stderr(),
-  }
-
-  (ran, meddled is not none)
 }
