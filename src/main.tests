@@ -891,16 +891,21 @@ fn take_step(number: Int, step: Step) {
   }
 }
 
-fn expect_a_safe_turnaround(class: [Pupil]) {
+// Runs prepare or resume for this class, and expects no laptop to fail and no text to be lost.
+fn run_without_loss(command: Str, class: [Pupil]) -> CommandResult {
   rows = class.map(pupil => "{pupil.name},{pupil.course}\n")
   write_file("next.csv", "student,courses\n{rows.join("")}")
   before = (texts_in("dock") + texts_in("room/students")).filter(text => not text.is_empty())
-  ran = run_prepare("next.csv")
+  ran = run_command("{command} next.csv {folders}")
   expect not ran.stderr.contains("failed")
 
-  kept = texts_in("room")
-  for text in before { expect kept.has(text) }
+  stored = texts_in("room")
+  for text in before { expect stored.has(text) }
+  ran
+}
 
+fn expect_a_safe_turnaround(class: [Pupil]) {
+  ran = run_without_loss("prepare", class)
   var ready = 0, docked = 0
   for machine in 1..=3 {
     if not is_mislaid(machine) { docked += 1 }
@@ -1581,19 +1586,12 @@ test "however a turnaround is split, just the laptops that are up to date are ke
 }
 
 fn expect_a_safe_resume(class: [Pupil], edit promises: Map<Text, Promise>) {
-  rows = class.map(pupil => "{pupil.name},{pupil.course}\n")
-  write_file("next.csv", "student,courses\n{rows.join("")}")
-  before = (texts_in("dock") + texts_in("room/students")).filter(text => not text.is_empty())
   docked = ["L1", "L2", "L3"].filter(name => files_in(name).is_empty())
   due = promises.filter((name, promise) => {
     is_current(promise, class) and (not docked.has(name) or files_on(name) == promise.files)
   })
 
-  ran = run_resume("next.csv")
-  expect not ran.stderr.contains("failed")
-  stored = texts_in("room")
-  for text in before { expect stored.has(text) }
-
+  ran = run_without_loss("resume", class)
   given = handed_out(ran.stdout)
   for name, promise in due {
     if not is_current(promise, class) { continue }  // More of their work has been collected.
