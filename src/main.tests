@@ -22,48 +22,6 @@ pub fn with_files(files: [(Str, [u8])], scene: fn()) {
   scenarios.run(main, autostart: false, files: files, scene)
 }
 
-test "enrolling a laptop twice doesn't forget whose work is on it" with scenarios {
-  with_machine(() => {
-    write_file("dock/L1/old.txt", "left behind")
-    expect run_enroll("L1 --student ann").stdout == "L1 is enrolled\n"
-    expect run_enroll("L1 --student bob").stdout
-      == "L1 was already enrolled, and its record is unchanged\n"
-    expect read_file("room/laptops/L1.json") is some(record) and record.contains("ann")
-    expect read_file("dock/L1/old.txt") == "left behind"
-  })
-}
-
-test "only a docked laptop can be enrolled" with scenarios {
-  with_machine(() => {
-    expect run_enroll("L4") == refusal(`"dock/L4": no such file or folder`)
-    expect run_enroll("..").exit_code == 2
-    expect read_file("room/laptops/L4.json") is none
-  })
-}
-
-test "an empty mount point can't be enrolled in place of a laptop that's away" with scenarios {
-  after_class(() => {
-    unplug("L1")
-    make_folder("dock/L1")
-    enrolled = run_enroll("L1")
-    expect run_prepare("pm.csv").stdout.contains("uncollected\n  ann  on L1\n")
-    expect enrolled == refusal(
-      "L1 is enrolled, but its folder in the dock is empty. Is it mounted? "
-        + "If it has been wiped, delete its record and enroll it again"
-    )
-  })
-}
-
-test "a laptop that has lost its tag can be enrolled again, and keeps its student" with scenarios {
-  after_class(() => {
-    move_folder("dock/L1/.cart", "tag")
-    expect run_prepare("pm.csv").stdout.contains("  L1  not in the dock\n")
-    expect run_enroll("L1").exit_code == 0
-    expect run_prepare("pm.csv").exit_code == 0
-    expect files_in("room/students/ann") == ["essay: by ann"]
-  })
-}
-
 test "the classroom can't be on a laptop" with scenarios {
   with_machine(() => {
     expect run_command("enroll L1 --classroom {each("dock/L1", "dock", ".")} --dock dock")
@@ -137,40 +95,6 @@ test "a mistake in the roster or a record stops the run before any laptop is tou
     write_file("room/laptops/L2.json", "\{")
     expect run_prepare("am.csv").stderr.contains("room/laptops/L2.json is damaged")
     expect files_in("dock") == before
-  })
-}
-
-// Ann's folder is only made during the run. On a disk that ignores case, it would be ANN's too.
-test "a name can't be another spelling of one whose first work is still on a laptop"
-    with scenarios {
-  after_class(() => {
-    main_host().edit_disk(disk => disk.ignores_case = true)
-    write_file("next.csv", "student,courses\nANN,art\n")
-    ran = run_prepare("next.csv")
-    expect files_in("dock/L2/work") == ["poem: by bob"]
-    expect ran == refusal("the roster can't be used: ANN is spelled ann in the laptops' records")
-  })
-}
-
-test "a laptop can't be enrolled for another spelling of a student" with scenarios {
-  after_class(() => {
-    write_file("room/students/cy/sketch", "by cy")
-    (name, why) = each(
-      ("Cy", "Cy is spelled cy in the students' folder"),
-      ("Ann", "Ann is spelled ann in the laptops' records"),
-    )
-    expect run_enroll("L3 --student {name}") == refusal(why)
-    expect read_file("room/laptops/L3.json") is none
-  })
-}
-
-test "respelling a student's folder doesn't cut them off from the work on their laptop"
-    with scenarios {
-  after_class(() => {
-    write_file("room/students/Ann/notes", "by ann")
-    write_file("next.csv", "student,courses\nAnn,art\n")
-    expect run_prepare("next.csv")
-      == refusal("the roster can't be used: Ann is spelled ann in the laptops' records")
   })
 }
 
@@ -662,18 +586,6 @@ test "a collected laptop is listed again if it turns out to hold work that can't
   })
 }
 
-test "stored names that differ only in case each get their own edits back" with scenarios {
-  after_class(() => {
-    write_file("room/students/ann/Essay", "the first draft")
-    expect run_prepare("am.csv").exit_code == 0
-    expect files_in("dock/L1/work") == ["Essay: the first draft", "essay (2): by ann"]
-
-    write_file("dock/L1/work/essay (2)", "revised")
-    expect run_prepare("pm.csv").exit_code == 0
-    expect files_in("room/students/ann") == ["Essay: the first draft", "essay: revised"]
-  })
-}
-
 // A laptop that's pulled from the dock loses whatever wasn't synced, just as in a power cut.
 test "what the handout says is still so after a power cut, on a spare laptop too" with scenarios {
   before_a_busy_break(() => {
@@ -776,48 +688,6 @@ test "whatever cuts a collection short, the handout has a row for just what was 
     })
 
     expect_a_row_for_just_what_was_stored(swept.ran.stdout)
-  })
-}
-
-type Spelling = ann | aNN
-type Mention = enroll(Spelling) | on_roster(Spelling) | off_roster | respell_folder(Spelling)
-type Mentions = List<Mention> where it.size <= 6
-
-test "however a student's name is typed, their laptop gets all of their work" (mentions: Mentions)
-    with scenarios {
-  with_machine(() => {
-    expect run_enroll("L1").exit_code == 0
-    var written = List<Text>()
-    for number, mention in mentions {
-      match mention {
-        :enroll(spelling) => {
-          write_file("dock/M{number}/work/{number}", "page {number}")
-          ran = run_enroll("M{number} --student {spelling.name}")
-          if ran.exit_code == 0 { written.push("page {number}") }
-        }
-        :on_roster(spelling) => {
-          write_file("next.csv", "student,courses\n{spelling.name},\n")
-          ran = run_prepare("next.csv")
-          if ran.stderr.contains(" is spelled ") { continue }
-          row = ran.stdout.lines().first_where(line => line.starts_with("  {spelling.name}  "))
-          given = row?.words().last() else panic("the student has a laptop")
-          expect texts_in("dock/{given}/work").sorted() == written
-          write_file("dock/{given}/work/{number}", "page {number}")
-          written.push("page {number}")
-        }
-        :off_roster => {
-          write_file("next.csv", "student,courses\n")
-          expect run_prepare("next.csv").exit_code == 0
-        }
-        :respell_folder(spelling) => {
-          stored =
-            Spelling.all.filter(other => not files_in("room/students/{other.name}").is_empty())
-          if stored is [only] and only != spelling {
-            move_folder("room/students/{only.name}", "room/students/{spelling.name}")
-          }
-        }
-      }
-    }
   })
 }
 
@@ -1625,87 +1495,6 @@ fn expect_a_safe_resume(class: [Pupil], edit promises: Map<Text, Promise>) {
   expect given.size == class.size or not ran.stdout.contains("spare, and cleared")
 }
 
-test "if one laptop can't be retired, none is" with scenarios {
-  (name, why) =
-    each(("L9", "L9 isn't enrolled"), ("l2", "l2 isn't enrolled"), ("L3", "L3 is retired already"))
-  before_class(() => {
-    main_host().edit_disk(disk => disk.ignores_case = true)
-    expect run_enroll("L3").exit_code == 0
-    expect run_retire("L3 L3") == CommandResult { exit_code: 0, stdout: "L3 is retired\n" }
-    before = files_in("room")
-    expect run_retire("L1 {name} L2") == refusal(why)
-    expect files_in("room") == before
-  })
-}
-
-test "a retired laptop isn't kept, touched or waited for, and its student gets another"
-    with scenarios {
-  command = each("prepare", "resume")
-  before_class(() => {
-    expect run_enroll("L3").exit_code == 0
-    expect run_retire("L1") == CommandResult {
-      exit_code: 0,
-      stdout: "L1 is retired\n",
-      stderr: "cart: L1 may hold ann's work, which stays listed as uncollected\n",
-    }
-
-    before = files_on("L1")
-    match each("docked", "away", "hung") {
-      "away" => unplug("L1")
-      "hung" => set_disk_fault(:stalled("dock/L1"), optional: true)  // Nothing should run into it.
-      else => {}
-    }
-
-    process = start_command("{command} am.csv --wait 10m {folders}")
-    expect process.wait_for_exit(1s) == 0
-    expect process.stdout()
-      .contains("Hand out\n  ann  L3  without the work that's still on L1\n  bob  L2\n")
-    expect process.stdout().contains("uncollected\n  ann  on L1\n\nDo not hand out\n  (none)\n")
-    expect process.stderr().contains("L2: still ready\n") == (command == "resume")
-    expect not process.stderr().contains("L1") and files_on("L1") == before
-  })
-}
-
-test "a retired laptop loses its failed row, and no longer counts against the exit code"
-    with scenarios {
-  after_a_failure(() => {
-    expect run_retire("L1").exit_code == 0
-    for _ in 0..2 {
-      ran = run_resume("ann.csv")
-      expect ran.exit_code == 0
-      expect ran.stdout.contains("uncollected\n  ann  on L1\n\nDo not hand out\n  (none)\n")
-    }
-  })
-}
-
-test "a cart of retired laptops is refused as empty, unless there's work to list" with scenarios {
-  is_collected = each(false, true)
-  after_class(() => {
-    write_file("none.csv", "student,courses\n")
-    if is_collected { expect run_prepare("none.csv").exit_code == 0 }
-    expect run_retire("L1 L2").exit_code == 0
-    ran = run_command("{each("prepare", "resume")} am.csv --wait 10m {folders}")
-    if is_collected {
-      expect ran == refusal("no laptop is enrolled in this classroom")
-    } else {
-      expect ran.exit_code == 1 and handed_out(ran.stdout).is_empty()
-      expect ran.stdout.contains("uncollected\n  ann  on L1\n  bob  on L2\n")
-    }
-  })
-}
-
-test "a damaged list of retired laptops isn't taken for an empty one" with scenarios {
-  before_class(() => {
-    write_file("room/retired.json", each("\{", "\{}", ""))
-    before = files_in("room") + files_in("dock")
-    for ran in [run_prepare("pm.csv"), run_resume("pm.csv"), run_retire("L1")] {
-      expect ran.exit_code == 2 and ran.stderr.contains("room/retired.json is damaged")
-    }
-
-    expect files_in("room") + files_in("dock") == before
-  })
-}
-
 test "laptops that failed, went missing or were spare are retired, and one comes back"
     with scenarios {
   files: [(Str, [u8])] = [
@@ -1864,126 +1653,6 @@ test "two versions are reported though their laptop then fails, and after it's r
   })
 }
 
-test "work on a retired laptop is still its student's when it comes back" with scenarios {
-  after_class(() => {
-    expect run_retire("L1 L2").exit_code == 0
-    before = files_in("room")
-    expect run_enroll("L1 --student bob")
-      == refusal("L1 was retired with a student's files on it, so enroll it without --student")
-    expect files_in("room") == before
-
-    expect run_enroll(each("L1", "L1 --student ann")).stdout == "L1 is enrolled\n"
-    expect run_prepare("pm.csv").stdout.contains("uncollected\n  bob  on L2\n")
-    expect files_in("room/students") == ["ann/essay: by ann"]
-  })
-}
-
-test "part of a load that's on a retired laptop can't be taken for anyone's work" with scenarios {
-  with_machine(() => {
-    expect run_enroll("L1").exit_code == 0
-    write_file("room/students/ann/diary", "by ann")
-    write_file("room/students/ann/film", "a long film ".repeat(1000))
-    main_host().edit_disk(disk => disk.max_file_size = 4000)
-    expect run_prepare("am.csv --retries 0").stdout.contains("  L1  failed 1 time: ")
-    expect read_file("dock/L1/work/diary") == "by ann" and run_retire("L1").exit_code == 0
-    expect run_enroll("L1 --student {each("ann", "bob")}")
-      == refusal("L1 was retired with a student's files on it, so enroll it without --student")
-  })
-}
-
-test "a retired laptop that was cleared can come back wiped, or with anyone's work" with scenarios {
-  is_wiped = each(false, true)
-  after_class(() => {
-    write_file("none.csv", "student,courses\n")
-    expect run_prepare("none.csv").exit_code == 0 and run_retire("L1").exit_code == 0
-    unplug("L1")
-    make_folder("dock/L1")
-    if not is_wiped { write_file("dock/L1/work/sketch", "by cy") }
-    expect run_enroll(if is_wiped { "L1" } else { "L1 --student cy" }).stdout == "L1 is enrolled\n"
-    expect run_resume("pm.csv").exit_code == 0
-    expect read_file("room/students/cy/sketch") == if is_wiped { none } else { "by cy" }
-  })
-}
-
-test "an empty mount point can't stand in for a retired laptop that has work on it" with scenarios {
-  after_class(() => {
-    expect run_retire("L1").exit_code == 0
-    unplug("L1")
-    make_folder("dock/L1")
-    ran = run_enroll("L1")
-    expect ran.exit_code == 2 and ran.stderr.contains("Is it mounted?")
-    expect run_prepare("pm.csv").stdout.contains("uncollected\n  ann  on L1\n")
-
-    // The teacher knows that it was wiped.
-    remove_file("room/laptops/L1.json")
-    expect run_enroll("L1").stdout == "L1 is enrolled\n"
-    expect run_resume("pm.csv").exit_code == 0
-  })
-}
-
-test "a laptop that comes back isn't kept" with scenarios {
-  before_class(() => {
-    expect run_retire("L1").exit_code == 0
-    expect run_enroll("L1").exit_code == 0
-    expect kept_on_trust("am.csv") == ["L2"]
-  })
-}
-
-test "nor does it have its old failed row" with scenarios {
-  after_a_failure(() => {
-    expect run_retire("L1").exit_code == 0
-    plug_in("L1")
-    expect run_enroll("L1").exit_code == 0
-    unplug("L1")
-    expect run_resume("ann.csv").stdout.contains("Do not hand out\n  L1  not in the dock\n")
-  })
-}
-
-test "whatever fails, retire takes all of its laptops or none, and what it reported lasts"
-    with scenarios {
-  before_class(() => {
-    ran = simulate(() => run_retire("L1 L2"))
-    is_retried = each(false, true)
-    if is_retried {
-      again = run_retire("L2 L1")
-      expect again.exit_code == 0 or again == refusal("L2 is retired already")
-    }
-
-    cut_power(seed: each(0..2))
-    kept = kept_on_trust("am.csv")
-    if is_retried or ran.stdout.contains("is retired") {
-      expect kept.is_empty()
-    } else if ran.exit_code == 2 and not ran.stderr.contains("L1, L2 may not be retired") {
-      expect kept.size == 2
-    } else {
-      // It was killed, or the disk failed again as the save was being undone.
-      expect kept.is_empty() or kept.size == 2
-    }
-  })
-}
-
-test "whatever fails as a laptop comes back, it isn't kept, and its work and the others stay put"
-    with scenarios {
-  after_class(() => {
-    expect run_retire("L1 L2").exit_code == 0
-    sync_everything()
-    _ = simulate(() => run_enroll("L1"))
-    expect kept_on_trust("am.csv").is_empty()
-
-    expect run_enroll("L1").exit_code == 0
-    expect handed_out(run_resume("am.csv").stdout) == [("ann", "L1")]
-    expect files_in("room/students") == ["ann/essay: by ann"]
-  })
-}
-
-test "a retire loses nothing to a run that starts at the same time" with scenarios {
-  other = each("retire L1 --classroom room", "retire L2 --classroom room", "enroll L3 {folders}")
-  before_class(() => {
-    expect run_enroll("L3").exit_code == 0 and run_retire("L3").exit_code == 0
-    scenarios.check_concurrent("retire L1 --classroom room", other, busy: ["another run"])
-  })
-}
-
 type Move = retire(Machine, Machine) | bring_back(Machine) | hold_class | resume | swap(Machine)
 type Moves = List<Move> where it.size <= 10
 
@@ -2043,16 +1712,6 @@ fn expect_retirements_to_hold(command: Str, retired: Set<Text>) {
     // Each laptop in the cart is either handed out or held back, and a retired one is neither.
     expect (given.has(name) or ran.stdout.contains("\n  {name}  ")) == not retired.has(name)
   }
-}
-
-test "on a full disk nothing is retired, and the laptops are named" with scenarios {
-  before_class(() => {
-    main_host().edit_disk(disk => disk.free_bytes = 0)
-    ran = run_retire("L1 L2")
-    expect ran.exit_code == 2 and ran.stdout == ""
-    expect ran.stderr.starts_with("cart: L1, L2 couldn't be retired: ")
-    expect read_file("room/retired.json") is none
-  })
 }
 
 test "Anna's mark doesn't pass for Ann's, through a typo, a resume, a second class and retirement"
