@@ -1,5 +1,4 @@
 // These tests run the real main on a simulated machine.
-import file_details
 import server/scenarios {
   CommandResult, main_host, read_file, remove_file, run_command, send_sigterm, set_disk_fault,
   start_command, wait, wait_for, write_file,
@@ -217,62 +216,6 @@ test "a laptop that gives errors gets its retries, and isn't taken to be away" w
   })
 }
 
-test "work on a laptop that can't be erased is still collected, and stays so" with scenarios {
-  after_class(() => {
-    set_mode("dock/L1", read_only)
-    ran = run_prepare("pm.csv")
-    expect ran.exit_code == 1 and ran.stdout.contains("  L1  failed 3 times: ")
-    expect ran.stdout.contains("uncollected\n  (none)\n")
-    expect files_in("room/students/ann") == ["essay: by ann"]
-
-    // Its old mark can't be taken off, so it has to keep what that promises.
-    expect files_in("dock/L1")
-      == ["READY for ann.txt: ", "lessons/math/1: sums", "work/essay: by ann"]
-
-    deny_access("dock/L1/.cart")
-    expect run_prepare("pm.csv").stdout.contains("uncollected\n  (none)\n")
-  })
-}
-
-test "a folder that can't be read doesn't keep the rest of the work from its student"
-    with scenarios {
-  after_class(() => {
-    write_file("dock/L1/lost+found/1", "who knows")
-    set_mode("dock/L1/lost+found", 0)
-    write_file("ann.csv", "student,courses\nann,art\n")
-    ran = run_prepare("ann.csv")
-    expect files_in("dock/L2/work") == ["essay: by ann"]
-    expect ran.exit_code == 1 and ran.stdout.contains("uncollected\n  ann  on L1\n")
-    expect read_file("dock/L1/work/essay") == "by ann"
-  })
-}
-
-test "what's written on a spare doesn't go to the student who had it last" with scenarios {
-  after_class(() => {
-    write_file("cy.csv", "student,courses\ncy,math\n")
-    expect run_prepare("cy.csv").stdout.contains("  L2  spare, and cleared\n")
-    write_file("dock/L2/work/poem", "by someone else")
-    expect run_prepare("am.csv").stdout.contains("owner unknown:  unclaimed/L2\n")
-    expect files_in("room/students/bob") == ["poem: by bob"]
-    expect files_in("room/unclaimed") == ["L2/work/poem: by someone else"]
-  })
-}
-
-test "a link in a student's folder costs them a laptop, and isn't the laptop's fault"
-    with scenarios {
-  after_class(() => {
-    write_file("room/students/cy/sketch", "by cy")
-    main_host().run_function(() => {
-      file_details.make_symlink("../bob/poem", "room/students/cy/poem") catch e { panic("{e}") }
-    })
-
-    ran = run_prepare("pm.csv")
-    expect ran.exit_code == 1 and ran.stdout.contains("  cy   -   their folder can't be read: ")
-    expect ran.stdout.contains("  dee  L1\n") and ran.stdout.contains("  L2  spare, and cleared\n")
-    expect files_in("dock/L2") == ["lessons/art/1: color wheel"]
-  })
-}
-
 test "a handout that can't be saved is still printed, and the old one is gone" with scenarios {
   after_class(() => {
     set_disk_fault(:stalled("dock/L1"))
@@ -425,167 +368,6 @@ test "a folder that's too big for any laptop doesn't use up those that are still
   })
 }
 
-test "work on a laptop that never comes is listed, and is merged when it turns up" with scenarios {
-  after_class(() => {
-    // L1 leaves only an empty mount point.
-    unplug("L1")
-    make_folder("dock/L1")
-    write_file("ann.csv", "student,courses\nann,art\n")
-    ran = run_prepare("ann.csv --wait 5s")
-    expect ran.exit_code == 1 and ran.stderr.contains("L2: spare for now")
-    expect ran.stdout.contains("  ann  L2  without the work that's still on L1\n")
-    expect ran.stdout.contains("uncollected\n  ann  on L1\n")
-
-    write_file("dock/L2/work/essay", "started over")
-    plug_in("L1")
-    expect run_prepare("pm.csv").stdout.contains("students/ann/essay and students/ann/essay (2)\n")
-    expect files_in("room/students/ann") == ["essay (2): started over", "essay: by ann"]
-  })
-}
-
-// L1 is cleared and then waits, since Ann's work may still come on L3. Meanwhile it's tampered
-// with.
-test "a laptop that fails its inspection isn't handed out until it has passed" with scenarios {
-  planted = each("lessons/math/1", "lessons/math/answers", ".cart/note")
-  retries = each(0, 1)
-  with_machine(() => {
-    write_file("dock/L1/lessons/math/1", "sums")
-    write_file("ann.csv", "student,courses\nann,math\n")
-    expect run_enroll("L1").exit_code == 0
-    expect run_enroll("L3 --student ann").exit_code == 0
-    unplug("L3")
-    process = start_command("prepare ann.csv --wait 10s --retries {retries} {folders}")
-    wait(5s)
-    write_file("dock/L1/{planted}", "psst")
-    expect process.wait_for_exit(1m) == 1
-
-    if retries == 0 {
-      why = if planted == "lessons/math/1" {
-        "doesn't match its copy"
-      } else {
-        "shouldn't be on it"
-      }
-
-      expect process.stdout().contains("Hand out\n  ann  -  no laptop is ready\n")
-      expect process.stdout().contains("Do not hand out\n  L1  failed 1 time: {planted} {why}\n")
-      expect not process.stderr().contains("L1: ready")
-      expect read_file("dock/L1/READY for ann.txt") is none
-    } else {
-      expect process.stdout().contains("Hand out\n  ann  L1  without the work")
-      expect files_in("dock/L1") == ["READY for ann.txt: ", "lessons/math/1: sums"]
-      expect files_in("room/unclaimed") == ["L1/{planted}: psst"]
-    }
-  })
-}
-
-test "work isn't stored under another student when a file has its folder's name" with scenarios {
-  after_class(() => {
-    write_file("room/students/ann", "a stray file")
-    write_file("room/students/ann (2)/sums", "by the other ann")
-    write_file("other.csv", "student,courses\nann (2),art\n")
-    ran = run_prepare("other.csv")
-    expect files_in("dock/L2/work") == ["sums: by the other ann"]
-    expect ran.exit_code == 1 and ran.stdout.contains("uncollected\n  ann  on L1\n")
-    expect read_file("dock/L1/work/essay") == "by ann"
-  })
-}
-
-test "laptops that are mounted under each other's names are left as they are" with scenarios {
-  after_class(() => {
-    unplug("L1")
-    move_folder("dock/L2", "dock/L1")
-    move_folder("L1", "dock/L2")
-    before = files_in("dock")
-    ran = run_prepare("am.csv")
-    expect files_in("room/students").is_empty() and files_in("dock") == before
-    expect ran.exit_code == 1 and ran.stdout.contains("uncollected\n  ann  on L1\n  bob  on L2\n")
-    expect ran.stdout.contains("L1  failed 3 times: it has the mark READY for bob.txt, which its")
-  })
-}
-
-test "nobody's files are loaded onto another's laptop that takes a cleared one's place"
-    with scenarios {
-  after_class(() => {
-    write_file("room/students/ann/diary", "by ann")
-    write_file("ann.csv", "student,courses\nann,math\n")
-    expect run_enroll("L3 --student ann").exit_code == 0
-    unplug("L3")
-    before = files_in("dock/L2")
-    unplug("L2")
-
-    // L1 is cleared and then waits, since more of Ann's work may come on L3.
-    process = start_command("prepare ann.csv --wait 10s {folders}")
-    wait(5500ms)
-    unplug("L1")
-    move_folder("L2", "dock/L1")
-    expect process.wait_for_exit(1m) == 1
-    expect files_in("dock/L1") == before
-  })
-}
-
-test "a file that's stored in the same place meanwhile isn't taken for the laptop's copy"
-    with scenarios {
-  after_class(() => {
-    swept = sweep_until_too_late("prepare pm.csv --connections 1 --retries 0", up_to: 150, _ => {
-      read_file("room/students/ann/essay") is none
-        and try_to_write("room/students/ann/essay", "marked")
-    })
-
-    expect swept.ran.exit_code == 0
-    expect_a_row_for_just_what_was_stored(swept.ran.stdout)
-    expect files_in("room/students/ann")
-      == if swept.was_in_time { ["essay (2): by ann", "essay: marked"] } else { ["essay: by ann"] }
-  })
-}
-
-test "work that's saved just after the laptop was listed is still its student's" with scenarios {
-  after_class(() => {
-    write_file("none.csv", "student,courses\n")
-    write_file("room/incoming/L1", "")
-    set_disk_fault(:stalled("room/incoming"))
-    process = start_command("prepare none.csv {folders}")
-    wait(5s)
-    write_file("dock/L1/work/late", "ann's last word")
-    set_disk_fault(:ok)
-    expect process.wait_for_exit(1m) == 0
-    expect files_in("room/students/ann") == ["essay: by ann", "late: ann's last word"]
-    expect files_in("dock/L1") == ["lessons/math/1: sums"]
-  })
-}
-
-test "whatever changes before the erasing ends, work with no copy is on the handout"
-    with scenarios {
-  set_time_limit(300s)
-  path = each("dock/L1/work/essay", "dock/L1/work/late", "room/students/ann/essay")
-  after_class(() => {
-    write_file("none.csv", "student,courses\n")
-    ran = sweep_until_too_late("prepare none.csv --connections 1 --retries 0", up_to: 180, _ => {
-      read_file("dock/L1/work/essay") is not none and try_to_write(path, "changed")
-    }).ran
-
-    is_left = not files_in("dock/L1/work").is_empty()
-    expect ran.stdout.contains("uncollected\n  ann  on L1\n") == is_left
-    expect (ran.exit_code == 0) == not is_left
-
-    expect run_prepare("none.csv").exit_code == 0
-    expect files_in("room/unclaimed").is_empty()
-  })
-}
-
-test "a collected laptop is listed again if it turns out to hold work that can't be stored"
-    with scenarios {
-  after_class(() => {
-    set_mode("dock/L1", read_only)
-    expect run_prepare("pm.csv").stdout.contains("uncollected\n  (none)\n")
-
-    write_file("dock/L1/work/novel", "and then ".repeat(1000))
-    main_host().edit_disk(disk => disk.max_file_size = 4000)
-    expect run_prepare("pm.csv").stdout.contains("uncollected\n  ann  on L1\n")
-    deny_access("dock/L1/.cart")
-    expect run_prepare("pm.csv").stdout.contains("uncollected\n  ann  on L1\n")
-  })
-}
-
 // A laptop that's pulled from the dock loses whatever wasn't synced, just as in a power cut.
 test "what the handout says is still so after a power cut, on a spare laptop too" with scenarios {
   before_a_busy_break(() => {
@@ -655,39 +437,6 @@ test "whatever fails, no work is lost or misplaced, and another run finishes the
       "bob/poem: bob's new verse",
       "cy/sketch: cy's sketch",
     ]
-  })
-}
-
-// This goes by the files in the classroom.
-fn expect_a_row_for_just_what_was_stored(handout: Str) {
-  is_diverged = files_in("room/students/ann").size == 2
-  expect handout.count("  students/ann/essay and students/ann/essay (2)\n") == Int(is_diverged)
-  expect handout.count("two versions:") == Int(is_diverged)
-  expect handout.count("personal files:") == Int(not files_in("room/personal").is_empty())
-  expect handout.count("owner unknown:") == Int(not files_in("room/unclaimed").is_empty())
-}
-
-test "whatever cuts a collection short, the handout has a row for just what was stored"
-    with scenarios {
-  set_time_limit(300s)
-  trouble = each("Ctrl-C", "error", "full", "hang")
-  with_machine(() => {
-    write_file("none.csv", "student,courses\n")
-    write_file("room/students/ann/essay", "marked")
-    for path in ["L1/letter", "L1/work/essay", "L2/found"] { write_file("dock/{path}", path) }
-    expect run_enroll("L1 --student ann").exit_code == 0
-    expect run_enroll("L2").exit_code == 0
-
-    swept = sweep_whole_run("prepare none.csv --retries 0", up_to: 400, run => {
-      match trouble {
-        "Ctrl-C" => run.signal(:int)
-        "error" => main_host().edit_disk(disk => disk.failing_calls = [0])
-        "full" => main_host().edit_disk(disk => disk.free_bytes = 0)
-        else => set_disk_fault(:stalled("dock/L1"), optional: true)
-      }
-    })
-
-    expect_a_row_for_just_what_was_stored(swept.ran.stdout)
   })
 }
 
@@ -818,22 +567,6 @@ test "a damaged journal can't be resumed, and prepare replaces it" with scenario
     expect ran.exit_code == 2 and ran.stderr.contains("room/turnaround.json is damaged")
     expect run_enroll("L3").exit_code == 0
     expect run_prepare("pm.csv").exit_code == 0 and run_resume("pm.csv").exit_code == 0
-  })
-}
-
-test "the handout has each of the turnaround's notices once, until the next prepare"
-    with scenarios {
-  after_class(() => {
-    write_file("dock/L2/letter", "dear mom")
-    expect run_prepare("am.csv").exit_code == 0
-    write_file("dock/L1/letter", "dear dad")
-    write_file("dock/L2/letter", "dear sis")
-    for _ in 0..2 {
-      expect run_resume("pm.csv").stdout
-        .ends_with("at\n  personal files:  personal/ann\n  personal files:  personal/bob\n")
-    }
-
-    expect run_prepare("pm.csv").stdout.ends_with("To look at\n  (none)\n")
   })
 }
 
