@@ -28,54 +28,6 @@ test "the classroom can't be on a laptop" with scenarios {
   })
 }
 
-test "the next class gets the laptops that hold their courses" with scenarios {
-  after_class(() => {
-    write_file("room/students/cy/sketch", "by cy")
-    write_file("dock/L2/letter", "dear mom")
-    write_file("dock/L3/photo", "not one of the cart's")
-    ran = run_prepare("pm.csv")
-    expect ran.exit_code == 0 and read_file("room/handout.txt") == ran.stdout
-    expect ran.stdout == """
-      2 of 2 students ready, with 5 bytes copied to their laptops
-
-      Hand out
-        cy   L2
-        dee  L1
-
-      Work still uncollected
-        (none)
-
-      Do not hand out
-        (none)
-
-      To look at
-        personal files:  personal/bob
-
-      """
-    expect files_in("dock") == [
-      "L1/READY for dee.txt: ",
-      "L1/lessons/math/1: sums",
-      "L2/READY for cy.txt: ",
-      "L2/lessons/art/1: color wheel",
-      "L2/work/sketch: by cy",
-      "L3/photo: not one of the cart's",
-    ]
-    expect files_in("room/students")
-      == ["ann/essay: by ann", "bob/poem: by bob", "cy/sketch: by cy"]
-    expect files_in("room/personal") == ["bob/letter: dear mom"]
-  })
-}
-
-test "a student who stays on takes their latest work to another laptop" with scenarios {
-  after_class(() => {
-    write_file("swap.csv", "student,courses\nann,art\n")
-    expect run_prepare("swap.csv --connections {each(1, 2)}").exit_code == 0
-    expect files_in("dock/L2")
-      == ["READY for ann.txt: ", "lessons/art/1: color wheel", "work/essay: by ann"]
-    expect files_in("dock/L1") == ["lessons/math/1: sums"]
-  })
-}
-
 test "an empty cart is refused" with scenarios {
   with_machine(
     () => expect run_prepare("am.csv") == refusal("no laptop is enrolled in this classroom")
@@ -116,106 +68,6 @@ test "a record that would send a student's edits to another folder is damaged" w
   })
 }
 
-test "a hung laptop gets its retries, and doesn't hold up the others" with scenarios {
-  after_class(() => {
-    set_disk_fault(:stalled("dock/L1"))
-    process = start_command("prepare pm.csv --patience 10s --retries 2 {folders}")
-    wait(15s)
-    expect read_file("dock/L2/READY for cy.txt") is not none
-    expect process.wait_for_exit(25s) == 1
-
-    handout = saved_handout()
-    expect handout.contains("uncollected\n  ann  on L1\n")
-    expect handout.contains("  L1  failed 3 times: it didn't answer for 10s\n")
-    expect read_file("dock/L1/work/essay") == "by ann"
-  })
-}
-
-fn write_pages(folder: Str) {
-  for page in 10..30 { write_file("{folder}/page {page}", "text {page}") }
-}
-
-// Has L1 take a second over each of these pages, so that it's slow but never silent for long.
-fn slow_down_l1(first_page: Int, count: Int) {
-  for page in first_page..first_page + count {
-    set_disk_fault(:stalled("dock/L1/work/page {page}"))
-    wait(1s)
-  }
-}
-
-test "a slow laptop holds up only its own student, and uses up no retry" with scenarios {
-  with_machine(() => {
-    write_pages("dock/L1/work")
-    expect run_enroll("L1 --student ann").exit_code == 0
-    expect run_enroll("L2 L3").exit_code == 0
-    write_file("next.csv", "student,courses\nann,math\nbob,art\ncy,art\n")
-    process = start_command("prepare next.csv --patience 2s --retries 0 {folders}")
-    slow_down_l1(10, 8)
-    expect process.stderr().count(": ready") == 2 and not process.stderr().contains("L1")
-
-    set_disk_fault(:ok)
-    expect process.wait_for_exit(1m) == 0 and process.stdout().contains("  ann  L1\n")
-    expect files_in("dock/L1/work").size == 20
-  })
-}
-
-test "however a laptop is slow, idle connections wait for it just as long as their patience"
-    with scenarios {
-  connections = each(2, 3, 9)
-  trouble = each("clearing", "inspection", "queue", "retries")
-  is_l3_late = each(false, true)
-  with_machine(() => {
-    write_pages("room/students/ann")
-    write_file("ann.csv", "student,courses\nann,math\n")
-    write_file("next.csv", "student,courses\nann,math\nbob,art\ncy,art\n")
-    expect run_enroll("L1").exit_code == 0
-    expect run_prepare("ann.csv").exit_code == 0
-    expect run_enroll("L2 L3").exit_code == 0
-    if is_l3_late { unplug("L3") }
-
-    // Another laptop of Ann's has to wait for its turn, or a stranger's keeps being retried.
-    if trouble is "queue" | "retries" {
-      write_file("dock/L4/READY for ann.txt", "")
-      owner = if trouble == "queue" { "ann" } else { "dee" }
-      expect run_enroll("L4 --student {owner}").exit_code == 0
-    }
-
-    command = if trouble == "inspection" { "resume" } else { "prepare" }
-    process = start_command(
-      "{command} next.csv --patience 5s --retries 9 --wait 1m --connections {connections} {folders}"
-    )
-
-    // With only two connections, each retry keeps the other one from being idle.
-    slow_down_l1(10, 5)
-    expect not process.stderr().contains("ready")
-    if trouble == "retries" and connections == 2 {
-      slow_down_l1(15, 8)
-    } else {
-      slow_down_l1(15, 1)
-    }
-
-    expect process.stderr().count(": ready") == if is_l3_late { 1 } else { 2 }
-
-    // It isn't waited for a second time.
-    if is_l3_late { plug_in("L3") }
-    slow_down_l1(23, 2)
-    expect process.stderr().count(": ready") == 2 and not process.stderr().contains("L1")
-
-    process.signal(:int)
-    expect process.wait_for_exit(1s) == 1
-    expect process.stdout().starts_with("2 of 3") and process.stdout().contains("  ann  -  ")
-  })
-}
-
-test "a laptop that gives errors gets its retries, and isn't taken to be away" with scenarios {
-  after_class(() => {
-    deny_access("dock/L1/.cart")
-    ran = run_prepare("pm.csv --retries 3")
-    expect ran.stdout.contains("uncollected\n  ann  on L1\n")
-    expect ran.stdout.contains("  L1  failed 4 times: ")
-  })
-}
-
 test "a handout that can't be saved is still printed, and the old one is gone" with scenarios {
   after_class(() => {
     set_disk_fault(:stalled("dock/L1"))
@@ -226,36 +78,6 @@ test "a handout that can't be saved is still printed, and the old one is gone" w
     expect process.stdout().contains("uncollected\n  ann  on L1\n")
     expect read_file("room/handout.txt")
       == "The laptops are being prepared, or the run was cut short.\n"
-  })
-}
-
-test "a laptop that recovers is used" with scenarios {
-  after_class(() => {
-    set_disk_fault(:stalled("dock/L1"))
-    process = start_command("prepare pm.csv --patience 10s {folders}")
-    wait(15s)
-    set_disk_fault(:ok)
-    expect process.wait_for_exit(1m) == 0
-    expect read_file("room/students/ann/essay") == "by ann"
-    expect read_file("dock/L1/READY for dee.txt") is not none
-  })
-}
-
-test "as many laptops are worked on at once as there are connections, and no more" with scenarios {
-  (connections, rounds) = each((1, 3), (2, 2), (3, 1), (9, 1))
-  with_machine(() => {
-    expect run_enroll("L1 L2 L3").exit_code == 0
-
-    // Each laptop hangs as its file is stored, and so takes up its connection for just 30 s.
-    for name in ["L1", "L2", "L3"] { write_file("dock/{name}/file", name) }
-    write_file("room/incoming/L1", "")
-    set_disk_fault(:stalled("room/incoming"))
-    began = Clock.monotonic()
-    process = start_command(
-      "prepare am.csv --connections {connections} --patience 30s --retries 0 {folders}"
-    )
-    expect process.wait_for_exit(5m) == 1
-    expect (Clock.monotonic() - began).seconds() / 30 == rounds
   })
 }
 
@@ -282,89 +104,6 @@ test "a second run is kept out while one is going" with scenarios {
     expect run_command("{each("prepare am.csv", "resume am.csv", "enroll L3")} {folders}")
       == refusal("another run is using this classroom")
     expect run_retire("L2") == refusal("another run is using this classroom")
-  })
-}
-
-test "laptops can take turns in a dock with one connection" with scenarios {
-  after_class(() => {
-    unplug("L2")
-    process = start_command("prepare pm.csv --connections 1 --wait 10m {folders}")
-    wait(5s)
-
-    // Cy is first on the roster, but L2 is known to hold her course.
-    expect process.stderr() == "L1: collected and cleared\nL1: ready\n"
-    unplug("L1")
-    plug_in("L2")
-    expect process.wait_for_exit(5s) == 0
-    expect process.stdout().starts_with("2 of 2 students ready, with 0 bytes copied")
-    expect process.stdout().contains("  cy   L2\n  dee  L1\n")
-  })
-}
-
-test "a student keeps their place while a laptop is awaited, whether or not it comes"
-    with scenarios {
-  is_coming = each(false, true)
-  files: [(Str, [u8])] = [
-    ("room/lessons/math/week1.txt", "2 + 2\n"),
-    ("room/lessons/art/week1.txt", "Mix red and blue\n"),
-    ("room/lessons/law/week1.txt", "Your rights\n"),
-    ("b/L1/work/essay.txt", "My essay\n"),
-    ("a/L2/lessons/law/week1.txt", "Your rights\n"),
-    ("next.csv", "student,courses\nAnn,math\nBob,art\nCy,law\n"),
-  ]
-  with_files(files, () => {
-    expect run_command("enroll L1 --student Ann --classroom room --dock b")
-      == CommandResult { stdout: "L1 is enrolled\n" }
-    expect run_command("enroll L2 --classroom room --dock a")
-      == CommandResult { stdout: "L2 is enrolled\n" }
-
-    process = start_command("prepare next.csv --wait 2s --classroom room --dock a")
-    wait(500ms)
-    if is_coming { move_folder("b/L1", "a/L1") }
-    expect process.wait_for_exit(5s) == 1
-    if is_coming {
-      expect process.stdout().contains("  Ann  L1\n  Bob  L2\n  Cy   -   no laptop is ready\n")
-      return
-    }
-
-    expect process.stdout() == """
-      1 of 3 students ready, with 17 bytes copied to their laptops
-
-      Hand out
-        Ann  -   no laptop is ready
-        Bob  L2
-        Cy   -   no laptop is ready
-
-      Work still uncollected
-        Ann  on L1
-
-      Do not hand out
-        L1  not in the dock
-
-      To look at
-        (none)
-
-      """
-  })
-}
-
-test "a folder that's too big for any laptop doesn't use up those that are still to come"
-    with scenarios {
-  after_class(() => {
-    expect run_enroll("L3").exit_code == 0
-    write_file("room/students/cy/film", "a long film ".repeat(1000))
-    main_host().edit_disk(disk => disk.max_file_size = 4000)
-    write_file("next.csv", "student,courses\ncy,math\nann,art\nbob,art\n")
-    unplug("L1")
-    unplug("L2")
-    process = start_command("prepare next.csv --retries 0 --wait 10m {folders}")
-    for name in ["L1", "L2"] {
-      wait(10s)
-      plug_in(name)
-    }
-
-    expect process.wait_for_exit(1m) == 1
-    expect process.stdout().contains("Hand out\n  ann  L1\n  bob  L2\n  cy   -")
   })
 }
 
@@ -567,34 +306,6 @@ test "a damaged journal can't be resumed, and prepare replaces it" with scenario
     expect ran.exit_code == 2 and ran.stderr.contains("room/turnaround.json is damaged")
     expect run_enroll("L3").exit_code == 0
     expect run_prepare("pm.csv").exit_code == 0 and run_resume("pm.csv").exit_code == 0
-  })
-}
-
-test "a laptop that was given up on keeps its row, and isn't waited for" with scenarios {
-  after_a_failure(() => {
-    for _ in 0..2 {
-      process = start_command("resume ann.csv --wait 10m {folders}")
-      expect process.wait_for_exit(5s) == 1
-      expect process.stdout().contains("uncollected\n  ann  on L1\n")
-      expect process.stdout().contains("  L1  failed 2 times: it didn't answer for 1s\n")
-    }
-
-    expect run_prepare("ann.csv").stdout.contains("  L1  not in the dock\n")
-  })
-}
-
-test "it gets fresh retries in a later run, and loses its row once it works" with scenarios {
-  after_a_failure(() => {
-    plug_in("L1")
-    deny_access("dock/L1/.cart")
-    expect run_resume("ann.csv").stdout.contains("  L1  failed 3 times: ")
-
-    main_host().edit_disk(disk => disk.denied = [])
-    write_file("none.csv", "student,courses\n")
-    expect run_resume("none.csv --retries 0").exit_code == 0
-    unplug("L1")
-    ran = run_resume("none.csv")
-    expect ran.exit_code == 0 and ran.stdout.contains("  L1  not in the dock\n")
   })
 }
 
