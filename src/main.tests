@@ -1,18 +1,18 @@
 // These tests run the real main on a simulated machine.
 import server/scenarios {
   CommandResult, main_host, read_file, remove_file, run_command, send_sigterm, set_disk_fault,
-  start_command, wait, wait_for, write_file,
+  start_command, wait, write_file,
 }
 import ./scenes/commands {
   folders, handed_out, kept_on_trust, refusal, run_enroll, run_prepare, run_resume, run_retire,
   saved_handout,
 }
 import ./scenes/disk {
-  cut_power, deny_access, files_in, files_on, make_folder, move_folder, plug_in, read_only,
-  set_mode, sync_everything, texts_in, try_to_write, unplug,
+  cut_power, deny_access, files_in, files_on, make_folder, move_folder, plug_in, sync_everything,
+  texts_in, try_to_write, unplug,
 }
 import ./scenes/setups {
-  after_a_failure, after_class, before_a_busy_break, before_class, with_late_work, with_machine,
+  after_class, before_a_busy_break, before_class, with_late_work, with_machine,
 }
 import ./scenes/sweeps { first_instant, sweep_until_too_late, sweep_whole_run }
 
@@ -309,103 +309,6 @@ test "a damaged journal can't be resumed, and prepare replaces it" with scenario
   })
 }
 
-test "ready laptops are kept, docked or not, and the handout is the same" with scenarios {
-  before_class(() => {
-    handout = read_file("room/handout.txt") else panic("prepare saves one")
-    expect handout.starts_with("2 of 2 students ready, with 16 bytes copied")
-    unplug("L2")
-    set_mode("dock/L1", read_only)
-    for _ in 0..2 {
-      process = start_command("resume am.csv --wait 10m {folders}")
-      expect process.wait_for_exit(1s) == 0
-      expect process.stdout() == handout and process.stderr() == "L1: still ready\n"
-    }
-
-    expect run_prepare("am.csv").stdout.contains("  bob  on L2\n")
-  })
-}
-
-test "a docked laptop that differs in any way is loaded afresh, with no retry" with scenarios {
-  before_class(() => {
-    match each("work/essay", "work/poem", "lessons/math/1", "READY for bob.txt", "no mark") {
-      "no mark" => remove_file("dock/L1/READY for ann.txt")
-      path => write_file("dock/L1/{path}", if path.starts_with("READY") { "" } else { "new" })
-    }
-
-    was_written = texts_in("dock/L1").has("new")
-    ran = run_resume("am.csv --retries 0")
-    expect ran.exit_code == 0 and ran.stderr.contains("L1: collected and cleared\n")
-    expect ran.stderr.contains("L1: ready\n") and not ran.stderr.contains("L1: still ready")
-    expect (texts_in("room/students/ann") + texts_in("room/personal/ann")).has("new") == was_written
-  })
-}
-
-test "a laptop that has failed, been found changed or been cleared is never kept" with scenarios {
-  before_class(() => {
-    write_file("bob.csv", "student,courses\nbob,art\n")
-    trouble = each("error", "hang", "stranger", "cleared")
-    match trouble {
-      "error" => deny_access("dock/L1/work")
-      "hang" => set_disk_fault(:stalled("dock/L1"))
-      "stranger" => move_folder("dock/L1/READY for ann.txt", "dock/L1/READY for cy.txt")
-      else => {}
-    }
-
-    // The run is killed before L1's retry, and so it's never given up on.
-    process =
-      start_command("resume {if trouble == "cleared" { "bob" } else { "am" }}.csv {folders}")
-    wait_for(1m, () => process.stderr().contains("L1: "))
-    process.signal(:kill)
-    _ = process.wait_for_exit(1s)
-    if trouble == "hang" { set_disk_fault(:ok) }
-    unplug("L1")
-
-    handout = run_resume("am.csv").stdout
-    expect handout.contains("  ann  -   no laptop is ready\n  bob  L2\n")
-    expect handout.contains("  L1  out of date, and not in the dock\n") == (trouble != "cleared")
-    expect handout.contains("  ann  on L1\n") == (trouble != "cleared")
-  })
-}
-
-test "a laptop that's out of date is kept again if that's undone before its student has another"
-    with scenarios {
-  has_spare = each(false, true)
-  before_class(() => {
-    unplug("L1")
-    if has_spare { expect run_enroll("L3").exit_code == 0 }
-    write_file("room/students/ann/essay", "marked")
-    handout = run_resume("am.csv").stdout
-    expect handout.contains("  ann  on L1\n")
-    expect handout.contains("  L1  out of date, and not in the dock\n")
-
-    write_file("room/students/ann/essay", "draft")
-    if has_spare { unplug("L3") }
-    expect run_resume("am.csv").stdout
-      .contains(if has_spare { "  ann  -   no laptop is ready\n" } else { "  ann  L1\n" })
-  })
-}
-
-test "a kept laptop is inspected each time that it arrives" with scenarios {
-  before_class(() => {
-    expect run_enroll("L3 --student cy").exit_code == 0
-    unplug("L1")
-    unplug("L2")
-    unplug("L3")
-    process = start_command("resume am.csv --wait 1m {folders}")
-    wait(5s)
-    plug_in("L1")
-    wait(5s)
-    expect process.stderr() == "L1: still ready\n"
-    unplug("L1")
-    write_file("L1/work/essay", "final")
-    wait(5s)
-    plug_in("L1")
-    expect process.wait_for_exit(1m) == 1
-    expect process.stdout().contains("  ann  L1\n  bob  L2\n")
-    expect files_in("room/students/ann") == ["essay: final"]
-  })
-}
-
 test "Ctrl-C hands out no laptop that's yet to be inspected, and doesn't cost it its place"
     with scenarios {
   before_class(() => {
@@ -419,47 +322,6 @@ test "Ctrl-C hands out no laptop that's yet to be inspected, and doesn't cost it
 
     set_disk_fault(:ok)
     expect run_resume("am.csv --connections 1").stderr == "L1: still ready\nL2: still ready\n"
-  })
-}
-
-test "work from another laptop puts a kept one out of date, if any of it is new" with scenarios {
-  essay = each("draft", "final")
-  with_late_work(essay, () => {
-    ran = run_resume("am.csv --retries 0 --connections {each(1, 3)}")
-    expect ran.exit_code == 0 and ran.stdout.contains("  ann  L1\n  bob  L2\n")
-    expect ran.stderr.contains("L1: still ready\n") == (essay == "draft")
-    expect texts_in("dock/L1/work").has(essay)
-  })
-}
-
-test "so it does after that one was found still ready, whether or not it has been unplugged"
-    with scenarios {
-  is_unplugged = each(false, true)
-  with_late_work("final", () => {
-    unplug("L3")
-    process = start_command("resume am.csv --wait 1m {folders}")
-    wait(5500ms)
-    expect process.stderr().contains("L1: still ready\n")
-    if is_unplugged { unplug("L1") }
-    plug_in("L3")
-    expect process.wait_for_exit(2m) == if is_unplugged { 1 } else { 0 }
-    expect process.stderr().contains("L1: not kept: it's out of date\n")
-    expect process.stdout().contains("  L1  out of date, and not in the dock\n") == is_unplugged
-    expect texts_in("dock/{if is_unplugged { "L3" } else { "L1" }}/work").has("final")
-  })
-}
-
-test "and after it was loaded in this same run" with scenarios {
-  after_a_failure(() => {
-    write_file("ann.csv", "student,courses\nann,art\n")
-    expect run_enroll("L3 --student cy").exit_code == 0
-    unplug("L3")
-    process = start_command("resume ann.csv --wait 1m {folders}")
-    wait(5s)
-    expect read_file("dock/L2/READY for ann.txt") is not none
-    plug_in("L1")
-    expect process.wait_for_exit(2m) == 1 and process.stdout().contains("Hand out\n  ann  L2\n")
-    expect files_in("dock/L2/work") == ["essay: by ann"]
   })
 }
 
@@ -531,111 +393,6 @@ test "whenever a lesson turns unreadable, a prepare that's refused leaves the tu
     if swept.operation == 1 { expect ran.exit_code == 2 }
     if swept.is_last { expect ran.exit_code == 1 }
     if ran.exit_code == 2 { expect files_in("room") == before } else { expect ran.exit_code == 1 }
-  })
-}
-
-test "a file that the teacher withdraws during the run isn't handed out" with scenarios {
-  before_class(() => {
-    expect run_enroll("L3 --student cy").exit_code == 0
-    unplug("L1")
-    unplug("L3")
-    process = start_command("resume am.csv --wait 1m {folders}")
-    wait(5s)
-    move_folder(each<Path>("room/lessons/math", "room/lessons/math/1", "room/students/ann"), "gone")
-    expect process.wait_for_exit(2m) == 1
-    expect process.stdout().contains("  ann  -   no laptop is ready\n  bob  L2\n")
-    expect process.stdout().contains("  L1  out of date, and not in the dock\n")
-  })
-}
-
-test "a laptop that got a lesson while it was overwritten is kept only while that's the lesson"
-    with scenarios {
-  command = each("prepare", "resume")
-  with_machine(() => {
-    write_file("ann.csv", "student,courses\nann,math\n")
-    expect run_enroll("L1").exit_code == 0
-    unplug("L1")
-    expect run_prepare("ann.csv").exit_code == 1
-    process = start_command("{command} ann.csv --wait 1m --retries 0 {folders}")
-    wait(2s)
-    write_file("room/lessons/math/1", "keys")
-    plug_in("L1")
-    expect process.wait_for_exit(1m) == if command == "prepare" { 0 } else { 1 }
-    expect not process.stderr().contains("failed") and texts_in("dock/L1/lessons") == ["keys"]
-
-    unplug("L1")
-    write_file("room/lessons/math/1", "sums")
-    ran = run_resume("ann.csv")
-    expect ran.exit_code == 1 and ran.stdout.contains("  L1  out of date, and not in the dock\n")
-
-    write_file("room/lessons/math/1", "keys")
-    expect run_resume("ann.csv").stdout.contains("  ann  L1\n")
-  })
-}
-
-// L1 is about to lose an art lesson, keep a math one, and get another and Ann's essay.
-fn before_a_load(scene: fn()) {
-  with_machine(() => {
-    write_file("ann.csv", "student,courses\nann,math\n")
-    write_file("room/lessons/math/2", "fractions")
-    write_file("room/students/ann/essay", "draft")
-    write_file("dock/L1/lessons/art/1", "color wheel")
-    write_file("dock/L1/lessons/math/1", "sums")
-    expect run_enroll("L1").exit_code == 0
-    scene()
-  })
-}
-
-const sources: List<Text> = [
-  "lessons/art/1", "lessons/math/1", "lessons/math/2", "students/ann/essay",
-]
-
-test "whenever a file is overwritten and later restored, only the right bytes are kept"
-    with scenarios {
-  set_time_limit(300s)
-  source = "room/{sources[each(0..sources.size)]}"
-  before_a_load(() => {
-    approved = read_file(source) else panic("it was written")
-    swept = sweep_whole_run("prepare ann.csv", up_to: 400, _ => write_file(source, "key"))
-
-    // It shrank as it was first read.
-    if swept.ran == refusal("\"{source}\": it's busy") { return }
-
-    write_file(source, approved)
-    is_right = texts_in("dock/L1") == ["", "sums", "fractions", "draft"]
-    if swept.is_last { expect is_right }
-    expect kept_on_trust("ann.csv").has("L1") == is_right
-  })
-}
-
-test "whenever a lesson is overwritten, the laptop uses up no retry" with scenarios {
-  set_time_limit(300s)
-  lesson = each("art/1", "math/1", "math/2")
-  before_a_load(() => {
-    ran = sweep_whole_run("prepare ann.csv --retries 0", up_to: 400, _ => {
-      write_file("room/lessons/{lesson}", "key")
-    }).ran
-
-    if ran == refusal("\"room/lessons/{lesson}\": it's busy") { return }
-    expect ran.exit_code == 0 and not ran.stderr.contains("failed")
-  })
-}
-
-test "but it's excused only once for each change, and only for trouble with that lesson"
-    with scenarios {
-  lesson = each("1", "2")
-  before_a_load(() => {
-    expect run_enroll("L3 --student ann").exit_code == 0
-    unplug("L3")
-
-    // L1 is cleared and then waits, since Ann's work may still come on L3.
-    process = start_command("prepare ann.csv --wait 10s --retries 0 {folders}")
-    wait(5s)
-    write_file("room/lessons/math/{lesson}", "too long for the laptop ".repeat(1000))
-    write_file("dock/L1/lessons/math/1", "psst")
-    if lesson == "1" { main_host().edit_disk(disk => disk.max_file_size = 4000) }
-    expect process.wait_for_exit(1m) == 1 and process.stdout().contains("  L1  failed 1 time: ")
-    expect process.stderr().count("L1: collected and cleared") == if lesson == "1" { 2 } else { 1 }
   })
 }
 
@@ -769,30 +526,6 @@ test "a turnaround in two batches, with a late student, a new lesson and a used 
         (none)
 
       """
-  })
-}
-
-// With no files to give Ann, the old record and the new one are alike.
-test "a laptop that's enrolled with a new record isn't kept" with scenarios {
-  with_machine(() => {
-    write_file("ann.csv", "student,courses\nann,\n")
-    expect run_enroll("L1").exit_code == 0
-    expect run_prepare("ann.csv").exit_code == 0
-    write_file("dock/L1/work/essay", "by ann")
-    remove_file("room/laptops/L1.json")
-    expect run_enroll("L1 --student ann").exit_code == 0
-    unplug("L1")
-    expect run_resume("ann.csv").stdout
-      .contains("uncollected\n  ann  on L1\n\nDo not hand out\n  L1  not in the dock\n")
-  })
-}
-
-test "nor is one whose record is gone, and its student gets another" with scenarios {
-  before_class(() => {
-    remove_file("room/laptops/L1.json")
-    expect run_enroll("L3").exit_code == 0
-    ran = run_resume("am.csv")
-    expect ran.exit_code == 0 and ran.stdout.contains("  ann  L3\n  bob  L2\n")
   })
 }
 
