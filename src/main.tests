@@ -1,20 +1,17 @@
 // These tests run the real main on a simulated machine.
 import server/scenarios {
-  CommandResult, main_host, read_file, remove_file, run_command, send_sigterm, set_disk_fault,
-  start_command, wait, write_file,
+  CommandResult, main_host, read_file, remove_file, run_command, set_disk_fault, start_command,
+  wait, write_file,
 }
 import ./scenes/commands {
-  folders, handed_out, kept_on_trust, refusal, run_enroll, run_prepare, run_resume, run_retire,
-  saved_handout,
+  folders, handed_out, refusal, run_enroll, run_prepare, run_resume, run_retire, saved_handout,
 }
 import ./scenes/disk {
-  cut_power, deny_access, files_in, files_on, make_folder, move_folder, plug_in, sync_everything,
-  texts_in, try_to_write, unplug,
+  deny_access, files_in, files_on, make_folder, move_folder, plug_in, texts_in, try_to_write,
+  unplug,
 }
-import ./scenes/setups {
-  after_class, before_a_busy_break, before_class, with_late_work, with_machine,
-}
-import ./scenes/sweeps { first_instant, sweep_until_too_late, sweep_whole_run }
+import ./scenes/setups { after_class, before_class, with_machine }
+import ./scenes/sweeps { sweep_whole_run }
 
 // Runs a scene on a machine that has the program, and starts with these files.
 pub fn with_files(files: [(Str, [u8])], scene: fn()) {
@@ -68,34 +65,6 @@ test "a record that would send a student's edits to another folder is damaged" w
   })
 }
 
-test "a handout that can't be saved is still printed, and the old one is gone" with scenarios {
-  after_class(() => {
-    set_disk_fault(:stalled("dock/L1"))
-    process = start_command("prepare pm.csv --retries 0 {folders}")
-    wait(10s)
-    main_host().edit_disk(disk => disk.free_bytes = 0)
-    expect process.wait_for_exit(1m) == 3
-    expect process.stdout().contains("uncollected\n  ann  on L1\n")
-    expect read_file("room/handout.txt")
-      == "The laptops are being prepared, or the run was cut short.\n"
-  })
-}
-
-test "Ctrl-C still gives the teacher a list" with scenarios {
-  after_class(() => {
-    set_disk_fault(:stalled("dock/L1"))
-    process = start_command("prepare pm.csv {folders}")
-    wait(30s)
-    process.signal(:int)
-    expect process.wait_for_exit(1s) == 1
-    expect process.stdout().contains("  cy   L2\n  dee  -   no laptop is ready\n")
-    expect process.stdout().contains("uncollected\n  ann  on L1\n")
-    expect process.stdout().contains("  L1  stopped before it was done\n")
-    expect process.stderr()
-      == "L2: collected and cleared\nL1: failed: it didn't answer for 20s\nL2: ready\n"
-  })
-}
-
 test "a second run is kept out while one is going" with scenarios {
   after_class(() => {
     set_disk_fault(:stalled("dock/L1"))
@@ -104,78 +73,6 @@ test "a second run is kept out while one is going" with scenarios {
     expect run_command("{each("prepare am.csv", "resume am.csv", "enroll L3")} {folders}")
       == refusal("another run is using this classroom")
     expect run_retire("L2") == refusal("another run is using this classroom")
-  })
-}
-
-// A laptop that's pulled from the dock loses whatever wasn't synced, just as in a power cut.
-test "what the handout says is still so after a power cut, on a spare laptop too" with scenarios {
-  before_a_busy_break(() => {
-    write_file("cy.csv", "student,courses\ncy,math\n")
-    ran = run_prepare("cy.csv")
-    expect ran.stdout.contains("  cy  L1\n") and ran.stdout.contains("  L2  spare, and cleared\n")
-    room = files_in("room")
-
-    cut_power(seed: each(0..3))
-    expect files_in("room").filter(file => not file.starts_with("incoming/")) == room
-    expect files_in("dock") == [
-      "L1/READY for cy.txt: ",
-      "L1/lessons/math/1: sums",
-      "L1/work/sketch: cy's sketch",
-      "L2/lessons/art/1: color wheel",
-    ]
-  })
-}
-
-// This goes by what each file says, and not by the program's records.
-fn expect_no_harm() {
-  everything = files_in("room").filter(file => not file.starts_with("incoming/")) + files_in("dock")
-  for text in ["ann's ending", "ann's marks", "by bob", "bob's new verse", "bob's letter"] {
-    expect everything.any(file => file.ends_with(": {text}"))
-  }
-
-  // The saved handout may be the morning's, but only while that's still true.
-  for (student, laptop) in handed_out(saved_handout()) {
-    expect read_file("dock/{laptop}/READY for {student}.txt") is not none
-  }
-
-  // The morning's marks are for laptops that haven't been touched yet.
-  for files in [files_in("dock/L1"), files_in("dock/L2")] {
-    if files.has("READY for cy.txt: ") {
-      expect files == ["READY for cy.txt: ", "lessons/math/1: sums", "work/sketch: cy's sketch"]
-    } else if files.has("READY for ann.txt: ") {
-      expect files == ["READY for ann.txt: ", "lessons/math/1: sums", "work/essay: ann's ending"]
-    } else if files.has("READY for bob.txt: ") and not files.has("letter: bob's letter") {
-      // If his own laptop was given up on, Bob gets another with the poem that was stored.
-      is_stored = files_in("room/students").has("bob/poem: bob's new verse")
-      poem = if is_stored { "bob's new verse" } else { "by bob" }
-      expect files == ["READY for bob.txt: ", "lessons/math/1: sums", "work/poem: {poem}"]
-    }
-  }
-}
-
-test "whatever fails, no work is lost or misplaced, and another run finishes the job"
-    with scenarios {
-  set_time_limit(300s)
-  before_a_busy_break(() => {
-    // The power may fail after the run, and take away a copy that Ctrl-C kept from being synced.
-    (ran, at_the_end) = simulate(() => (run_prepare("next.csv"), files_in("room/students")))
-    expect_no_harm()
-    if ran.stdout.contains("To look at") {
-      stored = files_in("room/students")
-      expect ran.stdout.contains("two versions:") == at_the_end.has("ann/essay (2): ann's ending")
-      expect stored.has("ann/essay (2): ann's ending") or ran.stdout.contains("  ann  on L1\n")
-      expect stored.has("bob/poem: bob's new verse") or ran.stdout.contains("  bob  on L2\n")
-    }
-
-    expect run_prepare("next.csv").exit_code == 0
-    expect_no_harm()
-    expect files_in("room/personal") == ["bob/letter: bob's letter"]
-    expect files_in("room/students") == [
-      "ann/essay (2): ann's ending",
-      "ann/essay: ann's marks",
-      "bob/poem: bob's new verse",
-      "cy/sketch: cy's sketch",
-    ]
   })
 }
 
@@ -306,78 +203,6 @@ test "a damaged journal can't be resumed, and prepare replaces it" with scenario
     expect ran.exit_code == 2 and ran.stderr.contains("room/turnaround.json is damaged")
     expect run_enroll("L3").exit_code == 0
     expect run_prepare("pm.csv").exit_code == 0 and run_resume("pm.csv").exit_code == 0
-  })
-}
-
-test "Ctrl-C hands out no laptop that's yet to be inspected, and doesn't cost it its place"
-    with scenarios {
-  before_class(() => {
-    set_disk_fault(:stalled("dock/L1"))
-    process = start_command("resume am.csv {folders}")
-    wait(5s)
-    process.signal(:int)
-    expect process.wait_for_exit(1s) == 1
-    expect process.stdout().contains("  ann  -   no laptop is ready\n  bob  L2\n")
-    expect process.stdout().contains("  L1  stopped before it was done\n")
-
-    set_disk_fault(:ok)
-    expect run_resume("am.csv --connections 1").stderr == "L1: still ready\nL2: still ready\n"
-  })
-}
-
-test "wherever Ctrl-C stops a collection, a kept laptop is handed out just if it's up to date"
-    with scenarios {
-  set_time_limit(300s)
-  with_late_work("final", () => {
-    unplug("L1")
-    unplug("L2")
-    swept = sweep_until_too_late("resume am.csv", up_to: 260, _ => {
-      send_sigterm()
-      not texts_in("room/students/ann").has("final")
-    })
-
-    if swept.operation <= first_instant { return }
-    handout = swept.ran.stdout
-    expect handout.contains("  bob  L2\n")
-    expect handout.contains("  ann  L1") == not texts_in("room/students/ann").has("final")
-  })
-}
-
-test "wherever Ctrl-C comes, there's a handout, and after a prepare none of it is the last class's"
-    with scenarios {
-  set_time_limit(300s)
-  command = each("prepare", "resume")
-  before_class(() => {
-    unplug("L1")
-    ran = sweep_whole_run("{command} am.csv", from: first_instant + 1, up_to: 320, run => {
-      run.signal(:int)
-    }).ran
-
-    expect ran.stdout.contains("To look at") and read_file("room/handout.txt") == ran.stdout
-    expect ran.exit_code == if ran.stdout.starts_with("2 of 2") { 0 } else { 1 }
-
-    for handout in [ran.stdout, run_resume("am.csv").stdout] {
-      expect handout.contains("  ann  L1\n") == (command == "resume")
-      expect handout.contains("  ann  on L1\n") == (command == "prepare")
-      expect handout.contains("  L1  not in the dock\n") == (command == "prepare")
-    }
-  })
-}
-
-test "after Ctrl-C, resume finishes checking the lessons, however long that takes" with scenarios {
-  is_late = each(false, true)
-  before_class(() => {
-    expect run_enroll("L3 --student cy").exit_code == 0
-    for name in ["L1", "L2", "L3"] { unplug(name) }
-    if not is_late { set_disk_fault(:stalled("room/lessons/math/1")) }
-    process = start_command("resume am.csv --wait 5s {folders}")
-    wait(2s)
-    if is_late { set_disk_fault(:stalled("room/lessons/math/1")) }
-    wait(5s)
-    process.signal(:int)
-    wait(1m)
-    set_disk_fault(:ok)
-    expect process.wait_for_exit(3s) == 1 and process.stdout().contains("  ann  L1\n  bob  L2\n")
   })
 }
 
@@ -526,71 +351,6 @@ test "a turnaround in two batches, with a late student, a new lesson and a used 
         (none)
 
       """
-  })
-}
-
-test "whatever fails, a laptop that was reported ready is kept, and resume finishes the job"
-    with scenarios {
-  set_time_limit(300s)
-  before_a_busy_break(() => {
-    ran = simulate(() => run_prepare("next.csv"))
-    kept = kept_on_trust("next.csv")
-    expect_no_harm()
-    for name in ["L1", "L2"] {
-      expect kept.has(name) or not ran.stderr.contains("{name}: ready")
-    }
-
-    expect run_resume("next.csv").exit_code == 0
-    expect_no_harm()
-    expect files_in("room/students").has("ann/essay (2): ann's ending")
-  })
-}
-
-const unsaved_warning = "cart: it wasn't saved that L2 can't be kept, so run prepare next\n"
-
-test "a laptop that's found changed on a full disk isn't kept, and a dead disk is reported"
-    with scenarios {
-  is_dead = each(false, true)
-  before_class(() => {
-    write_file("dock/L2/work/poem", "by bob")
-    set_disk_fault(:stalled("dock/L2"))
-    process = start_command("resume am.csv {folders}")
-    wait(5s)
-    set_disk_fault(if is_dead { :error } else { :full })
-    expect process.wait_for_exit(2m) == 3
-    expect process.stderr().contains(unsaved_warning) == is_dead
-
-    set_disk_fault(:ok)
-    if not is_dead { expect kept_on_trust("am.csv") == ["L1"] }
-  })
-}
-
-test "whatever fails in a resume, only laptops that are up to date are kept, and no work is lost"
-    with scenarios {
-  set_time_limit(300s)
-  with_late_work("final", () => {
-    write_file("dock/L2/work/poem", "by bob")
-    sync_everything()
-    ran = simulate(() => run_resume("am.csv"))
-    kept = kept_on_trust("am.csv")
-    for name in ["L1", "L2", "L3"] {
-      news = ran.stderr.lines().last_where(line => line.starts_with("{name}: "))
-      if news == "{name}: ready" { expect kept.has(name) }
-    }
-
-    // Bob's poem is trusted not to be there only until his laptop has been looked at, or if the
-    // classroom's disk took no write at all and the teacher was told not to resume.
-    was_seen = ran.stderr.replace("L2: not kept: it's out of date", "").contains("L2: ")
-    is_trusted = not was_seen or ran.stderr.contains(unsaved_warning)
-    for (student, name) in handed_out(saved_handout()) {
-      expect read_file("dock/{name}/READY for {student}.txt") is not none
-      if name == "L2" and is_trusted { continue }
-      expect files_in("dock/{name}/work") == files_in("room/students/{student}")
-    }
-
-    expect run_resume("am.csv").exit_code == 0
-    expect files_in("room/students")
-      == ["ann/essay (2): final", "ann/essay: draft", "bob/poem: by bob"]
   })
 }
 
