@@ -54,7 +54,7 @@ test "what was erased doesn't come back after a power cut" {
   expect names_on_l1() == ["lessons", "lessons/sums"]
 }
 
-test "nor does a ready mark, but one that has been written in is left for collecting" {
+test "an erased ready mark stays gone after a power cut, but one with writing in it is left alone" {
   Fs.write_file("L1/READY for ann.txt", "")
   Fs.write_file("L1/READY for bob.txt", "my notes")
   io.sync_tree(".")

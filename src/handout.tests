@@ -26,7 +26,7 @@ fn outcome_of(students: [Name], take slots: List<Slot>, notices: [Notice]) -> Sc
   outcome
 }
 
-test "a bad day" {
+test "the handout lists failed and missing laptops, and makes a student's file names safe to print" {
   slots: List<Slot> = [
     used_by("cy", "L1", true),
     used_by("Bob", "L2", true),

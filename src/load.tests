@@ -50,21 +50,21 @@ test "a laptop with a file that shouldn't be there isn't marked ready" {
   expect not io.exists("L1/READY for ann.txt")
 }
 
-test "nor is one with a stray folder or link" {
+test "a laptop with a stray folder or link isn't marked ready" {
   is_link = each(true, false)
   expect prepare(disk => {
     if is_link { file_details.make_symlink("work", "L1/note") } else { disk.make_folders("note") }
   }) fails Finding.unexpected("note")
 }
 
-test "nor is one with a file that has the right name and size, and other contents" {
+test "a laptop isn't marked ready if a file has the right name and size, and other contents" {
   (path, text) = each(("lessons/math/1", "psst"), ("work/essay", "bob's"))
   expect prepare(disk => disk.save(path, text)) fails store.Mismatch { .. }
   expect records.load(io.Folder.open_to_read("room"), "L1").owner() is none
   expect not io.exists("L1/READY for ann.txt")
 }
 
-test "nor is one that has lost a file" {
+test "a laptop that has lost a file isn't marked ready" {
   expect prepare(disk => disk.remove("work/essay")) fails Finding.absent("work/essay")
 }
 
@@ -117,7 +117,7 @@ test "a link or a folder in a file's place is a difference, and not an error" {
   }) fails Finding.unexpected("work/essay")
 }
 
-test "so is the loss of an empty work folder" {
+test "the loss of an empty work folder is a difference, and not an error" {
   io.remove("room/students/ann/essay")
   expect inspect_again(disk => disk.remove("work")) fails Finding.absent("work")
 }
@@ -141,7 +141,7 @@ test "a pass is renewed for the same files, whatever the courses are called" {
   expect renew(room, so_far, bundle_for("ann", ["math", "art"])) is none
 }
 
-test "but not once a file has been added, changed or removed" {
+test "a pass isn't renewed once a file has been added, changed or removed" {
   so_far = journal_with_l1()
   folder = each("room/lessons/math", "room/students/ann")
   file = system.any_path("{folder}/{if folder.ends_with("ann") { "essay" } else { "1" }}")

@@ -83,7 +83,7 @@ test "a student whose laptop was given up on doesn't take the last one from anot
   expect schedule.turn(1s) == "load L2 for bob"
 }
 
-test "nor from one who is waiting for their work" {
+test "a student whose laptop was given up on doesn't take the last from one whose work is coming" {
   slots: List<Slot> = [docked("L1"), docked("L2"), docked("L3", "bob")]
   var schedule = Schedule.new([student("ann"), student("bob")], slots, 1)
   for at, outcome in [lacking(0), lacking(1), Outcome.failed("loose cable")] {
@@ -371,7 +371,7 @@ test "in whatever order laptops come and are cleared, the first students on the 
     == students[..cart.size].map(first => first.name)
 }
 
-test "among those students, a docked laptop goes to the one who needs the least copying" {
+test "among the students who get laptops, a docked one goes to whoever needs the least copying" {
   courses: List<Name> = ["math", "art", "law", "law"]
   students = List.filled_by(4, at => Student { name: "s{at}", courses: [courses[at]] })
   guess = Stock { missing: Map<Name, Int>.of_pairs([("math", 9), ("art", 9), ("law", 9)]) }

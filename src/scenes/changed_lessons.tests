@@ -78,7 +78,7 @@ test "whenever a lesson is overwritten, the laptop uses up no retry" with scenar
   })
 }
 
-test "but it's excused only once for each change, and only for trouble with that lesson"
+test "an overwritten lesson excuses only one try, and only trouble with that lesson"
     with scenarios {
   lesson = each("1", "2")
   before_a_load(() => {

@@ -100,7 +100,7 @@ test "a laptop that's enrolled with a new record isn't kept" with scenarios {
   })
 }
 
-test "nor is one whose record is gone, and its student gets another" with scenarios {
+test "a laptop whose record is gone isn't kept, and its student gets another" with scenarios {
   before_class(() => {
     remove_file("room/laptops/L1.json")
     expect run_enroll("L3").exit_code == 0
@@ -151,7 +151,7 @@ test "work from another laptop puts a kept one out of date, if any of it is new"
   })
 }
 
-test "so it does after that one was found still ready, whether or not it has been unplugged"
+test "work from another laptop puts one that was found still ready out of date, docked or not"
     with scenarios {
   is_unplugged = each(false, true)
   with_late_work("final", () => {
@@ -168,7 +168,8 @@ test "so it does after that one was found still ready, whether or not it has bee
   })
 }
 
-test "and after it was loaded in this same run" with scenarios {
+test "work from another laptop puts one that was loaded in the same run out of date"
+    with scenarios {
   after_a_failure(() => {
     write_file("ann.csv", "student,courses\nann,art\n")
     expect run_enroll("L3 --student cy").exit_code == 0

@@ -188,7 +188,7 @@ test "an empty mount point can't stand in for a retired laptop that has work on 
   })
 }
 
-test "a laptop that comes back isn't kept" with scenarios {
+test "a retired laptop that comes back isn't kept" with scenarios {
   before_class(() => {
     expect run_retire("L1").exit_code == 0
     expect run_enroll("L1").exit_code == 0
@@ -196,7 +196,7 @@ test "a laptop that comes back isn't kept" with scenarios {
   })
 }
 
-test "nor does it have its old failed row" with scenarios {
+test "a retired laptop that comes back doesn't have its old failed row" with scenarios {
   after_a_failure(() => {
     expect run_retire("L1").exit_code == 0
     plug_in("L1")

@@ -71,7 +71,8 @@ test "a laptop that was given up on keeps its row, and isn't waited for" with sc
   })
 }
 
-test "it gets fresh retries in a later run, and loses its row once it works" with scenarios {
+test "a laptop that was given up on gets fresh retries later, and loses its row once it works"
+    with scenarios {
   after_a_failure(() => {
     plug_in("L1")
     deny_access("dock/L1/.cart")
