@@ -69,15 +69,15 @@ pub fn Journal.note_findings(
 
 pub fn Journal.snapshot(self) -> Journal { self }
 
-// An empty file that stands in for a withdrawal that couldn't be saved, since even a full disk
-// usually has room for one.
-fn veto_of(laptop: Name) -> Text { "{laptop}.withdrawn" }
+// A withdrawal that can't be saved in the journal is saved as this empty file, since even a full
+// disk usually has room for one.
+fn withdrawal_file(laptop: Name) -> Text { "{laptop}.withdrawn" }
 
-pub fn save_veto(classroom: io.Folder, laptop: Name) {
+pub fn save_withdrawal_file(classroom: io.Folder, laptop: Name) {
   claim never uses files except [io.Folder.save]
   claim before io.Folder.save(_, path, _, _, durable) { path == "{laptop}.withdrawn" and durable }
 
-  as_cleanup(() => classroom.save(veto_of(laptop), ""))
+  as_cleanup(() => classroom.save(withdrawal_file(laptop), ""))
 }
 
 // Returns none if no turnaround is on record.
@@ -88,7 +88,7 @@ pub fn read(classroom: io.Folder) -> Journal? {
   }
 
   for delivery in so_far.deliveries.values() {
-    if classroom.exists(veto_of(delivery.laptop)) { _ = so_far.withdraw(delivery.laptop) }
+    if classroom.exists(withdrawal_file(delivery.laptop)) { _ = so_far.withdraw(delivery.laptop) }
   }
 
   so_far
@@ -113,14 +113,14 @@ pub fn record_ready(classroom: io.Folder, pass: Pass, copied: Int) {
 
   claim if succeeds { save returned _ }
 
-  as_cleanup(() => erase.erase_blank(classroom, veto_of(pass.laptop)))
+  as_cleanup(() => erase.erase_blank(classroom, withdrawal_file(pass.laptop)))
   Current.note_ready(pass, copied)
   save(classroom)
 }
 
 // This saves even if the laptop was withdrawn already, since that may not have reached the disk.
 pub fn record_withdrawal(classroom: io.Folder, laptop: Name) {
-  claim never uses files except [save, save_veto]
+  claim never uses files except [save, save_withdrawal_file]
   claim if succeeds { Current.withdraw(laptop) returned false or save returned _ }
   claim before save(room) {
     room.name == classroom.name and Current.withdraw(laptop) called
@@ -128,7 +128,7 @@ pub fn record_withdrawal(classroom: io.Folder, laptop: Name) {
 
   if not Current.withdraw(laptop) { return }
   save(classroom) catch e {
-    save_veto(classroom, laptop) catch _ {
+    save_withdrawal_file(classroom, laptop) catch _ {
       io.print_error("cart: it wasn't saved that {laptop} can't be kept, so run prepare next")
     }
 

@@ -69,7 +69,7 @@ claim never uses files except [
   io.File.close,
   records.save,
   journal.save,
-  journal.save_veto,
+  journal.save_withdrawal_file,
   retirements.save,
   save_handout,
 ]
