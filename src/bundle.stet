@@ -11,17 +11,15 @@ import ./store
 // A file in a course's or a student's folder. `name` is its path below that folder.
 data Listed { name: Text, size: Int, fingerprint: Fingerprint }
 
-// A file to put at `path` on a laptop.
-pub data Item { path: Text, size: Int, origin: Origin, checksum: u64 }
+// A file to put at `path` on a laptop, from `source` in the classroom.
+pub data Item { path: Text, source: Text, size: Int, fingerprint: Fingerprint }
 
 // The approved lessons of the courses that the class takes.
 pub type Library { courses: Map<Name, List<Listed>> }
 
 pub type Bundle { pub readonly student: Student, pub readonly items: List<Item> }
-  claim every item in @items { may_have(@student, item.origin.source) }
-  claim every item in @items {
-    records.can_come_from(item.path, item.origin.source, @student.name)
-  }
+  claim every item in @items { may_have(@student, item.source) }
+  claim every item in @items { records.can_come_from(item.path, item.source, @student.name) }
 
 // A student may have the files in their own folder, and the lessons of their own courses.
 pub spec fn may_have(student: Student, source: Str) -> Bool {
@@ -72,10 +70,8 @@ pub fn Library.missing_bytes(self, held: Set<Text>) -> Map<Name, Int> {
 }
 
 fn Library.lessons_for(self, student: Student) -> List<Item> {
-  claim every item in result { may_have(student, item.origin.source) }
-  claim every item in result {
-    records.can_come_from(item.path, item.origin.source, student.name)
-  }
+  claim every item in result { may_have(student, item.source) }
+  claim every item in result { records.can_come_from(item.path, item.source, student.name) }
 
   var items = List<Item>()
   for course in student.courses {
@@ -111,14 +107,16 @@ pub fn Bundle.origins(self) -> Map<Text, Origin> {
   claim every _, origin in result { may_have(@student, origin.source) }
   claim every path, origin in result { records.can_come_from(path, origin.source, @student.name) }
 
-  Map.of(@items, item => (item.path, item.origin))
+  Map.of(
+    @items,
+    item => (item.path, Origin { source: item.source, digest: item.fingerprint.digest }),
+  )
 }
 
 fn lesson_path(course: Name, file: Listed) -> Text { "{laptop.lessons}/{course}/{file.name}" }
 
 fn Listed.item(self, path: Str, source: Str) -> Item {
-  origin = Origin { source, digest: @fingerprint.digest }
-  Item { path, size: @size, origin, checksum: @fingerprint.checksum }
+  Item { path, source, size: @size, fingerprint: @fingerprint }
 }
 
 // Fails at a link, which could lead to another student's files.

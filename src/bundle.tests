@@ -22,7 +22,7 @@ with Fs, Disk, FileInfo, FileControl = classroom_disk()
 fn bundle_for(student: Student) -> List<Text> {
   room = io.Folder.open_to_read(".")
   library = Library.read(room, [student, Student { name: "anna", courses: ["art"] }])
-  Bundle.read(room, library, student).items.map(item => "{item.path} from {item.origin.source}")
+  Bundle.read(room, library, student).items.map(item => "{item.path} from {item.source}")
 }
 
 test "a student gets their own folder and their own courses" {

@@ -68,7 +68,7 @@ pub fn load(classroom: io.Folder, target: Laptop, files: Bundle, held: Set<Text>
   }
 
   for item in missing {
-    contents.copy_new(classroom, item.origin.source, target.disk, item.path)
+    contents.copy_new(classroom, item.source, target.disk, item.path)
   }
 
   laptop.sync(target.disk)
@@ -112,9 +112,8 @@ pub fn hand_over(classroom: io.Folder, target: Laptop, files: Bundle) -> Pass {
   // A file may have changed in the classroom between being listed in the bundle and being copied.
   var loaded = Map<Text, Origin>()
   for item in files.items {
-    listed = contents.Fingerprint { digest: item.origin.digest, checksum: item.checksum }
-    digest = contents.digest_of_copy(target.disk, item.path, listed)
-    loaded[item.path] = Origin { source: item.origin.source, digest }
+    digest = contents.digest_of_copy(target.disk, item.path, item.fingerprint)
+    loaded[item.path] = Origin { source: item.source, digest }
   }
 
   record = Record { stage: :in_use, student: files.student.name, loaded }
