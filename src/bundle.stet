@@ -6,7 +6,7 @@ import ./laptop
 import ./names { Name }
 import ./records { Origin }
 import ./roster { Student }
-import ./store
+import ./store { Area }
 
 // A file in a course's or a student's folder. `name` is its path below that folder.
 data Listed { name: Text, size: Int, fingerprint: Fingerprint }
@@ -91,7 +91,7 @@ pub fn Bundle.read(classroom: io.Folder, library: Library, student: Student) -> 
   claim if succeeds { result.student == student }
 
   var items = library.lessons_for(student)
-  folder = store.student_folder(student.name)
+  folder = Area.work(student.name).folder()
   if classroom.exists(folder) {
     files = list_files(classroom, folder)
     paths = names.distinct_in_any_case(files.map(file => file.name))

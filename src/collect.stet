@@ -36,16 +36,20 @@ pub fn take_notices(classroom: io.Folder) -> List<Notice> {
 }
 
 fn notice_for(placement: store.Placement) -> Notice? {
-  folder = placement.wanted.folder
-  owner = try Name.of(try folder.cut('/').1)
-  if folder == store.unclaimed_folder(owner) { return :unclaimed_files(owner) }
-  if folder == store.personal_folder(owner) { return :personal_files(owner) }
-  if folder != store.student_folder(owner) { return none }
+  match placement.wanted.area {
+    :unclaimed(name) => :unclaimed_files(name)
+    :personal(student) => :personal_files(student)
+    :work(_) => :diverged(try first_version(placement), placement.place)
+    :lessons | :earlier(_) => none
+  }
+}
 
-  // The folders on the way may have got numbers too, which doesn't make it a second version.
-  file_name = try placement.wanted.path().cut_last('/').1
+// Returns where the file would have gone if its own name had been free, or none if it went there.
+// The folders on the way may have got numbers too, which doesn't make it a second version.
+fn first_version(placement: store.Placement) -> Text? {
+  file_name = try placement.wanted.name.split('/').last()
   first = "{placement.place.cut_last('/').0}/{file_name}"
-  if first == placement.place { none } else { :diverged(first, placement.place) }
+  if first == placement.place { none } else { first }
 }
 
 type Verdict = add | supersede | keep_both
@@ -70,13 +74,13 @@ pub fn collect(classroom: io.Folder, source: Laptop, record: Record) -> Collecti
   claim before store.keep(room, from, _, wanted) {
     room.name == classroom.name
       and from.disk.name == source.disk.name
-      and may_store_in(record, source.name, wanted.folder)
+      and may_store_in(record, source.name, wanted.folder())
   }
 
   claim before store.supersede(room, from, _, home) {
     room.name == classroom.name
       and from.disk.name == source.disk.name
-      and may_store_in(record, source.name, home.folder)
+      and may_store_in(record, source.name, home.folder())
   }
 
   claim if succeeds {
@@ -209,17 +213,17 @@ fn store_file(classroom: io.Folder, source: Laptop, record: Record, path: Str) -
   }
 
   student = record.owner() else {
-    unclaimed = Place { folder: store.unclaimed_folder(source.name), name: path }
+    unclaimed = Place { area: :unclaimed(source.name), name: path }
     return store.keep(classroom, source, path, unclaimed)
   }
 
   assignment = path.strip_prefix("{laptop.work}/") else {
-    personal = Place { folder: store.personal_folder(student), name: path }
+    personal = Place { area: :personal(student), name: path }
     return store.keep(classroom, source, path, personal)
   }
 
   home = if origin is none {
-    Place { folder: store.student_folder(student), name: assignment }
+    Place { area: :work(student), name: assignment }
   } else {
     source_of(record, path)
   }
@@ -241,9 +245,10 @@ spec fn is_unchanged(source: Laptop, record: Record, path: Str) -> Bool {
 
 // Returns where in the classroom the laptop's file at `path` was loaded from.
 fn source_of(record: Record, path: Str) -> Place {
-  folder = record.source_folder(path) else panic("a record with work in it has a student")
-  name = record.loaded[path].source.strip_prefix("{folder}/") else panic("the record is sound")
-  Place { folder, name }
+  area = record.source_area(path) else panic("a record with work in it has a student")
+  name =
+    record.loaded[path].source.strip_prefix("{area.folder()}/") else panic("the record is sound")
+  Place { area, name }
 }
 
 fn stored_digest(classroom: io.Folder, path: Str) -> Digest? {

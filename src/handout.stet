@@ -3,7 +3,7 @@ import unicode
 import ./collect { Notice }
 import ./names { Name }
 import ./schedule { Schedule, Slot }
-import ./store
+import ./store { Area }
 
 pub fn text(outcome: Schedule) -> Text {
   claim before section(title, rows) {
@@ -117,7 +117,7 @@ fn unready_row(slot: Slot) -> List<Text>? {
 fn notice_row(notice: Notice) -> List<Text> {
   match notice {
     :diverged(first, second) => ["two versions:", "{first} and {second}"]
-    :personal_files(student) => ["personal files:", store.personal_folder(student)]
-    :unclaimed_files(laptop) => ["owner unknown:", store.unclaimed_folder(laptop)]
+    :personal_files(student) => ["personal files:", Area.personal(student).folder()]
+    :unclaimed_files(laptop) => ["owner unknown:", Area.unclaimed(laptop).folder()]
   }
 }

@@ -3,9 +3,9 @@
 import io
 import json { Json }
 import ./contents { Digest }
-import ./laptop { lessons, work }
+import ./laptop { work }
 import ./names { Name }
-import ./store
+import ./store { Area }
 
 const folder = "laptops"
 
@@ -47,9 +47,9 @@ pub spec fn is_sound(record: Record) -> Bool {
 
 fn path_of(laptop: Str) -> Text { "{folder}/{laptop}.json" }
 
-// Returns the folder in the classroom that the file at this path on the laptop is loaded from.
-pub fn Record.source_folder(self, path: Str) -> Text? {
-  if path.starts_with("{work}/") { store.student_folder(try @student) } else { lessons }
+// Returns where in the classroom the file at this path on the laptop is loaded from.
+pub fn Record.source_area(self, path: Str) -> Area? {
+  if path.starts_with("{work}/") { :work(try @student) } else { :lessons }
 }
 
 // Returns the student that the files on the laptop belong to.
@@ -104,8 +104,8 @@ pub fn load(classroom: io.Folder, laptop: Str) -> Record {
   }
 
   for loaded_at, origin in record.loaded {
-    if not (record.source_folder(loaded_at) is some(from)
-        and origin.source.starts_with("{from}/")) {
+    if not (record.source_area(loaded_at) is some(area)
+        and origin.source.starts_with("{area.folder()}/")) {
       fail Damaged {
         path: classroom.name_of(path),
         why: "{loaded_at} can't be from {origin.source}",

@@ -3,14 +3,11 @@
 import io
 import ./contents
 import ./laptop { Laptop }
-import ./names
+import ./names { Name }
 
 // A copy is written and checked here first, so that a bad one never appears among a student's
 // files.
 const drafts = "incoming"
-
-// Versions that a newer one has replaced, under the paths that they had.
-const earlier = "earlier"
 
 // A file didn't match its copy, because it changed or because the laptop misread it.
 pub data Mismatch { path: Text }
@@ -21,27 +18,39 @@ pub Mismatch is Shown {
 
 const students = "students"
 
-pub fn student_folder(student: Str) -> Text { "{students}/{student}" }
-
 pub fn known_students(classroom: io.Folder) -> List<Text> {
   if classroom.exists(students) { classroom.list_names(students) } else { [] }
 }
 
-// For a student's files that were outside their work folder. These are never loaded again.
-pub fn personal_folder(student: Str) -> Text { "personal/{student}" }
+// A folder in the classroom, by what it's for and whose it is.
+pub type Area =
+  | lessons
+  | work(student: Name)
+  | personal(student: Name)  // Files from outside their work folder, which are never loaded again.
+  | unclaimed(laptop: Name)  // Files from a laptop that nobody had been given.
+  | earlier(folder: Text)    // Versions that were in that folder, and have been replaced.
 
-// For files on a laptop that nobody had been given.
-pub fn unclaimed_folder(laptop_name: Str) -> Text { "unclaimed/{laptop_name}" }
+pub fn Area.folder(self) -> Text {
+  match self {
+    :lessons => laptop.lessons
+    :work(student) => "{students}/{student}"
+    :personal(student) => "personal/{student}"
+    :unclaimed(name) => "unclaimed/{name}"
+    :earlier(folder) => "earlier/{folder}"
+  }
+}
 
-// Where a file should go. Any part of `name` may get a number, but `folder` never does: it says
-// whose the file is, and "ann (2)" may be another student.
-pub data Place { folder: Text, name: Text }
+// Where a file should go. Any part of `name` may get a number, but the area's folder never does: it
+// says whose the file is, and "ann (2)" may be another student.
+pub data Place { area: Area, name: Text }
 
-pub fn Place.path(self) -> Text { "{@folder}/{@name}" }
+pub fn Place.folder(self) -> Text { @area.folder() }
+
+pub fn Place.path(self) -> Text { "{@folder()}/{@name}" }
 
 pub spec fn is_in(path: Str, folder: Str) -> Bool { path.starts_with("{folder}/") }
 
-pub fn Place.in_earlier(self) -> Place { Place { folder: "{earlier}/{@folder}", name: @name } }
+pub fn Place.in_earlier(self) -> Place { Place { area: :earlier(@folder()), name: @name } }
 
 // A file that was meant for `wanted` is at `place`, or if that isn't certain, was on its way there.
 pub data Placement { wanted: Place, place: Text, is_certain: Bool }
@@ -80,10 +89,10 @@ pub fn keep(classroom: io.Folder, laptop: Laptop, path: Str, wanted: Place) -> T
   }
 
   claim before io.Folder.rename_new(room, from, to, _, _) {
-    room.name == classroom.name and is_in(from, "incoming") and is_in(to, wanted.folder)
+    room.name == classroom.name and is_in(from, "incoming") and is_in(to, wanted.folder())
   }
 
-  claim if succeeds { is_in(result, wanted.folder) }
+  claim if succeeds { is_in(result, wanted.folder()) }
 
   // No file is stored without being in the ledger first.
   claim before io.Folder.rename_new(_, _, to, _, _) { Ledger.note(wanted, to) called }
@@ -134,14 +143,14 @@ pub fn supersede(classroom: io.Folder, laptop: Laptop, path: Str, home: Place) {
 
   // The version that's replaced goes to earlier/, and no other stored file is moved.
   claim before io.Folder.swap(_, new, replaced, _) {
-    replaced == home.path() and is_in(new, "earlier/{home.folder}")
+    replaced == home.path() and is_in(new, "earlier/{home.folder()}")
   }
 
   claim before io.Folder.rename_new(_, from, to, _, _) {
     if to == home.path() {
-      is_in(from, "earlier/{home.folder}") or is_in(from, "incoming")
+      is_in(from, "earlier/{home.folder()}") or is_in(from, "incoming")
     } else {
-      is_in(to, "earlier/{home.folder}") and (from == home.path() or is_in(from, "incoming"))
+      is_in(to, "earlier/{home.folder()}") and (from == home.path() or is_in(from, "incoming"))
     }
   }
 
@@ -190,7 +199,7 @@ fn find_place(
   is_copy: fn(Str) -> Bool fails io.Error,
 ) -> (Text, Bool) {
   parts = wanted.name.split('/').list()
-  var place = "{wanted.folder}/"
+  var place = "{wanted.folder()}/"
   for index, part in parts {
     is_last = index == parts.size - 1
     var number = 1
@@ -239,6 +248,6 @@ fn make_folder_for(classroom: io.Folder, path: Str) {
 }
 
 // No path is inside the folders of two students, even if one's name begins with the other's.
-pub proof fn folders_are_separate(path: Str, first: names.Name, second: names.Name) {
+pub proof fn folders_are_separate(path: Str, first: Name, second: Name) {
   claim if is_in(path, "students/{first}") and is_in(path, "students/{second}") { first == second }
 }
