@@ -1,5 +1,7 @@
 // The layout of a laptop's disk, which is mounted at DOCK/NAME.
+import cores
 import io
+import tasks
 import unicode
 import ./contents
 import ./names { Name }
@@ -44,6 +46,16 @@ pub spec fn could_be_for(disk: io.Folder, student: Name?) -> Bool {
 }
 
 pub fn add_tag(laptop: io.Folder) { laptop.make_folders(tag) }
+
+// How long a laptop gets to say whether it's there.
+pub const probe_time = 2s
+
+// A laptop that hangs or gives errors counts as docked, so that it gets its retries.
+pub fn is_docked(dock: io.Folder, name: Name) -> Bool {
+  tasks.limit_waits(probe_time, () => {
+    cores.without_blocking(() => dock.exists("{name}/{tag}")) catch _ { true }
+  })
+}
 
 pub data Laptop { name: Name, disk: io.Folder }
 

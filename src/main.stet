@@ -19,8 +19,10 @@ import ./records { Record }
 import ./retirements
 import ./roster { Student }
 import ./schedule { Schedule }
+import ./site { Limits }
 import ./store
 import ./turnaround
+import ./up_to_date
 
 // Only these three functions remove a file, and each has claims about when it may.
 claim never uses io.Folder.remove except [erase.erase_file, erase.erase_blank, store.discard_draft]
@@ -101,7 +103,7 @@ claim never uses laptop.ready_mark except [load.mark_ready]
 // Only a load puts a laptop in the journal, and only the journal can renew its pass.
 claim never uses journal.Current.note_ready except [journal.record_ready]
 claim never uses journal.record_ready except [turnaround.load_laptop]
-claim never uses load.renew except [turnaround.renewal]
+claim never uses load.renew except [up_to_date.check]
 
 const handout_file = "handout.txt"
 const stop_signals: [unix.SignalKind] = [:int, :term, :hup]
@@ -334,7 +336,9 @@ fn turn_around(
   earlier: Journal?,
 ) -> u8 {
   // A resumed run's handout is only written once its laptops have been checked a last time.
-  claim before handout.text(_) { earlier is none or turnaround.drop_outdated returned _ }
+  claim before handout.text(_) {
+    earlier is none or up_to_date.check_before_handout returned _
+  }
 
   // Reading a file through can take minutes, so by then the last class's list has to be gone.
   claim before contents.fingerprint(_, _) {
@@ -350,7 +354,7 @@ fn turn_around(
     fail Refusal.no_laptops
   }
 
-  limits = turnaround.Limits {
+  limits = Limits {
     connections: options.connections,
     retries: options.retries,
     patience: options.patience,
@@ -365,7 +369,7 @@ fn turn_around(
       even_if_stopped(() => begin_resumed_run(classroom, students))
     }
 
-    kept = even_if_stopped(() => turnaround.up_to_date(classroom, library, students))
+    kept = even_if_stopped(() => up_to_date.check_at_start(classroom, library, students))
       .filter(pass => not retired.has(pass.laptop))
 
     var (outcome, _) = sockets.until_signal(stop_signals, 10s, () => {
@@ -375,7 +379,7 @@ fn turn_around(
     even_if_stopped(() => {
       is_recorded = record_findings(classroom, outcome)
       if earlier is not none {
-        turnaround.drop_outdated(classroom, dock, library, edit outcome)
+        up_to_date.check_before_handout(classroom, dock, library, edit outcome)
       }
 
       if not publish(classroom, handout.text(outcome)) or not is_recorded { return 3 }

@@ -157,6 +157,22 @@ pub type Schedule {
     @slots.map(slot => slot.uncollected) == (old @slots).map(slot => slot.uncollected)
   }
 
+// The connections share one schedule.
+pub shared port Board = Schedule {
+  next,
+  note_collected,
+  add_notices,
+  note_uncollected,
+  finish,
+  note_docked,
+  laptop_in_doubt,
+  note_outdated,
+  close,
+  idle_laptops,
+  spares,
+  snapshot,
+}
+
 pub fn Schedule.new(
   take students: List<Student>,
   take slots: List<Slot>,

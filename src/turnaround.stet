@@ -1,8 +1,6 @@
 // Carries out the schedule, with one task for each of the dock's connections.
-import cores
 import file_details
 import io
-import printf
 import tasks
 import ./bundle { Bundle, Library }
 import ./collect
@@ -11,38 +9,15 @@ import ./journal { Journal }
 import ./laptop
 import ./load { Pass }
 import ./names { Name }
+import ./progress
 import ./records { Record }
 import ./roster { Student }
-import ./schedule { Job, Outcome, Schedule, Slot, Stock }
+import ./schedule { Board, Job, Outcome, Schedule, Slot, Stock }
+import ./site { Limits, Site }
 import ./store
+import ./up_to_date
 import ./watchdog
 
-pub data Limits { connections: Int, retries: Size, patience: Duration, wait: Duration }
-
-data Site {
-  classroom: read io.Folder,
-  dock: read io.Folder,
-  library: read Library,
-  patience: Duration,
-}
-
-shared port Board = Schedule {
-  next,
-  note_collected,
-  add_notices,
-  note_uncollected,
-  finish,
-  note_docked,
-  laptop_in_doubt,
-  note_outdated,
-  close,
-  idle_laptops,
-  spares,
-  snapshot,
-}
-
-const out_of_date = "it's out of date"
-const probe_time = 2s
 const probe_interval = 1s
 const changed = tasks.Notify.new()
 
@@ -97,8 +72,8 @@ pub fn run(
   site = Site { classroom, dock, library, patience: limits.patience }
 
   // The handout says which laptops are in the dock, even if Ctrl-C has come already.
-  docked = tasks.uncanceled(probe_time, () => {
-    tasks.map(laptops, ((name, _)) => not retired.has(name) and is_docked(dock, name))
+  docked = tasks.uncanceled(laptop.probe_time, () => {
+    tasks.map(laptops, ((name, _)) => not retired.has(name) and laptop.is_docked(dock, name))
   })
 
   var slots = List<Slot>()
@@ -142,76 +117,13 @@ pub fn run(
   }
 }
 
-// Returns a pass for each laptop that was given just what its student would be given now.
-pub fn up_to_date(classroom: io.Folder, library: Library, students: [Student]) -> List<Pass> {
-  students.filter_map(student => (try renewal(classroom, library, student)).0)
-}
-
-// Takes back the laptops that have gone out of date during a resumed run. The teacher may have
-// changed the classroom, or Ctrl-C may have stopped a collection halfway.
-pub fn drop_outdated(
-  classroom: io.Folder,
-  dock: io.Folder,
-  library: Library,
-  edit ended: Schedule,
-) {
-  claim never uses files except [files.read]
-
-  // Each laptop that's still ready has just been found to be up to date.
-  claim any Library.changed_courses(_, _) returned courses {
-    every slot in ended.slots { is_confirmed(slot, courses) }
-  }
-
-  revised = library.changed_courses(classroom)
-  for at in 0..ended.slots.size {
-    invariant ended.slots.size == old ended.slots.size
-      and every done in 0..at { is_confirmed(ended.slots[done], revised) }
-
-    :ready(pass) = ended.slots[at].phase else continue
-    if pass.student.courses.any(course => revised.has(course))
-        or renewal(classroom, library, pass.student) is none {
-      announce(pass.laptop, :not_kept(out_of_date))
-      ended.note_outdated(at, is_docked(dock, pass.laptop))
-    }
-  }
-}
-
-spec fn is_confirmed(slot: Slot, revised: [Name]) -> Bool {
-  if slot.phase is :ready(pass) {
-    (every course in pass.student.courses { not revised.has(course) })
-      and any renewal(_, _, student) returned some(_) { student == pass.student }
-  } else {
-    true
-  }
-}
-
-// A folder or a record that can't be read is no proof that a laptop is up to date.
-fn renewal(classroom: io.Folder, library: Library, student: Student) -> (Pass, Bundle)? {
-  // The pass is for the files that the student would be given now.
-  claim if result is some((pass, files)) {
-    files.student == student
-      and (any Bundle.read(room, _, _) returned read_now {
-        room.name == classroom.name and identical(read_now, files)
-      })
-      and any load.renew(room, _, compared) returned some(renewed) {
-        room.name == classroom.name and identical(compared, files) and renewed == pass
-      }
-  }
-
-  so_far = journal.Current.snapshot()
-  if not so_far.deliveries.has(student.name) { return none }
-  files = Bundle.read(classroom, library, student) catch _ { return none }
-  pass = load.renew(classroom, so_far, files) catch _ { return none }
-  (try pass, files)
-}
-
 // Tells the schedule as the teacher swaps laptops, and tells the teacher which are only in the way.
 fn watch_dock(dock: io.Folder, time: Duration) {
   began = Clock.monotonic()
   var announced = List<Name>()
   while Clock.monotonic() - began < time and tasks.sleep(probe_interval) is :woke {
     idle = Board.idle_laptops()
-    docked = tasks.map(idle, ((_, name)) => is_docked(dock, name))
+    docked = tasks.map(idle, ((_, name)) => laptop.is_docked(dock, name))
     if tasks.is_canceled() { return }
     for index, (at, _) in idle { Board.note_docked(at, docked[index]) }
     changed.wake_all()
@@ -228,13 +140,6 @@ fn watch_dock(dock: io.Folder, time: Duration) {
 
   Board.close()
   changed.wake_all()
-}
-
-// A laptop that hangs or gives errors counts as docked, so that it gets its retries.
-fn is_docked(dock: io.Folder, name: Name) -> Bool {
-  tasks.limit_waits(probe_time, () => {
-    cores.without_blocking(() => dock.exists("{name}/{laptop.tag}")) catch _ { true }
-  })
 }
 
 fn serve_connection(site: Site) {
@@ -266,11 +171,11 @@ fn serve_connection(site: Site) {
           return
         }
 
-        announce(job.laptop, outcome)
+        progress.announce(job.laptop, outcome)
 
         // Even a clearing that failed may have stored some work.
         if job.task is :clear and Board.laptop_in_doubt(job.at) is some((at, pass)) {
-          recheck(site, at, pass)
+          up_to_date.check_after_collecting(site, at, pass)
         }
 
         Board.finish(job.at, outcome, Clock.monotonic())
@@ -278,16 +183,6 @@ fn serve_connection(site: Site) {
       }
     }
   }
-}
-
-fn recheck(site: Site, at: Size, pass: Pass) {
-  if renewal(site.classroom, site.library, pass.student) is not none { return }
-  is_in_dock = is_docked(site.dock, pass.laptop)
-
-  // After Ctrl-C those answers mean nothing, and `drop_outdated` asks again.
-  if tasks.is_canceled() { return }
-  Board.note_outdated(at, is_in_dock)
-  announce(pass.laptop, :not_kept(out_of_date))
 }
 
 fn attempt(site: Site, job: Job) -> Outcome {
@@ -349,20 +244,6 @@ fn is_changed_lesson(classroom: io.Folder, path: Str, since: MonotonicTime) -> B
   if not path.starts_with("{laptop.lessons}/") { return false }
   details = (file_details.metadata_in(classroom, path) catch _ { none }) else return false
   0s <= Clock.now() - details.changed.moment() < Clock.monotonic() - since
-}
-
-fn announce(name: Name, outcome: Outcome) {
-  news: Text = match outcome {
-    :cleared(_) => "collected and cleared"
-    :loaded(_, _) => "ready"
-    :still_ready(_) => "still ready"
-    :not_kept(why) => "not kept: {why}"
-    :lesson_changed(path) => "starting again, since {path} was changed"
-    :unreadable_folder(why) => "not loaded: {why}"
-    :failed(why) => "failed: {why}"
-  }
-
-  io.print_error("{name}: {printf.replace_control_chars(news)}")
 }
 
 fn clear_laptop(site: Site, job: Job) -> Outcome {
@@ -547,7 +428,8 @@ fn inspect_laptop(site: Site, name: Name, student: Student) -> Outcome {
   }
 
   // Their work may have been collected from another laptop since this run began.
-  (pass, files) = renewal(site.classroom, site.library, student) else return :not_kept(out_of_date)
+  (pass, files) = up_to_date.check(site.classroom, site.library, student)
+    else return :not_kept(up_to_date.out_of_date)
 
   watchdog.watch(site.patience, () => {
     target = laptop.open(site.dock, name, student.name)
