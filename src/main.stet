@@ -11,6 +11,7 @@ import ./collect
 import ./contents
 import ./erase
 import ./handout
+import ./jobs
 import ./journal { Journal }
 import ./laptop
 import ./load
@@ -83,7 +84,7 @@ claim never uses io.Folder.create_new except [contents.copy_new, load.mark_ready
 claim never uses contents.copy_new except [store.keep, load.load]
 claim never uses store.keep except [collect.collect]
 claim never uses store.supersede except [collect.store_file]
-claim never uses collect.collect except [turnaround.clear_laptop]
+claim never uses collect.collect except [jobs.clear_laptop]
 
 // One of these calls can make any number of syncs, which would look like a hung laptop.
 claim never uses io.Folder.sync_tree
@@ -91,7 +92,7 @@ claim never uses io.Folder.sync_all except [contents.sync_in_batches]
 claim never uses io.Folder.make_folders except [contents.make_folders, records.save, laptop.add_tag]
 
 // A laptop's record only changes as it's enrolled, cleared or loaded.
-claim never uses records.save except [enroll, turnaround.clear_laptop, load.load, load.hand_over]
+claim never uses records.save except [enroll, jobs.clear_laptop, load.load, load.hand_over]
 
 // Only these change which laptops are retired, and each claims how.
 claim never uses retirements.save except [enroll, retire]
@@ -102,7 +103,7 @@ claim never uses laptop.ready_mark except [load.mark_ready]
 
 // Only a load puts a laptop in the journal, and only the journal can renew its pass.
 claim never uses journal.Current.note_ready except [journal.record_ready]
-claim never uses journal.record_ready except [turnaround.load_laptop]
+claim never uses journal.record_ready except [jobs.load_laptop]
 claim never uses load.renew except [up_to_date.check]
 
 const handout_file = "handout.txt"
