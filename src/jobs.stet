@@ -1,5 +1,4 @@
 // The three jobs that a connection can do on a laptop: clear it, load it, or inspect it again.
-import file_details
 import io
 import tasks
 import ./bundle { Bundle }
@@ -7,6 +6,7 @@ import ./collect
 import ./erase
 import ./journal
 import ./laptop
+import ./lesson_changes
 import ./load
 import ./names { Name }
 import ./records { Record }
@@ -17,6 +17,7 @@ import ./store
 import ./up_to_date
 import ./watchdog
 
+// Does one job, and returns how it ended.
 pub fn attempt(site: Site, job: Job) -> Outcome {
   // A job gets one try. Unless a lesson was changed under it, its failure is never hidden from the
   // schedule, which limits the retries.
@@ -39,6 +40,20 @@ pub fn attempt(site: Site, job: Job) -> Outcome {
   // A kept laptop isn't cleared or loaded by its inspection.
   claim if job.task is :inspect(_) { clear_laptop never called and load_laptop never called }
 
+  lesson_changes.excuse(site.classroom, job.began, () => carry_out(site, job)) catch e {
+    :failed("{e}")
+  }
+}
+
+spec fn is_excused(site: Site, job: Job, outcome: Outcome) -> Bool {
+  outcome is :lesson_changed(lesson)
+    and any lesson_changes.is_changed_lesson(room, path, since) returned true {
+      room.name == site.classroom.name and path == lesson and since == job.began
+    }
+}
+
+// A laptop whose job fails can't be kept, whether or not the failure is then excused.
+fn carry_out(site: Site, job: Job) -> Outcome {
   match job.task {
     :clear => clear_laptop(site, job)
     :load(student, held) => load_laptop(site, job.laptop, student, held)
@@ -49,33 +64,8 @@ pub fn attempt(site: Site, job: Job) -> Outcome {
       journal.record_withdrawal(site.classroom, job.laptop) catch _ {}
     }
 
-    path: Text? = match e {
-      store.Mismatch(mismatch) => mismatch.path
-      collect.Problem(problem) => problem.path
-      io.Error(error) => error.path.strip_prefix(site.classroom.name_of(laptop.lessons))
-        .map(below => "{laptop.lessons}{below}")
-      else => none
-    }
-
-    if path is some(lesson) and is_changed_lesson(site.classroom, lesson, job.began) {
-      return :lesson_changed(lesson)
-    }
-
-    :failed("{e}")
+    fail e
   }
-}
-
-spec fn is_excused(site: Site, job: Job, outcome: Outcome) -> Bool {
-  outcome is :lesson_changed(lesson) and any is_changed_lesson(room, path, since) returned true {
-    room.name == site.classroom.name and path == lesson and since == job.began
-  }
-}
-
-// A change excuses only the try that it fell in, even if the classroom's disk has the wrong time.
-fn is_changed_lesson(classroom: io.Folder, path: Str, since: MonotonicTime) -> Bool {
-  if not path.starts_with("{laptop.lessons}/") { return false }
-  details = (file_details.metadata_in(classroom, path) catch _ { none }) else return false
-  0s <= Clock.now() - details.changed.moment() < Clock.monotonic() - since
 }
 
 fn clear_laptop(site: Site, job: Job) -> Outcome {
