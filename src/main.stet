@@ -9,6 +9,7 @@ import unix
 import ./bundle { Library }
 import ./collect
 import ./contents
+import ./enrolling
 import ./erase
 import ./handout
 import ./jobs
@@ -18,6 +19,7 @@ import ./load
 import ./names { Name }
 import ./records { Record }
 import ./retirements
+import ./retiring
 import ./roster { Student }
 import ./schedule { Schedule }
 import ./site { Limits }
@@ -92,10 +94,15 @@ claim never uses io.Folder.sync_all except [contents.sync_in_batches]
 claim never uses io.Folder.make_folders except [contents.make_folders, records.save, laptop.add_tag]
 
 // A laptop's record only changes as it's enrolled, cleared or loaded.
-claim never uses records.save except [enroll, jobs.clear_laptop, load.load, load.hand_over]
+claim never uses records.save except [
+  enrolling.enroll,
+  jobs.clear_laptop,
+  load.load,
+  load.hand_over,
+]
 
 // Only these change which laptops are retired, and each claims how.
-claim never uses retirements.save except [enroll, retire]
+claim never uses retirements.save except [enrolling.enroll, retiring.retire]
 
 // A ready mark is only made after an inspection.
 claim never uses load.mark_ready except [load.hand_over]
@@ -157,19 +164,7 @@ spec fn was_opened(folder: io.Folder, path: Path) -> Bool {
   }
 }
 
-type Refusal =
-  | nested_folders
-  | already_running
-  | no_laptops
-  | no_turnaround
-  | not_mounted(Name)
-  | not_returned(Name)
-  | has_holder(Name)
-  | not_enrolled(Name)
-  | already_retired(Name)
-  | not_saved(List<Name>, why: Text)
-  | in_doubt(List<Name>, why: Text)
-  | misspelled(Text)
+type Refusal = nested_folders | already_running | no_laptops | no_turnaround
 
 Refusal is Shown {
   fn text(self) -> Text {
@@ -178,17 +173,6 @@ Refusal is Shown {
       :already_running => "another run is using this classroom"
       :no_laptops => "no laptop is enrolled in this classroom"
       :no_turnaround => "there is no turnaround to resume, so run prepare"
-      :not_mounted(name) => "{name} is enrolled, but its folder in the dock is empty. "
-        + "Is it mounted? If it has been wiped, delete its record and enroll it again"
-      :not_returned(name) => "{name} was retired with a student's files on it, but its folder in "
-        + "the dock is empty. Is it mounted? If it has been wiped, delete its record and enroll it"
-      :has_holder(name) =>
-        "{name} was retired with a student's files on it, so enroll it without --student"
-      :not_enrolled(name) => "{name} isn't enrolled"
-      :already_retired(name) => "{name} is retired already"
-      :not_saved(laptops, why) => "{laptops.join(", ")} couldn't be retired: {why}"
-      :in_doubt(laptops, why) => "{laptops.join(", ")} may not be retired, so try again: {why}"
-      :misspelled(why) => why
     }
   }
 }
@@ -212,99 +196,6 @@ fn with_folders<E>(
   }
 
   with_classroom(classroom_path, classroom => work(classroom, io.Folder.open_to_edit(dock_path)))
-}
-
-fn enroll(classroom: io.Folder, dock: io.Folder, laptops: [Name], student: Name?) -> u8 {
-  // Only a laptop that was named comes back, and not with its old place in the turnaround.
-  claim before retirements.save(_, still_retired) {
-    last retirements.read(_) returned retired and every name in retired {
-      still_retired.has(name) or (laptops.has(name) and journal.forget(laptop: name) returned _)
-    }
-  }
-
-  if student is some(name) {
-    owners = owners_of(records.load_all(classroom))
-    why = roster.misspelling(name, store.known_students(classroom), owners)
-    if why is some(text) { fail Refusal.misspelled(text) }
-  }
-
-  for name in laptops {
-    disk = dock.subfolder(name)
-    is_enrolled = records.is_enrolled(classroom, name)
-    retired = retirements.read(classroom)
-    if is_enrolled and not retired.has(name) {
-      // A tagged mount point would be collected in place of the laptop.
-      if disk.list_names().is_empty() { fail Refusal.not_mounted(name) }
-      laptop.add_tag(disk)
-      Console.print("{name} was already enrolled, and its record is unchanged")
-      continue
-    }
-
-    // A retired laptop may come back wiped, so it can be empty unless a student's files were on it.
-    earlier = if is_enrolled { records.load(classroom, name) } else { Record {} }
-    if earlier.holder() is not none and disk.list_names().is_empty() {
-      fail Refusal.not_returned(name)
-    }
-
-    record = earlier.enrolled_for(student) else fail Refusal.has_holder(name)
-    laptop.add_tag(disk)
-    journal.forget(classroom, name)
-    records.save(classroom, name, record)
-
-    // This comes last, so that a crash can't bring it back with its old place in the turnaround.
-    if retired.has(name) {
-      retirements.save(classroom, retired.filter(other => other != name))
-    }
-
-    Console.print("{name} is enrolled")
-  }
-
-  0
-}
-
-fn retire(classroom: io.Folder, laptops: [Name]) -> u8 {
-  // Nothing is reported until all of the laptops are saved as retired.
-  claim before Console.print(_) {
-    last retirements.save(room, saved) returned _
-      and room.name == classroom.name
-      and every name in laptops { saved.has(name) }
-  }
-
-  // No laptop comes back, even when a failed save is undone, and nothing else is written.
-  claim before retirements.save(_, saved) {
-    any retirements.read(_) returned retired {
-      every name in retired { saved.has(name) }
-    }
-  }
-
-  claim never uses files except [files.read, io.Folder.sync, retirements.save]
-
-  // A disk that ignores case would find L1's record for l1, so this goes by the listed names.
-  enrolled = records.laptop_names(classroom)
-  retired = retirements.read(classroom)
-  leaving = Set.of(laptops).keys()
-  var warnings = List<Text>()
-  for name in leaving {
-    if not enrolled.has(name) { fail Refusal.not_enrolled(name) }
-    if retired.has(name) {
-      classroom.sync()  // The run that retired it may have been killed before it synced.
-      fail Refusal.already_retired(name)
-    }
-
-    if records.load(classroom, name).uncollected() is some(student) {
-      warnings.push("cart: {name} may hold {student}'s work, which stays listed as uncollected")
-    }
-  }
-
-  retirements.save(classroom, retired + leaving) catch e {
-    retirements.restore(classroom, retired) catch _ { fail Refusal.in_doubt(leaving, why: "{e}") }
-
-    fail Refusal.not_saved(leaving, why: "{e}")
-  }
-
-  for name in leaving { Console.print("{name} is retired") }
-  for warning in warnings { io.print_error(warning) }
-  0
 }
 
 fn resume(classroom: io.Folder, dock: io.Folder, roster_file: Path, options: Prepare) -> u8 {
@@ -347,7 +238,7 @@ fn turn_around(
   }
 
   laptops = records.load_all(classroom)
-  roster.check_spelling(students, store.known_students(classroom), owners_of(laptops))
+  roster.check_spelling(students, store.known_students(classroom), records.owners_of(laptops))
   retired = retirements.read(classroom)
 
   // Even with no laptop left in the cart, a handout has to name any work that's on a retired one.
@@ -425,10 +316,6 @@ fn begin_resumed_run(classroom: io.Folder, students: [Student]) -> Library {
   library
 }
 
-fn owners_of(laptops: [(Name, Record)]) -> List<Text> {
-  laptops.filter_map(((_, record)) => Text(try record.owner()))
-}
-
 // Returns whether the journal was saved.
 fn record_findings(classroom: io.Folder, outcome: Schedule) -> Bool {
   journal.Current.note_findings(outcome.given_up(), outcome.notices)
@@ -468,10 +355,10 @@ fn run(command: Command) -> u8 {
     :enroll(laptops, options) => with_folders(
       options.classroom.path(),
       options.dock.path(),
-      (classroom, dock) => enroll(classroom, dock, laptops, options.student),
+      (classroom, dock) => enrolling.enroll(classroom, dock, laptops, options.student),
     )
     :retire(laptops, options) =>
-      with_classroom(options.classroom.path(), classroom => retire(classroom, laptops))
+      with_classroom(options.classroom.path(), classroom => retiring.retire(classroom, laptops))
     :prepare(roster_file, options) => with_folders(
       options.classroom.path(),
       options.dock.path(),

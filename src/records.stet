@@ -121,6 +121,10 @@ pub fn load_all(classroom: io.Folder) -> List<(Name, Record)> {
   laptop_names(classroom).map(laptop => (laptop, load(classroom, laptop)))
 }
 
+pub fn owners_of(laptops: [(Name, Record)]) -> List<Text> {
+  laptops.filter_map(((_, record)) => Text(try record.owner()))
+}
+
 pub fn laptop_names(classroom: io.Folder) -> List<Name> {
   if not classroom.exists(folder) { return [] }
 
