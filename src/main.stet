@@ -24,7 +24,7 @@ import ./roster { Student }
 import ./schedule { Schedule }
 import ./site { Limits }
 import ./store
-import ./turnaround
+import ./connections
 import ./up_to_date
 
 // Only these three functions remove a file, and each has claims about when it may.
@@ -33,9 +33,9 @@ claim never uses store.discard_draft except [store.keep]
 
 // Files are erased only during a turnaround, which claims that their copies are in its classroom.
 // That's the folder that the teacher named, and it isn't on a laptop.
-claim never uses erase.erase_file except [turnaround.run]
+claim never uses erase.erase_file except [connections.run]
 
-claim before turnaround.run(classroom, dock, _, _, _, _, _, _, _) {
+claim before connections.run(classroom, dock, _, _, _, _, _, _, _) {
   any cli.read<Command>(_, _, _, _, _) returned :prepare(_, options) | :resume(_, options) {
     was_opened(classroom, options.classroom.path())
       and was_opened(dock, options.dock.path())
@@ -45,14 +45,14 @@ claim before turnaround.run(classroom, dock, _, _, _, _, _, _, _) {
 }
 
 // The limits are the ones that the teacher asked for.
-claim before turnaround.run(_, _, _, _, _, limits, _, _, _) {
+claim before connections.run(_, _, _, _, _, limits, _, _, _) {
   any cli.read<Command>(_, _, _, _, _) returned :prepare(_, options) | :resume(_, options) {
     limits.connections == options.connections and limits.retries == options.retries
   }
 }
 
 // The run is told of every laptop that's retired in its classroom.
-claim before turnaround.run(classroom, _, _, _, _, _, _, _, retired) {
+claim before connections.run(classroom, _, _, _, _, _, _, _, retired) {
   any retirements.read(room) returned listed { room.name == classroom.name and listed == retired }
 }
 
@@ -265,7 +265,7 @@ fn turn_around(
       .filter(pass => not retired.has(pass.laptop))
 
     var (outcome, _) = sockets.until_signal(stop_signals, 10s, () => {
-      turnaround.run(classroom, dock, library, students, laptops, limits, earlier, kept, retired)
+      connections.run(classroom, dock, library, students, laptops, limits, earlier, kept, retired)
     })
 
     even_if_stopped(() => {
