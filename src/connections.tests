@@ -1,6 +1,12 @@
 import semaphore { Semaphore }
 import system { FakeDisk }
 import unix { FileControl }
+import ./bundle { Library }
+import ./cart { Cart }
+import ./journal
+import ./records { Record }
+import ./roster { Student }
+import ./site { Limits }
 
 with Fs, Disk, FileInfo, FileControl = FakeDisk.new()
 with journal.Current = journal.Journal.new(), journal.Saving = Semaphore.new(1)
@@ -33,7 +39,8 @@ test "a laptop with many files or folders keeps showing progress while it's sync
   students = [Student { name: "ann", courses: ["math"] }]
   library = Library.read(classroom, students)
   limits = Limits { connections: 1, retries: 0, patience: 20s, wait: 0s }
-  outcome = run(classroom, dock, library, students, records.load_all(classroom), limits)
+  site = Site { classroom, dock, library, limits }
+  outcome = run(site, Cart.read(classroom, students).first_schedule(site, students))
   expect outcome.slots[0].phase is :ready(_)
   expect longest_silence() <= 50
 }

@@ -127,7 +127,7 @@ fn clear_laptop(site: Site, job: Job) -> Outcome {
 
   journal.record_withdrawal(site.classroom, job.laptop)
   record = records.load(site.classroom, job.laptop)
-  collection = watchdog.watch(site.patience, () => {
+  collection = watchdog.watch(site.limits.patience, () => {
     source = laptop.open(site.dock, job.laptop, record.student)
 
     // A disk that has turned read-only can still be collected. The erasing reports this failure.
@@ -145,7 +145,7 @@ fn clear_laptop(site: Site, job: Job) -> Outcome {
   Board.note_collected(job.at)
 
   lessons = Set.of(collection.lessons)
-  watchdog.watch(site.patience, () => {
+  watchdog.watch(site.limits.patience, () => {
     source = laptop.open(site.dock, job.laptop, record.student)
     erase.erase_ready_marks(source.disk)
     for path, stored_at in collection.copies {
@@ -224,7 +224,7 @@ fn load_laptop(site: Site, name: Name, student: Student, held: Set<Text>) -> Out
     return :unreadable_folder("{e}")
   }
 
-  (pass, copied) = watchdog.watch(site.patience, () => {
+  (pass, copied) = watchdog.watch(site.limits.patience, () => {
     target = laptop.open(site.dock, name, none)
     bytes = load.load(site.classroom, target, files, held)
     (load.hand_over(site.classroom, target, files), bytes)
@@ -253,7 +253,7 @@ fn inspect_laptop(site: Site, name: Name, student: Student) -> Outcome {
   (pass, files) = up_to_date.check(site.classroom, site.library, student)
     else return :not_kept(up_to_date.out_of_date)
 
-  watchdog.watch(site.patience, () => {
+  watchdog.watch(site.limits.patience, () => {
     target = laptop.open(site.dock, name, student.name)
     load.inspect(site.classroom, target.disk, files, is_marked: true)
   }) catch e {

@@ -7,6 +7,7 @@ import system
 import tasks
 import unix
 import ./bundle { Library }
+import ./cart { Cart }
 import ./collect
 import ./contents
 import ./enrolling
@@ -22,7 +23,7 @@ import ./retirements
 import ./retiring
 import ./roster { Student }
 import ./schedule { Schedule }
-import ./site { Limits }
+import ./site { Limits, Site }
 import ./store
 import ./connections
 import ./up_to_date
@@ -35,25 +36,30 @@ claim never uses store.discard_draft except [store.keep]
 // That's the folder that the teacher named, and it isn't on a laptop.
 claim never uses erase.erase_file except [connections.run]
 
-claim before connections.run(classroom, dock, _, _, _, _, _, _, _) {
+claim before connections.run(site, _) {
   any cli.read<Command>(_, _, _, _, _) returned :prepare(_, options) | :resume(_, options) {
-    was_opened(classroom, options.classroom.path())
-      and was_opened(dock, options.dock.path())
+    was_opened(site.classroom, options.classroom.path())
+      and was_opened(site.dock, options.dock.path())
       and io.is_within(options.classroom.path(), options.dock.path()) returned false
       and io.is_within(options.dock.path(), options.classroom.path()) returned false
   }
 }
 
 // The limits are the ones that the teacher asked for.
-claim before connections.run(_, _, _, _, _, limits, _, _, _) {
+claim before connections.run(site, plan) {
   any cli.read<Command>(_, _, _, _, _) returned :prepare(_, options) | :resume(_, options) {
-    limits.connections == options.connections and limits.retries == options.retries
+    site.limits.connections == options.connections and plan.retries == options.retries
   }
 }
 
-// The run is told of every laptop that's retired in its classroom.
-claim before connections.run(classroom, _, _, _, _, _, _, _, retired) {
-  any retirements.read(room) returned listed { room.name == classroom.name and listed == retired }
+// The run starts from the cart's schedule, which has just the classroom's retired laptops as such.
+claim never uses Schedule.new except [Cart.first_schedule]
+
+claim before connections.run(site, plan) {
+  any retirements.read(room) returned retired {
+    room.name == site.classroom.name
+      and every slot in plan.slots { (slot.phase is :retired) == retired.has(slot.name) }
+  }
 }
 
 // Nothing overwrites a file, apart from the saves of the program's records and of the handout.
@@ -164,14 +170,13 @@ spec fn was_opened(folder: io.Folder, path: Path) -> Bool {
   }
 }
 
-type Refusal = nested_folders | already_running | no_laptops | no_turnaround
+type Refusal = nested_folders | already_running | no_turnaround
 
 Refusal is Shown {
   fn text(self) -> Text {
     match self {
       :nested_folders => "the classroom and the dock can't be inside one another"
       :already_running => "another run is using this classroom"
-      :no_laptops => "no laptop is enrolled in this classroom"
       :no_turnaround => "there is no turnaround to resume, so run prepare"
     }
   }
@@ -237,15 +242,7 @@ fn turn_around(
     earlier is not none or (journal.save returned _ and save_handout returned _)
   }
 
-  laptops = records.load_all(classroom)
-  roster.check_spelling(students, store.known_students(classroom), records.owners_of(laptops))
-  retired = retirements.read(classroom)
-
-  // Even with no laptop left in the cart, a handout has to name any work that's on a retired one.
-  if laptops.all(((name, record)) => retired.has(name) and record.uncollected() is none) {
-    fail Refusal.no_laptops
-  }
-
+  cart = Cart.read(classroom, students)
   limits = Limits {
     connections: options.connections,
     retries: options.retries,
@@ -261,11 +258,18 @@ fn turn_around(
       even_if_stopped(() => begin_resumed_run(classroom, students))
     }
 
+    site = Site { classroom, dock, library, limits }
     kept = even_if_stopped(() => up_to_date.check_at_start(classroom, library, students))
-      .filter(pass => not retired.has(pass.laptop))
+      .filter(pass => not cart.retired.has(pass.laptop))
 
     var (outcome, _) = sockets.until_signal(stop_signals, 10s, () => {
-      connections.run(classroom, dock, library, students, laptops, limits, earlier, kept, retired)
+      var plan = cart.first_schedule(site, students)
+      if earlier is not none {
+        plan.resume(so_far)
+        for pass in kept { plan.keep(pass, so_far.deliveries[pass.student.name].copied) }
+      }
+
+      connections.run(site, plan)
     })
 
     even_if_stopped(() => {

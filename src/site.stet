@@ -8,5 +8,5 @@ pub data Site {
   classroom: read io.Folder,
   dock: read io.Folder,
   library: read Library,
-  patience: Duration,
+  limits: Limits,
 }
