@@ -2,14 +2,13 @@
 import cli
 import io
 import semaphore { Semaphore }
-import sockets
 import system
 import tasks
-import unix
 import ./bundle { Library }
 import ./cart { Cart }
 import ./collect
 import ./contents
+import ./ctrl_c
 import ./enrolling
 import ./erase
 import ./handout
@@ -120,7 +119,6 @@ claim never uses journal.record_ready except [jobs.load_laptop]
 claim never uses load.renew except [up_to_date.check]
 
 const handout_file = "handout.txt"
-const stop_signals: [unix.SignalKind] = [:int, :term, :hup]
 
 // If a run is killed, the list from before it mustn't pass for its own.
 const under_way = "The laptops are being prepared, or the run was cut short.\n"
@@ -217,12 +215,7 @@ fn prepare(
   earlier: Journal?,
 ) -> u8 {
   students = roster.parse(io.read_text(roster_file))
-
-  // The teacher still needs the list if the break ends first, so Ctrl-C only stops the work. The
-  // checks for that list take as long as the lessons take to read, so there's no time limit here.
-  sockets.until_signal(stop_signals, forever, () => {
-    turn_around(classroom, dock, students, options, earlier)
-  }).0
+  ctrl_c.catch_during(() => turn_around(classroom, dock, students, options, earlier))
 }
 
 fn turn_around(
@@ -255,14 +248,15 @@ fn turn_around(
     library = if earlier is none {
       begin_turnaround(classroom, students)
     } else {
-      even_if_stopped(() => begin_resumed_run(classroom, students))
+      ctrl_c.uninterrupted(() => begin_resumed_run(classroom, students))
     }
 
     site = Site { classroom, dock, library, limits }
-    kept = even_if_stopped(() => up_to_date.check_at_start(classroom, library, students))
+    kept = ctrl_c
+      .uninterrupted(() => up_to_date.check_at_start(classroom, library, students))
       .filter(pass => not cart.retired.has(pass.laptop))
 
-    var (outcome, _) = sockets.until_signal(stop_signals, 10s, () => {
+    var outcome = ctrl_c.stop_promptly(() => {
       var plan = cart.first_schedule(site, students)
       if earlier is not none {
         plan.resume(so_far)
@@ -272,7 +266,7 @@ fn turn_around(
       connections.run(site, plan)
     })
 
-    even_if_stopped(() => {
+    ctrl_c.uninterrupted(() => {
       is_recorded = record_findings(classroom, outcome)
       if earlier is not none {
         up_to_date.check_before_handout(classroom, dock, library, edit outcome)
@@ -284,17 +278,14 @@ fn turn_around(
   }
 }
 
-// For the steps that a true handout depends on.
-fn even_if_stopped<R: Any, E>(step: fn() -> R fails E) -> R { tasks.uncanceled(forever, step) }
-
 // Ends the last turnaround and reads the lessons, or fails because of them and leaves it standing.
 fn begin_turnaround(classroom: io.Folder, students: [Student]) -> Library {
-  even_if_stopped(() => bundle.check_lessons(classroom, students))
+  ctrl_c.uninterrupted(() => bundle.check_lessons(classroom, students))
 
   // These may be missing or damaged, and then there's nothing to lose.
   last_journal = journal.read(classroom) catch _ { none }
   last_handout: Text? = classroom.read_text(handout_file) catch _ { none }
-  even_if_stopped(() => {
+  ctrl_c.uninterrupted(() => {
     journal.save(classroom)
     save_handout(classroom, under_way)
   })
@@ -303,7 +294,7 @@ fn begin_turnaround(classroom: io.Folder, students: [Student]) -> Library {
     // No laptop is worked on after Ctrl-C, so the handout needs no lessons.
     if tasks.is_canceled() { return Library.empty() }
 
-    even_if_stopped(() => {
+    ctrl_c.uninterrupted(() => {
       if last_handout is some(text) { save_handout(classroom, text) }
       if last_journal is some(standing) { journal.overwrite(classroom, standing) }
     }) catch unsaved {
