@@ -1,9 +1,12 @@
 // The list that the teacher takes to class.
+import io
 import unicode
 import ./collect { Notice }
 import ./names { Name }
 import ./schedule { Schedule, Slot }
 import ./store { Area }
+
+const file = "handout.txt"
 
 pub fn text(outcome: Schedule) -> Text {
   claim before section(title, rows) {
@@ -120,4 +123,37 @@ fn notice_row(notice: Notice) -> List<Text> {
     :personal_files(student) => ["personal files:", Area.personal(student).folder()]
     :unclaimed_files(laptop) => ["owner unknown:", Area.unclaimed(laptop).folder()]
   }
+}
+
+// Returns the handout that's saved in the classroom, if it can be read.
+pub fn read_saved(classroom: io.Folder) -> Text? {
+  classroom.read_text(file) catch _ { none }
+}
+
+pub fn save(classroom: io.Folder, list: Str) {
+  claim never uses files except [io.Folder.save]
+  claim before io.Folder.save(_, path, _, _, _) { path == "handout.txt" }
+
+  classroom.save(file, list)
+}
+
+// If a run is killed, the list from before it mustn't pass for its own.
+pub fn mark_under_way(classroom: io.Folder) {
+  save(classroom, "The laptops are being prepared, or the run was cut short.\n")
+}
+
+// Saves the handout and prints it, each even if the other fails. Returns whether both worked.
+pub fn publish(classroom: io.Folder, list: Str) -> Bool {
+  var is_published = true
+  save(classroom, list) catch e {
+    Log.line("cart: the handout wasn't saved: {e}")
+    is_published = false
+  }
+
+  io.write_stdout(list) catch e {
+    Log.line("cart: the handout wasn't printed: {e}")
+    is_published = false
+  }
+
+  is_published
 }

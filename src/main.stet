@@ -1,30 +1,27 @@
-// The command line. README.md describes the commands and their exit codes.
+// The command line, and the claims about the whole program. README.md describes the commands and
+// their exit codes.
 import cli
 import io
-import semaphore { Semaphore }
 import system
-import tasks
-import ./bundle { Library }
 import ./cart { Cart }
 import ./collect
+import ./connections
 import ./contents
-import ./ctrl_c
 import ./enrolling
 import ./erase
 import ./handout
 import ./jobs
-import ./journal { Journal }
+import ./journal
 import ./laptop
 import ./load
 import ./names { Name }
-import ./records { Record }
+import ./records
 import ./retirements
 import ./retiring
-import ./roster { Student }
 import ./schedule { Schedule }
-import ./site { Limits, Site }
+import ./site { Limits }
 import ./store
-import ./connections
+import ./turnaround
 import ./up_to_date
 
 // Only these three functions remove a file, and each has claims about when it may.
@@ -41,6 +38,12 @@ claim before connections.run(site, _) {
       and was_opened(site.dock, options.dock.path())
       and io.is_within(options.classroom.path(), options.dock.path()) returned false
       and io.is_within(options.dock.path(), options.classroom.path()) returned false
+  }
+}
+
+spec fn was_opened(folder: io.Folder, path: Path) -> Bool {
+  any io.Folder.open_to_edit(opened_at) returned opened {
+    opened_at == path and opened.name == folder.name
   }
 }
 
@@ -81,7 +84,7 @@ claim never uses files except [
   journal.save,
   journal.save_withdrawal_file,
   retirements.save,
-  save_handout,
+  handout.save,
 ]
 
 // Only these put a file in the classroom or move one there, and `collect` claims where they may.
@@ -118,11 +121,6 @@ claim never uses journal.Current.note_ready except [journal.record_ready]
 claim never uses journal.record_ready except [jobs.load_laptop]
 claim never uses load.renew except [up_to_date.check]
 
-const handout_file = "handout.txt"
-
-// If a run is killed, the list from before it mustn't pass for its own.
-const under_way = "The laptops are being prepared, or the run was cut short.\n"
-
 // Turns a cart of offline laptops around between classes.
 type Command =
   | enroll(laptops: Laptops, Enroll)    // add docked laptops to the cart, or bring them back
@@ -154,6 +152,10 @@ data Prepare {
   wait: Duration = 0s,           // how long to keep watching for laptops to be plugged in
 }
 
+fn Prepare.limits(self) -> Limits {
+  Limits { connections: @connections, retries: @retries, patience: @patience, wait: @wait }
+}
+
 Command is cli.Cli
 Retire is cli.Cli { classroom as "--classroom DIR" }
 Prepare is cli.Cli { classroom as "--classroom DIR", dock as "--dock DIR" }
@@ -162,20 +164,13 @@ Enroll is cli.Cli {
   classroom as "--classroom DIR", dock as "--dock DIR", student as "--student NAME"
 }
 
-spec fn was_opened(folder: io.Folder, path: Path) -> Bool {
-  any io.Folder.open_to_edit(opened_at) returned opened {
-    opened_at == path and opened.name == folder.name
-  }
-}
-
-type Refusal = nested_folders | already_running | no_turnaround
+type Refusal = nested_folders | already_running
 
 Refusal is Shown {
   fn text(self) -> Text {
     match self {
       :nested_folders => "the classroom and the dock can't be inside one another"
       :already_running => "another run is using this classroom"
-      :no_turnaround => "there is no turnaround to resume, so run prepare"
     }
   }
 }
@@ -201,150 +196,6 @@ fn with_folders<E>(
   with_classroom(classroom_path, classroom => work(classroom, io.Folder.open_to_edit(dock_path)))
 }
 
-fn resume(classroom: io.Folder, dock: io.Folder, roster_file: Path, options: Prepare) -> u8 {
-  earlier = journal.read(classroom) else fail Refusal.no_turnaround
-  prepare(classroom, dock, roster_file, options, earlier)
-}
-
-// Carries on the `earlier` turnaround, or begins a new one if that's none.
-fn prepare(
-  classroom: io.Folder,
-  dock: io.Folder,
-  roster_file: Path,
-  options: Prepare,
-  earlier: Journal?,
-) -> u8 {
-  students = roster.parse(io.read_text(roster_file))
-  ctrl_c.catch_during(() => turn_around(classroom, dock, students, options, earlier))
-}
-
-fn turn_around(
-  classroom: io.Folder,
-  dock: io.Folder,
-  students: [Student],
-  options: Prepare,
-  earlier: Journal?,
-) -> u8 {
-  // A resumed run's handout is only written once its laptops have been checked a last time.
-  claim before handout.text(_) {
-    earlier is none or up_to_date.check_before_handout returned _
-  }
-
-  // Reading a file through can take minutes, so by then the last class's list has to be gone.
-  claim before contents.fingerprint(_, _) {
-    earlier is not none or (journal.save returned _ and save_handout returned _)
-  }
-
-  cart = Cart.read(classroom, students)
-  limits = Limits {
-    connections: options.connections,
-    retries: options.retries,
-    patience: options.patience,
-    wait: options.wait,
-  }
-
-  so_far = earlier else Journal.new()
-  with journal.Current = copy so_far, journal.Saving = Semaphore.new(1) {
-    library = if earlier is none {
-      begin_turnaround(classroom, students)
-    } else {
-      ctrl_c.uninterrupted(() => begin_resumed_run(classroom, students))
-    }
-
-    site = Site { classroom, dock, library, limits }
-    kept = ctrl_c
-      .uninterrupted(() => up_to_date.check_at_start(classroom, library, students))
-      .filter(pass => not cart.retired.has(pass.laptop))
-
-    var outcome = ctrl_c.stop_promptly(() => {
-      var plan = cart.first_schedule(site, students)
-      if earlier is not none {
-        plan.resume(so_far)
-        for pass in kept { plan.keep(pass, so_far.deliveries[pass.student.name].copied) }
-      }
-
-      connections.run(site, plan)
-    })
-
-    ctrl_c.uninterrupted(() => {
-      is_recorded = record_findings(classroom, outcome)
-      if earlier is not none {
-        up_to_date.check_before_handout(classroom, dock, library, edit outcome)
-      }
-
-      if not publish(classroom, handout.text(outcome)) or not is_recorded { return 3 }
-      if handout.is_all_well(outcome) { 0 } else { 1 }
-    })
-  }
-}
-
-// Ends the last turnaround and reads the lessons, or fails because of them and leaves it standing.
-fn begin_turnaround(classroom: io.Folder, students: [Student]) -> Library {
-  ctrl_c.uninterrupted(() => bundle.check_lessons(classroom, students))
-
-  // These may be missing or damaged, and then there's nothing to lose.
-  last_journal = journal.read(classroom) catch _ { none }
-  last_handout: Text? = classroom.read_text(handout_file) catch _ { none }
-  ctrl_c.uninterrupted(() => {
-    journal.save(classroom)
-    save_handout(classroom, under_way)
-  })
-
-  Library.read(classroom, students) catch e {
-    // No laptop is worked on after Ctrl-C, so the handout needs no lessons.
-    if tasks.is_canceled() { return Library.empty() }
-
-    ctrl_c.uninterrupted(() => {
-      if last_handout is some(text) { save_handout(classroom, text) }
-      if last_journal is some(standing) { journal.overwrite(classroom, standing) }
-    }) catch unsaved {
-      Log.line("cart: the last turnaround couldn't be put back: {unsaved}")
-    }
-
-    fail e
-  }
-}
-
-fn begin_resumed_run(classroom: io.Folder, students: [Student]) -> Library {
-  library = Library.read(classroom, students)
-  save_handout(classroom, under_way)
-  library
-}
-
-// Returns whether the journal was saved.
-fn record_findings(classroom: io.Folder, outcome: Schedule) -> Bool {
-  journal.Current.note_findings(outcome.given_up(), outcome.notices)
-  journal.save(classroom) catch e {
-    Log.line("cart: this run's notices and failures weren't saved: {e}")
-    return false
-  }
-
-  true
-}
-
-fn save_handout(classroom: io.Folder, text: Str) {
-  claim never uses files except [io.Folder.save]
-  claim before io.Folder.save(_, path, _, _, _) { path == "handout.txt" }
-
-  classroom.save(handout_file, text)
-}
-
-// Saves the handout and prints it, each even if the other fails. Returns whether both worked.
-fn publish(classroom: io.Folder, text: Str) -> Bool {
-  var is_published = true
-  save_handout(classroom, text) catch e {
-    Log.line("cart: the handout wasn't saved: {e}")
-    is_published = false
-  }
-
-  io.write_stdout(text) catch e {
-    Log.line("cart: the handout wasn't printed: {e}")
-    is_published = false
-  }
-
-  is_published
-}
-
 fn run(command: Command) -> u8 {
   match command {
     :enroll(laptops, options) => with_folders(
@@ -357,12 +208,17 @@ fn run(command: Command) -> u8 {
     :prepare(roster_file, options) => with_folders(
       options.classroom.path(),
       options.dock.path(),
-      (classroom, dock) => prepare(classroom, dock, roster_file.path(), options, none),
+      (classroom, dock) => turnaround.prepare(
+        classroom,
+        dock,
+        roster_file.path(),
+        options.limits(),
+      ),
     )
     :resume(roster_file, options) => with_folders(
       options.classroom.path(),
       options.dock.path(),
-      (classroom, dock) => resume(classroom, dock, roster_file.path(), options),
+      (classroom, dock) => turnaround.resume(classroom, dock, roster_file.path(), options.limits()),
     )
   }
 }

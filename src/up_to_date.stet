@@ -56,12 +56,7 @@ pub fn check_after_collecting(site: Site, at: Size, pass: Pass) {
 
 // Takes back the laptops that have gone out of date during a resumed run. The teacher may have
 // changed the classroom, or Ctrl-C may have stopped a collection halfway.
-pub fn check_before_handout(
-  classroom: io.Folder,
-  dock: io.Folder,
-  library: Library,
-  edit ended: Schedule,
-) {
+pub fn check_before_handout(site: Site, edit ended: Schedule) {
   claim never uses files except [files.read]
 
   // Each laptop that's still ready has just been found to be up to date.
@@ -69,16 +64,16 @@ pub fn check_before_handout(
     every slot in ended.slots { is_confirmed(slot, courses) }
   }
 
-  revised = library.changed_courses(classroom)
+  revised = site.library.changed_courses(site.classroom)
   for at in 0..ended.slots.size {
     invariant ended.slots.size == old ended.slots.size
       and every done in 0..at { is_confirmed(ended.slots[done], revised) }
 
     :ready(pass) = ended.slots[at].phase else continue
     if pass.student.courses.any(course => revised.has(course))
-        or check(classroom, library, pass.student) is none {
+        or check(site.classroom, site.library, pass.student) is none {
       progress.announce(pass.laptop, :not_kept(out_of_date))
-      ended.note_outdated(at, laptop.is_docked(dock, pass.laptop))
+      ended.note_outdated(at, laptop.is_docked(site.dock, pass.laptop))
     }
   }
 }
