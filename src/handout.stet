@@ -71,7 +71,7 @@ pub fn is_all_well(outcome: Schedule) -> Bool {
 fn is_done(slot: Slot) -> Bool {
   slot.work_to_collect() is none
     and slot.given_up_for is none
-    and slot.phase is :ready(_) | :free | :put_away | :away
+    and (slot.phase is :ready(_) | :free or not slot.is_docked)
 }
 
 // Students choose the file names in some cells, and the table makes those safe to print.
@@ -101,20 +101,25 @@ fn uncollected_row(slot: Slot) -> List<Text>? { [try slot.work_to_collect(), "on
 fn unready_row(slot: Slot) -> List<Text>? {
   why: Text = match slot.phase {
     :ready(_) | :retired => return none
-    :away if slot.given_up_for is none => {
-      is_outdated = slot.was_ready and slot.uncollected is not none
-      if is_outdated { "out of date, and not in the dock" } else { "not in the dock" }
-    }
-    :free | :put_away => "spare, and cleared"
+    :to_clear if not slot.is_docked => why_away(slot)
+    :free => "spare, and cleared"
     :to_clear | :clearing | :to_load | :loading | :to_inspect | :inspecting =>
       "stopped before it was done"
-    :away | :given_up => {
-      failure = slot.given_up_for else panic("a laptop is only given up on after a failure")
-      "failed {failure.tries.with_noun("time", "times")}: {failure.problem}"
-    }
+    :given_up => why_given_up(slot)
   }
 
   [slot.name, why]
+}
+
+fn why_away(slot: Slot) -> Text {
+  if slot.given_up_for is not none { return why_given_up(slot) }
+  is_outdated = slot.was_ready and slot.uncollected is not none
+  if is_outdated { "out of date, and not in the dock" } else { "not in the dock" }
+}
+
+fn why_given_up(slot: Slot) -> Text {
+  failure = slot.given_up_for else panic("a laptop is only given up on after a failure")
+  "failed {failure.tries.with_noun("time", "times")}: {failure.problem}"
 }
 
 fn notice_row(notice: Notice) -> List<Text> {

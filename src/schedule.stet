@@ -9,13 +9,11 @@ import ./records { Record }
 import ./roster { Student }
 
 // A laptop goes down this list, and is either loaded or inspected again. After any failure it goes
-// back to `to_clear`, since we no longer know what's on it.
+// back to `to_clear`, since we no longer know what's on it. Its phase doesn't say where it is.
 pub type Phase =
-  | away  // It hasn't been in the dock.
   | to_clear
   | clearing
-  | free      // It holds nothing but lessons, and has no student.
-  | put_away  // It was unplugged while it was free.
+  | free  // It holds nothing but lessons, and has no student.
   | to_load
   | loading
   | to_inspect  // It was ready, and has come to the dock in a resumed run.
@@ -32,6 +30,7 @@ pub data Slot {
   last_student: Name?,
   uncollected: Name?,  // whose work may be on it and nowhere else
   phase: Phase,
+  is_docked: Bool,           // when it was last looked for, which is only while it's idle
   student: Student? = none,  // who it's for
   stock: Stock = Stock {},
   failures: Int = 0,
@@ -40,8 +39,7 @@ pub data Slot {
   clearing_began: MonotonicTime = MonotonicTime.distant_past(),
   is_slow: Bool = false,  // The matching has stopped waiting for it to be cleared or inspected.
   copied: Int = 0,
-  was_ready: Bool = false,     // at any time in this turnaround
-  is_unplugged: Bool = false,  // while it's ready, which only a resumed run follows
+  was_ready: Bool = false,  // at any time in this turnaround
 }
 
 // Returns whose work the handout has to list. A ready laptop is trusted not to have been used.
@@ -50,19 +48,19 @@ pub fn Slot.work_to_collect(self) -> Name? {
 }
 
 pub fn Slot.new(name: Name, record: Record, is_docked: Bool, take guess: Stock = Stock {}) -> Slot {
-  phase: Phase = if is_docked { :to_clear } else { :away }
   Slot {
     name,
     last_student: record.student,
     uncollected: record.uncollected(),
-    phase,
+    phase: :to_clear,
+    is_docked,
     stock: guess,
   }
 }
 
 // A retired laptop only has a slot so that work that's still on it isn't forgotten.
 pub fn Slot.retired(name: Name, record: Record) -> Slot {
-  Slot { name, last_student: record.student, uncollected: record.uncollected(), phase: :retired }
+  Slot { ..Slot.new(name, record, is_docked: false), phase: :retired }
 }
 
 // A try at a laptop runs from its clearing through its load, and `began` is when this one did.
@@ -119,13 +117,23 @@ pub type Schedule {
     }
   }
 
+  // A laptop that's out of the dock has no job, and none is lined up for it.
+  claim every slot in @slots {
+    slot.is_docked or slot.phase is :to_clear | :free | :ready(_) | :retired
+  }
+
+  // It only comes or goes when the schedule is told so.
+  claim every method except [note_docked, note_outdated] {
+    every at, before in old @slots {
+      at < @slots.size and @slots[at].is_docked == before.is_docked
+    }
+  }
+
   // A load replaces the record of whose laptop it was, so the only way to one is through a
   // clearing.
   claim every method except [finish] {
     every at, before in old @slots {
-      at < @slots.size
-        and (before.phase is :free | :to_load | :loading
-          or @slots[at].phase is not :free | :to_load | :loading)
+      at < @slots.size and (is_loadable(before) or not is_loadable(@slots[at]))
     }
   }
 
@@ -157,6 +165,11 @@ pub type Schedule {
     @slots.map(slot => slot.uncollected) == (old @slots).map(slot => slot.uncollected)
   }
 
+// It has been cleared, and hasn't left the dock since.
+spec fn is_loadable(slot: Slot) -> Bool {
+  slot.is_docked and slot.phase is :free | :to_load | :loading
+}
+
 // The connections share one schedule.
 pub shared port Board = Schedule {
   next,
@@ -182,7 +195,7 @@ pub fn Schedule.new(
   patience: Duration = forever,
 ) -> Schedule {
   require slots.all(slot => {
-    slot.student is none and slot.failures == 0 and slot.phase is :away | :to_clear | :retired
+    slot.student is none and slot.failures == 0 and slot.phase is :to_clear | :retired
   })
 
   claim identical(result.slots, old slots) and result.retries == retries
@@ -206,16 +219,17 @@ pub fn Schedule.keep(edit self, pass: Pass, copied: Int) {
 
   // Only a laptop that's out of the dock is taken on trust.
   claim every at, before in old @slots {
-    before.phase is not :to_clear or @slots[at].phase is :to_clear | :to_inspect
+    if before.is_docked and before.phase is :to_clear {
+      @slots[at].phase is :to_clear | :to_inspect
+    }
   }
 
-  at = @slots.find_where(slot => slot.name == pass.laptop and slot.phase is :away | :to_clear)
+  at = @slots.find_where(slot => slot.name == pass.laptop and slot.phase is :to_clear)
     else panic("a laptop with a pass is enrolled, and has no other")
   edit slot = @slots[at]
   slot.student = pass.student
   slot.copied = copied
-  slot.is_unplugged = slot.phase is :away
-  slot.phase = if slot.is_unplugged { :ready(pass) } else { :to_inspect }
+  slot.phase = if slot.is_docked { :to_inspect } else { :ready(pass) }
 }
 
 // Gives a connection its next job. Clearing goes first, as the matching needs to know what's free.
@@ -225,10 +239,12 @@ pub fn Schedule.next(edit self, now: MonotonicTime) -> Turn {
     job.at < @slots.size and @slots[job.at].phase is :loading
   }
 
-  // A job is for the laptop in its slot, and never for one that's ready or has a job already.
+  // A job is for the docked laptop in its slot, and never for one that's ready or has a job
+  // already.
   claim if result is :work(job) {
     job.at < old @slots.size
       and job.laptop == old @slots[job.at].name
+      and old @slots[job.at].is_docked
       and old @slots[job.at].phase is :to_clear | :free | :to_load | :to_inspect
   }
 
@@ -257,11 +273,11 @@ pub fn Schedule.next(edit self, now: MonotonicTime) -> Turn {
     return :work(Job { at, laptop: slot.name, task, began: slot.clearing_began })
   }
 
-  is_busy = @slots.any(slot => slot.has_job() or slot.phase is :to_clear)
+  is_busy = @slots.any(slot => slot.has_job() or slot.is_due_for_clearing())
   if not is_busy and not @needs_more_laptops() { return :finished }
 
   var waits = @slots
-    .filter(slot => slot.phase is :to_clear and slot.retry_at > now)
+    .filter(slot => slot.is_due_for_clearing() and slot.retry_at > now)
     .map(slot => slot.retry_at - now)
   if @is_matching_held() {
     since = @held_since else now
@@ -331,7 +347,6 @@ pub fn Schedule.finish(edit self, at: Size, take outcome: Outcome, now: Monotoni
       slot.last_student = pass.student.name
       slot.uncollected = pass.student.name
       slot.was_ready = true
-      slot.is_unplugged = false
       slot.phase = :ready(pass)
     }
     :still_ready(pass) => slot.phase = :ready(pass)
@@ -364,14 +379,14 @@ pub fn Schedule.finish(edit self, at: Size, take outcome: Outcome, now: Monotoni
 // Records whether a laptop is in the dock. One that comes back is cleared again, or inspected again
 // if it's ready, in case it was used.
 pub fn Schedule.note_docked(edit self, at: Size, is_docked: Bool) {
+  if not @is_idle(@slots[at]) { return }
+
   edit slot = @slots[at]
-  if @is_resumed and slot.phase is :ready(_) {
-    if is_docked and slot.is_unplugged { slot.phase = :to_inspect }
-    slot.is_unplugged = not is_docked
+  if is_docked and not slot.is_docked {
+    slot.phase = if slot.phase is :ready(_) { :to_inspect } else { :to_clear }
   }
 
-  if is_docked and slot.is_outside() { slot.phase = :to_clear }
-  if not is_docked and slot.phase is :free { slot.phase = :put_away }
+  slot.is_docked = is_docked
 }
 
 // Returns the ready laptop, if any, that collecting this one may put out of date.
@@ -389,7 +404,7 @@ pub fn Schedule.note_outdated(edit self, at: Size, is_docked: Bool) {
     if other == at {
       @slots[at].phase is not :ready(_)
     } else {
-      @slots[other].phase == before.phase
+      @slots[other].phase == before.phase and @slots[other].is_docked == before.is_docked
     }
   }
 
@@ -397,7 +412,8 @@ pub fn Schedule.note_outdated(edit self, at: Size, is_docked: Bool) {
   edit slot = @slots[at]
   if slot.phase is not :ready(_) { return }
   slot.student = none
-  slot.phase = if is_docked { :to_clear } else { :away }
+  slot.phase = :to_clear
+  slot.is_docked = is_docked
 }
 
 // Stops waiting for laptops that aren't in the dock.
@@ -407,9 +423,7 @@ pub fn Schedule.close(edit self) { @is_open = false }
 pub fn Schedule.idle_laptops(self) -> List<(Size, Name)> {
   var idle = List<(Size, Name)>()
   for at, slot in @slots {
-    if slot.is_outside() or slot.phase is :free or (@is_resumed and slot.phase is :ready(_)) {
-      idle.push((at, slot.name))
-    }
+    if @is_idle(slot) { idle.push((at, slot.name)) }
   }
 
   idle
@@ -418,7 +432,7 @@ pub fn Schedule.idle_laptops(self) -> List<(Size, Name)> {
 // Returns the docked laptops that nobody can be given for now.
 pub fn Schedule.spares(self) -> List<Name> {
   if not @can_match() or not @waiting_students().is_empty() { return [] }
-  @slots.filter(slot => slot.phase is :free).map(slot => slot.name)
+  @slots.filter(slot => slot.is_free_in_dock()).map(slot => slot.name)
 }
 
 pub fn Schedule.given_up(self) -> Map<Name, Failure> {
@@ -431,7 +445,11 @@ fn Slot.is_covered_by(self, pass: Pass) -> Bool {
   pass.laptop == @name and @student == pass.student
 }
 
-fn Slot.is_being_cleared(self) -> Bool { @phase is :to_clear | :clearing }
+fn Slot.is_free_in_dock(self) -> Bool { @is_docked and @phase is :free }
+
+fn Slot.is_due_for_clearing(self) -> Bool { @is_docked and @phase is :to_clear }
+
+fn Slot.is_being_cleared(self) -> Bool { @is_due_for_clearing() or @phase is :clearing }
 
 fn Slot.is_clearing_for(self, name: Name) -> Bool { @phase is :clearing and @last_student == name }
 
@@ -439,13 +457,21 @@ fn Slot.is_unseen(self) -> Bool { @is_being_cleared() or @phase is :inspecting }
 
 fn Slot.has_job(self) -> Bool { @phase is :clearing | :loading | :inspecting }
 
-fn Slot.is_outside(self) -> Bool { @phase is :away | :put_away }
-
-fn Schedule.is_expected(self, slot: Slot) -> Bool {
-  @is_open and slot.is_outside() and slot.given_up_for is none
+// Whether the laptop may be plugged in or unplugged. Only a resumed run follows a ready one.
+fn Schedule.is_idle(self, slot: Slot) -> Bool {
+  match slot.phase {
+    :to_clear => not slot.is_docked
+    :free => true
+    :ready(_) => @is_resumed
+    :clearing | :to_load | :loading | :to_inspect | :inspecting | :given_up | :retired => false
+  }
 }
 
-fn Schedule.is_usable(self, slot: Slot) -> Bool { slot.phase is :free or @is_expected(slot) }
+fn Schedule.is_expected(self, slot: Slot) -> Bool {
+  @is_open and not slot.is_docked and slot.phase is :to_clear | :free and slot.given_up_for is none
+}
+
+fn Schedule.is_usable(self, slot: Slot) -> Bool { slot.is_free_in_dock() or @is_expected(slot) }
 
 fn Schedule.needs_more_laptops(self) -> Bool {
   is_anyone_left = @students.any(student => @needs_laptop(student.name))
@@ -453,7 +479,7 @@ fn Schedule.needs_more_laptops(self) -> Bool {
 }
 
 fn Schedule.can_match(self) -> Bool {
-  @slots.any(slot => slot.phase is :free) and not @is_matching_held()
+  @slots.any(slot => slot.is_free_in_dock()) and not @is_matching_held()
 }
 
 // The matching waits to see each docked laptop, unless that one has already failed or is slow.
@@ -469,7 +495,7 @@ fn Schedule.pass_slow_laptops(edit self) {
 // Two laptops of one student take turns, so that the second sees what the first has stored. In a
 // resumed run, so do their loads and inspections, or one could miss work that's being stored.
 fn Schedule.can_clear(self, slot: Slot, now: MonotonicTime) -> Bool {
-  if slot.phase is not :to_clear or slot.retry_at > now { return false }
+  if not slot.is_due_for_clearing() or slot.retry_at > now { return false }
   name = slot.last_student else return true
   is_being_read =
     @slots.any(other => other.phase is :loading | :inspecting and other.student?.name == name)
@@ -487,8 +513,9 @@ fn Schedule.is_collecting_for(self, name: Name) -> Bool {
 // Laptops that are still to come take part, so that a docked one isn't given to a student who has a
 // better one coming. But only the docked ones are handed out.
 fn Schedule.match_students(edit self) {
-  claim @slots.size == old @slots.size
-    and every at, before in old @slots { before.phase is :free or @slots[at].phase == before.phase }
+  claim @slots.size == old @slots.size and every at, before in old @slots {
+    (before.is_docked and before.phase is :free) or @slots[at].phase == before.phase
+  }
 
   var usable = List<Size>()
   for at, slot in @slots {
@@ -499,7 +526,7 @@ fn Schedule.match_students(edit self) {
   candidates = usable.map(at => matching.Candidate {
     missing: @slots[at].stock.missing,
     last_student: @slots[at].last_student,
-    is_docked: @slots[at].phase is :free,
+    is_docked: @slots[at].is_docked,
   })
 
   for index, choice in matching.assign(students, candidates) {
@@ -508,7 +535,7 @@ fn Schedule.match_students(edit self) {
 }
 
 fn Schedule.seat(edit self, student: Student, at: Size) {
-  require @slots[at].phase is :free and not @has_laptop(student.name)
+  require @slots[at].is_free_in_dock() and not @has_laptop(student.name)
   proved require @students.has(student)
 
   @slots[at].student = student
@@ -545,7 +572,12 @@ fn Schedule.needs_laptop(self, name: Name) -> Bool {
 }
 
 fn Schedule.has_laptop_away(self, name: Name) -> Bool {
-  @slots.any(slot => slot.uncollected == name and slot.phase is :away and not @is_expected(slot))
+  @slots.any(
+    slot => slot.uncollected == name
+      and not slot.is_docked
+      and slot.phase is :to_clear
+      and not @is_expected(slot)
+  )
 }
 
 fn Schedule.is_awaited(self, name: Name) -> Bool {

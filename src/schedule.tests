@@ -277,7 +277,7 @@ test "in any order of events, the limits hold and the run ends" (
   // Nobody goes without while a working laptop is in the dock.
   expect schedule.next(now) is :finished
   ready = schedule.slots.count(slot => slot.phase is :ready(_))
-  expect ready == 3 or not schedule.slots.any(slot => slot.phase is :free)
+  expect ready == 3 or not schedule.slots.any(slot => slot.is_docked and slot.phase is :free)
   for at, slot in schedule.slots { expect (slot.phase is :given_up) == (faults[at] > retries) }
 }
 
