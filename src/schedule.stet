@@ -1,4 +1,6 @@
 // Decides what each of the dock's connections does next. It touches no files and reads no clock.
+part queue
+
 import backoff
 import ./collect { Notice }
 import ./journal { Failure, Journal }
@@ -453,7 +455,8 @@ fn Slot.is_being_cleared(self) -> Bool { @is_due_for_clearing() or @phase is :cl
 
 fn Slot.is_clearing_for(self, name: Name) -> Bool { @phase is :clearing and @last_student == name }
 
-fn Slot.is_unseen(self) -> Bool { @is_being_cleared() or @phase is :inspecting }
+// It's being cleared, or it's being inspected and may yet fail that.
+fn Slot.may_soon_be_free(self) -> Bool { @is_being_cleared() or @phase is :inspecting }
 
 fn Slot.has_job(self) -> Bool { @phase is :clearing | :loading | :inspecting }
 
@@ -467,15 +470,18 @@ fn Schedule.is_idle(self, slot: Slot) -> Bool {
   }
 }
 
-fn Schedule.is_expected(self, slot: Slot) -> Bool {
+// Whether the run is still watching for this laptop, which is out of the dock, and could use it.
+fn Schedule.may_still_arrive(self, slot: Slot) -> Bool {
   @is_open and not slot.is_docked and slot.phase is :to_clear | :free and slot.given_up_for is none
 }
 
-fn Schedule.is_usable(self, slot: Slot) -> Bool { slot.is_free_in_dock() or @is_expected(slot) }
+fn Schedule.is_usable(self, slot: Slot) -> Bool {
+  slot.is_free_in_dock() or @may_still_arrive(slot)
+}
 
 fn Schedule.needs_more_laptops(self) -> Bool {
   is_anyone_left = @students.any(student => @needs_laptop(student.name))
-  @slots.any(slot => @is_expected(slot) and (is_anyone_left or slot.uncollected is not none))
+  @slots.any(slot => @may_still_arrive(slot) and (is_anyone_left or slot.uncollected is not none))
 }
 
 fn Schedule.can_match(self) -> Bool {
@@ -484,12 +490,12 @@ fn Schedule.can_match(self) -> Bool {
 
 // The matching waits to see each docked laptop, unless that one has already failed or is slow.
 fn Schedule.is_matching_held(self) -> Bool {
-  @slots.any(slot => slot.is_unseen() and slot.failures == 0 and not slot.is_slow)
+  @slots.any(slot => slot.may_soon_be_free() and slot.failures == 0 and not slot.is_slow)
 }
 
 fn Schedule.pass_slow_laptops(edit self) {
   @held_since = none
-  for edit slot in @slots { slot.is_slow = slot.is_unseen() }
+  for edit slot in @slots { slot.is_slow = slot.may_soon_be_free() }
 }
 
 // Two laptops of one student take turns, so that the second sees what the first has stored. In a
@@ -542,54 +548,8 @@ fn Schedule.seat(edit self, student: Student, at: Size) {
   @slots[at].phase = :to_load
 }
 
-// Returns the students who could be given a laptop now, or those who come first if there are too
-// few. A folder that no laptop can take goes last, and only gets one that's left over once everyone
-// ahead has been counted, even those whose work is still coming. Before those go the students who
-// still have a laptop that never came to the dock, and is no longer expected.
-fn Schedule.waiting_students(self) -> List<Student> {
-  claim every student in result { @students.has(student) }
-
-  queue = @students
-    .filter(student => @needs_laptop(student.name))
-    .sorted_by(student => (@setbacks.get(student.name) else 0, @has_laptop_away(student.name)))
-
-  usable = @slots.count(slot => @is_usable(slot))
-  var waiting = List<Student>(), held_places = 0
-  for place, student in queue {
-    if waiting.size + held_places == usable { break }
-
-    // A student's laptop that's still to come counts as usable, so they have to count as well.
-    if @is_awaited(student.name) { held_places += 1 }
-    has_turn = place < usable or not @setbacks.has(student.name)
-    if has_turn and not @is_work_coming(student.name) { waiting.push(student) }
-  }
-
-  waiting
-}
-
 fn Schedule.needs_laptop(self, name: Name) -> Bool {
   not @has_laptop(name) and not @unreadable.has(name)
 }
 
-fn Schedule.has_laptop_away(self, name: Name) -> Bool {
-  @slots.any(
-    slot => slot.uncollected == name
-      and not slot.is_docked
-      and slot.phase is :to_clear
-      and not @is_expected(slot)
-  )
-}
-
-fn Schedule.is_awaited(self, name: Name) -> Bool {
-  @slots.any(slot => slot.uncollected == name and @is_expected(slot))
-}
-
 fn Schedule.has_laptop(self, name: Name) -> Bool { @slots.any(slot => slot.student?.name == name) }
-
-// A student isn't given an old copy of their folder while newer work may yet be collected. Nor is a
-// laptop set aside for one whose load would have to wait for a slow one.
-fn Schedule.is_work_coming(self, name: Name) -> Bool {
-  @is_awaited(name)
-    or @slots.any(slot => slot.uncollected == name and slot.is_being_cleared())
-    or @slots.any(slot => @is_resumed and slot.is_slow and slot.is_clearing_for(name))
-}
