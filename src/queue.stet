@@ -57,5 +57,5 @@ fn Schedule.has_work_that_wont_arrive(self, name: Name) -> Bool {
 // In a resumed run, their load would have to wait for the rest of a slow clearing too.
 fn Schedule.has_work_being_collected(self, name: Name) -> Bool {
   @slots.any(slot => slot.uncollected == name and slot.is_being_cleared())
-    or @slots.any(slot => @is_resumed and slot.is_slow and slot.is_clearing_for(name))
+    or @slots.any(slot => @is_resumed and slot.is_clearing_for(name) and @holdup.is_slow(slot))
 }

@@ -3,6 +3,7 @@ part queue
 
 import backoff
 import ./collect { Notice }
+import ./holdup { Holdup }
 import ./journal { Failure, Journal }
 import ./load { Pass }
 import ./matching
@@ -39,7 +40,6 @@ pub data Slot {
   given_up_for: Failure? = none,  // in any run of this turnaround, unless it has since been cleared
   retry_at: MonotonicTime = MonotonicTime.distant_past(),
   clearing_began: MonotonicTime = MonotonicTime.distant_past(),
-  is_slow: Bool = false,  // The matching has stopped waiting for it to be cleared or inspected.
   copied: Int = 0,
   was_ready: Bool = false,  // at any time in this turnaround
 }
@@ -85,9 +85,7 @@ pub type Schedule {
   pub readonly slots: List<Slot>,
   pub readonly retries: Size,
   is_open: Bool,  // whether more laptops may be plugged in
-  connections: Int,
-  patience: Duration,
-  held_since: MonotonicTime? = none,  // since when a connection has been idle as the matching waits
+  holdup: Holdup,
   pub readonly is_resumed: Bool = false,
   pub readonly notices: List<Notice> = [],
   pub readonly unreadable: Map<Name, Text> = Map(),  // students whose folders can't be loaded
@@ -202,7 +200,7 @@ pub fn Schedule.new(
 
   claim identical(result.slots, old slots) and result.retries == retries
 
-  Schedule { students, slots, retries, is_open, connections, patience }
+  Schedule { students, slots, retries, is_open, holdup: Holdup.new(connections, patience) }
 }
 
 // Takes over what the turnaround's earlier runs found. Each laptop's retries start afresh.
@@ -234,7 +232,7 @@ pub fn Schedule.keep(edit self, pass: Pass, copied: Int) {
   slot.phase = if slot.is_docked { :to_inspect } else { :ready(pass) }
 }
 
-// Gives a connection its next job. Clearing goes first, as the matching needs to know what's free.
+// Gives a connection its next job, or says how long to wait for one.
 pub fn Schedule.next(edit self, now: MonotonicTime) -> Turn {
   claim if result is :work(job) { job.at < @slots.size and @slots[job.at].failures <= @retries }
   claim if result is :work(job) and job.task is :load(_, _) {
@@ -250,19 +248,35 @@ pub fn Schedule.next(edit self, now: MonotonicTime) -> Turn {
       and old @slots[job.at].phase is :to_clear | :free | :to_load | :to_inspect
   }
 
-  if @held_since is some(since) and now - since >= @patience { @pass_slow_laptops() }
+  @holdup.end_if_out_of_patience(@slots, now)
+  if @start_job(now) is some(job) {
+    @holdup.note_job_started(@slots)
+    return :work(job)
+  }
 
+  is_busy = @slots.any(slot => slot.has_job() or slot.is_due_for_clearing())
+  if not is_busy and not @needs_more_laptops() { return :finished }
+
+  var waits = @slots
+    .filter(slot => slot.is_due_for_clearing() and slot.retry_at > now)
+    .map(slot => slot.retry_at - now)
+  if @holdup.note_idle(@slots, now) is some(patience) { waits.push(patience) }
+  :wait(waits.min() else forever)
+}
+
+// Clearing goes first, as the matching needs to know what's free.
+fn Schedule.start_job(edit self, now: MonotonicTime) -> Job? {
   if @slots.find_where(slot => @can_clear(slot, now)) is some(at) {
     @slots[at].phase = :clearing
     @slots[at].clearing_began = now
-    return :work(Job { at, laptop: @slots[at].name, task: :clear, began: now })
+    return Job { at, laptop: @slots[at].name, task: :clear, began: now }
   }
 
   if @slots.find_where(slot => slot.phase is :to_inspect and @is_folder_settled(slot)) is some(at) {
     edit slot = @slots[at]
     slot.phase = :inspecting
     student = slot.student else panic("a laptop is only kept for a student")
-    return :work(Job { at, laptop: slot.name, task: :inspect(student), began: now })
+    return Job { at, laptop: slot.name, task: :inspect(student), began: now }
   }
 
   if @can_match() { @match_students() }
@@ -272,22 +286,10 @@ pub fn Schedule.next(edit self, now: MonotonicTime) -> Turn {
     slot.phase = :loading
     student = slot.student else panic("a laptop is only loaded for a student")
     task = Task.load(student, slot.stock.lessons)
-    return :work(Job { at, laptop: slot.name, task, began: slot.clearing_began })
+    return Job { at, laptop: slot.name, task, began: slot.clearing_began }
   }
 
-  is_busy = @slots.any(slot => slot.has_job() or slot.is_due_for_clearing())
-  if not is_busy and not @needs_more_laptops() { return :finished }
-
-  var waits = @slots
-    .filter(slot => slot.is_due_for_clearing() and slot.retry_at > now)
-    .map(slot => slot.retry_at - now)
-  if @is_matching_held() {
-    since = @held_since else now
-    @held_since = since
-    waits.push(@patience - (now - since))
-  }
-
-  :wait(waits.min() else forever)
+  none
 }
 
 // Records that all of a laptop's files are stored, which stays true even if erasing them fails.
@@ -335,9 +337,7 @@ pub fn Schedule.finish(edit self, at: Size, take outcome: Outcome, now: Monotoni
       }
   }
 
-  was_anyone_idle = @slots.count(slot => slot.has_job()) < @connections
   edit slot = @slots[at]
-  if outcome is :cleared(_) | :still_ready(_) { slot.is_slow = false }
   match take outcome {
     :cleared(stock) => {
       slot.stock = stock
@@ -375,7 +375,7 @@ pub fn Schedule.finish(edit self, at: Size, take outcome: Outcome, now: Monotoni
     }
   }
 
-  if not was_anyone_idle or not @is_matching_held() { @held_since = none }
+  @holdup.note_job_ended(@slots, at)
 }
 
 // Records whether a laptop is in the dock. One that comes back is cleared again, or inspected again
@@ -456,9 +456,9 @@ fn Slot.is_being_cleared(self) -> Bool { @is_due_for_clearing() or @phase is :cl
 fn Slot.is_clearing_for(self, name: Name) -> Bool { @phase is :clearing and @last_student == name }
 
 // It's being cleared, or it's being inspected and may yet fail that.
-fn Slot.may_soon_be_free(self) -> Bool { @is_being_cleared() or @phase is :inspecting }
+pub fn Slot.may_soon_be_free(self) -> Bool { @is_being_cleared() or @phase is :inspecting }
 
-fn Slot.has_job(self) -> Bool { @phase is :clearing | :loading | :inspecting }
+pub fn Slot.has_job(self) -> Bool { @phase is :clearing | :loading | :inspecting }
 
 // Whether the laptop may be plugged in or unplugged. Only a resumed run follows a ready one.
 fn Schedule.is_idle(self, slot: Slot) -> Bool {
@@ -485,17 +485,7 @@ fn Schedule.needs_more_laptops(self) -> Bool {
 }
 
 fn Schedule.can_match(self) -> Bool {
-  @slots.any(slot => slot.is_free_in_dock()) and not @is_matching_held()
-}
-
-// The matching waits to see each docked laptop, unless that one has already failed or is slow.
-fn Schedule.is_matching_held(self) -> Bool {
-  @slots.any(slot => slot.may_soon_be_free() and slot.failures == 0 and not slot.is_slow)
-}
-
-fn Schedule.pass_slow_laptops(edit self) {
-  @held_since = none
-  for edit slot in @slots { slot.is_slow = slot.may_soon_be_free() }
+  @slots.any(slot => slot.is_free_in_dock()) and not @holdup.is_on(@slots)
 }
 
 // Two laptops of one student take turns, so that the second sees what the first has stored. In a
