@@ -14,7 +14,8 @@ fn Schedule.waiting_students(self) -> List<Student> {
 }
 
 // The roster's order holds, except that students who haven't returned a laptop go after the rest.
-// Last of all go those with a setback, since theirs may be a folder that no laptop can take.
+// Last of all go those with a setback, which is a laptop that was given up on as it was being
+// loaded for them. Theirs may be a folder that no laptop can take.
 fn Schedule.students_in_order(self) -> List<Student> {
   @students
     .filter(student => @needs_laptop(student.name))
@@ -25,13 +26,11 @@ fn Schedule.students_in_order(self) -> List<Student> {
 
 // A student with a setback only gets a laptop that's left over once everyone ahead has been
 // counted, even those who can't be given one yet.
-fn Schedule.students_with_a_turn(self, take queue: List<Student>, laptops: Int) -> List<Student> {
-  var in_turn = List<Student>()
-  for place, student in take queue {
-    if place < laptops or not @setbacks.has(student.name) { in_turn.push(student) }
-  }
+fn Schedule.students_with_a_turn(self, queue: [Student], laptops: Size) -> List<Student> {
+  claim every student in result { queue.has(student) }
 
-  in_turn
+  first = queue.first_items(laptops)
+  first + queue[first.size..].filter(student => not @setbacks.has(student.name))
 }
 
 // A laptop that may still arrive counts as usable, so its student has to count as well. But none is

@@ -33,7 +33,7 @@ pub data Slot {
   last_student: Name?,
   uncollected: Name?,  // whose work may be on it and nowhere else
   phase: Phase,
-  is_docked: Bool,           // when it was last looked for, which is only while it's idle
+  is_docked: Bool,           // as last seen, and it's only looked for while it's idle
   student: Student? = none,  // who it's for
   stock: Stock = Stock {},
   failures: Int = 0,
