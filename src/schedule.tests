@@ -203,6 +203,19 @@ test "the wait for a slow laptop begins when a connection has nothing to do" {
   expect schedule.turn(1h) == "load L1 for ann" and schedule.slots[0].failures == 0
 }
 
+test "the wait for a slow laptop begins again if every connection has been busy meanwhile" {
+  slots: List<Slot> = [docked("L1", "ann"), docked("L2"), outside("L3")]
+  var schedule = impatient(slots, connections: 2)
+  expect schedule.turn() == "clear L1" and schedule.turn() == "clear L2"
+  schedule.finish(1, lacking(0), start)
+  expect schedule.turn() == "wait 20s"
+
+  schedule.note_docked(2, true)
+  expect schedule.turn(15s) == "clear L3"
+  schedule.finish(2, lacking(1), start + 30s)
+  expect schedule.turn(30s) == "wait 20s"
+}
+
 test "laptops that come after a long wait are still compared with each other" {
   var schedule = impatient([outside("L1"), outside("L2"), outside("L3")])
   expect schedule.turn() == "wait"
