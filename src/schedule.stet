@@ -533,6 +533,8 @@ fn Schedule.match_students(edit self) {
 fn Schedule.seat(edit self, student: Student, at: Size) {
   require @slots[at].is_free_in_dock() and not @has_laptop(student.name)
   proved require @students.has(student)
+  claim @slots.size == old @slots.size
+    and every other, before in old @slots { other == at or @slots[other].phase == before.phase }
 
   @slots[at].student = student
   @slots[at].phase = :to_load
